@@ -1,0 +1,23 @@
+# Notes
+
+## Open questions about the spec
+- **What may a judge see of projects that aren't theirs?** The spec has judges see only their own
+  assignments, but they can't declare a conflict with a project that they can't see. So a judge can
+  list the title and entrants of every project in their event, and nothing else about those.
+- **What if a late conflict leaves nobody to take the seat?** Equal panels and no conflicts can't
+  both hold then. The conflict wins: it's recorded, and the project stays short and incomplete until
+  the organizer adds a judge.
+- **What if a judge loses their token after scoring?** Whoever holds that token can set the judge's
+  scores aside by declaring conflicts, so an organizer can't be given a new one. The judge is
+  replaced as a dropout, and their scores stand.
+
+## Rules that must always hold
+1. Nobody judges a project that they've declared a conflict with.
+2. Every project gets the same number of judges.
+3. An assignment is refused only when none exists, and the refusal names the projects that fall
+   short.
+4. Workloads are as even as the conflicts allow.
+5. Once I've submitted a score, nobody can change or remove it, not even an organizer.
+6. A score that hasn't come in never counts as zero, and a project that's waiting for one is marked
+   incomplete.
+7. A judge sees and scores only their own assignments, and an organizer only their own events.
