@@ -1,0 +1,38 @@
+import server/scenarios { anonymous, kill, start }
+import ./fair { Fair, named, organizer, with_server, with_token }
+
+with scenarios
+
+test "an event is saved once for each idempotency key, and survives a crash" {
+  with_server(() => {
+    ann = organizer("ann").with_header("idempotency-key", "k")
+    for _ in 0..2 {
+      expect ann.post("/events", named("Spring fair")).status() == 201
+    }
+
+    kill()
+    start([])
+    expect ann.get("/events").int_at("events.size") == 1
+    expect ann.get("/events").text_at("events.0.name") == "Spring fair"
+  })
+}
+
+test "only its organizer can see an event" {
+  with_server(() => {
+    fair = Fair("ann")
+    expect fair.get("").text_at("name") == "The fair of ann"
+    expect organizer("bo").get(fair.path).status() == 404
+    expect organizer("bo").get("/events").int_at("events.size") == 0
+    expect anonymous().get(fair.path).status() == 401
+    expect with_token("eve", "a-token-that-was-never-issued").get(fair.path).status() == 401
+  })
+}
+
+test "a name has 1 to 200 characters" {
+  with_server(() => {
+    ann = organizer("ann")
+    expect ann.post("/events", named(" ")).status() == 400
+    expect ann.post("/events", named("é".repeat(200))).status() == 201
+    expect ann.post("/events", named("é".repeat(201))).status() == 400
+  })
+}

@@ -1,0 +1,34 @@
+// Helpers for the tests that run the real server on a simulated network, disk and clock.
+import json
+import server/access_test
+import server/scenarios { Reply, TestClient, as_user }
+import ./main
+
+fn token_of(name: Str) -> Text { "organizer-token-of-{name}" }
+
+// The organizers are Ann, Bo, and those that the access test asks for.
+pub fn with_server(scene: fn()) {
+  var names = Set<Text>.of(["ann", "bo"])
+  for name in access_test.names { names.add(name) }
+  tokens = names.keys().map(name => "{name}:{token_of(name)}").join(",")
+  scenarios.run(main.main, settings: ["ORGANIZER_TOKENS={tokens}"], scene)
+}
+
+pub fn with_token(name: Str, token: Str) -> TestClient {
+  as_user(name).with_header("authorization", "Bearer {token}")
+}
+
+pub fn organizer(name: Str) -> TestClient { with_token(name, token_of(name)) }
+
+pub fn named(name: Str) -> Text { json.object().put("name", name).finish() }
+
+// An event, as its organizer reaches it.
+pub data Fair { organizer: TestClient, path: Text }
+
+pub fn Fair.new(organizer_name: Str) -> Fair {
+  client = organizer(organizer_name)
+  id = client.post("/events", named("The fair of {organizer_name}")).text_at("id")
+  Fair { organizer: client, path: "/events/{id}" }
+}
+
+pub fn Fair.get(self, path: Str) -> Reply { @organizer.get("{@path}{path}") }
