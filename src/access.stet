@@ -1,15 +1,24 @@
 // Who is calling, and what they may reach. Handlers don't test the caller themselves.
+import codec
 import error
 import server/auth
 import server/config
 import server/http { Staff }
-import ./state { Event, State }
+import ./state { database, Event, Judge, State }
 
 // Organizers are the server's staff, so a handler that takes a `Staff` is only for them.
 pub const organizer_role = 1
+const judge_role = 0
 
 pub fn sign_in(organizers: config.Tokens, request: http.SignInRequest) -> auth.SignIn<Text> {
-  auth.by_proof(auth.verify_token(request.bearer(), organizers), organizer_role)
+  if auth.verify_token(request.bearer(), organizers) is some(proof) {
+    return auth.by_proof(proof, organizer_role)
+  }
+
+  auth.by_hash(request.bearer(), hash => {
+    judge_id = database.state().token_holder(codec.hex(hash)) else return :unknown
+    :found(judge_id, judge_role)
+  })
 }
 
 // Another organizer's event gets 404, as if it didn't exist.
@@ -19,4 +28,31 @@ pub fn own_event(state: State, caller: Staff<Text>, event_id: Str) -> Event {
   event = error.found(state.events.get(event_id))
   if event.organizer != caller.id { fail error.not_found() }
   event
+}
+
+pub fn own_judge(state: State, caller: Staff<Text>, event_id: Str, judge_id: Str) -> Judge {
+  _ = own_event(state, caller, event_id)
+  judge = error.found(state.judges.get(judge_id))
+  if judge.event_id != event_id { fail error.not_found() }
+  judge
+}
+
+// Returns the judge who is calling, even if they only have an invitation. In a change, pass its
+// `user_id` and `role`, so that a proof of the rules knows who that is.
+pub fn invited_or_joined(state: State, user_id: Str, role: Int) -> Judge {
+  if role != judge_role {
+    fail error.forbidden("This is for judges.", code: "not_a_judge")
+  }
+
+  state.judges.get(user_id) else panic("sign_in found this judge, and none is ever removed")
+}
+
+// The same, but it refuses an invitation, since the organizer has seen that.
+pub fn joined_judge(state: State, user_id: Str, role: Int) -> Judge {
+  judge = invited_or_joined(state, user_id, role)
+  if judge.status is not :joined {
+    fail error.forbidden("First swap your invitation for a token.", code: "not_joined")
+  }
+
+  judge
 }

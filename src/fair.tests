@@ -32,3 +32,14 @@ pub fn Fair.new(organizer_name: Str) -> Fair {
 }
 
 pub fn Fair.get(self, path: Str) -> Reply { @organizer.get("{@path}{path}") }
+
+pub fn Fair.post(self, path: Str, body: Str) -> Reply { @organizer.post("{@path}{path}", body) }
+
+pub data TestJudge { id: Text, client: TestClient }
+
+// Adds a judge, who then swaps their invitation for a token.
+pub fn Fair.add_judge(self, name: Str) -> TestJudge {
+  invitation = @post("/judges", named(name)).text_at("invitation")
+  joined = with_token(name, invitation).post("/me/token", "")
+  TestJudge { id: joined.text_at("id"), client: with_token(name, joined.text_at("token")) }
+}

@@ -8,10 +8,12 @@ import server/http
 import server/saved_state
 import ./access
 import ./events
+import ./judges
 import ./state { database }
 
 fn add_routes(edit router: http.Router<Text>) {
   events.add_routes(edit router)
+  judges.add_routes(edit router)
   router.health("/healthz", () => true)
 }
 
@@ -23,7 +25,7 @@ pub fn main() {
   http_config = http.Config {
     max_body: 65_536,
     staff_role: access.organizer_role,
-    logged_params: ["event_id"],
+    logged_params: ["event_id", "judge_id"],
   }
 
   // Check the settings first, since opening the data may upgrade it, and that can't be undone.

@@ -7,7 +7,11 @@ import ./fair { Fair, with_server }
 
 with scenarios
 
-fn set_up_customer(name: Str) -> Customer { Customer { people: [Fair(name).organizer] } }
+fn set_up_customer(name: Str) -> Customer {
+  fair = Fair(name)
+  judge = fair.add_judge("{name}-judge")
+  Customer { people: [fair.organizer, judge.client], refused: [(judge.client, "/events/*")] }
+}
 
 test "each route keeps one organizer's events from another's" {
   set_time_limit(5m)

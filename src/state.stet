@@ -1,4 +1,5 @@
 // The stored data, and the rules that every change to it has to follow.
+import error
 import unicode
 import server/saved_state { Tx }
 import server/store
@@ -13,21 +14,76 @@ pub EventIndexes is store.Indexes<Text, Event> {
   fn add_keys(edit self, _id: Text, event: Event) { @organizer.add(event.organizer) }
 }
 
+// A judge is `invited` until they swap their invitation for a token.
+pub type JudgeStatus = invited | joined
+
+// A judge belongs to one event. `token_hash` is the hash of their invitation or their token.
+pub data Judge { event_id: Text, name: Name, token_hash: Text, status: JudgeStatus = :invited }
+
+pub data JudgeIndexes {
+  event: store.Index<Text>,
+  name: store.Index<(Text, Text)>,
+  token_hash: store.Index<Text>,
+}
+
+pub JudgeIndexes is store.Indexes<Text, Judge> {
+  fn add_keys(edit self, _id: Text, judge: Judge) {
+    @event.add(judge.event_id)
+    @token_hash.add_unique(judge.token_hash)
+
+    // Someone who was added twice could get two seats on a panel, or one that they have a conflict
+    // with.
+    @name.add_unique((judge.event_id, unicode.name_key(judge.name)))
+  }
+}
+
 pub type State {
   pub events: store.Table<Text, Event, store.InMemory, EventIndexes> = store.Table(),
+  pub judges: store.Table<Text, Judge, store.InMemory, JudgeIndexes> = store.Table(),
 }
 
 pub State is store.Tables
 
 pub const database = saved_state.Database<State>.new()
 
+pub fn State.event(self, id: Str) -> Event {
+  @events.get(id) else panic("a stored id names an event, since none is ever removed")
+}
+
+// Returns an event's judges and their ids, in the order that they were added.
+pub fn State.judges_of(self, event_id: Str) -> List<(Text, Judge)> {
+  @judges.all_with_key(it => it.event, event_id).to_list()
+}
+
+// Returns the id of the judge whom this invitation or token signs in.
+pub fn State.token_holder(self, token_hash: Str) -> Text? {
+  (id, _) = try @judges.find(it => it.token_hash, token_hash)
+  id
+}
+
 pub State is saved_state.Stored {
+  // A token may have been replaced since its request signed in.
+  fn check_caller(self, user: saved_state.AppUser, _now: Moment) {
+    token_hash = user.key_hash else return
+    if @token_holder(token_hash) is none { fail error.new(401, code: "token_revoked") }
+  }
+
   // This runs after every change, whichever route made it. If a rule is broken, nothing is saved.
   fn rules(before: State, after: State, edit tx: Tx) {
-    State { events } = after  // A new table won't compile until it's listed here.
+    State { events, judges } = after  // A new table won't compile until it's listed here.
 
     only_own_events = events.all_old_rows(before.events, event => event.organizer == tx.user_id)
       and events.all_new_values(before.events, event => event.organizer, id => id == tx.user_id)
     tx.guard_rule("only its organizer can change an event", only_own_events)
+
+    only_own_judges = judges.all_changes(before.judges, (id, _, new) => {
+      new is some(judge)
+        and (id == tx.user_id or after.event(judge.event_id).organizer == tx.user_id)
+    })
+
+    tx.guard_rule(
+      "only a judge or their organizer can change them, and nobody can remove them",
+      only_own_judges,
+    )
   }
 }

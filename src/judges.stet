@@ -1,0 +1,94 @@
+// The routes that add judges and give them their tokens.
+//
+// An organizer never sees a judge's token, since they could then act as that judge. They get an
+// invitation to pass on, which the judge swaps for a token.
+import codec
+import error
+import json { Json }
+import server/auth
+import server/http { Created, Reply, Request, Response, SignedIn, Staff }
+import server/verbs { Verbs }
+import ./access
+import ./state { database, Judge, JudgeStatus, Name }
+
+const max_judges = 300  // in each event
+
+pub fn add_routes(edit router: http.Router<Text>) {
+  router.write("POST /events/:event_id/judges", add)
+  router.read("GET /events/:event_id/judges", list)
+  router.write("POST /events/:event_id/judges/:judge_id/invitation", invite_again)
+  router.write("POST /me/token", renew_token)
+  router.read("GET /me", show_me)
+}
+
+data NewJudge is Json { name: Name }
+data JudgeView is Json { id: Text, name: Text, status: JudgeStatus }
+data JudgeList is Json { judges: List<JudgeView> }
+data Me is Json { id: Text, name: Text, event: Text }
+
+fn view(id: Str, judge: Judge) -> JudgeView {
+  JudgeView { id, name: judge.name, status: judge.status }
+}
+
+fn add(caller: Staff<Text>, request: Request, event_id: Str, new: NewJudge) -> Response {
+  invitation = auth.new_token()
+  response = database.write(request, caller, (state, tx) => {
+    _ = access.own_event(state, caller, event_id)
+    if state.judges.count_by(it => it.event, event_id) >= max_judges {
+      fail error.conflict("An event can have {max_judges} judges.", code: "too_many_judges")
+    }
+
+    id = tx.new_id()
+    judge = Judge { event_id, name: new.name, token_hash: codec.hex(invitation.hash) }
+    if state.judges.has_conflict(id, judge) {
+      fail error.conflict("This event already has a judge of that name.", code: "name_taken")
+    }
+
+    state.judges.insert(id, judge)
+    Created(view(id, judge)).respond()
+  })
+
+  response.with_token("invitation", invitation)
+}
+
+fn list(caller: Staff<Text>, request: Request, event_id: Str) -> JudgeList {
+  database.read(request, state => {
+    _ = access.own_event(state, caller, event_id)
+    JudgeList { judges: state.judges_of(event_id).map(((id, judge)) => view(id, judge)) }
+  })
+}
+
+// For a judge who has lost their invitation or their token, which then stops working.
+fn invite_again(caller: Staff<Text>, request: Request, event_id: Str, judge_id: Str) -> Response {
+  invitation = auth.new_token()
+  response = database.write(request, caller, (state, _) => {
+    var judge = access.own_judge(state, caller, event_id, judge_id)
+    judge.status = :invited
+    judge.token_hash = codec.hex(invitation.hash)
+    state.judges.put(judge_id, judge)
+    Created(view(judge_id, judge)).respond()
+  })
+
+  response.with_token("invitation", invitation)
+}
+
+// Swaps the caller's invitation or token for a new token.
+fn renew_token(caller: SignedIn<Text>, request: Request) -> Response {
+  token = auth.new_token()
+  response = database.write(request, caller, (state, tx) => {
+    var judge = access.invited_or_joined(state, tx.user_id, tx.role)
+    judge.status = :joined
+    judge.token_hash = codec.hex(token.hash)
+    state.judges.put(tx.user_id, judge)
+    Created(view(tx.user_id, judge)).respond()
+  })
+
+  response.with_token("token", token)
+}
+
+fn show_me(caller: SignedIn<Text>, request: Request) -> Me {
+  database.read(request, state => {
+    judge = access.joined_judge(state, caller.id, caller.role)
+    Me { id: caller.id, name: judge.name, event: state.event(judge.event_id).name }
+  })
+}
