@@ -35,6 +35,12 @@ pub fn Fair.get(self, path: Str) -> Reply { @organizer.get("{@path}{path}") }
 
 pub fn Fair.post(self, path: Str, body: Str) -> Reply { @organizer.post("{@path}{path}", body) }
 
+// Returns the project's id.
+pub fn Fair.add_project(self, title: Str) -> Text {
+  body = json.object().put("title", title).put("entrants", "The makers of {title}").finish()
+  @post("/projects", body).text_at("id")
+}
+
 pub data TestJudge { id: Text, client: TestClient }
 
 // Adds a judge, who then swaps their invitation for a token.

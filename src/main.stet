@@ -9,11 +9,15 @@ import server/saved_state
 import ./access
 import ./events
 import ./judges
+import ./judging
+import ./projects
 import ./state { database }
 
 fn add_routes(edit router: http.Router<Text>) {
   events.add_routes(edit router)
   judges.add_routes(edit router)
+  projects.add_routes(edit router)
+  judging.add_routes(edit router)
   router.health("/healthz", () => true)
 }
 
@@ -25,7 +29,7 @@ pub fn main() {
   http_config = http.Config {
     max_body: 65_536,
     staff_role: access.organizer_role,
-    logged_params: ["event_id", "judge_id"],
+    logged_params: ["event_id", "judge_id", "project_id"],
   }
 
   // Check the settings first, since opening the data may upgrade it, and that can't be undone.

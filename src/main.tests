@@ -10,6 +10,7 @@ with scenarios
 fn set_up_customer(name: Str) -> Customer {
   fair = Fair(name)
   judge = fair.add_judge("{name}-judge")
+  _ = fair.add_project("{name}-project")
   Customer { people: [fair.organizer, judge.client], refused: [(judge.client, "/events/*")] }
 }
 

@@ -37,9 +37,12 @@ pub JudgeIndexes is store.Indexes<Text, Judge> {
   }
 }
 
+pub data Project { title: Name, entrants: Name }
+
 pub type State {
   pub events: store.Table<Text, Event, store.InMemory, EventIndexes> = store.Table(),
   pub judges: store.Table<Text, Judge, store.InMemory, JudgeIndexes> = store.Table(),
+  pub projects: store.Table<(Text, Text), Project> = store.Table(),  // by event and id
 }
 
 pub State is store.Tables
@@ -53,6 +56,11 @@ pub fn State.event(self, id: Str) -> Event {
 // Returns an event's judges and their ids, in the order that they were added.
 pub fn State.judges_of(self, event_id: Str) -> List<(Text, Judge)> {
   @judges.all_with_key(it => it.event, event_id).to_list()
+}
+
+// The same for its projects.
+pub fn State.projects_of(self, event_id: Str) -> List<(Text, Project)> {
+  @projects.all().under(event_id).to_list().map((((_, id), project)) => (id, project))
 }
 
 // Returns the id of the judge whom this invitation or token signs in.
@@ -70,11 +78,20 @@ pub State is saved_state.Stored {
 
   // This runs after every change, whichever route made it. If a rule is broken, nothing is saved.
   fn rules(before: State, after: State, edit tx: Tx) {
-    State { events, judges } = after  // A new table won't compile until it's listed here.
+    State { events, judges, projects } = after  // A new table won't compile until it's listed here.
 
     only_own_events = events.all_old_rows(before.events, event => event.organizer == tx.user_id)
       and events.all_new_values(before.events, event => event.organizer, id => id == tx.user_id)
     tx.guard_rule("only its organizer can change an event", only_own_events)
+
+    only_own_projects = projects.all_changes(before.projects, ((event_id, _), _, new) => {
+      new is not none and after.event(event_id).organizer == tx.user_id
+    })
+
+    tx.guard_rule(
+      "only its organizer can change a project, and nobody can remove it",
+      only_own_projects,
+    )
 
     only_own_judges = judges.all_changes(before.judges, (id, _, new) => {
       new is some(judge)
