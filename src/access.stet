@@ -44,7 +44,7 @@ pub fn invited_or_joined(state: State, user_id: Str, role: Int) -> Judge {
     fail error.forbidden("This is for judges.", code: "not_a_judge")
   }
 
-  state.judges.get(user_id) else panic("sign_in found this judge, and none is ever removed")
+  state.judge(user_id)
 }
 
 // The same, but it refuses an invitation, since the organizer has seen that.

@@ -49,3 +49,7 @@ pub fn Fair.add_judge(self, name: Str) -> TestJudge {
   joined = with_token(name, invitation).post("/me/token", "")
   TestJudge { id: joined.text_at("id"), client: with_token(name, joined.text_at("token")) }
 }
+
+pub fn TestJudge.declare_conflict(self, project_id: Str) -> Reply {
+  @client.post("/me/projects/{project_id}/conflict", `{"reason":"I coached them"}`)
+}

@@ -1,14 +1,18 @@
 // What a judge does once they've joined. These routes take the judge and the event from the token,
 // and never from the request.
+import error
 import json { Json }
-import server/http { Request, SignedIn }
+import server/http { Request, Response, SignedIn }
 import server/verbs { Verbs }
 import ./access
-import ./state { database }
+import ./state { Conflict, database, PairingKey, Reason }
 
-pub fn add_routes(edit router: http.Router<Text>) { router.read("GET /me/projects", list_projects) }
+pub fn add_routes(edit router: http.Router<Text>) {
+  router.read("GET /me/projects", list_projects)
+  router.write("POST /me/projects/:project_id/conflict", declare_conflict)
+}
 
-data ListedProject is Json { id: Text, title: Text, entrants: Text }
+data ListedProject is Json { id: Text, title: Text, entrants: Text, has_conflict: Bool }
 data ProjectList is Json { projects: List<ListedProject> }
 
 // Shows just enough of every project for a judge to recognize a conflict.
@@ -16,9 +20,32 @@ fn list_projects(caller: SignedIn<Text>, request: Request) -> ProjectList {
   database.read(request, state => {
     event_id = access.joined_judge(state, caller.id, caller.role).event_id
     projects = state.projects_of(event_id).map(((id, project)) => {
-      ListedProject { id, title: project.title, entrants: project.entrants }
+      has_conflict = state.pairings.get((event_id, id, caller.id)) is some(:conflict(_))
+      ListedProject { id, title: project.title, entrants: project.entrants, has_conflict }
     })
 
     ProjectList { projects }
+  })
+}
+
+data NewConflict is Json { reason: Reason = "" }
+
+// Declaring a conflict again changes nothing.
+fn declare_conflict(
+  caller: SignedIn<Text>,
+  request: Request,
+  project_id: Str,
+  new: NewConflict,
+) -> Response {
+  database.write(request, caller, (state, tx) => {
+    event_id = access.joined_judge(state, tx.user_id, tx.role).event_id
+    if not state.projects.has((event_id, project_id)) { fail error.not_found() }
+
+    key: PairingKey = (event_id, project_id, tx.user_id)
+    if not state.pairings.has(key) {
+      state.pairings.insert(key, :conflict(Conflict { reason: new.reason }))
+    }
+
+    http.empty(204)
   })
 }

@@ -11,6 +11,7 @@ fn set_up_customer(name: Str) -> Customer {
   fair = Fair(name)
   judge = fair.add_judge("{name}-judge")
   _ = fair.add_project("{name}-project")
+  expect judge.declare_conflict(fair.add_project("{name}-coached")).status() == 204
   Customer { people: [fair.organizer, judge.client], refused: [(judge.client, "/events/*")] }
 }
 

@@ -4,7 +4,7 @@ import json { Json }
 import server/http { Created, Reply, Request, Response, Staff }
 import server/verbs { Verbs }
 import ./access
-import ./state { database, Name, Project }
+import ./state { database, Name, Project, State }
 
 const max_projects = 1_000  // in each event
 
@@ -14,10 +14,20 @@ pub fn add_routes(edit router: http.Router<Text>) {
 }
 
 data NewProject is Json { title: Name, entrants: Name }
-data ProjectView is Json { id: Text, title: Text, entrants: Text }
+data ConflictView { judge_id: Text, judge: Text, reason: Text }
+data ProjectView is Json { id: Text, title: Text, entrants: Text, conflicts: List<ConflictView> }
 
-fn view(id: Str, project: Project) -> ProjectView {
-  ProjectView { id, title: project.title, entrants: project.entrants }
+fn view(state: State, event_id: Str, id: Str, project: Project) -> ProjectView {
+  var conflicts = List<ConflictView>()
+  for (judge_id, pairing) in state.pairings_of(event_id, id) {
+    judge = state.judge(judge_id).name
+    match pairing {
+      :conflict(conflict) =>
+        conflicts.push(ConflictView { judge_id, judge, reason: conflict.reason })
+    }
+  }
+
+  ProjectView { id, title: project.title, entrants: project.entrants, conflicts }
 }
 
 fn add(caller: Staff<Text>, request: Request, event_id: Str, new: NewProject) -> Response {
@@ -30,13 +40,13 @@ fn add(caller: Staff<Text>, request: Request, event_id: Str, new: NewProject) ->
     id = tx.new_id()
     project = Project { title: new.title, entrants: new.entrants }
     state.projects.insert((event_id, id), project)
-    Created(view(id, project)).respond()
+    Created(view(state, event_id, id, project)).respond()
   })
 }
 
 fn show(caller: Staff<Text>, request: Request, event_id: Str, project_id: Str) -> ProjectView {
   database.read(request, state => {
     _ = access.own_event(state, caller, event_id)
-    view(project_id, error.found(state.projects.get((event_id, project_id))))
+    view(state, event_id, project_id, error.found(state.projects.get((event_id, project_id))))
   })
 }

@@ -39,10 +39,19 @@ pub JudgeIndexes is store.Indexes<Text, Judge> {
 
 pub data Project { title: Name, entrants: Name }
 
+pub type Reason = Text where it.char_count() <= 200, "can have 200 characters"
+pub data Conflict { reason: Reason }
+
+// How a judge stands to a project. Most judges have no Pairing with most projects.
+pub type Pairing = conflict(Conflict)
+
+pub type PairingKey = (Text, Text, Text)  // the ids of the event, the project and the judge
+
 pub type State {
   pub events: store.Table<Text, Event, store.InMemory, EventIndexes> = store.Table(),
   pub judges: store.Table<Text, Judge, store.InMemory, JudgeIndexes> = store.Table(),
   pub projects: store.Table<(Text, Text), Project> = store.Table(),  // by event and id
+  pub pairings: store.Table<PairingKey, Pairing> = store.Table(),
 }
 
 pub State is store.Tables
@@ -63,6 +72,16 @@ pub fn State.projects_of(self, event_id: Str) -> List<(Text, Project)> {
   @projects.all().under(event_id).to_list().map((((_, id), project)) => (id, project))
 }
 
+// Returns a project's pairings, each with its judge's id.
+pub fn State.pairings_of(self, event_id: Str, project_id: Str) -> List<(Text, Pairing)> {
+  rows = @pairings.all().under((event_id, project_id))
+  rows.to_list().map((((_, _, judge_id), pairing)) => (judge_id, pairing))
+}
+
+pub fn State.judge(self, id: Str) -> Judge {
+  @judges.get(id) else panic("a stored id names a judge, since none is ever removed")
+}
+
 // Returns the id of the judge whom this invitation or token signs in.
 pub fn State.token_holder(self, token_hash: Str) -> Text? {
   (id, _) = try @judges.find(it => it.token_hash, token_hash)
@@ -78,7 +97,13 @@ pub State is saved_state.Stored {
 
   // This runs after every change, whichever route made it. If a rule is broken, nothing is saved.
   fn rules(before: State, after: State, edit tx: Tx) {
-    State { events, judges, projects } = after  // A new table won't compile until it's listed here.
+    // A new table won't compile until it's listed here.
+    State { events, judges, projects, pairings } = after
+
+    conflicts_stay = pairings.all_old_rows(before.pairings, pairing => pairing is not :conflict(_))
+    kept_conflicts_stay =
+      tx.keeps_rule("a declared conflict is never changed or removed", conflicts_stay)
+    proved require kept_conflicts_stay
 
     only_own_events = events.all_old_rows(before.events, event => event.organizer == tx.user_id)
       and events.all_new_values(before.events, event => event.organizer, id => id == tx.user_id)
