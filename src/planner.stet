@@ -1,4 +1,5 @@
 // Chooses the panels. Projects and judges are just positions here, and nothing is stored.
+import graph
 
 // What one judge is to one project.
 pub type Cell =
@@ -26,7 +27,8 @@ spec fn respects(row: [Cell], given: [Cell]) -> Bool {
   }
 }
 
-// Seats `panel_size` judges on each project, or all that it may have if there are too few.
+// Seats `panel_size` judges on each project, or all that it may have if there are too few. The
+// workloads are as even as they can be, and if they already were, no seat is moved.
 pub fn plan(given: Grid, judge_count: Size, panel_size: Size) -> Plan {
   require given.all(
     row => row.size == judge_count and row.count(cell => cell.is_seated()) <= panel_size
@@ -45,6 +47,7 @@ pub fn plan(given: Grid, judge_count: Size, panel_size: Size) -> Plan {
     if given[project].count(cell => cell is not :barred) < panel_size { short.push(project) }
   }
 
+  even_out(edit grid, edit loads)
   Plan { grid, short }
 }
 
@@ -87,4 +90,99 @@ fn least_busy(row: [Cell], loads: [Int]) -> Size? {
   }
 
   best
+}
+
+// Moves seats until no judge could pass work to one who has at least two seats fewer, even by way
+// of other judges. That makes the heaviest workload as light as it can be, then the next, and so
+// on.
+//
+// Each round moves a group of judges toward the middle of their range. That splits them in two, and
+// no later move between the halves would help, so each half is then evened out alone.
+fn even_out(edit grid: Grid, edit loads: List<Int>) {
+  claim grid.size == (old grid).size
+  claim every project, row in grid {
+    respects(row, (old grid)[project]) and seated(row) == seated((old grid)[project])
+  }
+
+  var groups: List<List<Int>> = [List.filled_by(loads.size, judge => judge)]
+  while groups.pop() is some(group) {
+    group_loads = group.map(judge => loads[judge])
+    lightest = group_loads.min() else continue
+    heaviest = group_loads.max() else continue
+    if heaviest - lightest < 2 { continue }
+
+    round = level(grid, loads, group, (lightest + heaviest) / 2)
+    for handover in round.handovers {
+      hand_over(edit grid[handover.project], handover.from, handover.to)
+      loads[handover.from] -= 1
+      loads[handover.to] += 1
+    }
+
+    groups.push(round.heavier)
+    groups.push(round.lighter)
+  }
+}
+
+fn hand_over(edit row: List<Cell>, from: Int, to: Int) {
+  require row[from] is :movable, row[to] is :free
+  claim respects(row, old row) and seated(row) == seated(old row)
+
+  row[from] = :free
+  row[to] = :movable
+}
+
+data Handover { project: Int, from: Int, to: Int }
+
+// After the handovers, the `heavier` judges have at least the target and can't pass any work to the
+// `lighter` ones, who have at most the target.
+data Round { handovers: List<Handover>, heavier: List<Int>, lighter: List<Int> }
+
+// Finds the most work that can go from the group's judges who are over `target` to those under it.
+// That's a maximum flow, in which a unit goes from a judge to a project by giving up a seat, and
+// from a project to a judge by taking one.
+fn level(grid: Grid, loads: [Int], group: [Int], target: Int) -> Round {
+  // The nodes are the judges, then the projects, and then these two.
+  first_project = loads.size
+  source = first_project + grid.size
+  sink = source + 1
+
+  var edges = List<(Int, Int)>()
+  for project, row in grid {
+    if not group.any(judge => row[judge] is :movable) { continue }
+    for judge in group {
+      if row[judge] is :movable { edges.push((judge, first_project + project)) }
+    }
+
+    for judge in group {
+      if row[judge] is :free { edges.push((first_project + project, judge)) }
+    }
+  }
+
+  seat_edges = edges.size
+  var capacities = List.filled(seat_edges, u32(1))
+  for judge in group {
+    edges.push(if loads[judge] > target { (source, judge) } else { (judge, sink) })
+    capacities.push(u32((loads[judge] - target).abs()))
+  }
+
+  network = graph.Network.from_edges(sink + 1, edges) else panic("every edge joins two nodes")
+  flow = network.max_flow(source, sink, capacities)
+
+  // The edges into each project come just before those out of it, and carry as much.
+  var handovers = List<Handover>(), givers = List<Int>()
+  for index, (from, to) in edges[..seat_edges] {
+    if flow.edge_flows[index] == 0 { continue }
+    if from < first_project {
+      givers.push(from)
+    } else {
+      giver = givers.pop() else panic("a seat that's taken was given up")
+      handovers.push(Handover { project: from - first_project, from: giver, to })
+    }
+  }
+
+  Round {
+    handovers,
+    heavier: group.filter(judge => flow.is_source_side[judge]),
+    lighter: group.filter(judge => not flow.is_source_side[judge]),
+  }
 }

@@ -1,3 +1,5 @@
+import random
+
 // Reads a grid with a word for each project, and a letter for each judge.
 fn grid_of(picture: Str) -> Grid {
   picture.words().map(word => word.bytes.map(letter => cell_of(letter)))
@@ -30,4 +32,102 @@ test "a project with too few judges gets them all, and is called short" {
 test "there may be no projects, or no judges" {
   expect plan([], 3, 2) == Plan { grid: [], short: [] }
   expect plan([[]], 0, 2).short == [0]
+}
+
+test "work is passed along a chain of judges when no direct move would help" {
+  expect plan_of("m.x mxx xm.", 1).grid == grid_of(".mx mxx x.m")
+}
+
+test "a fixed seat stays, however uneven that is" {
+  expect plan_of("F. F. F. m.", 1).grid == grid_of("F. F. F. .m")
+}
+
+// Any cells will do, except that seats past the panel's size are left free.
+fn random_grid(seed: u64, project_count: Size, judge_count: Size, panel_size: Size) -> Grid {
+  var rng = random.new(seed), grid: Grid = []
+  barred_percent = List.filled_by(judge_count, _ => rng.below(101))
+  for _ in 0..project_count {
+    var row = List<Cell>()
+    for judge in 0..judge_count {
+      has_room = row.count(cell => cell is :movable | :fixed) < panel_size
+      row.push(match rng.below(8) {
+        _ if rng.below(100) < barred_percent[judge] => :barred
+        0 if has_room => :fixed
+        1..=3 if has_room => :movable
+        else => :free
+      })
+    }
+
+    grid.push(row)
+  }
+
+  grid
+}
+
+fn loads_in(grid: Grid, judge_count: Size) -> List<Int> {
+  List.filled_by(judge_count, judge => grid.count(row => row[judge] is :movable | :fixed))
+}
+
+// Of two of these, the lesser is the more even.
+fn heaviest_first(loads: [Int]) -> List<Int> { loads.sorted().reversed() }
+
+// Tries every panel for every project. Returns none if there's no way to give each a whole one.
+fn most_even(grid: [List<Cell>], loads: [Int], panel_size: Size) -> List<Int>? {
+  row = grid.first() else return heaviest_first(loads)
+  var best: List<Int>? = none
+  for bits in 0..(1 << row.size) {
+    seats = List.filled_by(row.size, judge => (bits >> judge) & 1)
+    is_allowed = every judge in 0..row.size {
+      row[judge] != if seats[judge] == 1 { :barred } else { :fixed }
+    }
+
+    if seats.sum() != panel_size or not is_allowed { continue }
+
+    more = List.filled_by(row.size, judge => loads[judge] + seats[judge])
+    found = most_even(grid[1..], more, panel_size) else continue
+    best = if best is some(other) and other <= found { other } else { found }
+  }
+
+  best
+}
+
+test "small plans are as even as the best of all assignments, and short only if there is none" {
+  for seed in 0..3_000 {
+    (project_count, judge_count, panel_size) = (1 + seed % 5, 2 + seed % 4, 1 + seed % 3)
+    given = random_grid(u64(seed), project_count, judge_count, panel_size)
+    planned = plan(given, judge_count, panel_size)
+    best = most_even(given, List.filled(judge_count, 0), panel_size)
+    expect planned.short.is_empty() == (best is not none)
+    if best is some(loads) {
+      expect heaviest_first(loads_in(planned.grid, judge_count)) == loads
+    }
+  }
+}
+
+// Returns the judges to whom `giver` could pass work, directly or through others.
+fn could_relieve(grid: Grid, giver: Int) -> List<Int> {
+  var reached: List<Int> = [giver], done = 0
+  while done < reached.size {
+    for row in grid {
+      if row[reached[done]] is not :movable { continue }
+      for judge, cell in row {
+        if cell is :free { reached.push_unique(judge) }
+      }
+    }
+
+    done += 1
+  }
+
+  reached
+}
+
+test "in a larger plan no chain of moves would help, and planning again moves nothing" (seed: u64) {
+  (judge_count, panel_size) = (Int(2 + seed % 19), Int(1 + seed % 4))
+  planned = plan(random_grid(seed, 60, judge_count, panel_size), judge_count, panel_size)
+  loads = loads_in(planned.grid, judge_count)
+  for giver in 0..judge_count {
+    expect could_relieve(planned.grid, giver).all(judge => loads[judge] >= loads[giver] - 1)
+  }
+
+  expect plan(planned.grid, judge_count, panel_size) == planned
 }
