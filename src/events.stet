@@ -4,7 +4,8 @@ import json { Json }
 import server/http { Created, Reply, Request, Response, Staff }
 import server/verbs { Verbs }
 import ./access
-import ./state { database, Event, Name }
+import ./panels
+import ./state { database, Event, Name, PanelSize }
 
 const max_events = 1_000  // for each organizer
 
@@ -12,13 +13,19 @@ pub fn add_routes(edit router: http.Router<Text>) {
   router.write("POST /events", create)
   router.read("GET /events", list)
   router.read("GET /events/:event_id", show)
+  router.write("POST /events/:event_id/assignment", assign)
 }
 
 data NewEvent is Json { name: Name }
-data EventView is Json { id: Text, name: Text }
+data NewAssignment is Json { panel_size: PanelSize }
 data EventList is Json { events: List<EventView> }
 
-fn view(id: Str, event: Event) -> EventView { EventView { id, name: event.name } }
+data EventView { id: Text, name: Text, panel_size: Int? }
+EventView is Json { writes_null = true }
+
+fn view(id: Str, event: Event) -> EventView {
+  EventView { id, name: event.name, panel_size: event.panel_size }
+}
 
 fn create(caller: Staff<Text>, request: Request, new: NewEvent) -> Response {
   database.write(request, caller, (state, tx) => {
@@ -42,4 +49,20 @@ fn list(caller: Staff<Text>, request: Request) -> EventList {
 
 fn show(caller: Staff<Text>, request: Request, event_id: Str) -> EventView {
   database.read(request, state => view(event_id, access.own_event(state, caller, event_id)))
+}
+
+// Asking again evens out the work, as after a judge has been added.
+fn assign(caller: Staff<Text>, request: Request, event_id: Str, new: NewAssignment) -> Response {
+  database.write(request, caller, (state, _) => {
+    var event = access.own_event(state, caller, event_id)
+    if event.panel_size is some(size) and size != new.panel_size {
+      fail error.conflict("This event's panels have {size} judges.", code: "panel_size_fixed")
+    }
+
+    event.panel_size = new.panel_size
+    state.events.put(event_id, event)
+    short = panels.assign(edit state, event_id, new.panel_size)
+    if not short.is_empty() { return panels.refusal(short) }
+    http.json_of(200, view(event_id, event))
+  })
 }

@@ -41,6 +41,20 @@ pub fn Fair.add_project(self, title: Str) -> Text {
   @post("/projects", body).text_at("id")
 }
 
+pub fn Fair.assign(self, panel_size: Int) -> Reply {
+  @post("/assignment", json.object().put("panel_size", panel_size).finish())
+}
+
+// Returns the names of a project's judges, as in "Cy Di".
+pub fn Fair.panel(self, project_id: Str) -> Text {
+  texts_in(@get("/projects/{project_id}"), "panel", "judge").join(" ")
+}
+
+// Returns one field of each item in a list.
+pub fn texts_in(reply: Reply, list: Str, field: Str) -> List<Text> {
+  List.filled_by(reply.int_at("{list}.size"), at => reply.text_at("{list}.{at}.{field}"))
+}
+
 pub data TestJudge { id: Text, client: TestClient }
 
 // Adds a judge, who then swaps their invitation for a token.
@@ -52,4 +66,9 @@ pub fn Fair.add_judge(self, name: Str) -> TestJudge {
 
 pub fn TestJudge.declare_conflict(self, project_id: Str) -> Reply {
   @client.post("/me/projects/{project_id}/conflict", `{"reason":"I coached them"}`)
+}
+
+// Returns the ids of the judge's projects.
+pub fn TestJudge.assignments(self) -> List<Text> {
+  texts_in(@client.get("/me/assignments"), "assignments", "project_id")
 }

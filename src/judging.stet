@@ -10,6 +10,7 @@ import ./state { Conflict, database, PairingKey, Reason }
 pub fn add_routes(edit router: http.Router<Text>) {
   router.read("GET /me/projects", list_projects)
   router.write("POST /me/projects/:project_id/conflict", declare_conflict)
+  router.read("GET /me/assignments", list_assignments)
 }
 
 data ListedProject is Json { id: Text, title: Text, entrants: Text, has_conflict: Bool }
@@ -42,10 +43,25 @@ fn declare_conflict(
     if not state.projects.has((event_id, project_id)) { fail error.not_found() }
 
     key: PairingKey = (event_id, project_id, tx.user_id)
-    if not state.pairings.has(key) {
-      state.pairings.insert(key, :conflict(Conflict { reason: new.reason }))
+    if state.pairings.get(key) is not some(:conflict(_)) {
+      state.pairings.put(key, :conflict(Conflict { reason: new.reason }))
     }
 
     http.empty(204)
+  })
+}
+
+data Assignment { project_id: Text, title: Text, entrants: Text }
+data AssignmentList is Json { assignments: List<Assignment> }
+
+fn list_assignments(caller: SignedIn<Text>, request: Request) -> AssignmentList {
+  database.read(request, state => {
+    event_id = access.joined_judge(state, caller.id, caller.role).event_id
+    assignments = state.seats_of(caller.id).map(((project_id, _)) => {
+      project = state.projects.get((event_id, project_id)) else panic("no project is ever removed")
+      Assignment { project_id, title: project.title, entrants: project.entrants }
+    })
+
+    AssignmentList { assignments }
   })
 }

@@ -12,6 +12,8 @@ fn set_up_customer(name: Str) -> Customer {
   judge = fair.add_judge("{name}-judge")
   _ = fair.add_project("{name}-project")
   expect judge.declare_conflict(fair.add_project("{name}-coached")).status() == 204
+  _ = fair.add_judge("{name}-other")
+  expect fair.assign(1).status() == 200
   Customer { people: [fair.organizer, judge.client], refused: [(judge.client, "/events/*")] }
 }
 

@@ -14,20 +14,29 @@ pub fn add_routes(edit router: http.Router<Text>) {
 }
 
 data NewProject is Json { title: Name, entrants: Name }
+data SeatView { judge_id: Text, judge: Text }
 data ConflictView { judge_id: Text, judge: Text, reason: Text }
-data ProjectView is Json { id: Text, title: Text, entrants: Text, conflicts: List<ConflictView> }
+
+data ProjectView is Json {
+  id: Text,
+  title: Text,
+  entrants: Text,
+  panel: List<SeatView>,
+  conflicts: List<ConflictView>,
+}
 
 fn view(state: State, event_id: Str, id: Str, project: Project) -> ProjectView {
-  var conflicts = List<ConflictView>()
+  var panel = List<SeatView>(), conflicts = List<ConflictView>()
   for (judge_id, pairing) in state.pairings_of(event_id, id) {
     judge = state.judge(judge_id).name
     match pairing {
+      :assigned => panel.push(SeatView { judge_id, judge })
       :conflict(conflict) =>
         conflicts.push(ConflictView { judge_id, judge, reason: conflict.reason })
     }
   }
 
-  ProjectView { id, title: project.title, entrants: project.entrants, conflicts }
+  ProjectView { id, title: project.title, entrants: project.entrants, panel, conflicts }
 }
 
 fn add(caller: Staff<Text>, request: Request, event_id: Str, new: NewProject) -> Response {

@@ -7,7 +7,11 @@ import server/store
 pub type Name = Text
   where not unicode.trim(it).is_empty() and it.char_count() <= 200, "must have 1 to 200 characters"
 
-pub data Event { organizer: Text, name: Name }
+pub type PanelSize = Int where 1 <= it <= 10
+
+// An event has no `panel_size` until its panels have been assigned.
+pub data Event { organizer: Text, name: Name, panel_size: PanelSize? = none }
+
 pub data EventIndexes { organizer: store.Index<Text> }
 
 pub EventIndexes is store.Indexes<Text, Event> {
@@ -42,16 +46,28 @@ pub data Project { title: Name, entrants: Name }
 pub type Reason = Text where it.char_count() <= 200, "can have 200 characters"
 pub data Conflict { reason: Reason }
 
-// How a judge stands to a project. Most judges have no Pairing with most projects.
-pub type Pairing = conflict(Conflict)
+// How a judge stands to a project. The two have at most one Pairing, so a judge can't have both a
+// conflict and a seat on the panel, or two seats.
+pub type Pairing = assigned | conflict(Conflict)
 
 pub type PairingKey = (Text, Text, Text)  // the ids of the event, the project and the judge
+
+// These have the seats on panels, and leave out conflicts.
+pub data SeatIndexes { judge: store.Index<Text> }
+
+pub SeatIndexes is store.Indexes<PairingKey, Pairing> {
+  fn add_keys(edit self, key: PairingKey, pairing: Pairing) {
+    if pairing is :conflict(_) { return }
+    (_, _, judge_id) = key
+    @judge.add(judge_id)
+  }
+}
 
 pub type State {
   pub events: store.Table<Text, Event, store.InMemory, EventIndexes> = store.Table(),
   pub judges: store.Table<Text, Judge, store.InMemory, JudgeIndexes> = store.Table(),
   pub projects: store.Table<(Text, Text), Project> = store.Table(),  // by event and id
-  pub pairings: store.Table<PairingKey, Pairing> = store.Table(),
+  pub pairings: store.Table<PairingKey, Pairing, store.InMemory, SeatIndexes> = store.Table(),
 }
 
 pub State is store.Tables
@@ -76,6 +92,12 @@ pub fn State.projects_of(self, event_id: Str) -> List<(Text, Project)> {
 pub fn State.pairings_of(self, event_id: Str, project_id: Str) -> List<(Text, Pairing)> {
   rows = @pairings.all().under((event_id, project_id))
   rows.to_list().map((((_, _, judge_id), pairing)) => (judge_id, pairing))
+}
+
+// Returns the seats that a judge has on panels, each with its project's id.
+pub fn State.seats_of(self, judge_id: Str) -> List<(Text, Pairing)> {
+  rows = @pairings.all_with_key(it => it.judge, judge_id)
+  rows.to_list().map((((_, project_id, _), pairing)) => (project_id, pairing))
 }
 
 pub fn State.judge(self, id: Str) -> Judge {

@@ -1,0 +1,64 @@
+// Gives the planner an event's stored rows, and saves the panels that it chooses.
+import json { Json }
+import server/http { Response }
+import ./planner { Cell, Grid }
+import ./state { PairingKey, PanelSize, State }
+
+// A project that too few judges may judge.
+pub data Shortfall { project_id: Text, title: Text, eligible_judges: Int, missing_judges: Int }
+
+data Refusal is Json { error: Text, message: Text, short_projects: List<Shortfall> }
+
+// A change that returns this saves nothing.
+pub fn refusal(short_projects: [Shortfall]) -> Response {
+  message = "Too few judges are free of conflicts with these projects."
+  http.json(409, json.encode(Refusal { error: "not_enough_judges", message, short_projects }))
+}
+
+// Fills every panel of an event as far as it can, and evens out the workloads. Returns the projects
+// that are still short.
+pub fn assign(edit state: State, event_id: Str, panel_size: PanelSize) -> List<Shortfall> {
+  projects = state.projects_of(event_id)
+  judge_ids = state.judges_of(event_id).map(((id, _)) => id)
+  columns = Map.of_pairs(List.filled_by(judge_ids.size, column => (copy judge_ids[column], column)))
+
+  var given: Grid = []
+  for (project_id, _) in projects {
+    var row = List.filled(judge_ids.size, Cell.free)
+    for stored in state.pairings.all().under((event_id, project_id)) {
+      column = columns.get(stored.key().2) else panic("a pairing's judge is in its event")
+      row[column] = match stored.value() {
+        :assigned => :movable
+        :conflict(_) => :barred
+      }
+    }
+
+    given.push(row)
+  }
+
+  plan = planner.plan(given, judge_ids.size, panel_size)
+  for at, (project_id, _) in projects {
+    for column, judge_id in judge_ids {
+      is_seated = plan.grid[at][column].is_seated()
+      if is_seated == given[at][column].is_seated() { continue }
+      set_seat(edit state, (event_id, project_id, judge_id), is_seated)
+    }
+  }
+
+  plan.short.map(at => {
+    (project_id, project) = projects[at]
+    eligible_judges = given[at].count(cell => cell is not :barred)
+    Shortfall {
+      project_id,
+      title: project.title,
+      eligible_judges,
+      missing_judges: panel_size - eligible_judges,
+    }
+  })
+}
+
+fn set_seat(edit state: State, key: PairingKey, is_seated: Bool) {
+  if is_seated { return state.pairings.insert(key, :assigned) }
+  if state.pairings.get(key) is not some(:assigned) { panic("only an unscored seat is movable") }
+  state.pairings.remove(key)
+}

@@ -1,0 +1,56 @@
+import server/scenarios
+import ./fair { Fair, with_server }
+
+with scenarios
+
+test "every project gets a whole panel without conflicts, and the work is shared evenly" {
+  with_server(() => {
+    fair = Fair("ann")
+    projects = ["A", "B", "C"].map(title => fair.add_project(title))
+    judges = ["Cy", "Di", "Ed"].map(name => fair.add_judge(name))
+    _ = judges[0].declare_conflict(projects[0])
+    _ = judges[2].declare_conflict(projects[2])
+
+    expect fair.assign(2).int_at("panel_size") == 2
+    expect projects.map(id => fair.panel(id)) == ["Di Ed", "Cy Ed", "Cy Di"]
+    expect judges[0].assignments() == [projects[1], projects[2]]
+  })
+}
+
+test "a refusal names each project that falls short, and saves nothing" {
+  with_server(() => {
+    fair = Fair("ann")
+    projects = ["A", "B", "C"].map(title => fair.add_project(title))
+    (cy, di) = (fair.add_judge("Cy"), fair.add_judge("Di"))
+    _ = cy.declare_conflict(projects[0])
+    for judge in [cy, di] { _ = judge.declare_conflict(projects[2]) }
+
+    refused = fair.assign(2)
+    expect refused.status() == 409 and refused.text_at("error") == "not_enough_judges"
+    expect refused.int_at("short_projects.size") == 2
+    expect refused.text_at("short_projects.0.project_id") == projects[0]
+    expect refused.int_at("short_projects.0.eligible_judges") == 1
+    expect refused.text_at("short_projects.1.title") == "C"
+    expect refused.int_at("short_projects.1.missing_judges") == 2
+    expect fair.get("").json_at("panel_size") == "null" and fair.panel(projects[1]) == ""
+
+    _ = fair.add_judge("Ed")
+    expect fair.assign(1).status() == 200
+  })
+}
+
+test "a late judge gets a share when the event is assigned again, at the same size" {
+  with_server(() => {
+    fair = Fair("ann")
+    for title in ["A", "B"] { _ = fair.add_project(title) }
+    cy = fair.add_judge("Cy")
+    expect fair.assign(0).status() == 400 and fair.assign(11).status() == 400
+    expect fair.assign(1).status() == 200
+
+    di = fair.add_judge("Di")
+    expect di.assignments().is_empty()
+    expect fair.assign(2).text_at("error") == "panel_size_fixed"
+    expect fair.assign(1).status() == 200
+    expect cy.assignments().size == 1 and di.assignments().size == 1
+  })
+}
