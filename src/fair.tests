@@ -72,3 +72,18 @@ pub fn TestJudge.declare_conflict(self, project_id: Str) -> Reply {
 pub fn TestJudge.assignments(self) -> List<Text> {
   texts_in(@client.get("/me/assignments"), "assignments", "project_id")
 }
+
+pub fn TestJudge.score(self, project_id: Str, score: Int) -> Reply {
+  @client.post("/me/assignments/{project_id}/score", json.object().put("score", score).finish())
+}
+
+// An assigned event with projects P0, P1 and so on, and judges J0, J1 and so on.
+pub data Assigned { fair: Fair, projects: List<Text>, judges: List<TestJudge> }
+
+pub fn Assigned.new(project_count: Size, judge_count: Size, panel_size: Int) -> Assigned {
+  fair = Fair("ann")
+  projects = List.filled_by(project_count, at => fair.add_project("P{at}"))
+  judges = List.filled_by(judge_count, at => fair.add_judge("J{at}"))
+  expect fair.assign(panel_size).status() == 200
+  Assigned { fair, projects, judges }
+}

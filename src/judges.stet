@@ -63,6 +63,10 @@ fn invite_again(caller: Staff<Text>, request: Request, event_id: Str, judge_id: 
   invitation = auth.new_token()
   response = database.write(request, caller, (state, _) => {
     var judge = access.own_judge(state, caller, event_id, judge_id)
+    if state.scored_count(judge_id) > 0 {
+      fail error.conflict("Only this judge can replace their token now.", code: "has_scored")
+    }
+
     judge.status = :invited
     judge.token_hash = codec.hex(invitation.hash)
     state.judges.put(judge_id, judge)

@@ -5,12 +5,13 @@ import json { Json }
 import server/http { Request, Response, SignedIn }
 import server/verbs { Verbs }
 import ./access
-import ./state { Conflict, database, PairingKey, Reason }
+import ./state { Conflict, database, PairingKey, Reason, Score }
 
 pub fn add_routes(edit router: http.Router<Text>) {
   router.read("GET /me/projects", list_projects)
   router.write("POST /me/projects/:project_id/conflict", declare_conflict)
   router.read("GET /me/assignments", list_assignments)
+  router.write("POST /me/assignments/:project_id/score", submit_score)
 }
 
 data ListedProject is Json { id: Text, title: Text, entrants: Text, has_conflict: Bool }
@@ -43,25 +44,51 @@ fn declare_conflict(
     if not state.projects.has((event_id, project_id)) { fail error.not_found() }
 
     key: PairingKey = (event_id, project_id, tx.user_id)
-    if state.pairings.get(key) is not some(:conflict(_)) {
-      state.pairings.put(key, :conflict(Conflict { reason: new.reason }))
-    }
+    pairing = state.pairings.get(key)
+    if pairing is some(:conflict(_)) { return http.empty(204) }
+
+    set_aside = pairing?.submitted_score()
+    state.pairings.put(key, :conflict(Conflict { reason: new.reason, set_aside }))
 
     http.empty(204)
   })
 }
 
-data Assignment { project_id: Text, title: Text, entrants: Text }
+data Assignment { project_id: Text, title: Text, entrants: Text, score: Int? }
+Assignment is Json { writes_null = true }
+
 data AssignmentList is Json { assignments: List<Assignment> }
 
 fn list_assignments(caller: SignedIn<Text>, request: Request) -> AssignmentList {
   database.read(request, state => {
     event_id = access.joined_judge(state, caller.id, caller.role).event_id
-    assignments = state.seats_of(caller.id).map(((project_id, _)) => {
+    assignments = state.seats_of(caller.id).map(((project_id, pairing)) => {
       project = state.projects.get((event_id, project_id)) else panic("no project is ever removed")
-      Assignment { project_id, title: project.title, entrants: project.entrants }
+      score = pairing.submitted_score()
+      Assignment { project_id, title: project.title, entrants: project.entrants, score }
     })
 
     AssignmentList { assignments }
+  })
+}
+
+data Scored is Json { score: Score }
+
+fn submit_score(
+  caller: SignedIn<Text>,
+  request: Request,
+  project_id: Str,
+  new: Scored,
+) -> Response {
+  database.write(request, caller, (state, tx) => {
+    event_id = access.joined_judge(state, tx.user_id, tx.role).event_id
+    key: PairingKey = (event_id, project_id, tx.user_id)
+    match state.pairings.get(key) {
+      some(:assigned) => state.pairings.put(key, :scored(new.score))
+      some(:scored(_)) => fail error.conflict("A submitted score is final.", code: "score_locked")
+      some(:conflict(_)) | none => fail error.not_found()
+    }
+
+    http.json_of(201, new)
   })
 }

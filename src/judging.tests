@@ -1,5 +1,6 @@
+import tasks
 import server/scenarios
-import ./fair { Fair, with_server }
+import ./fair { Assigned, Fair, with_server }
 
 with scenarios
 
@@ -23,5 +24,78 @@ test "a judge can't declare a conflict in another event" {
   with_server(() => {
     volcano = Fair("ann").add_project("Volcano")
     expect Fair("ann").add_judge("Cy").declare_conflict(volcano).status() == 404
+  })
+}
+
+test "a judge sees and scores only their own assignments" {
+  with_server(() => {
+    Assigned { fair, projects, judges } = Assigned(2, 2, 1)
+    expect judges[0].assignments() == [projects[0]]
+    expect judges[0].score(projects[1], 50).status() == 404
+    expect fair.organizer.post("/me/assignments/{projects[0]}/score", `{"score":1}`).status() == 403
+    expect judges[0].client.get("/me/assignments").json_at("assignments.0.score") == "null"
+  })
+}
+
+test "a score is a whole number from 0 to 100" {
+  with_server(() => {
+    Assigned { projects, judges, .. } = Assigned(2, 1, 1)
+    path = "/me/assignments/{projects[0]}/score"
+    for body in [`{"score":-1}`, `{"score":101}`, `{"score":7.5}`, `{"score":null}`, `{}`] {
+      expect judges[0].client.post(path, body).status() == 400
+    }
+
+    expect judges[0].score(projects[0], 0).status() == 201
+    expect judges[0].score(projects[1], 100).status() == 201
+  })
+}
+
+test "a submitted score is locked, and its judge can't be moved or taken over" {
+  with_server(() => {
+    Assigned { fair, projects, judges } = Assigned(2, 1, 1)
+    for id in projects { expect judges[0].score(id, 70).status() == 201 }
+    expect judges[0].score(projects[0], 90).text_at("error") == "score_locked"
+    expect fair.post("/judges/{judges[0].id}/invitation", "").text_at("error") == "has_scored"
+
+    _ = fair.add_judge("Late")
+    expect fair.assign(1).status() == 200
+    expect projects.all(id => fair.get("/projects/{id}").int_at("panel.0.score") == 70)
+  })
+}
+
+test "when two scores for one seat arrive at once, the one that's accepted is kept" {
+  with_server(() => {
+    Assigned { fair, projects, judges } = Assigned(1, 1, 1)
+    statuses = simulate(
+      only: [],
+      () => tasks.map_index(2, score => judges[0].score(projects[0], score).status()),
+    )
+    expect statuses.sorted() == [201, 409]
+    expect statuses[fair.get("/projects/{projects[0]}").int_at("panel.0.score")] == 201
+  })
+}
+
+test "whatever crashes, an acknowledged score is kept" {
+  with_server(() => {
+    Assigned { fair, projects, judges } = Assigned(1, 3, 3)
+    replies = simulate(() => tasks.map_index(3, at => judges[at].score(projects[0], 60 + at)))
+    for at, reply in replies {
+      // A judge who got no answer tries again.
+      if reply.end is not :status(201) { _ = judges[at].score(projects[0], 60 + at) }
+      expect fair.get("/projects/{projects[0]}").int_at("panel.{at}.score") == 60 + at
+    }
+  })
+}
+
+test "a conflict after scoring keeps the score on record, but takes the judge off the panel" {
+  with_server(() => {
+    Assigned { fair, projects, judges } = Assigned(1, 1, 1)
+    _ = judges[0].score(projects[0], 95)
+    for _ in 0..2 {
+      expect judges[0].declare_conflict(projects[0]).status() == 204
+    }
+
+    expect fair.get("/projects/{projects[0]}").int_at("conflicts.0.set_aside_score") == 95
+    expect fair.panel(projects[0]) == "" and judges[0].score(projects[0], 10).status() == 404
   })
 }

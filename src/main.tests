@@ -13,7 +13,9 @@ fn set_up_customer(name: Str) -> Customer {
   _ = fair.add_project("{name}-project")
   expect judge.declare_conflict(fair.add_project("{name}-coached")).status() == 204
   _ = fair.add_judge("{name}-other")
+  _ = fair.add_project("{name}-spare")
   expect fair.assign(1).status() == 200
+  expect judge.score(judge.assignments()[0], 50).status() == 201
   Customer { people: [fair.organizer, judge.client], refused: [(judge.client, "/events/*")] }
 }
 

@@ -29,6 +29,7 @@ pub fn assign(edit state: State, event_id: Str, panel_size: PanelSize) -> List<S
       column = columns.get(stored.key().2) else panic("a pairing's judge is in its event")
       row[column] = match stored.value() {
         :assigned => :movable
+        :scored(_) => :fixed
         :conflict(_) => :barred
       }
     }

@@ -14,8 +14,12 @@ pub fn add_routes(edit router: http.Router<Text>) {
 }
 
 data NewProject is Json { title: Name, entrants: Name }
-data SeatView { judge_id: Text, judge: Text }
-data ConflictView { judge_id: Text, judge: Text, reason: Text }
+
+data SeatView { judge_id: Text, judge: Text, score: Int? }
+SeatView is Json { writes_null = true }
+
+data ConflictView { judge_id: Text, judge: Text, reason: Text, set_aside_score: Int? }
+ConflictView is Json { writes_null = true }
 
 data ProjectView is Json {
   id: Text,
@@ -29,10 +33,15 @@ fn view(state: State, event_id: Str, id: Str, project: Project) -> ProjectView {
   var panel = List<SeatView>(), conflicts = List<ConflictView>()
   for (judge_id, pairing) in state.pairings_of(event_id, id) {
     judge = state.judge(judge_id).name
+    score = pairing.submitted_score()
     match pairing {
-      :assigned => panel.push(SeatView { judge_id, judge })
-      :conflict(conflict) =>
-        conflicts.push(ConflictView { judge_id, judge, reason: conflict.reason })
+      :assigned | :scored(_) => panel.push(SeatView { judge_id, judge, score })
+      :conflict(conflict) => conflicts.push(ConflictView {
+        judge_id,
+        judge,
+        reason: conflict.reason,
+        set_aside_score: score,
+      })
     }
   }
 

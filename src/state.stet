@@ -44,22 +44,36 @@ pub JudgeIndexes is store.Indexes<Text, Judge> {
 pub data Project { title: Name, entrants: Name }
 
 pub type Reason = Text where it.char_count() <= 200, "can have 200 characters"
-pub data Conflict { reason: Reason }
+pub type Score = Int where 0 <= it <= 100
+
+// If the judge had already scored the project, that score is kept as `set_aside`, and doesn't
+// count.
+pub data Conflict { reason: Reason, set_aside: Score? = none }
 
 // How a judge stands to a project. The two have at most one Pairing, so a judge can't have both a
 // conflict and a seat on the panel, or two seats.
-pub type Pairing = assigned | conflict(Conflict)
+pub type Pairing = assigned | scored(Score) | conflict(Conflict)
+
+// Returns the score that the judge submitted, whether or not it still counts.
+pub fn Pairing.submitted_score(self) -> Score? {
+  match self {
+    :assigned => none
+    :scored(score) => score
+    :conflict(conflict) => conflict.set_aside
+  }
+}
 
 pub type PairingKey = (Text, Text, Text)  // the ids of the event, the project and the judge
 
 // These have the seats on panels, and leave out conflicts.
-pub data SeatIndexes { judge: store.Index<Text> }
+pub data SeatIndexes { judge: store.Index<Text>, scorer: store.Index<Text> }
 
 pub SeatIndexes is store.Indexes<PairingKey, Pairing> {
   fn add_keys(edit self, key: PairingKey, pairing: Pairing) {
     if pairing is :conflict(_) { return }
     (_, _, judge_id) = key
     @judge.add(judge_id)
+    if pairing is :scored(_) { @scorer.add(judge_id) }
   }
 }
 
@@ -100,6 +114,10 @@ pub fn State.seats_of(self, judge_id: Str) -> List<(Text, Pairing)> {
   rows.to_list().map((((_, project_id, _), pairing)) => (project_id, pairing))
 }
 
+pub fn State.scored_count(self, judge_id: Str) -> Int {
+  @pairings.count_by(it => it.scorer, judge_id)
+}
+
 pub fn State.judge(self, id: Str) -> Judge {
   @judges.get(id) else panic("a stored id names a judge, since none is ever removed")
 }
@@ -126,6 +144,46 @@ pub State is saved_state.Stored {
     kept_conflicts_stay =
       tx.keeps_rule("a declared conflict is never changed or removed", conflicts_stay)
     proved require kept_conflicts_stay
+
+    scores_stay = pairings.all_changes(before.pairings, (_, old_pairing, new_pairing) => {
+      some(:scored(score)) = old_pairing else return true
+      match new_pairing {
+        some(:scored(kept)) => kept == score
+        some(:conflict(conflict)) => conflict.set_aside == score
+        else => false
+      }
+    })
+
+    kept_scores_stay = tx.keeps_rule("a submitted score is never changed or removed", scores_stay)
+    proved require kept_scores_stay
+
+    only_own_word = pairings.all_changes(before.pairings, ((_, _, judge_id), _, new_pairing) => {
+      new_pairing is none | some(:assigned)
+        or (judge_id == tx.user_id and before.judges.get(judge_id)?.status == :joined)
+    })
+
+    kept_only_own_word =
+      tx.keeps_rule("only a judge can give their score or declare their conflict", only_own_word)
+    proved require kept_only_own_word
+
+    only_assigned = pairings.all_changes(before.pairings, (_, old_pairing, new_pairing) => {
+      new_pairing is not some(:scored(_)) or old_pairing is some(:assigned)
+    })
+
+    kept_only_assigned =
+      tx.keeps_rule("a judge can only score what they were assigned", only_assigned)
+    proved require kept_only_assigned
+
+    // Otherwise an organizer could invite themselves, and set the scores aside.
+    no_takeover = judges.all_changes(before.judges, (id, old_judge, new_judge) => {
+      id == tx.user_id
+        or before.scored_count(id) == 0
+        or new_judge?.token_hash == old_judge?.token_hash
+    })
+
+    kept_no_takeover =
+      tx.keeps_rule("once a judge has scored, only they can replace their token", no_takeover)
+    proved require kept_no_takeover
 
     only_own_events = events.all_old_rows(before.events, event => event.organizer == tx.user_id)
       and events.all_new_values(before.events, event => event.organizer, id => id == tx.user_id)
