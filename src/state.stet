@@ -177,6 +177,7 @@ pub State is saved_state.Stored {
     // Otherwise an organizer could invite themselves, and set the scores aside.
     no_takeover = judges.all_changes(before.judges, (id, old_judge, new_judge) => {
       id == tx.user_id
+        or old_judge is none
         or before.scored_count(id) == 0
         or new_judge?.token_hash == old_judge?.token_hash
     })
