@@ -61,7 +61,7 @@ fn assign(caller: Staff<Text>, request: Request, event_id: Str, new: NewAssignme
 
     event.panel_size = new.panel_size
     state.events.put(event_id, event)
-    short = panels.assign(edit state, event_id, new.panel_size)
+    short = panels.assign(edit state, event_id)
     if not short.is_empty() { return panels.refusal(short) }
     http.json_of(200, view(event_id, event))
   })

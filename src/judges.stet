@@ -9,6 +9,7 @@ import server/auth
 import server/http { Created, Reply, Request, Response, SignedIn, Staff }
 import server/verbs { Verbs }
 import ./access
+import ./panels
 import ./state { database, Judge, JudgeStatus, Name }
 
 const max_judges = 300  // in each event
@@ -45,6 +46,7 @@ fn add(caller: Staff<Text>, request: Request, event_id: Str, new: NewJudge) -> R
     }
 
     state.judges.insert(id, judge)
+    _ = panels.fill_empty_seats(edit state, event_id)
     Created(view(id, judge)).respond()
   })
 

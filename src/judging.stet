@@ -5,6 +5,7 @@ import json { Json }
 import server/http { Request, Response, SignedIn }
 import server/verbs { Verbs }
 import ./access
+import ./panels
 import ./state { Conflict, database, PairingKey, Reason, Score }
 
 pub fn add_routes(edit router: http.Router<Text>) {
@@ -32,7 +33,8 @@ fn list_projects(caller: SignedIn<Text>, request: Request) -> ProjectList {
 
 data NewConflict is Json { reason: Reason = "" }
 
-// Declaring a conflict again changes nothing.
+// A conflict is recorded even if nobody can take the judge's seat. Declaring it again changes
+// nothing.
 fn declare_conflict(
   caller: SignedIn<Text>,
   request: Request,
@@ -49,6 +51,7 @@ fn declare_conflict(
 
     set_aside = pairing?.submitted_score()
     state.pairings.put(key, :conflict(Conflict { reason: new.reason, set_aside }))
+    if pairing is not none { _ = panels.fill_empty_seats(edit state, event_id) }
 
     http.empty(204)
   })

@@ -2,7 +2,7 @@
 import json { Json }
 import server/http { Response }
 import ./planner { Cell, Grid }
-import ./state { PairingKey, PanelSize, State }
+import ./state { PairingKey, State }
 
 // A project that too few judges may judge.
 pub data Shortfall { project_id: Text, title: Text, eligible_judges: Int, missing_judges: Int }
@@ -15,9 +15,20 @@ pub fn refusal(short_projects: [Shortfall]) -> Response {
   http.json(409, json.encode(Refusal { error: "not_enough_judges", message, short_projects }))
 }
 
-// Fills every panel of an event as far as it can, and evens out the workloads. Returns the projects
-// that are still short.
-pub fn assign(edit state: State, event_id: Str, panel_size: PanelSize) -> List<Shortfall> {
+// Fills every panel of an event as far as it can, and evens out the workloads by moving any seat
+// that hasn't been scored. Returns the projects that are still short.
+pub fn assign(edit state: State, event_id: Str) -> List<Shortfall> {
+  replan(edit state, event_id, unscored: :movable)
+}
+
+// The same, but it takes nobody off a panel, since they may be halfway through judging it.
+pub fn fill_empty_seats(edit state: State, event_id: Str) -> List<Shortfall> {
+  replan(edit state, event_id, unscored: :fixed)
+}
+
+// Does nothing until the event has a panel size.
+fn replan(edit state: State, event_id: Str, unscored: Cell) -> List<Shortfall> {
+  panel_size = state.event(event_id).panel_size else return []
   projects = state.projects_of(event_id)
   judge_ids = state.judges_of(event_id).map(((id, _)) => id)
   columns = Map.of_pairs(List.filled_by(judge_ids.size, column => (copy judge_ids[column], column)))
@@ -28,7 +39,7 @@ pub fn assign(edit state: State, event_id: Str, panel_size: PanelSize) -> List<S
     for stored in state.pairings.all().under((event_id, project_id)) {
       column = columns.get(stored.key().2) else panic("a pairing's judge is in its event")
       row[column] = match stored.value() {
-        :assigned => :movable
+        :assigned => unscored
         :scored(_) => :fixed
         :conflict(_) => :barred
       }

@@ -1,5 +1,6 @@
+import tasks
 import server/scenarios
-import ./fair { Fair, with_server }
+import ./fair { Assigned, Fair, with_server }
 
 with scenarios
 
@@ -52,5 +53,51 @@ test "a late judge gets a share when the event is assigned again, at the same si
     expect fair.assign(2).text_at("error") == "panel_size_fixed"
     expect fair.assign(1).status() == 200
     expect cy.assignments().size == 1 and di.assignments().size == 1
+  })
+}
+
+test "a late conflict passes the seat to the least busy judge, and moves nobody else" {
+  with_server(() => {
+    Assigned { fair, projects, judges } = Assigned(2, 5, 2)
+    expect projects.map(id => fair.panel(id)) == ["J0 J1", "J2 J3"]
+    _ = judges[0].score(projects[0], 95)
+    expect judges[0].declare_conflict(projects[0]).status() == 204
+    expect projects.map(id => fair.panel(id)) == ["J1 J4", "J2 J3"]
+  })
+}
+
+test "a seat that nobody may take stays empty until a judge is added" {
+  with_server(() => {
+    Assigned { fair, projects, judges } = Assigned(1, 2, 2)
+    expect judges[0].declare_conflict(projects[0]).status() == 204
+    expect fair.panel(projects[0]) == "J1"
+    expect fair.assign(2).text_at("short_projects.0.project_id") == projects[0]
+
+    // That doesn't hold up a project that can have a whole panel.
+    expect fair.panel(fair.add_project("Other")) == "J0 J1"
+
+    _ = fair.add_judge("Late")
+    expect fair.panel(projects[0]) == "J1 Late"
+  })
+}
+
+test "a late project gets its panel at once" {
+  with_server(() => {
+    fair = Assigned(1, 4, 2).fair
+    expect fair.panel(fair.add_project("Late")) == "J2 J3"
+  })
+}
+
+test "conflicts that race with the assignment never leave their judges on the panel" {
+  with_server(() => {
+    fair = Fair("ann")
+    project = fair.add_project("A")
+    judges = ["Cy", "Di", "Ed", "Flo"].map(name => fair.add_judge(name))
+    replies = simulate(only: [], () => tasks.map_index(3, at => {
+      if at == 2 { fair.assign(2) } else { judges[at].declare_conflict(project) }
+    }))
+
+    expect replies.map(reply => reply.status()) == [204, 204, 200]
+    expect fair.panel(project) == "Ed Flo"
   })
 }

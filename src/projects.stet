@@ -4,6 +4,7 @@ import json { Json }
 import server/http { Created, Reply, Request, Response, Staff }
 import server/verbs { Verbs }
 import ./access
+import ./panels
 import ./state { database, Name, Project, State }
 
 const max_projects = 1_000  // in each event
@@ -58,6 +59,8 @@ fn add(caller: Staff<Text>, request: Request, event_id: Str, new: NewProject) ->
     id = tx.new_id()
     project = Project { title: new.title, entrants: new.entrants }
     state.projects.insert((event_id, id), project)
+    short = panels.fill_empty_seats(edit state, event_id).filter(each => each.project_id == id)
+    if not short.is_empty() { return panels.refusal(short) }
     Created(view(state, event_id, id, project)).respond()
   })
 }

@@ -66,12 +66,17 @@ pub fn Pairing.submitted_score(self) -> Score? {
 pub type PairingKey = (Text, Text, Text)  // the ids of the event, the project and the judge
 
 // These have the seats on panels, and leave out conflicts.
-pub data SeatIndexes { judge: store.Index<Text>, scorer: store.Index<Text> }
+pub data SeatIndexes {
+  project: store.Index<Text>,
+  judge: store.Index<Text>,
+  scorer: store.Index<Text>,
+}
 
 pub SeatIndexes is store.Indexes<PairingKey, Pairing> {
   fn add_keys(edit self, key: PairingKey, pairing: Pairing) {
     if pairing is :conflict(_) { return }
-    (_, _, judge_id) = key
+    (_, project_id, judge_id) = key
+    @project.add(project_id)
     @judge.add(judge_id)
     if pairing is :scored(_) { @scorer.add(judge_id) }
   }
@@ -126,6 +131,18 @@ pub fn State.judge(self, id: Str) -> Judge {
 pub fn State.token_holder(self, token_hash: Str) -> Text? {
   (id, _) = try @judges.find(it => it.token_hash, token_hash)
   id
+}
+
+// Whether a project has a whole panel, or else no judge is left who could join it.
+fn State.has_fullest_panel(self, event_id: Str, project_id: Str) -> Bool {
+  seats = @pairings.count_by(it => it.project, project_id)
+  size = @event(event_id).panel_size else return seats == 0
+  if seats >= size { return seats == size }
+  @pairings.count_under((event_id, project_id)) == @judges.count_by(it => it.event, event_id)
+}
+
+fn State.has_fullest_panels(self, event_id: Str) -> Bool {
+  @projects.all().under(event_id).keys().all(((_, id)) => @has_fullest_panel(event_id, id))
 }
 
 pub State is saved_state.Stored {
@@ -185,6 +202,25 @@ pub State is saved_state.Stored {
     kept_no_takeover =
       tx.keeps_rule("once a judge has scored, only they can replace their token", no_takeover)
     proved require kept_no_takeover
+
+    panels_are_full = pairings.all_changes(
+      before.pairings,
+      ((event_id, id, _), _, _) => after.has_fullest_panel(event_id, id),
+    )
+      and projects.all_changes(
+        before.projects,
+        ((event_id, id), _, _) => after.has_fullest_panel(event_id, id),
+      )
+      and judges.all_new_values(
+        before.judges,
+        judge => judge.event_id,
+        id => after.has_fullest_panels(id),
+      )
+      and events.all_changes(before.events, (id, _, _) => after.has_fullest_panels(id))
+    tx.guard_rule(
+      "every panel has the event's size, unless no judge is left for it",
+      panels_are_full,
+    )
 
     only_own_events = events.all_old_rows(before.events, event => event.organizer == tx.user_id)
       and events.all_new_values(before.events, event => event.organizer, id => id == tx.user_id)
