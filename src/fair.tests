@@ -64,6 +64,8 @@ pub fn Fair.add_judge(self, name: Str) -> TestJudge {
   TestJudge { id: joined.text_at("id"), client: with_token(name, joined.text_at("token")) }
 }
 
+pub fn Fair.drop_out(self, judge: TestJudge) -> Reply { @post("/judges/{judge.id}/dropout", "") }
+
 pub fn TestJudge.declare_conflict(self, project_id: Str) -> Reply {
   @client.post("/me/projects/{project_id}/conflict", `{"reason":"I coached them"}`)
 }

@@ -18,6 +18,7 @@ pub fn add_routes(edit router: http.Router<Text>) {
   router.write("POST /events/:event_id/judges", add)
   router.read("GET /events/:event_id/judges", list)
   router.write("POST /events/:event_id/judges/:judge_id/invitation", invite_again)
+  router.write("POST /events/:event_id/judges/:judge_id/dropout", drop_out)
   router.write("POST /me/token", renew_token)
   router.read("GET /me", show_me)
 }
@@ -65,6 +66,10 @@ fn invite_again(caller: Staff<Text>, request: Request, event_id: Str, judge_id: 
   invitation = auth.new_token()
   response = database.write(request, caller, (state, _) => {
     var judge = access.own_judge(state, caller, event_id, judge_id)
+    if judge.status is :dropped_out {
+      fail error.conflict("This judge has dropped out.", code: "dropped_out")
+    }
+
     if state.scored_count(judge_id) > 0 {
       fail error.conflict("Only this judge can replace their token now.", code: "has_scored")
     }
@@ -76,6 +81,18 @@ fn invite_again(caller: Staff<Text>, request: Request, event_id: Str, judge_id: 
   })
 
   response.with_token("invitation", invitation)
+}
+
+// The judge's scores stand, and their other seats go to other judges.
+fn drop_out(caller: Staff<Text>, request: Request, event_id: Str, judge_id: Str) -> Response {
+  database.write(request, caller, (state, _) => {
+    var judge = access.own_judge(state, caller, event_id, judge_id)
+    judge.status = :dropped_out
+    state.judges.put(judge_id, judge)
+    short = panels.replace_dropout(edit state, event_id, judge_id)
+    if not short.is_empty() { return panels.refusal(short) }
+    http.json_of(200, view(judge_id, judge))
+  })
 }
 
 // Swaps the caller's invitation or token for a new token.

@@ -1,6 +1,6 @@
 import tasks
 import server/scenarios
-import ./fair { Fair, named, with_server, with_token }
+import ./fair { Assigned, Fair, named, with_server, with_token }
 
 with scenarios
 
@@ -50,5 +50,63 @@ test "judges and organizers can't use each other's routes" {
     fair = Fair("ann")
     expect fair.add_judge("Cy").client.get("{fair.path}/judges").status() == 403
     expect fair.organizer.post("/me/token", "").status() == 403
+  })
+}
+
+test "a dropout's scores stand, their other seats are filled, and their token ends" {
+  with_server(() => {
+    Assigned { fair, projects, judges } = Assigned(4, 2, 1)
+    _ = fair.add_judge("Spare")
+    _ = judges[0].score(projects[0], 80)
+    for _ in 0..2 {
+      expect fair.drop_out(judges[0]).text_at("status") == "dropped_out"
+    }
+
+    expect projects.map(id => fair.panel(id)) == ["J0", "J1", "Spare", "J1"]
+    expect fair.get("/projects/{projects[0]}").int_at("panel.0.score") == 80
+    expect judges[0].client.get("/me").status() == 401
+    expect fair.post("/judges/{judges[0].id}/invitation", "").text_at("error") == "dropped_out"
+    expect fair.assign(1).status() == 200 and fair.panel(projects[0]) == "J0"
+  })
+}
+
+test "a dropout is refused until someone can take their seats" {
+  with_server(() => {
+    Assigned { fair, projects, judges } = Assigned(2, 2, 2)
+    _ = judges[0].score(projects[0], 80)
+    refused = fair.drop_out(judges[0])
+    expect refused.status() == 409 and refused.int_at("short_projects.size") == 1
+    expect refused.text_at("short_projects.0.project_id") == projects[1]
+    expect judges[0].assignments() == projects
+
+    _ = fair.add_judge("Spare")
+    expect fair.drop_out(judges[0]).status() == 200
+    expect projects.map(id => fair.panel(id)) == ["J0 J1", "J1 Spare"]
+  })
+}
+
+test "a late project is refused if too few judges remain" {
+  with_server(() => {
+    Assigned { fair, projects, judges } = Assigned(1, 2, 2)
+    _ = judges[0].score(projects[0], 80)
+    expect fair.drop_out(judges[0]).status() == 200
+    refused = fair.post("/projects", `{"title":"Late","entrants":"Lu"}`)
+    expect refused.status() == 409 and refused.text_at("short_projects.0.title") == "Late"
+    expect judges[1].assignments() == projects
+  })
+}
+
+test "a score that races with its judge's dropout is either kept or refused" {
+  with_server(() => {
+    Assigned { fair, projects, judges } = Assigned(1, 2, 1)
+    statuses = simulate(only: [], () => tasks.map_index(2, at => {
+      if at == 0 {
+        judges[0].score(projects[0], 80).status()
+      } else {
+        fair.drop_out(judges[0]).status()
+      }
+    }))
+
+    expect (statuses, fair.panel(projects[0])) is ([201, 200], "J0") | ([401, 200], "J1")
   })
 }

@@ -12,11 +12,21 @@ fn set_up_customer(name: Str) -> Customer {
   judge = fair.add_judge("{name}-judge")
   _ = fair.add_project("{name}-project")
   expect judge.declare_conflict(fair.add_project("{name}-coached")).status() == 204
+  leaver = fair.add_judge("{name}-leaver")
   _ = fair.add_judge("{name}-other")
   _ = fair.add_project("{name}-spare")
   expect fair.assign(1).status() == 200
   expect judge.score(judge.assignments()[0], 50).status() == 201
-  Customer { people: [fair.organizer, judge.client], refused: [(judge.client, "/events/*")] }
+  Customer {
+    people: [fair.organizer, judge.client],
+    refused: [(judge.client, "/events/*")],
+    leavers: [
+      (
+        leaver.client,
+        fair.organizer.new_request("POST", "{fair.path}/judges/{leaver.id}/dropout", ""),
+      ),
+    ],
+  }
 }
 
 test "each route keeps one organizer's events from another's" {

@@ -26,16 +26,32 @@ pub fn fill_empty_seats(edit state: State, event_id: Str) -> List<Shortfall> {
   replan(edit state, event_id, unscored: :fixed)
 }
 
+// Gives the unscored seats of a judge who has dropped out to others. Returns those of their
+// projects that are left short.
+pub fn replace_dropout(edit state: State, event_id: Str, judge_id: Str) -> List<Shortfall> {
+  var vacated = Set<Text>()
+  for (project_id, pairing) in state.seats_of(judge_id) {
+    if pairing is not :assigned { continue }
+    set_seat(edit state, (event_id, project_id, judge_id), is_seated: false)
+    vacated.add(project_id)
+  }
+
+  fill_empty_seats(edit state, event_id).filter(short => vacated.has(short.project_id))
+}
+
 // Does nothing until the event has a panel size.
 fn replan(edit state: State, event_id: Str, unscored: Cell) -> List<Shortfall> {
   panel_size = state.event(event_id).panel_size else return []
   projects = state.projects_of(event_id)
-  judge_ids = state.judges_of(event_id).map(((id, _)) => id)
+  judges = state.judges_of(event_id)
+  judge_ids = judges.map(((id, _)) => id)
+  unpaired_row =
+    judges.map(((_, judge)) => if judge.status is :dropped_out { Cell.barred } else { Cell.free })
   columns = Map.of_pairs(List.filled_by(judge_ids.size, column => (copy judge_ids[column], column)))
 
   var given: Grid = []
   for (project_id, _) in projects {
-    var row = List.filled(judge_ids.size, Cell.free)
+    var row = copy unpaired_row
     for stored in state.pairings.all().under((event_id, project_id)) {
       column = columns.get(stored.key().2) else panic("a pairing's judge is in its event")
       row[column] = match stored.value() {

@@ -19,7 +19,7 @@ pub EventIndexes is store.Indexes<Text, Event> {
 }
 
 // A judge is `invited` until they swap their invitation for a token.
-pub type JudgeStatus = invited | joined
+pub type JudgeStatus = invited | joined | dropped_out
 
 // A judge belongs to one event. `token_hash` is the hash of their invitation or their token.
 pub data Judge { event_id: Text, name: Name, token_hash: Text, status: JudgeStatus = :invited }
@@ -119,6 +119,8 @@ pub fn State.seats_of(self, judge_id: Str) -> List<(Text, Pairing)> {
   rows.to_list().map((((_, project_id, _), pairing)) => (project_id, pairing))
 }
 
+pub fn State.seat_count(self, judge_id: Str) -> Int { @pairings.count_by(it => it.judge, judge_id) }
+
 pub fn State.scored_count(self, judge_id: Str) -> Int {
   @pairings.count_by(it => it.scorer, judge_id)
 }
@@ -129,8 +131,8 @@ pub fn State.judge(self, id: Str) -> Judge {
 
 // Returns the id of the judge whom this invitation or token signs in.
 pub fn State.token_holder(self, token_hash: Str) -> Text? {
-  (id, _) = try @judges.find(it => it.token_hash, token_hash)
-  id
+  (id, judge) = try @judges.find(it => it.token_hash, token_hash)
+  if judge.status is :dropped_out { none } else { id }
 }
 
 // Whether a project has a whole panel, or else no judge is left who could join it.
@@ -138,7 +140,9 @@ fn State.has_fullest_panel(self, event_id: Str, project_id: Str) -> Bool {
   seats = @pairings.count_by(it => it.project, project_id)
   size = @event(event_id).panel_size else return seats == 0
   if seats >= size { return seats == size }
-  @pairings.count_under((event_id, project_id)) == @judges.count_by(it => it.event, event_id)
+  @judges_of(event_id).all(((id, judge)) => {
+    judge.status is :dropped_out or @pairings.has((event_id, project_id, id))
+  })
 }
 
 fn State.has_fullest_panels(self, event_id: Str) -> Bool {
@@ -146,7 +150,7 @@ fn State.has_fullest_panels(self, event_id: Str) -> Bool {
 }
 
 pub State is saved_state.Stored {
-  // A token may have been replaced since its request signed in.
+  // A token may have been replaced, or its judge dropped, since its request signed in.
   fn check_caller(self, user: saved_state.AppUser, _now: Moment) {
     token_hash = user.key_hash else return
     if @token_holder(token_hash) is none { fail error.new(401, code: "token_revoked") }
@@ -220,6 +224,24 @@ pub State is saved_state.Stored {
     tx.guard_rule(
       "every panel has the event's size, unless no judge is left for it",
       panels_are_full,
+    )
+
+    nobody_waits_in_vain = pairings.all_changes(
+      before.pairings,
+      ((event_id, _, id), _, pairing) => {
+        pairing is not some(:assigned)
+          or (judges.get(id) is some(judge)
+            and judge.event_id == event_id
+            and judge.status is not :dropped_out)
+      },
+    )
+      and judges.all_changes(before.judges, (id, _, judge) => {
+        judge?.status != :dropped_out or after.seat_count(id) == after.scored_count(id)
+      })
+
+    tx.guard_rule(
+      "an unscored seat is held by one of the event's remaining judges",
+      nobody_waits_in_vain,
     )
 
     only_own_events = events.all_old_rows(before.events, event => event.organizer == tx.user_id)
