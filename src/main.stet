@@ -11,6 +11,7 @@ import ./events
 import ./judges
 import ./judging
 import ./projects
+import ./reports
 import ./state { database }
 
 fn add_routes(edit router: http.Router<Text>) {
@@ -18,6 +19,7 @@ fn add_routes(edit router: http.Router<Text>) {
   judges.add_routes(edit router)
   projects.add_routes(edit router)
   judging.add_routes(edit router)
+  reports.add_routes(edit router)
   router.health("/healthz", () => true)
 }
 
