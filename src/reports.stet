@@ -4,10 +4,11 @@ import server/http { Request, Staff }
 import server/verbs { Verbs }
 import ./access
 import ./ranking { Average }
-import ./state { database, Score, State }
+import ./state { database, JudgeStatus, Score, State }
 
 pub fn add_routes(edit router: http.Router<Text>) {
   router.read("GET /events/:event_id/standings", show_standings)
+  router.read("GET /events/:event_id/progress", show_progress)
 }
 
 // Returns the score of each judge on a project's panel, or none if it's still missing.
@@ -62,5 +63,44 @@ fn show_standings(caller: Staff<Text>, request: Request, event_id: Str) -> Stand
     standings.sort_by(standing => standing.rank else Int.max_value())
     is_complete = event.panel_size is not none and tallies.all(tally => tally.is_complete)
     Standings { is_complete, standings }
+  })
+}
+
+// Of a project's seats, those that are `waiting` have a judge but no score, and those that are
+// `empty` have no judge.
+data ProjectProgress { id: Text, title: Text, scored: Int, waiting: Int, empty: Int }
+data JudgeProgress { id: Text, name: Text, status: JudgeStatus, scored: Int, waiting: Int }
+
+data Progress is Json {
+  scored: Int,
+  waiting: Int,
+  empty: Int,
+  projects: List<ProjectProgress>,
+  judges: List<JudgeProgress>,
+}
+
+fn show_progress(caller: Staff<Text>, request: Request, event_id: Str) -> Progress {
+  database.read(request, state => {
+    event = access.own_event(state, caller, event_id)
+    projects = state.projects_of(event_id).map(((id, project)) => {
+      scores = panel_scores(state, event_id, id)
+      waiting = scores.count(score => score is none)
+      empty = if event.panel_size is some(size) { size - scores.size } else { 0 }
+      ProjectProgress { id, title: project.title, scored: scores.size - waiting, waiting, empty }
+    })
+
+    judges = state.judges_of(event_id).map(((id, judge)) => {
+      scored = state.scored_count(id)
+      waiting = state.seat_count(id) - scored
+      JudgeProgress { id, name: judge.name, status: judge.status, scored, waiting }
+    })
+
+    Progress {
+      scored: projects.sum(project => project.scored),
+      waiting: projects.sum(project => project.waiting),
+      empty: projects.sum(project => project.empty),
+      projects,
+      judges,
+    }
   })
 }

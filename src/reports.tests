@@ -61,3 +61,19 @@ test "an event that hasn't been assigned isn't complete" {
     expect standings_of(fair) == ["A null null false"]
   })
 }
+
+test "progress counts the seats that are scored, waiting and empty" {
+  with_server(() => {
+    Assigned { fair, projects, judges } = Assigned(3, 2, 2)
+    for id in projects { _ = judges[0].score(id, 50) }
+    _ = judges[1].declare_conflict(projects[2])
+
+    progress = fair.get("/progress")
+    counts = ["scored", "waiting", "empty"]
+    expect counts.map(name => progress.int_at(name)) == [3, 2, 1]
+    expect counts.map(name => progress.int_at("projects.0.{name}")) == [1, 1, 0]
+    expect counts.map(name => progress.int_at("projects.2.{name}")) == [1, 0, 1]
+    expect progress.int_at("judges.0.scored") == 3 and progress.int_at("judges.0.waiting") == 0
+    expect progress.int_at("judges.1.scored") == 0 and progress.int_at("judges.1.waiting") == 2
+  })
+}
