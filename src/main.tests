@@ -2,30 +2,28 @@
 // If one of them can't make a request work, send that route one in `set_up_customer`.
 import server/access_test { Customer }
 import server/request_search
-import server/scenarios
-import ./fair { Fair, with_server }
+import server/scenarios { anonymous }
+import server/two_worlds
+import ./fair { Assigned, Fair, organizer, with_server }
 
 with scenarios
 
 fn set_up_customer(name: Str) -> Customer {
   fair = Fair(name)
-  judge = fair.add_judge("{name}-judge")
-  _ = fair.add_project("{name}-project")
-  expect judge.declare_conflict(fair.add_project("{name}-coached")).status() == 204
-  leaver = fair.add_judge("{name}-leaver")
-  _ = fair.add_judge("{name}-other")
-  _ = fair.add_project("{name}-spare")
-  expect fair.assign(1).status() == 200
+  (judge, leaver) = (fair.add_judge("{name}-judge"), fair.add_judge("{name}-leaver"))
+  _ = fair.add_judge("{name}-spare")
+  projects = List.filled_by(6, at => fair.add_project("{name}-project-{at}"))
+  expect judge.declare_conflict(projects[0]).status() == 204
+  expect leaver.declare_conflict(projects[1]).status() == 204
+  expect fair.assign(2).status() == 200
   expect judge.score(judge.assignments()[0], 50).status() == 201
+  expect leaver.score(leaver.assignments()[0], 60).status() == 201
+
+  dropout = fair.organizer.new_request("POST", "{fair.path}/judges/{leaver.id}/dropout", "")
   Customer {
     people: [fair.organizer, judge.client],
     refused: [(judge.client, "/events/*")],
-    leavers: [
-      (
-        leaver.client,
-        fair.organizer.new_request("POST", "{fair.path}/judges/{leaver.id}/dropout", ""),
-      ),
-    ],
+    leavers: [(leaver.client, dropout)],
   }
 }
 
@@ -36,4 +34,16 @@ test "each route keeps one organizer's events from another's" {
 
 test "no sequence of requests breaks a rule, panics or gets a 500" (seed: request_search.Seed) {
   request_search.run(with_server, seed, set_up_customer)
+}
+
+// This runs with the score and without it, and fails if the others are sent anything different.
+test "nobody but the organizer can tell that another judge has scored" {
+  two_worlds.run(with_server, worlds => {
+    Assigned { projects, judges, .. } = Assigned(1, 2, 2)
+    _ = worlds.secretly(
+      owner: judges[0].client,
+      outsiders: [judges[1].client, organizer("bo"), anonymous()],
+      () => judges[0].score(projects[0], 73),
+    )
+  })
 }
