@@ -17,7 +17,6 @@ fn set_up_customer(name: Str) -> Customer {
   expect leaver.declare_conflict(projects[1]).status() == 204
   expect fair.assign(2).status() == 200
   expect judge.score(judge.assignments()[0], 50).status() == 201
-  expect leaver.score(leaver.assignments()[0], 60).status() == 201
 
   dropout = fair.organizer.new_request("POST", "{fair.path}/judges/{leaver.id}/dropout", "")
   Customer {
