@@ -30,6 +30,7 @@ pub fn main() {
   organizers = config.tokens_from_env("ORGANIZER_TOKENS")
   http_config = http.Config {
     max_body: 65_536,
+    cpu: 5s,  // Assigning the largest event can take longer than the default allows.
     staff_role: access.organizer_role,
     logged_params: ["event_id", "judge_id", "project_id"],
   }

@@ -135,19 +135,39 @@ pub fn State.token_holder(self, token_hash: Str) -> Text? {
   if judge.status is :dropped_out { none } else { id }
 }
 
-// Whether a project has a whole panel, or else no judge is left who could join it.
-fn State.has_fullest_panel(self, event_id: Str, project_id: Str) -> Bool {
-  seats = @pairings.count_by(it => it.project, project_id)
-  size = @event(event_id).panel_size else return seats == 0
-  if seats >= size { return seats == size }
-  @judges_of(event_id).all(((id, judge)) => {
-    judge.status is :dropped_out or @pairings.has((event_id, project_id, id))
+// Whether each of an event's projects has a whole panel, or else no judge is left who could join
+// it.
+fn State.has_fullest_panels(self, event_id: Str) -> Bool {
+  size: Int = @event(event_id).panel_size else 0
+  remaining = @judges_of(event_id).filter(((_, judge)) => judge.status is not :dropped_out)
+  @projects.all().under(event_id).keys().all(((_, project_id)) => {
+    seats = @pairings.count_by(it => it.project, project_id)
+    if seats >= size { return seats == size }
+    remaining.all(((judge_id, _)) => @pairings.has((event_id, project_id, judge_id)))
   })
 }
 
-fn State.has_fullest_panels(self, event_id: Str) -> Bool {
-  @projects.all().under(event_id).keys().all(((_, id)) => @has_fullest_panel(event_id, id))
+// Returns the events whose panels a change may have affected. One change can move thousands of
+// seats, which is too many to check a panel for each.
+fn reseated_events(before: State, after: State) -> Set<Text> {
+  var ids = Set<Text>()
+  _ = after.events.all_changes(before.events, (id, _, _) => visit(edit ids, id))
+  _ = after.judges.all_new_values(before.judges, judge => judge.event_id, id => visit(edit ids, id))
+  _ = after.projects.all_changes(before.projects, ((id, _), _, _) => visit(edit ids, id))
+  _ = after.pairings.all_changes(before.pairings, ((id, _, _), old_pairing, new_pairing) => {
+    is_seat(old_pairing) == is_seat(new_pairing) or visit(edit ids, id)
+  })
+
+  ids
 }
+
+// Returns true, so that the walk goes on.
+fn visit(edit ids: Set<Text>, id: Str) -> Bool {
+  ids.add(id)
+  true
+}
+
+fn is_seat(pairing: Pairing?) -> Bool { pairing is some(:assigned | :scored(_)) }
 
 pub State is saved_state.Stored {
   // A token may have been replaced, or its judge dropped, since its request signed in.
@@ -207,20 +227,7 @@ pub State is saved_state.Stored {
       tx.keeps_rule("once a judge has scored, only they can replace their token", no_takeover)
     proved require kept_no_takeover
 
-    panels_are_full = pairings.all_changes(
-      before.pairings,
-      ((event_id, id, _), _, _) => after.has_fullest_panel(event_id, id),
-    )
-      and projects.all_changes(
-        before.projects,
-        ((event_id, id), _, _) => after.has_fullest_panel(event_id, id),
-      )
-      and judges.all_new_values(
-        before.judges,
-        judge => judge.event_id,
-        id => after.has_fullest_panels(id),
-      )
-      and events.all_changes(before.events, (id, _, _) => after.has_fullest_panels(id))
+    panels_are_full = reseated_events(before, after).all(id => after.has_fullest_panels(id))
     tx.guard_rule(
       "every panel has the event's size, unless no judge is left for it",
       panels_are_full,

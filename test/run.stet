@@ -1,12 +1,28 @@
-// Tries the built server, on real sockets and files. It's run in an empty folder, with the
-// program's path in PROGRAM, a free port in PORT, and its address in URL.
+// Runs the largest event that's allowed through the built server, on real sockets and files. It's
+// run in an empty folder, with the program's path in PROGRAM and its address in URL.
+import error
 import exec
 import json { Json }
 import settings
+import tasks
 import web
 
 data Named is Json { name: Text }
+data NewProject is Json { title: Text, entrants: Text }
 data Saved is Json { id: Text }
+data Invited is Json { id: Text, invitation: Text }
+data Joined is Json { token: Text }
+data Seat { project_id: Text }
+data Seats is Json { assignments: List<Seat> }
+data Refusal is Json { short_projects: List<Seat> }
+data Workload { scored: Int, waiting: Int }
+data Progress is Json { judges: List<Workload> }
+data Standing { average: F64?, is_complete: Bool }
+data Standings is Json { standings: List<Standing> }
+
+const max_projects = 1_000
+const max_judges = 300
+const largest_panels = `{"panel_size":10}`
 
 const organizer_token = "a-token-for-this-test-only"
 
@@ -30,14 +46,89 @@ fn client(token: Str) -> web.Client {
   web.Client { site: web.site(url), auth: web.bearer_from_secret(copy token, url) }
 }
 
+fn ensure(holds: Bool, what: Str) {
+  if holds { return }
+  fail error.other("expected that {what}")
+}
+
+// Returns a name of the greatest length.
+fn long_name(number: Int) -> Text { "🌋".repeat(196) + number.zero_pad(4) }
+
+fn named(number: Int) -> Text { json.encode(Named { name: long_name(number) }) }
+
+// Sends a request that has to get 409, and returns the reply.
+fn refused(api: web.Client, path: Url, body: Str) -> web.Response {
+  request = web.Request { method: "POST", body: :bytes("application/json", copy body.bytes) }
+  :response(reply) = api.send(path, request) else fail error.other("there was no reply")
+  ensure(reply.status == 409, "the status is 409, and not {reply.status}")
+  reply
+}
+
+// Returns the id of a new event that has as many projects as it may.
+fn add_full_event(ann: web.Client) -> Text {
+  event = ann.post_json<Saved>("/events", named(0)).id
+  project = json.encode(NewProject { title: long_name(0), entrants: long_name(1) })
+  _ = tasks.map_index(
+    max_projects,
+    max_tasks: 8,
+    _ => ann.post_json<Saved>("/events/{event}/projects", project),
+  )
+  _ = refused(ann, "/events/{event}/projects", project)
+  event
+}
+
+fn add_judge(ann: web.Client, event: Str, number: Int) -> Invited {
+  ann.post_json<Invited>("/events/{event}/judges", named(number))
+}
+
+// Nine judges are left, so every project falls short.
+fn refuse_everything(ann: web.Client) {
+  event = add_full_event(ann)
+  for number in 0..max_judges {
+    judge = add_judge(ann, event, number)
+    if number < max_judges - 9 {
+      _ = ann.post_json<Saved>("/events/{event}/judges/{judge.id}/dropout", `{}`)
+    }
+  }
+
+  _ = refused(ann, "/events/{event}/judges", named(max_judges))
+  refusal = refused(ann, "/events/{event}/assignment", largest_panels).parse_json<Refusal>()
+  ensure(refusal.short_projects.size == max_projects, "every project is short")
+}
+
+// Ten judges get all the work, and then the others arrive and nearly every seat moves. Returns the
+// event's id, once it's all scored.
+fn judge_everything(ann: web.Client) -> Text {
+  event = add_full_event(ann)
+  var judges = List.filled_by(10, number => add_judge(ann, event, number))
+  _ = ann.post_json<Saved>("/events/{event}/assignment", largest_panels)
+  for number in 10..max_judges { judges.push(add_judge(ann, event, number)) }
+  _ = ann.post_json<Saved>("/events/{event}/assignment", largest_panels)
+  workloads = ann.get_json<Progress>("/events/{event}/progress").judges
+  ensure(workloads.all(judge => judge.waiting is 33 | 34), "the work is even")
+
+  _ = ann.post_json<Saved>("/events/{event}/judges/{judges[0].id}/dropout", `{}`)
+  _ = tasks.map(judges[1..], max_tasks: 16, invited => {
+    judge = client(client(invited.invitation).post_json<Joined>("/me/token", `{}`).token)
+    for seat in judge.get_json<Seats>("/me/assignments").assignments {
+      _ = judge.post_json<json.RawJson>("/me/assignments/{seat.project_id}/score", `{"score":75}`)
+    }
+  })
+
+  event
+}
+
 fn main() {
   var server = start()
   ann = client(organizer_token)
-  event = ann.post_json<Saved>("/events", json.encode(Named { name: "Spring fair" }))
+  refuse_everything(ann)
+  event = judge_everything(ann)
 
-  // The event is really on the disk.
+  // The scores are really on the disk.
   _ = exec.stop(server, :kill, 0s)
   server = start()
-  if ann.get_json<Named>("/events/{event.id}").name != "Spring fair" { panic("the event is lost") }
-  if exec.stop(server, :term, 10s) is not :exited(0) { panic("the server didn't stop cleanly") }
+  standings = ann.get_json<Standings>("/events/{event}/standings").standings
+  scored = standings.count(row => row.is_complete and row.average == 75.0)
+  ensure(scored == max_projects, "every score is kept")
+  ensure(exec.stop(server, :term, 10s) is :exited(0), "the server stops cleanly")
 }
