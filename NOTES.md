@@ -13,11 +13,21 @@
 
 ## Rules that must always hold
 1. Nobody judges a project that they've declared a conflict with.
-2. Every project gets the same number of judges.
+2. Every project gets the same number of judges, unless a late conflict has left nobody for a seat.
 3. An assignment is refused only when none exists, and the refusal names the projects that fall
    short.
-4. Workloads are as even as the conflicts allow.
+4. An assignment makes the workloads as even as the conflicts and the submitted scores allow.
 5. Once I've submitted a score, nobody can change or remove it, not even an organizer.
 6. A score that hasn't come in never counts as zero, and a project that's waiting for one is marked
    incomplete.
 7. A judge sees and scores only their own assignments, and an organizer only their own events.
+
+## Other rules
+- Two judges of one event can't have the same name, whatever its case, even if one has dropped out.
+- A judge can be given seats before they've used their invitation.
+- Nothing can be edited or deleted: not an event, a project, a judge's name, a conflict or a dropout.
+- Declaring a conflict again, or dropping a judge again, succeeds and changes nothing.
+- A dropout's token stops working, so they can't declare a conflict afterward.
+- Another organizer's event, and a project that isn't assigned to the judge who scores it, get 404.
+- An idempotency key that's repeated on a request for an invitation or a token gets 409, since those
+  are shown only once.

@@ -1,6 +1,100 @@
 # Fair judge assignment service
 
-An HTTP service that divides up the judging of a contest. SPEC.md says what it's for.
+An HTTP service that divides up the judging of a contest. It gives every project an equal-sized
+panel of judges without conflicts, locks submitted scores, and never treats a missing score as zero.
+
+## Running it
 
     stet build
-    ORGANIZER_TOKENS=ann:a-long-random-token tmp/main
+    export ANN=$(python3 -c 'import secrets; print(secrets.token_hex(16))')
+    ORGANIZER_TOKENS=ann:$ANN tmp/main &
+
+`ORGANIZER_TOKENS` lists the organizers as `name:token` pairs, with commas between them. Each sees
+only the events that they created, and people who run an event together can have different tokens
+under one name. The server listens on `HOST` and `PORT` (127.0.0.1:8080), and saves its data in the
+folder `DATA` (data/).
+
+This runs a fair with one project and one judge:
+
+    post() { curl -s "127.0.0.1:8080$2" -H "Authorization: Bearer $1" --json "$3"; }
+    field() { python3 -c "import json, sys; print(json.load(sys.stdin)['$1'])"; }
+
+    EVENT=/events/$(post $ANN /events '{"name": "Spring fair"}' | field id)
+    PROJECT=$(post $ANN $EVENT/projects '{"title": "Volcano", "entrants": "Lu Chen"}' | field id)
+    INVITATION=$(post $ANN $EVENT/judges '{"name": "Cy Young"}' | field invitation)
+    CY=$(post $INVITATION /me/token '{}' | field token)
+    post $ANN $EVENT/assignment '{"panel_size": 1}'
+    post $CY /me/assignments/$PROJECT/score '{"score": 87}'
+    curl -s 127.0.0.1:8080$EVENT/standings -H "Authorization: Bearer $ANN"
+
+## Routes
+
+| For organizers | Body | What it does |
+|-|-|-|
+| `POST /events` | `name` | Creates an event |
+| `GET /events`, `GET /events/:id` | | Lists your events, or shows one |
+| `POST /events/:id/projects` | `title`, `entrants` | Enters a project |
+| `GET /events/:id/projects/:id` | | Shows its panel, scores and conflicts |
+| `POST /events/:id/judges` | `name` | Adds a judge, and returns an `invitation` to pass on |
+| `GET /events/:id/judges` | | Lists the judges |
+| `POST /events/:id/judges/:id/invitation` | | Replaces a lost invitation or token, until the judge has scored |
+| `POST /events/:id/judges/:id/dropout` | | Drops a judge, and gives their unscored seats to others |
+| `POST /events/:id/assignment` | `panel_size` | Assigns the panels |
+| `GET /events/:id/progress` | | Lists the projects and judges, with counts of `scored`, `waiting` and `empty` seats |
+| `GET /events/:id/standings` | | Lists each project's `rank`, `average` and `is_complete` |
+
+| For judges | Body | What it does |
+|-|-|-|
+| `POST /me/token` | | Swaps your invitation or token for a new `token`, which no organizer sees |
+| `GET /me` | | Shows who you are |
+| `GET /me/projects` | | Lists every project's title and entrants, so that you can spot conflicts |
+| `POST /me/projects/:id/conflict` | `reason`, or `{}` | Declares a conflict |
+| `GET /me/assignments` | | Lists your projects, and your scores for them |
+| `POST /me/assignments/:id/score` | `score` | Submits a score, once |
+
+An error has a code in `error`, and a `message`. When too few judges are free of conflicts, an
+assignment, a dropout or a late project gets 409 `not_enough_judges`, with a list of
+`short_projects`, and nothing is changed. A write can be retried safely under an `idempotency-key`
+header. `GET /healthz` needs no token.
+
+## How it decides
+
+- **Scores** are whole numbers from 0 to 100. An average is the mean of the scores received, to two
+  places, and is null if there are none.
+- **Ties** share a rank, as in 1, 2, 2, 4. A project that's still waiting is ranked by the scores it
+  has, and marked incomplete. One with no score has no rank, and comes last.
+- **A conflict after scoring** sets that score aside. It stays on record unchanged, but no longer
+  counts, and another judge takes the seat.
+- **Even workloads** means that the heaviest is as light as it can be, then the next, and so on.
+- **Late changes** only fill empty seats, so nobody loses a project that they're halfway through.
+  Assigning again evens out all the unscored seats, as you may want after adding a judge. The first
+  assignment fixes the panel size.
+- **Limits:** 10 judges to a panel, 1,000 projects and 300 judges to an event, 1,000 events to an
+  organizer, and 200 characters to a text.
+
+## What's proved, and what's tested
+
+Proved of every route, taking the store's own code on trust:
+- A declared conflict is never changed or removed, so its judge never gets a seat on that panel.
+- A submitted score is never changed or removed. It can only be set aside by its judge's conflict.
+- Only a judge who has swapped their invitation can give their score or declare their conflict, and
+  they can only score a seat that they hold.
+- While a judge has a score that counts, nobody else can replace their token.
+
+Proved of the calculations. Feeding them the stored rows and sending their answers is only tested.
+- The planner leaves out barred judges, keeps scored seats, and gives each project exactly the panel
+  size, or else every judge that it may have. It calls a project short just when no panel would do.
+- An average is the mean of the scores received, to the nearest hundredth, and never below the worst
+  of them. A project is complete just when it has a whole panel's scores.
+- A higher average has a better rank, and equal averages have the same one.
+
+Checked on every change, which is refused if it fails:
+- Each panel has the event's size, unless no judge is left for it, and no seat waits for a dropout.
+- One organizer can't change another's events, projects or judges.
+
+Only tested:
+- That workloads are as even as possible. Small plans are compared with every possible assignment,
+  and larger ones are searched for a move that would help.
+- Signing in, and who may see what.
+- Crashes, requests that race, and the whole server against a plain model.
+- The largest event, by test/run.stet, and by slow/conflicts.py with hard patterns of conflicts.
