@@ -44,7 +44,9 @@ pub fn invited_or_joined(state: State, user_id: Str, role: Int) -> Judge {
     fail error.forbidden("This is for judges.", code: "not_a_judge")
   }
 
-  state.judge(user_id)
+  judge = state.judge(user_id)
+  if judge.status is :dropped_out { fail error.new(401, code: "token_revoked") }
+  judge
 }
 
 // The same, but it refuses an invitation, since the organizer has seen that.

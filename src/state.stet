@@ -198,6 +198,36 @@ pub State is saved_state.Stored {
     kept_scores_stay = tx.keeps_rule("a submitted score is never changed or removed", scores_stay)
     proved require kept_scores_stay
 
+    set_aside_is_real = pairings.all_changes(before.pairings, (_, old_pairing, new_pairing) => {
+      some(:conflict(conflict)) = new_pairing else return true
+      conflict.set_aside is none
+        or (old_pairing is some(:scored(score)) and conflict.set_aside == score)
+    })
+
+    kept_set_aside_is_real =
+      tx.keeps_rule("a score that's set aside is one that was submitted", set_aside_is_real)
+    proved require kept_set_aside_is_real
+
+    size_stays = events.all_changes(before.events, (_, old_event, new_event) => {
+      earlier = old_event else return true
+      later = new_event else return false
+      earlier.panel_size is none or later.panel_size == earlier.panel_size
+    })
+
+    kept_size_stays = tx.keeps_rule("an event stays, and so does its panel size", size_stays)
+    proved require kept_size_stays
+
+    dropouts_stay = judges.all_old_rows(before.judges, judge => judge.status is not :dropped_out)
+    kept_dropouts_stay = tx.keeps_rule("a dropout is never changed or removed", dropouts_stay)
+    proved require kept_dropouts_stay
+
+    judges_stay = judges.all_changes(before.judges, (_, old_judge, new_judge) => {
+      old_judge is none or new_judge?.event_id == old_judge?.event_id
+    })
+
+    kept_judges_stay = tx.keeps_rule("a judge stays in their event", judges_stay)
+    proved require kept_judges_stay
+
     only_own_word = pairings.all_changes(before.pairings, ((_, _, judge_id), _, new_pairing) => {
       new_pairing is none | some(:assigned)
         or (judge_id == tx.user_id and before.judges.get(judge_id)?.status == :joined)

@@ -2,12 +2,14 @@
 // would notice if a rule were weakened or removed.
 
 // Ann's event has one project and panels of two. Cy has scored it, Di has yet to, Ed has a conflict
-// and Flo is spare.
+// and Flo is spare. Hal has dropped out.
 fn sample() -> State {
   var state = State {}
   state.events.put("e", Event { organizer: "ann", name: "Fair", panel_size: 2 })
+  state.events.put("new", Event { organizer: "ann", name: "Not assigned yet" })
   state.projects.put(("e", "p"), Project { title: "Volcano", entrants: "Lu" })
-  for id in ["cy", "di", "ed", "flo"] { state.add_judge(id) }
+  for id in ["cy", "di", "ed", "flo", "hal"] { state.add_judge(id) }
+  state.edit_judge("hal", judge => judge.status = :dropped_out)
   state.pair("cy", :scored(70))
   state.pair("di", :assigned)
   state.pair("ed", conflict(none))
@@ -33,6 +35,10 @@ fn State.swap(edit self, judge_id: Str, pairing: Pairing?, successor: Str) {
 
 fn State.edit_judge(edit self, id: Str, change: fn(edit Judge)) { _ = @judges.update(id, change) }
 
+fn State.set_panel_size(edit self, event_id: Str, size: PanelSize?) {
+  _ = @events.update(event_id, event => event.panel_size = size)
+}
+
 // Returns the name of the first rule that this edit breaks, or "".
 fn broken(user_id: Str, make_edit: fn(edit State)) -> Text {
   before = sample()
@@ -55,6 +61,34 @@ test "a score stays, even when it's set aside" {
   expect broken("ann", state => state.swap("cy", none, "flo")).contains("submitted score")
 }
 
+test "a score can't be set aside unless it was submitted" {
+  expect broken("di", state => state.swap("di", conflict(none), "flo")) == ""
+  expect broken("di", state => state.swap("di", conflict(0), "flo")).contains("that's set aside")
+  expect broken("flo", state => state.pair("flo", conflict(70))).contains("that's set aside")
+}
+
+test "an event's panel size is set once" {
+  expect broken("ann", state => state.set_panel_size("new", 3)) == ""
+  expect broken("ann", state => state.set_panel_size("e", none)).contains("its panel size")
+
+  // The panel is whole at the new size.
+  expect broken("ann", state => {
+    state.set_panel_size("e", 3)
+    state.pair("flo", :assigned)
+  }).contains("its panel size")
+}
+
+test "a dropout stays dropped, and a judge stays in their event" {
+  for status in [JudgeStatus.invited, :joined] {
+    expect broken("ann", state => state.edit_judge("hal", judge => judge.status = status))
+      .contains("a dropout")
+  }
+
+  expect broken("ann", state => state.judges.remove("hal")).contains("a dropout")
+  expect broken("flo", state => state.edit_judge("flo", judge => judge.event_id = "new"))
+    .contains("stays in their event")
+}
+
 test "nobody speaks for a judge" {
   expect broken("di", state => state.pair("di", :scored(1))) == ""
   expect broken("ann", state => state.pair("di", :scored(1))).contains("only a judge can give")
@@ -75,8 +109,13 @@ test "panels are whole" {
   expect broken("ann", state => state.pair("di", none)).contains("every panel")
   project = Project { title: "Late", entrants: "Mo" }
   expect broken("ann", state => state.projects.put(("e", "q"), project)).contains("every panel")
-  event = Event { organizer: "ann", name: "Fair", panel_size: 3 }
-  expect broken("ann", state => state.events.put("e", event)).contains("every panel")
+
+  // The first assignment has to seat the judges that it has.
+  expect broken("ann", state => {
+    state.judges.put("gus", Judge { event_id: "new", name: "Gus", token_hash: "gus" })
+    state.projects.put(("new", "q"), project)
+    state.set_panel_size("new", 1)
+  }).contains("every panel")
 }
 
 test "no seat waits for a dropout or a stranger" {
