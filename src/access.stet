@@ -3,7 +3,7 @@ import codec
 import error
 import server/auth
 import server/config
-import server/http { Staff }
+import server/http
 import ./state { database, Event, Judge, State }
 
 // Organizers are the server's staff, so a handler that takes a `Staff` is only for them.
@@ -21,24 +21,25 @@ pub fn sign_in(organizers: config.Tokens, request: http.SignInRequest) -> auth.S
   })
 }
 
-// Another organizer's event gets 404, as if it didn't exist.
-pub fn own_event(state: State, caller: Staff<Text>, event_id: Str) -> Event {
-  claim if succeeds { state.events.row(event_id)?.organizer == caller.id }
+// Another organizer's event gets 404, as if it didn't exist. In a change, pass its `user_id`, so
+// that a proof of the rules knows who that is.
+pub fn own_event(state: State, organizer: Str, event_id: Str) -> Event {
+  claim if succeeds { state.events.row(event_id)?.organizer == organizer }
 
   event = error.found(state.events.get(event_id))
-  if event.organizer != caller.id { fail error.not_found() }
+  if event.organizer != organizer { fail error.not_found() }
   event
 }
 
-pub fn own_judge(state: State, caller: Staff<Text>, event_id: Str, judge_id: Str) -> Judge {
-  _ = own_event(state, caller, event_id)
+pub fn own_judge(state: State, organizer: Str, event_id: Str, judge_id: Str) -> Judge {
+  _ = own_event(state, organizer, event_id)
   judge = error.found(state.judges.get(judge_id))
   if judge.event_id != event_id { fail error.not_found() }
   judge
 }
 
 // Returns the judge who is calling, even if they only have an invitation. In a change, pass its
-// `user_id` and `role`, so that a proof of the rules knows who that is.
+// `user_id` and `role`.
 pub fn invited_or_joined(state: State, user_id: Str, role: Int) -> Judge {
   if role != judge_role {
     fail error.forbidden("This is for judges.", code: "not_a_judge")

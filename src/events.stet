@@ -48,13 +48,13 @@ fn list(caller: Staff<Text>, request: Request) -> EventList {
 }
 
 fn show(caller: Staff<Text>, request: Request, event_id: Str) -> EventView {
-  database.read(request, state => view(event_id, access.own_event(state, caller, event_id)))
+  database.read(request, state => view(event_id, access.own_event(state, caller.id, event_id)))
 }
 
 // Asking again evens out the work, as after a judge has been added.
 fn assign(caller: Staff<Text>, request: Request, event_id: Str, new: NewAssignment) -> Response {
-  database.write(request, caller, (state, _) => {
-    var event = access.own_event(state, caller, event_id)
+  database.write(request, caller, (state, tx) => {
+    var event = access.own_event(state, tx.user_id, event_id)
     if event.panel_size is some(size) and size != new.panel_size {
       fail error.conflict("This event's panels have {size} judges.", code: "panel_size_fixed")
     }

@@ -35,7 +35,7 @@ fn view(id: Str, judge: Judge) -> JudgeView {
 fn add(caller: Staff<Text>, request: Request, event_id: Str, new: NewJudge) -> Response {
   invitation = auth.new_token()
   response = database.write(request, caller, (state, tx) => {
-    _ = access.own_event(state, caller, event_id)
+    _ = access.own_event(state, tx.user_id, event_id)
     if state.judges.count_by(it => it.event, event_id) >= max_judges {
       fail error.conflict("An event can have {max_judges} judges.", code: "too_many_judges")
     }
@@ -56,7 +56,7 @@ fn add(caller: Staff<Text>, request: Request, event_id: Str, new: NewJudge) -> R
 
 fn list(caller: Staff<Text>, request: Request, event_id: Str) -> JudgeList {
   database.read(request, state => {
-    _ = access.own_event(state, caller, event_id)
+    _ = access.own_event(state, caller.id, event_id)
     JudgeList { judges: state.judges_of(event_id).map(((id, judge)) => view(id, judge)) }
   })
 }
@@ -64,8 +64,8 @@ fn list(caller: Staff<Text>, request: Request, event_id: Str) -> JudgeList {
 // For a judge who has lost their invitation or their token, which then stops working.
 fn invite_again(caller: Staff<Text>, request: Request, event_id: Str, judge_id: Str) -> Response {
   invitation = auth.new_token()
-  response = database.write(request, caller, (state, _) => {
-    var judge = access.own_judge(state, caller, event_id, judge_id)
+  response = database.write(request, caller, (state, tx) => {
+    var judge = access.own_judge(state, tx.user_id, event_id, judge_id)
     if judge.status is :dropped_out {
       fail error.conflict("This judge has dropped out.", code: "dropped_out")
     }
@@ -85,8 +85,8 @@ fn invite_again(caller: Staff<Text>, request: Request, event_id: Str, judge_id: 
 
 // The judge's scores stand, and their other seats go to other judges.
 fn drop_out(caller: Staff<Text>, request: Request, event_id: Str, judge_id: Str) -> Response {
-  database.write(request, caller, (state, _) => {
-    var judge = access.own_judge(state, caller, event_id, judge_id)
+  database.write(request, caller, (state, tx) => {
+    var judge = access.own_judge(state, tx.user_id, event_id, judge_id)
     judge.status = :dropped_out
     state.judges.put(judge_id, judge)
     short = panels.replace_dropout(edit state, event_id, judge_id)

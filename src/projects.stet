@@ -51,7 +51,7 @@ fn view(state: State, event_id: Str, id: Str, project: Project) -> ProjectView {
 
 fn add(caller: Staff<Text>, request: Request, event_id: Str, new: NewProject) -> Response {
   database.write(request, caller, (state, tx) => {
-    _ = access.own_event(state, caller, event_id)
+    _ = access.own_event(state, tx.user_id, event_id)
     if state.projects.count_under(event_id) >= max_projects {
       fail error.conflict("An event can have {max_projects} projects.", code: "too_many_projects")
     }
@@ -67,7 +67,7 @@ fn add(caller: Staff<Text>, request: Request, event_id: Str, new: NewProject) ->
 
 fn show(caller: Staff<Text>, request: Request, event_id: Str, project_id: Str) -> ProjectView {
   database.read(request, state => {
-    _ = access.own_event(state, caller, event_id)
+    _ = access.own_event(state, caller.id, event_id)
     view(state, event_id, project_id, error.found(state.projects.get((event_id, project_id))))
   })
 }

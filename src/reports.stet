@@ -40,7 +40,7 @@ data Standings is Json { is_complete: Bool, standings: List<Standing> }
 
 fn show_standings(caller: Staff<Text>, request: Request, event_id: Str) -> Standings {
   database.read(request, state => {
-    event = access.own_event(state, caller, event_id)
+    event = access.own_event(state, caller.id, event_id)
     projects = state.projects_of(event_id)
     tallies =
       projects.map(((id, _)) => ranking.tally(panel_scores(state, event_id, id), event.panel_size))
@@ -81,7 +81,7 @@ data Progress is Json {
 
 fn show_progress(caller: Staff<Text>, request: Request, event_id: Str) -> Progress {
   database.read(request, state => {
-    event = access.own_event(state, caller, event_id)
+    event = access.own_event(state, caller.id, event_id)
     projects = state.projects_of(event_id).map(((id, project)) => {
       scores = panel_scores(state, event_id, id)
       waiting = scores.count(score => score is none)

@@ -135,6 +135,10 @@ pub fn State.token_holder(self, token_hash: Str) -> Text? {
   if judge.status is :dropped_out { none } else { id }
 }
 
+fn State.is_organizer(self, user_id: Str, event_id: Str) -> Bool {
+  @events.get(event_id)?.organizer == user_id
+}
+
 // Whether each of an event's projects has a whole panel, or else no judge is left who could join
 // it.
 fn State.has_fullest_panels(self, event_id: Str) -> Bool {
@@ -283,25 +287,37 @@ pub State is saved_state.Stored {
 
     only_own_events = events.all_old_rows(before.events, event => event.organizer == tx.user_id)
       and events.all_new_values(before.events, event => event.organizer, id => id == tx.user_id)
-    tx.guard_rule("only its organizer can change an event", only_own_events)
+    kept_only_own_events = tx.keeps_rule("only its organizer can change an event", only_own_events)
+    proved require kept_only_own_events
 
     only_own_projects = projects.all_changes(before.projects, ((event_id, _), _, new) => {
-      new is not none and after.event(event_id).organizer == tx.user_id
+      new is not none and after.is_organizer(tx.user_id, event_id)
     })
 
-    tx.guard_rule(
+    kept_only_own_projects = tx.keeps_rule(
       "only its organizer can change a project, and nobody can remove it",
       only_own_projects,
     )
+    proved require kept_only_own_projects
 
     only_own_judges = judges.all_changes(before.judges, (id, _, new) => {
-      new is some(judge)
-        and (id == tx.user_id or after.event(judge.event_id).organizer == tx.user_id)
+      new is some(judge) and (id == tx.user_id or after.is_organizer(tx.user_id, judge.event_id))
     })
 
-    tx.guard_rule(
+    kept_only_own_judges = tx.keeps_rule(
       "only a judge or their organizer can change them, and nobody can remove them",
       only_own_judges,
     )
+    proved require kept_only_own_judges
+
+    // A judge's conflict gives their seat to someone else.
+    only_own_panels = pairings.all_changes(before.pairings, ((event_id, _, _), _, _) => {
+      after.is_organizer(tx.user_id, event_id)
+        or before.judges.get(tx.user_id)?.event_id == event_id
+    })
+
+    kept_only_own_panels =
+      tx.keeps_rule("only an event's organizer and judges can change its panels", only_own_panels)
+    proved require kept_only_own_panels
   }
 }

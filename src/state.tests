@@ -131,4 +131,5 @@ test "one organizer can't change another's rows" {
   project = Project { title: "Renamed", entrants: "Lu" }
   expect broken("bo", state => state.projects.put(("e", "p"), project)).contains("change a project")
   expect broken("bo", state => state.add_judge("gus")).contains("their organizer")
+  expect broken("bo", state => state.swap("di", none, "flo")).contains("change its panels")
 }
