@@ -6,8 +6,7 @@ import ./fair { Fair, TestJudge, texts_in, with_server }
 
 with scenarios
 
-const panel_size = 2
-
+type PanelSize = Int where 1 <= it <= 4
 type Pick = Int where 0 <= it <= 5  // a project or a judge, which wraps around
 type Points = Int where 0 <= it <= 100
 
@@ -15,6 +14,7 @@ type Action =
   | add_project
   | add_judge
   | assign
+  | resize(PanelSize)
   | conflict(project: Pick, judge: Pick)
   | score(project: Pick, judge: Pick, points: Points)
   | drop_out(Pick)
@@ -25,6 +25,7 @@ type Actions = List<Action> where it.size <= 30
 // Projects and judges are positions in their lists, and a pair is a project and a judge.
 type Model {
   fair: Fair,
+  panel_size: PanelSize,
   projects: List<Text> = [],
   judges: List<TestJudge> = [],
   is_assigned: Bool = false,
@@ -43,16 +44,23 @@ fn Model.eligible(self, project: Int) -> Int {
   List.filled_by(@judges.size, judge => judge).count(judge => @may_sit(project, judge))
 }
 
+data Shortfall { project_id: Text, eligible_judges: Int, missing_judges: Int }
+data Refusal is Json { short_projects: List<Shortfall> }
+
 // Expects `reply` to be refused just if some of the projects that it's about are short.
 fn Model.expect_outcome(self, reply: Reply, is_about: fn(Int) -> Bool) -> Bool {
-  var short = List<Text>()
-  for project, id in @projects {
-    if is_about(project) and @eligible(project) < panel_size { short.push(id) }
+  var short = List<Shortfall>()
+  for project, project_id in @projects {
+    eligible_judges = @eligible(project)
+    missing_judges = @panel_size - eligible_judges
+    if is_about(project) and missing_judges > 0 {
+      short.push(Shortfall { project_id, eligible_judges, missing_judges })
+    }
   }
 
   expect reply.status() == if short.is_empty() { 200 } else { 409 }
   if not short.is_empty() {
-    expect texts_in(reply, "short_projects", "project_id") == short
+    expect json.decode<Refusal>(reply.body).short_projects == short
   }
 
   short.is_empty()
@@ -62,12 +70,17 @@ fn Model.perform(edit self, action: Action) {
   match action {
     :add_project => {
       reply = @fair.post("/projects", `{"title":"P","entrants":"E"}`)
-      is_short = @is_assigned and @judges.size - @dropouts.size < panel_size
+      is_short = @is_assigned and @judges.size - @dropouts.size < @panel_size
       expect reply.status() == if is_short { 409 } else { 201 }
       if not is_short { @projects.push(reply.text_at("id")) }
     }
     :add_judge => @judges.push(@fair.add_judge("J{@judges.size}"))
-    :assign => if @expect_outcome(@fair.assign(panel_size), _ => true) { @is_assigned = true }
+    :assign => if @expect_outcome(@fair.assign(@panel_size), _ => true) { @is_assigned = true }
+    :resize(size) => if not @is_assigned {
+      @panel_size = size
+    } else if size != @panel_size {
+      expect @fair.assign(size).text_at("error") == "panel_size_fixed"
+    }
     :conflict(project, judge) => @declare_conflict(project % @projects.size, judge % @judges.size)
     :score(project, judge, points) => @score(project % @projects.size, judge % @judges.size, points)
     :drop_out(judge) => @drop_out(judge % @judges.size)
@@ -114,7 +127,7 @@ fn Model.check_panels(edit self, may_move: Bool) {
   var seats = Set<(Int, Int)>()
   for project, id in @projects {
     panel = texts_in(@fair.get("/projects/{id}"), "panel", "judge_id")
-    expect panel.size == if @is_assigned { min(panel_size, @eligible(project)) } else { 0 }
+    expect panel.size == if @is_assigned { min(@panel_size, @eligible(project)) } else { 0 }
     for at, judge in @judges {
       if panel.has(judge.id) { seats.add((project, at)) }
     }
@@ -126,44 +139,170 @@ fn Model.check_panels(edit self, may_move: Bool) {
     if must_stay { expect seats.has((project, judge)) }
   }
 
+  // An assignment chooses all the unscored seats, and any other action just the new ones.
+  chosen = seats.filter(pair => not @scores.has(pair) and (may_move or not @seats.has(pair)))
   @seats = seats
+  @check_workloads(chosen.keys())
 }
 
-data Row { project_id: Text, average: F64?, scores_received: Int, is_complete: Bool }
-data Table is Json { standings: List<Row> }
+fn Model.workload(self, judge: Int) -> Int { @seats.count(((_, holder)) => holder == judge) }
 
-fn Model.check_standings(self) {
-  rows = json.decode<Table>(@fair.get("/standings").body).standings
-  expect rows.size == @projects.size
-  expect rows.map(row => row.average else -1.0).reversed().is_sorted()
-  for row in rows {
-    scores = @scores.filter_map(((project, _), points) => if @projects[project] == row.project_id {
-      points
-    } else {
-      none
-    })
+// No judge could pass a `chosen` seat to one who has two fewer, even by way of other judges.
+fn Model.check_workloads(self, chosen: [(Int, Int)]) {
+  for giver in 0..@judges.size {
+    var reached: List<Int> = [giver]
+    for _ in @judges {
+      for (project, holder) in chosen {
+        for taker in 0..@judges.size {
+          is_free = @may_sit(project, taker) and not @seats.has((project, taker))
+          if is_free and reached.has(holder) { reached.push_unique(taker) }
+        }
+      }
+    }
 
-    expect row.scores_received == scores.size and row.is_complete == (scores.size == panel_size)
-    expect row.average
-      == if scores.is_empty() { none } else { F64(scores.sum()) / F64(scores.size) }
+    expect reached.all(taker => @workload(taker) >= @workload(giver) - 1)
   }
 }
 
-test "the server agrees with a plain model" (starts_assigned: Bool, actions: Actions) {
-  set_time_limit(120s)
-  with_server(() => {
-    var model = Model { fair: Fair("ann") }
-    for _ in 0..3 {
-      model.perform(:add_project)
-      model.perform(:add_judge)
+type Average = Decimal(2)
+
+data Row {
+  rank: Int?,
+  project_id: Text,
+  average: Average?,
+  scores_received: Int,
+  is_complete: Bool,
+}
+
+data Table is Json { is_complete: Bool, standings: List<Row> }
+
+fn Model.scores_of(self, project: Int) -> List<Int> {
+  @scores.filter_map(((scored, _), points) => if scored == project { points } else { none })
+}
+
+// Ranks come from the exact means, though averages are shown rounded.
+fn Model.row(self, project: Int) -> Row {
+  scores = @scores_of(project)
+  better = List
+    .filled_by(@projects.size, other => @scores_of(other))
+    .count(others => others.sum() * scores.size > scores.sum() * others.size)
+  Row {
+    rank: if scores.is_empty() { none } else { better + 1 },
+    project_id: @projects[project],
+    average: if scores.is_empty() {
+      none
+    } else {
+      Average(scores.sum()).div(scores.size, :half_up)
+    },
+    scores_received: scores.size,
+    is_complete: scores.size == @panel_size,
+  }
+}
+
+fn Model.check_standings(self) {
+  rows = List.filled_by(@projects.size, project => @row(project))
+  expect json.decode<Table>(@fair.get("/standings").body) == Table {
+    is_complete: rows.all(row => row.is_complete),
+    standings: rows.sorted_by(row => (row.rank is none, row.rank else 0)),
+  }
+}
+
+data Counts { scored: Int, waiting: Int, empty: Int = 0 }
+
+data Progress is Json {
+  scored: Int,
+  waiting: Int,
+  empty: Int,
+  projects: List<Counts>,
+  judges: List<Counts>,
+}
+
+// Counts some of the seats. `wanted` is how many there should be, if there's such a number.
+fn Model.counts(self, wanted: Int?, includes: fn(Int, Int) -> Bool) -> Counts {
+  seats = @seats.filter(((project, judge)) => includes(project, judge))
+  scored = seats.count(pair => @scores.has(pair))
+  Counts { scored, waiting: seats.size - scored, empty: (wanted else seats.size) - seats.size }
+}
+
+fn Model.check_progress(self) {
+  size = if @is_assigned { @panel_size } else { 0 }
+  Counts { scored, waiting, empty } = @counts(size * @projects.size, (_, _) => true)
+  expect json.decode<Progress>(@fair.get("/progress").body) == Progress {
+    scored,
+    waiting,
+    empty,
+    projects: List.filled_by(@projects.size, at => @counts(size, (project, _) => project == at)),
+    judges: List.filled_by(@judges.size, at => @counts(none, (_, judge) => judge == at)),
+  }
+}
+
+data Assignment { project_id: Text, score: Int? }
+data Assignments is Json { assignments: List<Assignment> }
+
+// Each judge is shown their own seats and scores, and no others.
+fn Model.check_assignments(self) {
+  for at, judge in @judges {
+    reply = judge.client.get("/me/assignments")
+    expect reply.status() == if @dropouts.has(at) { 401 } else { 200 }
+    if @dropouts.has(at) { continue }
+
+    var own = List<Assignment>()
+    for project, project_id in @projects {
+      if not @seats.has((project, at)) { continue }
+      own.push(Assignment { project_id, score: @scores.get((project, at)) })
     }
 
-    if starts_assigned { model.perform(:assign) }
+    expect json.decode<Assignments>(reply.body).assignments == own
+  }
+}
+
+fn Model.step(edit self, action: Action) {
+  @perform(action)
+
+  // A refused assignment moves nobody.
+  is_whole = List.filled_by(@projects.size, at => @eligible(at)).all(n => n >= @panel_size)
+  @check_panels(may_move: action is :assign and is_whole)
+  @check_standings()
+  @check_progress()
+}
+
+// Starts with three projects, and one judge more than a panel needs.
+fn play(panel_size: PanelSize, actions: [Action]) {
+  with_server(() => {
+    var model = Model { fair: Fair("ann"), panel_size }
+    for _ in 0..3 { model.perform(:add_project) }
+    for _ in 0..=panel_size { model.perform(:add_judge) }
     model.check_panels(may_move: false)
-    for action in actions {
-      model.perform(action)
-      model.check_panels(may_move: action is :assign)
-      model.check_standings()
-    }
+    for action in actions { model.step(action) }
+    model.check_assignments()
   })
+}
+
+test "the server agrees with a plain model" (
+  panel_size: PanelSize,
+  starts_assigned: Bool,
+  actions: Actions,
+) {
+  set_time_limit(120s)
+  var all = copy actions
+  if starts_assigned { all.insert(0, :assign) }
+  play(panel_size, all)
+}
+
+// Generated actions seldom get this far.
+test "the server agrees with the model through a whole fair, with ties and late changes" {
+  set_time_limit(120s)
+  var actions: List<Action> = [:conflict(0, 0), :add_project, :assign]
+  for project in 0..4 {
+    for judge in 1..4 {
+      actions.push(:score(project, judge, 50 + project / 2 + judge / 3))
+    }
+  }
+
+  actions += [:add_judge, :assign, :conflict(1, 2), :drop_out(1), :add_project, :add_judge, :assign]
+  for project in 0..5 {
+    for judge in 0..6 { actions.push(:score(project, judge, 51)) }
+  }
+
+  play(each(1..=4), actions)
 }
