@@ -37,12 +37,53 @@ test "no sequence of requests breaks a rule, panics or gets a 500" (seed: reques
 
 // This runs with the score and without it, and fails if the others are sent anything different.
 test "nobody but the organizer can tell that another judge has scored" {
+  set_time_limit(120s)
   two_worlds.run(with_server, worlds => {
     Assigned { projects, judges, .. } = Assigned(1, 2, 2)
     _ = worlds.secretly(
       owner: judges[0].client,
       outsiders: [judges[1].client, organizer("bo"), anonymous()],
       () => judges[0].score(projects[0], 73),
+    )
+  })
+}
+
+test "nobody but the organizer can tell why a judge has a conflict" {
+  set_time_limit(120s)
+  two_worlds.run(with_server, worlds => {
+    Assigned { fair, projects, judges } = Assigned(1, 3, 2)
+    path = "/me/projects/{projects[0]}/conflict"
+    _ = worlds.secretly_either(
+      owner: fair.organizer,
+      outsiders: [judges[1].client, judges[2].client, organizer("bo"), anonymous()],
+      () => judges[0].client.post(path, `{"reason":"Lu is my niece"}`),
+      () => judges[0].client.post(path, `{}`),
+    )
+  })
+}
+
+// The outsiders include the judge who takes over the seat.
+test "nobody but the organizer can tell that a conflict has set a score aside" {
+  set_time_limit(120s)
+  two_worlds.run(with_server, worlds => {
+    Assigned { fair, projects, judges } = Assigned(1, 3, 2)
+    _ = worlds.secretly(
+      owner: fair.organizer,
+      outsiders: [judges[1].client, judges[2].client, organizer("bo"), anonymous()],
+      () => judges[0].score(projects[0], 73),
+    )
+    expect judges[0].declare_conflict(projects[0]).status() == 204
+  })
+}
+
+test "nobody but the organizer can tell that a judge who had no seat has a conflict" {
+  set_time_limit(120s)
+  two_worlds.run(with_server, worlds => {
+    Assigned { fair, projects, judges } = Assigned(2, 4, 2)
+    _ = worlds.secretly(
+      owner: fair.organizer,
+      outsiders: [judges[0].client, judges[3].client, organizer("bo"), anonymous()],
+      () => judges[2].declare_conflict(projects[0]),
     )
   })
 }
