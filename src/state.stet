@@ -67,7 +67,7 @@ pub type PairingKey = (Text, Text, Text)  // the ids of the event, the project a
 
 // These have the seats on panels, and leave out conflicts.
 pub data SeatIndexes {
-  project: store.Index<Text>,
+  project: store.Index<(Text, Text)>,
   judge: store.Index<Text>,
   scorer: store.Index<Text>,
 }
@@ -75,8 +75,8 @@ pub data SeatIndexes {
 pub SeatIndexes is store.Indexes<PairingKey, Pairing> {
   fn add_keys(edit self, key: PairingKey, pairing: Pairing) {
     if pairing is :conflict(_) { return }
-    (_, project_id, judge_id) = key
-    @project.add(project_id)
+    (event_id, project_id, judge_id) = key
+    @project.add((event_id, project_id))
     @judge.add(judge_id)
     if pairing is :scored(_) { @scorer.add(judge_id) }
   }
@@ -104,6 +104,14 @@ pub fn State.judges_of(self, event_id: Str) -> List<(Text, Judge)> {
 
 // The same for its projects.
 pub fn State.projects_of(self, event_id: Str) -> List<(Text, Project)> {
+  claim result.all_distinct(((id, _)) => id)
+  claim every (id, project) in result { @projects.row((event_id, id)) == project }
+  claim every id: Text {
+    if @projects.row((event_id, id)) is not none {
+      any (listed, _) in result { listed == id }
+    }
+  }
+
   @projects.all().under(event_id).to_list().map((((_, id), project)) => (id, project))
 }
 
@@ -111,6 +119,45 @@ pub fn State.projects_of(self, event_id: Str) -> List<(Text, Project)> {
 pub fn State.pairings_of(self, event_id: Str, project_id: Str) -> List<(Text, Pairing)> {
   rows = @pairings.all().under((event_id, project_id))
   rows.to_list().map((((_, _, judge_id), pairing)) => (judge_id, pairing))
+}
+
+// The stored rows that seat a judge on a project's panel.
+pub spec fn State.panel(self, event_id: Str, project_id: Str) -> [(PairingKey, Pairing)] {
+  @pairings.entries().filter(((key, pairing)) => {
+    key.0 == event_id and key.1 == project_id and pairing is not :conflict(_)
+  })
+}
+
+pub fn State.panel_of(self, event_id: Str, project_id: Str) -> List<(PairingKey, Pairing)> {
+  claim is_permutation(result, @panel(event_id, project_id))
+
+  rows = @pairings.all_with_key(it => it.project, (event_id, project_id)).to_list()
+  spec panel = @panel(event_id, project_id)
+  prove rows.all_distinct(row => row.0)
+  prove @pairings.entries().all_distinct(row => row.0)
+  prove panel.all_distinct(row => row.0)
+  prove every row in rows { @pairings.row(row.0) == row.1 }
+  prove every row in rows { @pairings.entries().has(row) }
+  prove every row in rows { panel.has(row) }
+  prove every row in panel { rows.has(row) }
+  proof same_rows(rows, panel)
+  rows
+}
+
+proof fn same_rows(a: [(PairingKey, Pairing)], b: [(PairingKey, Pairing)]) {
+  require a.all_distinct(row => row.0), b.all_distinct(row => row.0)
+  require every row in a { b.has(row) }, every row in b { a.has(row) }
+  claim is_permutation(a, b)
+
+  prove every row in a + b { a.count_of(row) == 1 and b.count_of(row) == 1 } by {
+    listed_once(a, row)
+    listed_once(b, row)
+  }
+}
+
+proof fn listed_once(rows: [(PairingKey, Pairing)], row: (PairingKey, Pairing)) {
+  require rows.all_distinct(each => each.0)
+  claim rows.count_of(row) == Int(rows.has(row))
 }
 
 // Returns the seats that a judge has on panels, each with its project's id.
@@ -145,7 +192,7 @@ fn State.has_fullest_panels(self, event_id: Str) -> Bool {
   size: Int = @event(event_id).panel_size else 0
   remaining = @judges_of(event_id).filter(((_, judge)) => judge.status is not :dropped_out)
   @projects.all().under(event_id).keys().all(((_, project_id)) => {
-    seats = @pairings.count_by(it => it.project, project_id)
+    seats = @pairings.count_by(it => it.project, (event_id, project_id))
     if seats >= size { return seats == size }
     remaining.all(((judge_id, _)) => @pairings.has((event_id, project_id, judge_id)))
   })
