@@ -1,8 +1,10 @@
 // Gives the planner an event's stored rows, and saves the panels that it chooses.
+part grid, lemmas/panels
+
 import json { Json }
 import server/http { Response }
 import ./planner { Cell, Grid }
-import ./state { PairingKey, State }
+import ./state { count_panel, PairingKey, same_seats_count_alike, State }
 
 // A project that too few judges may judge.
 pub data Shortfall { project_id: Text, title: Text, eligible_judges: Int, missing_judges: Int }
@@ -18,11 +20,17 @@ pub fn refusal(short_projects: [Shortfall]) -> Response {
 // Fills every panel of an event as far as it can, and evens out the workloads by moving any seat
 // that hasn't been scored. Returns the projects that are still short.
 pub fn assign(edit state: State, event_id: Str) -> List<Shortfall> {
+  claim only_reseats(old state, state, event_id)
+  claim if (old state).is_valid_but_for(event_id) { state.is_valid() }
+
   replan(edit state, event_id, unscored: :movable)
 }
 
 // The same, but it takes nobody off a panel, since they may be halfway through judging it.
 pub fn fill_empty_seats(edit state: State, event_id: Str) -> List<Shortfall> {
+  claim only_reseats(old state, state, event_id)
+  claim if (old state).is_valid_but_for(event_id) { state.is_valid() }
+
   replan(edit state, event_id, unscored: :fixed)
 }
 
@@ -39,38 +47,57 @@ pub fn replace_dropout(edit state: State, event_id: Str, judge_id: Str) -> List<
   fill_empty_seats(edit state, event_id).filter(short => vacated.has(short.project_id))
 }
 
+// Whether all that changed is which of the event's remaining judges have its unscored seats.
+pub spec fn only_reseats(before: State, after: State, event_id: Str) -> Bool {
+  identical(after.events, before.events)
+    and identical(after.judges, before.judges)
+    and identical(after.projects, before.projects)
+    and every key: PairingKey {
+      (was, now) = (before.pairings.row(key), after.pairings.row(key))
+      was == now
+        or (key.0 == event_id
+          and before.has_project(event_id, key.1)
+          and ((was is some(:assigned) and now is none)
+            or (was is none and now is some(:assigned) and before.remains(event_id, key.2))))
+    }
+}
+
 // Does nothing until the event has a panel size.
 fn replan(edit state: State, event_id: Str, unscored: Cell) -> List<Shortfall> {
+  proved require unscored is :movable | :fixed
+  claim only_reseats(old state, state, event_id)
+  claim if (old state).is_valid_but_for(event_id) { state.is_valid() }
+
+  spec before = state
   panel_size = state.event(event_id).panel_size else return []
   projects = state.projects_of(event_id)
-  judges = state.judges_of(event_id)
-  judge_ids = judges.map(((id, _)) => id)
-  unpaired_row =
-    judges.map(((_, judge)) => if judge.status is :dropped_out { Cell.barred } else { Cell.free })
-  columns = Map.of_pairs(List.filled_by(judge_ids.size, column => (copy judge_ids[column], column)))
-
-  var given: Grid = []
-  for (project_id, _) in projects {
-    var row = copy unpaired_row
-    for stored in state.pairings.all().under((event_id, project_id)) {
-      column = columns.get(stored.key().2) else panic("a pairing's judge is in its event")
-      row[column] = match stored.value() {
-        :assigned => unscored
-        :scored(_) => :fixed
-        :conflict(_) => :barred
-      }
-    }
-
-    given.push(row)
-  }
-
+  project_ids = projects.map(((id, _)) => id)
+  judge_ids = judge_ids_of(state, event_id)
+  given = read_grid(state, event_id, project_ids, judge_ids, unscored)
   plan = planner.plan(given, judge_ids.size, panel_size)
-  for at, (project_id, _) in projects {
-    for column, judge_id in judge_ids {
-      is_seated = plan.grid[at][column].is_seated()
-      if is_seated == given[at][column].is_seated() { continue }
-      set_seat(edit state, (event_id, project_id, judge_id), is_seated)
+  save_grid(edit state, event_id, project_ids, judge_ids, given, plan.grid, proof_only(unscored))
+
+  prove if before.is_valid_but_for(event_id) { state.is_valid() } by {
+    prove every at in 0..project_ids.size {
+      state.has_fullest_panel(event_id, project_ids[at])
+    } by {
+      full_row_is_full_panel(
+        before,
+        state,
+        event_id,
+        project_ids[at],
+        judge_ids,
+        given[at],
+        plan.grid[at],
+        unscored,
+      )
     }
+
+    prove every id: Text {
+      if state.has_project(event_id, id) { project_ids.has(id) }
+    }
+
+    stays_valid(before, state, event_id)
   }
 
   plan.short.map(at => {
@@ -83,10 +110,4 @@ fn replan(edit state: State, event_id: Str, unscored: Cell) -> List<Shortfall> {
       missing_judges: panel_size - eligible_judges,
     }
   })
-}
-
-fn set_seat(edit state: State, key: PairingKey, is_seated: Bool) {
-  if is_seated { return state.pairings.insert(key, :assigned) }
-  if state.pairings.get(key) is not some(:assigned) { panic("only an unscored seat is movable") }
-  state.pairings.remove(key)
 }

@@ -16,11 +16,11 @@ pub type Grid = List<List<Cell>>
 // `short` is the projects that didn't get a whole panel.
 pub data Plan { grid: Grid, short: List<Int> }
 
-spec fn seated(row: [Cell]) -> Int { row.count(cell => cell is :movable | :fixed) }
-spec fn eligible(row: [Cell]) -> Int { row.count(cell => cell is not :barred) }
+pub spec fn seated(row: [Cell]) -> Int { row.count(cell => cell is :movable | :fixed) }
+pub spec fn eligible(row: [Cell]) -> Int { row.count(cell => cell is not :barred) }
 
 // Whether a panel leaves out the judges that `given` bars, and keeps those that it fixes.
-spec fn respects(row: [Cell], given: [Cell]) -> Bool {
+pub spec fn respects(row: [Cell], given: [Cell]) -> Bool {
   row.size == given.size and every judge in 0..row.size {
     (row[judge] is :barred) == (given[judge] is :barred)
       and (row[judge] is :fixed) == (given[judge] is :fixed)

@@ -1,4 +1,6 @@
 // The stored data, and the rules that every change to it has to follow.
+part lemmas/counting, validity
+
 import error
 import unicode
 import server/saved_state { Tx }
@@ -99,6 +101,14 @@ pub fn State.event(self, id: Str) -> Event {
 
 // Returns an event's judges and their ids, in the order that they were added.
 pub fn State.judges_of(self, event_id: Str) -> List<(Text, Judge)> {
+  claim result.all_distinct(((id, _)) => id)
+  claim every (id, judge) in result { @judges.row(id) == judge and judge.event_id == event_id }
+  claim every id: Text {
+    if @judges.row(id)?.event_id == event_id {
+      any (listed, _) in result { listed == id }
+    }
+  }
+
   @judges.all_with_key(it => it.event, event_id).to_list()
 }
 
@@ -121,13 +131,7 @@ pub fn State.pairings_of(self, event_id: Str, project_id: Str) -> List<(Text, Pa
   rows.to_list().map((((_, _, judge_id), pairing)) => (judge_id, pairing))
 }
 
-// The stored rows that seat a judge on a project's panel.
-pub spec fn State.panel(self, event_id: Str, project_id: Str) -> [(PairingKey, Pairing)] {
-  @pairings.entries().filter(((key, pairing)) => {
-    key.0 == event_id and key.1 == project_id and pairing is not :conflict(_)
-  })
-}
-
+// Returns the seats on a project's panel.
 pub fn State.panel_of(self, event_id: Str, project_id: Str) -> List<(PairingKey, Pairing)> {
   claim is_permutation(result, @panel(event_id, project_id))
 
@@ -144,24 +148,14 @@ pub fn State.panel_of(self, event_id: Str, project_id: Str) -> List<(PairingKey,
   rows
 }
 
-proof fn same_rows(a: [(PairingKey, Pairing)], b: [(PairingKey, Pairing)]) {
-  require a.all_distinct(row => row.0), b.all_distinct(row => row.0)
-  require every row in a { b.has(row) }, every row in b { a.has(row) }
-  claim is_permutation(a, b)
-
-  prove every row in a + b { a.count_of(row) == 1 and b.count_of(row) == 1 } by {
-    listed_once(a, row)
-    listed_once(b, row)
-  }
-}
-
-proof fn listed_once(rows: [(PairingKey, Pairing)], row: (PairingKey, Pairing)) {
-  require rows.all_distinct(each => each.0)
-  claim rows.count_of(row) == Int(rows.has(row))
-}
-
 // Returns the seats that a judge has on panels, each with its project's id.
 pub fn State.seats_of(self, judge_id: Str) -> List<(Text, Pairing)> {
+  claim every key: PairingKey {
+    if key.2 == judge_id and @is_seated(key) {
+      any (id, pairing) in result { id == key.1 and @pairings.row(key) == pairing }
+    }
+  }
+
   rows = @pairings.all_with_key(it => it.judge, judge_id)
   rows.to_list().map((((_, project_id, _), pairing)) => (project_id, pairing))
 }

@@ -1,0 +1,65 @@
+// Lemmas for counting the seats on a panel.
+part of state
+
+pub proof fn panel_has_each_seat_once(state: State, event_id: Str, project_id: Str) {
+  spec panel = state.panel(event_id, project_id)
+  claim panel.all_distinct(row => row.0.2)
+  claim every (key, _) in panel {
+    key.0 == event_id and key.1 == project_id and state.is_seated(key)
+  }
+
+  claim every judge_id: Text {
+    if state.is_seated((event_id, project_id, judge_id)) { panel.any(row => row.0.2 == judge_id) }
+  }
+
+  prove state.pairings.entries().all_distinct(row => row.0)
+  prove panel.all_distinct(row => row.0)
+}
+
+// Any list that has each of the panel's judges once will do for counting them.
+pub proof fn count_panel(state: State, event_id: Str, project_id: Str, judge_ids: [Text]) {
+  require judge_ids.all_distinct(id => id)
+  require every id: Text {
+    if state.is_seated((event_id, project_id, id)) { judge_ids.has(id) }
+  }
+
+  claim state.panel(event_id, project_id).size
+    == judge_ids.count(id => state.is_seated((event_id, project_id, id)))
+
+  panel_has_each_seat_once(state, event_id, project_id)
+  spec panel = state.panel(event_id, project_id)
+  spec seated = judge_ids.filter(id => state.is_seated((event_id, project_id, id)))
+  pigeonhole(panel, row => row.0.2, seated)
+  pigeonhole(seated, id => id, panel.map(row => row.0.2))
+}
+
+pub proof fn same_seats_count_alike(a: State, b: State, event_id: Str, project_id: Str) {
+  require every id: Text {
+    a.is_seated((event_id, project_id, id)) == b.is_seated((event_id, project_id, id))
+  }
+
+  claim a.panel(event_id, project_id).size == b.panel(event_id, project_id).size
+
+  panel_has_each_seat_once(a, event_id, project_id)
+  panel_has_each_seat_once(b, event_id, project_id)
+  spec first = a.panel(event_id, project_id)
+  spec second = b.panel(event_id, project_id)
+  pigeonhole(first, row => row.0.2, second.map(row => row.0.2))
+  pigeonhole(second, row => row.0.2, first.map(row => row.0.2))
+}
+
+proof fn same_rows(a: [(PairingKey, Pairing)], b: [(PairingKey, Pairing)]) {
+  require a.all_distinct(row => row.0), b.all_distinct(row => row.0)
+  require every row in a { b.has(row) }, every row in b { a.has(row) }
+  claim is_permutation(a, b)
+
+  prove every row in a + b { a.count_of(row) == 1 and b.count_of(row) == 1 } by {
+    listed_once(a, row)
+    listed_once(b, row)
+  }
+}
+
+proof fn listed_once(rows: [(PairingKey, Pairing)], row: (PairingKey, Pairing)) {
+  require rows.all_distinct(each => each.0)
+  claim rows.count_of(row) == Int(rows.has(row))
+}

@@ -1,0 +1,71 @@
+// What's always true of the stored data. `State.rules` has every change prove that it stays so.
+part of state
+
+// The stored rows that seat a judge on a project's panel.
+pub spec fn State.panel(self, event_id: Str, project_id: Str) -> [(PairingKey, Pairing)] {
+  @pairings.entries().filter(((key, pairing)) => {
+    key.0 == event_id and key.1 == project_id and pairing is not :conflict(_)
+  })
+}
+
+pub spec fn State.is_seated(self, key: PairingKey) -> Bool {
+  @pairings.row(key) is some(:assigned | :scored(_))
+}
+
+// Panels have no seats until the event is assigned.
+pub spec fn State.panel_size(self, event_id: Str) -> Int {
+  @events.row(event_id)?.panel_size else 0
+}
+
+pub spec fn State.has_project(self, event_id: Str, project_id: Str) -> Bool {
+  @projects.row((event_id, project_id)) is not none
+}
+
+// Whether this is one of the event's judges, and they haven't dropped out.
+pub spec fn State.remains(self, event_id: Str, judge_id: Str) -> Bool {
+  @judges.row(judge_id) is some(judge)
+    and judge.event_id == event_id
+    and judge.status is not :dropped_out
+}
+
+// Every pairing is of a project and a judge of one event, and no unscored seat is a dropout's.
+pub spec fn State.has_sound_pairings(self) -> Bool {
+  every key: PairingKey {
+    if @pairings.row(key) is some(pairing) {
+      @has_project(key.0, key.1)
+        and @judges.row(key.2)?.event_id == key.0
+        and (pairing is not :assigned or @remains(key.0, key.2))
+    }
+  }
+}
+
+// A panel has the event's size, unless each remaining judge is on it or has a conflict with it.
+pub spec fn State.has_fullest_panel(self, event_id: Str, project_id: Str) -> Bool {
+  seats = @panel(event_id, project_id).size
+  if seats >= @panel_size(event_id) { return seats == @panel_size(event_id) }
+  every judge_id: Text {
+    if @remains(event_id, judge_id) { @pairings.row((event_id, project_id, judge_id)) is not none }
+  }
+}
+
+pub spec fn State.is_valid(self) -> Bool {
+  @has_sound_pairings() and every event_id: Text {
+    every project_id: Text {
+      if @has_project(event_id, project_id) { @has_fullest_panel(event_id, project_id) }
+    }
+  }
+}
+
+// The same, except that one event's panels may have to be filled, if it has been assigned.
+pub spec fn State.is_valid_but_for(self, unfilled_id: Str) -> Bool {
+  @has_sound_pairings() and every event_id: Text {
+    every project_id: Text {
+      if @has_project(event_id, project_id) {
+        (event_id == unfilled_id and @panel_size(event_id) > 0)
+          or @has_fullest_panel(event_id, project_id)
+      }
+    }
+  }
+}
+
+pub proof fn new_state_is_valid() { claim State {}.is_valid() }
