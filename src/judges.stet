@@ -86,12 +86,10 @@ fn invite_again(caller: Staff<Text>, request: Request, event_id: Str, judge_id: 
 // The judge's scores stand, and their other seats go to other judges.
 fn drop_out(caller: Staff<Text>, request: Request, event_id: Str, judge_id: Str) -> Response {
   database.write(request, caller, (state, tx) => {
-    var judge = access.own_judge(state, tx.user_id, event_id, judge_id)
-    judge.status = :dropped_out
-    state.judges.put(judge_id, judge)
+    _ = access.own_judge(state, tx.user_id, event_id, judge_id)
     short = panels.replace_dropout(edit state, event_id, judge_id)
     if not short.is_empty() { return panels.refusal(short) }
-    http.json_of(200, view(judge_id, judge))
+    http.json_of(200, view(judge_id, state.judge(judge_id)))
   })
 }
 

@@ -4,7 +4,7 @@ part grid, lemmas/panels
 import json { Json }
 import server/http { Response }
 import ./planner { Cell, Grid }
-import ./state { count_panel, PairingKey, same_seats_count_alike, State }
+import ./state { count_panel, needs_only_filling, PairingKey, same_seats_count_alike, State }
 
 // A project that too few judges may judge.
 pub data Shortfall { project_id: Text, title: Text, eligible_judges: Int, missing_judges: Int }
@@ -34,17 +34,55 @@ pub fn fill_empty_seats(edit state: State, event_id: Str) -> List<Shortfall> {
   replan(edit state, event_id, unscored: :fixed)
 }
 
-// Gives the unscored seats of a judge who has dropped out to others. Returns those of their
-// projects that are left short.
+// Drops a judge, and gives their unscored seats to others. Returns those of their projects that are
+// left short.
 pub fn replace_dropout(edit state: State, event_id: Str, judge_id: Str) -> List<Shortfall> {
+  proved require state.judges.row(judge_id)?.event_id == event_id
+  claim if (old state).is_valid() { state.is_valid() }
+
+  spec before = state
+  vacated = vacate(edit state, event_id, judge_id)
+  _ = state.judges.update(judge_id, judge => judge.status = :dropped_out)
+  prove if before.is_valid() { state.is_valid_but_for(event_id) } by {
+    needs_only_filling(before, state, event_id)
+  }
+
+  fill_empty_seats(edit state, event_id).filter(short => vacated.has(short.project_id))
+}
+
+// Takes a judge off the panels that they haven't scored, and returns those projects' ids.
+fn vacate(edit state: State, event_id: Str, judge_id: Str) -> Set<Text> {
+  claim identical(state, State { ..old state, pairings: state.pairings })
+  claim every key: PairingKey {
+    was = (old state).pairings.row(key)
+    state.pairings.row(key)
+      == if key.0 == event_id and key.2 == judge_id and was is some(:assigned) { none } else { was }
+  }
+
+  claim every id: Text {
+    result.has(id) == ((old state).pairings.row((event_id, id, judge_id)) is some(:assigned))
+  }
+
   var vacated = Set<Text>()
-  for (project_id, pairing) in state.seats_of(judge_id) {
+  seats = state.seats_of(judge_id)
+  for at, (project_id, pairing) in seats {
+    invariant every key: PairingKey {
+      was = (old state).pairings.row(key)
+      if key.0 == event_id and key.2 == judge_id and vacated.has(key.1) {
+        was is some(:assigned) and state.pairings.row(key) is none
+      } else {
+        state.pairings.row(key) == was
+      }
+    }
+
+    invariant every i in 0..at { seats[i].1 is not :assigned or vacated.has(seats[i].0) }
+
     if pairing is not :assigned { continue }
     set_seat(edit state, (event_id, project_id, judge_id), is_seated: false)
     vacated.add(project_id)
   }
 
-  fill_empty_seats(edit state, event_id).filter(short => vacated.has(short.project_id))
+  vacated
 }
 
 // Whether all that changed is which of the event's remaining judges have its unscored seats.

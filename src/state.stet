@@ -1,5 +1,5 @@
 // The stored data, and the rules that every change to it has to follow.
-part lemmas/counting, validity
+part lemmas/counting, lemmas/validity, validity
 
 import error
 import unicode
@@ -360,5 +360,11 @@ pub State is saved_state.Stored {
     kept_only_own_panels =
       tx.keeps_rule("only an event's organizer and judges can change its panels", only_own_panels)
     proved require kept_only_own_panels
+
+    // The guards on panels and on unscored seats are proved this way, since they depend on rows
+    // that a change doesn't read.
+    if not tx.skips_proof {
+      proved require if before.is_valid() { after.is_valid() }
+    }
   }
 }

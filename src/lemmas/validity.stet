@@ -1,0 +1,48 @@
+// Lemmas that show that a change leaves the stored data valid.
+part of state
+
+// A change to one event leaves only that event's panels to be filled.
+pub proof fn needs_only_filling(before: State, after: State, event_id: Str) {
+  require before.is_valid(), after.has_sound_pairings()
+  require every id: Text { id == event_id or is_untouched(before, after, id) }
+  require after.panel_size(event_id) >= before.panel_size(event_id)
+  require every key: PairingKey {
+    if after.is_seated(key) { before.is_seated(key) }
+  }
+
+  claim after.is_valid_but_for(event_id)
+
+  prove every other_id: Text {
+    every id: Text {
+      if other_id != event_id and after.has_project(other_id, id) {
+        after.has_fullest_panel(other_id, id)
+      }
+    }
+  } by {
+    same_seats_count_alike(before, after, other_id, id)
+  }
+
+  prove every id: Text {
+    if after.panel_size(event_id) == 0 { after.panel(event_id, id).size == 0 }
+  } by {
+    panel_has_each_seat_once(before, event_id, id)
+    panel_has_each_seat_once(after, event_id, id)
+    prove if after.panel(event_id, id).size > 0 { before.is_seated(after.panel(event_id, id)[0].0) }
+  }
+}
+
+// Whether an event has the seats that it had, and nothing has happened that calls for more.
+pub spec fn is_untouched(before: State, after: State, event_id: Str) -> Bool {
+  after.panel_size(event_id) == before.panel_size(event_id)
+    and (every id: Text {
+      if after.has_project(event_id, id) { before.has_project(event_id, id) }
+    })
+    and (every id: Text {
+      if after.remains(event_id, id) { before.remains(event_id, id) }
+    })
+    and every key: PairingKey {
+      key.0 != event_id
+        or (after.is_seated(key) == before.is_seated(key)
+          and (before.pairings.row(key) is none or after.pairings.row(key) is not none))
+    }
+}
