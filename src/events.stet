@@ -5,7 +5,7 @@ import server/http { Created, Reply, Request, Response, Staff }
 import server/verbs { Verbs }
 import ./access
 import ./panels
-import ./state { database, Event, Name, PanelSize }
+import ./state { database, Event, Name, PanelSize, State }
 
 const max_events = 1_000  // for each organizer
 
@@ -54,15 +54,45 @@ fn show(caller: Staff<Text>, request: Request, event_id: Str) -> EventView {
 // Asking again evens out the work, as after a judge has been added.
 fn assign(caller: Staff<Text>, request: Request, event_id: Str, new: NewAssignment) -> Response {
   database.write(request, caller, (state, tx) => {
-    var event = access.own_event(state, tx.user_id, event_id)
-    if event.panel_size is some(size) and size != new.panel_size {
-      fail error.conflict("This event's panels have {size} judges.", code: "panel_size_fixed")
-    }
-
-    event.panel_size = new.panel_size
-    state.events.put(event_id, event)
-    short = panels.assign(edit state, event_id)
-    if not short.is_empty() { return panels.refusal(short) }
-    http.json_of(200, view(event_id, event))
+    assign_panels(edit state, tx.user_id, event_id, new.panel_size)
   })
+}
+
+fn assign_panels(edit state: State, organizer: Str, event_id: Str, size: PanelSize) -> Response {
+  // It only fails for someone else's event, or for a change of size.
+  claim succeeds
+    == ((old state).events.row(event_id) is some(stored)
+      and stored.organizer == organizer
+      and (stored.panel_size else size) == size)
+
+  // It's refused just if some project has too few judges who may sit on its panel.
+  claim if succeeds and (old state).is_valid() {
+    result.status
+      == if any id: Text { panels.is_short(old state, event_id, id, size) } { 409 } else { 200 }
+  }
+
+  // Then it names all such projects, and no others.
+  claim if succeeds and (old state).is_valid() and result.status == 409 {
+    any panels.refusal(short) returned refusal {
+      identical(refusal, result) and panels.names_short(short, old state, event_id, size, _ => true)
+    }
+  }
+
+  // Otherwise every project has as many judges as were asked for.
+  claim if succeeds and (old state).is_valid() and result.status == 200 {
+    every id: Text {
+      if state.has_project(event_id, id) { state.panel(event_id, id).size == size }
+    }
+  }
+
+  var event = access.own_event(state, organizer, event_id)
+  if event.panel_size is some(fixed) and fixed != size {
+    fail error.conflict("This event's panels have {fixed} judges.", code: "panel_size_fixed")
+  }
+
+  event.panel_size = size
+  state.events.put(event_id, event)
+  short = panels.assign(edit state, event_id)
+  if not short.is_empty() { return panels.refusal(short) }
+  http.json_of(200, view(event_id, event))
 }

@@ -10,7 +10,7 @@ import server/http { Created, Reply, Request, Response, SignedIn, Staff }
 import server/verbs { Verbs }
 import ./access
 import ./panels
-import ./state { database, Judge, JudgeStatus, Name }
+import ./state { database, Judge, JudgeStatus, Name, State }
 
 const max_judges = 300  // in each event
 
@@ -85,12 +85,37 @@ fn invite_again(caller: Staff<Text>, request: Request, event_id: Str, judge_id: 
 
 // The judge's scores stand, and their other seats go to other judges.
 fn drop_out(caller: Staff<Text>, request: Request, event_id: Str, judge_id: Str) -> Response {
-  database.write(request, caller, (state, tx) => {
-    _ = access.own_judge(state, tx.user_id, event_id, judge_id)
-    short = panels.replace_dropout(edit state, event_id, judge_id)
-    if not short.is_empty() { return panels.refusal(short) }
-    http.json_of(200, view(judge_id, state.judge(judge_id)))
-  })
+  database.write(request, caller, (state, tx) => drop(edit state, tx.user_id, event_id, judge_id))
+}
+
+fn drop(edit state: State, organizer: Str, event_id: Str, judge_id: Str) -> Response {
+  claim succeeds
+    == ((old state).events.row(event_id)?.organizer == organizer
+      and (old state).judges.row(judge_id)?.event_id == event_id)
+
+  // It's refused just if one of the judge's unscored projects would be short without them.
+  claim if succeeds and (old state).is_valid() {
+    is_refused = any id: Text {
+      (old state).pairings.row((event_id, id, judge_id)) is some(:assigned)
+        and panels.is_short(state, event_id, id, state.panel_size(event_id))
+    }
+
+    result.status == if is_refused { 409 } else { 200 }
+  }
+
+  claim if succeeds and (old state).is_valid() and result.status == 409 {
+    any panels.refusal(short) returned refusal {
+      identical(refusal, result)
+        and panels.names_short(short, state, event_id, state.panel_size(event_id), id => {
+          (old state).pairings.row((event_id, id, judge_id)) is some(:assigned)
+        })
+    }
+  }
+
+  _ = access.own_judge(state, organizer, event_id, judge_id)
+  short = panels.replace_dropout(edit state, event_id, judge_id)
+  if not short.is_empty() { return panels.refusal(short) }
+  http.json_of(200, view(judge_id, state.judge(judge_id)))
 }
 
 // Swaps the caller's invitation or token for a new token.

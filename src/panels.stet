@@ -4,7 +4,9 @@ part grid, lemmas/panels
 import json { Json }
 import server/http { Response }
 import ./planner { Cell, Grid }
-import ./state { count_panel, needs_only_filling, PairingKey, same_seats_count_alike, State }
+import ./state {
+  count_eligible, count_panel, needs_only_filling, PairingKey, same_seats_count_alike, State,
+}
 
 // A project that too few judges may judge.
 pub data Shortfall { project_id: Text, title: Text, eligible_judges: Int, missing_judges: Int }
@@ -13,23 +15,77 @@ data Refusal is Json { error: Text, message: Text, short_projects: List<Shortfal
 
 // A change that returns this saves nothing.
 pub fn refusal(short_projects: [Shortfall]) -> Response {
+  claim result.status == 409
+  claim any http.json(_, body) returned sent {
+    identical(sent, result) and any value: Refusal {
+      json.spells(body, value) and value.short_projects == short_projects
+    }
+  }
+
   message = "Too few judges are free of conflicts with these projects."
   http.json(409, json.encode(Refusal { error: "not_enough_judges", message, short_projects }))
+}
+
+// Whether too few judges may sit on a project's panel for it to have `size` of them.
+pub spec fn is_short(state: State, event_id: Str, project_id: Str, size: Int) -> Bool {
+  state.has_project(event_id, project_id) and state.eligible(event_id, project_id) < size
+}
+
+// Whether the list names just the short projects that it `is_about`, and says how short each is.
+pub spec fn names_short(
+  short: [Shortfall],
+  state: State,
+  event_id: Str,
+  size: Int,
+  is_about: fn(Text) -> Bool,
+) -> Bool {
+  short.all(each => {
+    is_about(each.project_id)
+      and is_short(state, event_id, each.project_id, size)
+      and each.eligible_judges == state.eligible(event_id, each.project_id)
+      and each.missing_judges == size - each.eligible_judges
+  })
+    and every id: Text {
+      if is_about(id) and is_short(state, event_id, id, size) {
+        short.any(each => each.project_id == id)
+      }
+    }
+}
+
+// Whether each project has a whole panel or else every judge that it may have, and `short` names
+// the second kind.
+pub spec fn is_filled(state: State, event_id: Str, short: [Shortfall]) -> Bool {
+  size = state.panel_size(event_id)
+  state.is_valid() and names_short(short, state, event_id, size, _ => true) and every id: Text {
+    if state.has_project(event_id, id) {
+      state.panel(event_id, id).size == min(size, state.eligible(event_id, id))
+    }
+  }
 }
 
 // Fills every panel of an event as far as it can, and evens out the workloads by moving any seat
 // that hasn't been scored. Returns the projects that are still short.
 pub fn assign(edit state: State, event_id: Str) -> List<Shortfall> {
   claim only_reseats(old state, state, event_id)
-  claim if (old state).is_valid_but_for(event_id) { state.is_valid() }
+  claim if (old state).is_valid_but_for(event_id) { is_filled(state, event_id, result) }
+  claim every id: Text {
+    state.eligible(event_id, id) == (old state).eligible(event_id, id)
+  }
 
-  replan(edit state, event_id, unscored: :movable)
+  short = replan(edit state, event_id, unscored: :movable)
+  prove every id: Text {
+    state.eligible(event_id, id) == (old state).eligible(event_id, id)
+  } by {
+    reseating_keeps_eligibility(old state, state, event_id, id)
+  }
+
+  short
 }
 
 // The same, but it takes nobody off a panel, since they may be halfway through judging it.
 pub fn fill_empty_seats(edit state: State, event_id: Str) -> List<Shortfall> {
   claim only_reseats(old state, state, event_id)
-  claim if (old state).is_valid_but_for(event_id) { state.is_valid() }
+  claim if (old state).is_valid_but_for(event_id) { is_filled(state, event_id, result) }
 
   replan(edit state, event_id, unscored: :fixed)
 }
@@ -39,6 +95,12 @@ pub fn fill_empty_seats(edit state: State, event_id: Str) -> List<Shortfall> {
 pub fn replace_dropout(edit state: State, event_id: Str, judge_id: Str) -> List<Shortfall> {
   proved require state.judges.row(judge_id)?.event_id == event_id
   claim if (old state).is_valid() { state.is_valid() }
+  claim state.judges.row(judge_id)?.status == :dropped_out
+  claim if (old state).is_valid() {
+    names_short(result, state, event_id, state.panel_size(event_id), id => {
+      (old state).pairings.row((event_id, id, judge_id)) is some(:assigned)
+    })
+  }
 
   spec before = state
   vacated = vacate(edit state, event_id, judge_id)
@@ -104,7 +166,7 @@ pub spec fn only_reseats(before: State, after: State, event_id: Str) -> Bool {
 fn replan(edit state: State, event_id: Str, unscored: Cell) -> List<Shortfall> {
   proved require unscored is :movable | :fixed
   claim only_reseats(old state, state, event_id)
-  claim if (old state).is_valid_but_for(event_id) { state.is_valid() }
+  claim if (old state).is_valid_but_for(event_id) { is_filled(state, event_id, result) }
 
   spec before = state
   panel_size = state.event(event_id).panel_size else return []
@@ -115,30 +177,41 @@ fn replan(edit state: State, event_id: Str, unscored: Cell) -> List<Shortfall> {
   plan = planner.plan(given, judge_ids.size, panel_size)
   save_grid(edit state, event_id, project_ids, judge_ids, given, plan.grid, proof_only(unscored))
 
-  prove if before.is_valid_but_for(event_id) { state.is_valid() } by {
-    prove every at in 0..project_ids.size {
-      state.has_fullest_panel(event_id, project_ids[at])
+  prove if before.is_valid_but_for(event_id) {
+    every at, id in project_ids {
+      state.has_fullest_panel(event_id, id)
+        and state.eligible(event_id, id) == planner.eligible(given[at])
+        and state.panel(event_id, id).size == min(panel_size, state.eligible(event_id, id))
+    }
+  } by {
+    prove every at, id in project_ids {
+      state.has_fullest_panel(event_id, id)
+        and state.eligible(event_id, id) == planner.eligible(given[at])
+        and state.panel(event_id, id).size == min(panel_size, state.eligible(event_id, id))
     } by {
       full_row_is_full_panel(
         before,
         state,
         event_id,
-        project_ids[at],
+        id,
         judge_ids,
         given[at],
         plan.grid[at],
         unscored,
       )
+      reseating_keeps_eligibility(before, state, event_id, id)
     }
+  }
 
-    prove every id: Text {
-      if state.has_project(event_id, id) { project_ids.has(id) }
-    }
+  prove every id: Text {
+    if state.has_project(event_id, id) { project_ids.has(id) }
+  }
 
+  prove if before.is_valid_but_for(event_id) { state.is_valid() } by {
     stays_valid(before, state, event_id)
   }
 
-  plan.short.map(at => {
+  short = plan.short.map(at => {
     (project_id, project) = projects[at]
     eligible_judges = given[at].count(cell => cell is not :barred)
     Shortfall {
@@ -148,4 +221,17 @@ fn replan(edit state: State, event_id: Str, unscored: Cell) -> List<Shortfall> {
       missing_judges: panel_size - eligible_judges,
     }
   })
+
+  prove every i, at in plan.short {
+    0 <= at < project_ids.size
+      and short[i].project_id == project_ids[at]
+      and short[i].eligible_judges == planner.eligible(given[at])
+      and short[i].eligible_judges < panel_size
+  }
+
+  prove every at, id in project_ids {
+    if planner.eligible(given[at]) < panel_size { short.any(each => each.project_id == id) }
+  }
+
+  short
 }

@@ -5,7 +5,7 @@ import server/http { Created, Reply, Request, Response, Staff }
 import server/verbs { Verbs }
 import ./access
 import ./panels
-import ./state { database, Name, Project, State }
+import ./state { database, Name, needs_only_filling, Project, State }
 
 const max_projects = 1_000  // in each event
 
@@ -56,13 +56,41 @@ fn add(caller: Staff<Text>, request: Request, event_id: Str, new: NewProject) ->
       fail error.conflict("An event can have {max_projects} projects.", code: "too_many_projects")
     }
 
-    id = tx.new_id()
-    project = Project { title: new.title, entrants: new.entrants }
-    state.projects.insert((event_id, id), project)
-    short = panels.fill_empty_seats(edit state, event_id).filter(each => each.project_id == id)
-    if not short.is_empty() { return panels.refusal(short) }
-    Created(view(state, event_id, id, project)).respond()
+    enter(edit state, event_id, tx.new_id(), Project { title: new.title, entrants: new.entrants })
   })
+}
+
+fn enter(edit state: State, event_id: Str, id: Str, project: Project) -> Response {
+  // It's refused just if this project is short, and otherwise it gets a whole panel.
+  claim if (old state).is_valid() {
+    size = state.panel_size(event_id)
+    if panels.is_short(state, event_id, id, size) {
+      any panels.refusal(short) returned refusal {
+        identical(refusal, result)
+          and panels.names_short(short, state, event_id, size, each => each == id)
+      }
+    } else {
+      result.status == 201 and state.panel(event_id, id).size == size
+    }
+  }
+
+  spec before = state
+  state.projects.insert((event_id, id), project)
+  prove if before.is_valid() { state.is_valid_but_for(event_id) } by {
+    needs_only_filling(before, state, event_id)
+  }
+
+  short = panels.fill_empty_seats(edit state, event_id).filter(each => each.project_id == id)
+  prove if before.is_valid() {
+    panels.names_short(short, state, event_id, state.panel_size(event_id), each => each == id)
+  }
+
+  prove if before.is_valid() {
+    short.is_empty() == not panels.is_short(state, event_id, id, state.panel_size(event_id))
+  }
+
+  if not short.is_empty() { return panels.refusal(short) }
+  Created(view(state, event_id, id, project)).respond()
 }
 
 fn show(caller: Staff<Text>, request: Request, event_id: Str, project_id: Str) -> ProjectView {

@@ -28,6 +28,32 @@ pub spec fn State.remains(self, event_id: Str, judge_id: Str) -> Bool {
     and judge.status is not :dropped_out
 }
 
+// A conflict bars a judge from a panel, and so does dropping out before they've scored it.
+pub spec fn State.may_sit(self, key: PairingKey) -> Bool {
+  match @pairings.row(key) {
+    some(:conflict(_)) => false
+    some(:scored(_)) => true
+    some(:assigned) | none => @remains(key.0, key.2)
+  }
+}
+
+// How many judges may sit on a project's panel.
+pub spec fn State.eligible(self, event_id: Str, project_id: Str) -> Int {
+  @judges.entries().count(((id, _)) => @may_sit((event_id, project_id, id)))
+}
+
+// So a project that has too few of those has no panel that would do.
+pub proof fn no_panel_is_larger(state: State, event_id: Str, project_id: Str, panel: [Text]) {
+  require state.is_valid(), panel.all_distinct(id => id)
+  require panel.all(id => state.may_sit((event_id, project_id, id)))
+  claim panel.size <= state.eligible(event_id, project_id)
+
+  spec eligible =
+    state.judges.entries().filter(((id, _)) => state.may_sit((event_id, project_id, id)))
+  prove every id in panel { eligible.any(row => row.0 == id) }
+  pigeonhole(panel, id => id, eligible.map(row => row.0))
+}
+
 // Every pairing is of a project and a judge of one event, and no unscored seat is a dropout's.
 pub spec fn State.has_sound_pairings(self) -> Bool {
   every key: PairingKey {

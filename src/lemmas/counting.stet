@@ -33,6 +33,25 @@ pub proof fn count_panel(state: State, event_id: Str, project_id: Str, judge_ids
   pigeonhole(seated, id => id, panel.map(row => row.0.2))
 }
 
+// The same for the judges who may sit on it.
+pub proof fn count_eligible(state: State, event_id: Str, project_id: Str, judge_ids: [Text]) {
+  require state.has_sound_pairings(), judge_ids.all_distinct(id => id)
+  require every id: Text {
+    if state.may_sit((event_id, project_id, id)) { judge_ids.has(id) }
+  }
+
+  claim state.eligible(event_id, project_id)
+    == judge_ids.count(id => state.may_sit((event_id, project_id, id)))
+
+  spec stored =
+    state.judges.entries().filter(((id, _)) => state.may_sit((event_id, project_id, id)))
+  spec listed = judge_ids.filter(id => state.may_sit((event_id, project_id, id)))
+  prove state.judges.entries().all_distinct(row => row.0)
+  prove every id in listed { stored.any(row => row.0 == id) }
+  pigeonhole(stored, row => row.0, listed)
+  pigeonhole(listed, id => id, stored.map(row => row.0))
+}
+
 pub proof fn same_seats_count_alike(a: State, b: State, event_id: Str, project_id: Str) {
   require every id: Text {
     a.is_seated((event_id, project_id, id)) == b.is_seated((event_id, project_id, id))

@@ -21,7 +21,11 @@ proof fn full_row_is_full_panel(
   require planner.seated(planned) == min(before.panel_size(event_id), planner.eligible(given))
   claim after.panel(event_id, project_id).size == planner.seated(planned)
   claim after.has_fullest_panel(event_id, project_id)
+  claim before.eligible(event_id, project_id) == planner.eligible(given)
 
+  count_eligible(before, event_id, project_id, judge_ids)
+  prove judge_ids.map(id => before.may_sit((event_id, project_id, id)))
+    == given.map(each => each is not :barred)
   count_panel(after, event_id, project_id, judge_ids)
   prove judge_ids.map(id => after.is_seated((event_id, project_id, id)))
     == planned.map(each => each is :movable | :fixed)
@@ -51,5 +55,14 @@ proof fn stays_valid(before: State, after: State, event_id: Str) {
     }
   } by {
     same_seats_count_alike(before, after, other_id, id)
+  }
+}
+
+proof fn reseating_keeps_eligibility(before: State, after: State, event_id: Str, project_id: Str) {
+  require only_reseats(before, after, event_id)
+  claim after.eligible(event_id, project_id) == before.eligible(event_id, project_id)
+
+  prove every id: Text {
+    after.may_sit((event_id, project_id, id)) == before.may_sit((event_id, project_id, id))
   }
 }
