@@ -1,4 +1,6 @@
 // Chooses the panels. Projects and judges are just positions here, and nothing is stored.
+part evenness, lemmas/evenness
+
 import graph
 
 // What one judge is to one project.
@@ -41,13 +43,17 @@ pub fn plan(given: Grid, judge_count: Size, panel_size: Size) -> Plan {
 
   claim every project, row in given { result.short.has(project) == (eligible(row) < panel_size) }
 
+  // This one holds because the plan is checked before it's returned.
+  claim is_most_even(result.grid, judge_count)
+
   var grid = copy given, loads = workloads(given, judge_count), short = List<Int>()
   for project in 0..grid.size {
     fill(edit grid[project], edit loads, panel_size)
     if given[project].count(cell => cell is not :barred) < panel_size { short.push(project) }
   }
 
-  even_out(edit grid, edit loads)
+  tiers = even_out(edit grid, edit loads)
+  if not fits_tiers(grid, tiers) { panic("the workloads aren't as even as they could be") }
   Plan { grid, short }
 }
 
@@ -59,6 +65,9 @@ pub proof fn short_project_has_no_panel(given: [Cell], panel: [Cell], panel_size
 
 // Returns how many seats each judge has.
 fn workloads(grid: Grid, judge_count: Size) -> List<Int> {
+  claim result.size == judge_count
+  claim every judge, count in result { count == load(grid, judge) }
+
   List.filled_by(judge_count, judge => grid.count(row => row[judge].is_seated()))
 }
 
@@ -97,19 +106,25 @@ fn least_busy(row: [Cell], loads: [Int]) -> Size? {
 // on.
 //
 // Each round moves a group of judges toward the middle of their range. That splits them in two, and
-// no later move between the halves would help, so each half is then evened out alone.
-fn even_out(edit grid: Grid, edit loads: List<Int>) {
+// no later move between the halves would help, so each half is then evened out alone. Returns each
+// judge's tier, which is the lightest workload in the group that they end up in.
+fn even_out(edit grid: Grid, edit loads: List<Int>) -> List<Int> {
+  claim result.size == (old loads).size
   claim grid.size == (old grid).size
   claim every project, row in grid {
     respects(row, (old grid)[project]) and seated(row) == seated((old grid)[project])
   }
 
+  var tiers = List.filled(loads.size, 0)
   var groups: List<List<Int>> = [List.filled_by(loads.size, judge => judge)]
   while groups.pop() is some(group) {
     group_loads = group.map(judge => loads[judge])
     lightest = group_loads.min() else continue
     heaviest = group_loads.max() else continue
-    if heaviest - lightest < 2 { continue }
+    if heaviest - lightest < 2 {
+      for judge in group { tiers[judge] = lightest }
+      continue
+    }
 
     round = level(grid, loads, group, (lightest + heaviest) / 2)
     for handover in round.handovers {
@@ -121,6 +136,8 @@ fn even_out(edit grid: Grid, edit loads: List<Int>) {
     groups.push(round.heavier)
     groups.push(round.lighter)
   }
+
+  tiers
 }
 
 fn hand_over(edit row: List<Cell>, from: Int, to: Int) {

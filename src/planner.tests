@@ -131,3 +131,11 @@ test "in a larger plan no chain of moves would help, and planning again moves no
 
   expect plan(planned.grid, judge_count, panel_size) == planned
 }
+
+test "the check of a plan refuses uneven workloads, whatever tiers it's given" {
+  expect fits_tiers(grid_of("m. .m m."), [1, 1])
+  expect fits_tiers(grid_of("mx mx Fx"), [3, 0])
+  for tiers in [[2, 0, 0], [2, 1, 0], [1, 1, 0], [1, 0, 0], [1, 1, 1]] {
+    expect not fits_tiers(grid_of("m.x mxx xm."), tiers)
+  }
+}
