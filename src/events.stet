@@ -85,6 +85,8 @@ fn assign_panels(edit state: State, organizer: Str, event_id: Str, size: PanelSi
     }
   }
 
+  claim if succeeds and (old state).is_valid() { panels.has_most_even_work(state, event_id) }
+
   var event = access.own_event(state, organizer, event_id)
   if event.panel_size is some(fixed) and fixed != size {
     fail error.conflict("This event's panels have {fixed} judges.", code: "panel_size_fixed")

@@ -5,7 +5,8 @@ import json { Json }
 import server/http { Response }
 import ./planner { Cell, Grid }
 import ./state {
-  count_eligible, count_panel, needs_only_filling, PairingKey, same_seats_count_alike, State,
+  count_eligible, count_panel, lists_each_judge_once, lists_each_project_once, needs_only_filling,
+  PairingKey, same_seats_count_alike, State,
 }
 
 // A project that too few judges may judge.
@@ -63,6 +64,24 @@ pub spec fn is_filled(state: State, event_id: Str, short: [Shortfall]) -> Bool {
   }
 }
 
+// Whether `other` has panels of the same sizes, and differs only in who has the unscored seats.
+pub spec fn is_alternative(other: State, state: State, event_id: Str) -> Bool {
+  only_reseats(state, other, event_id) and every id: Text {
+    other.panel(event_id, id).size == state.panel(event_id, id).size
+  }
+}
+
+// Whatever limit you pick, no other choice of panels gives the judges fewer seats beyond it.
+pub spec fn has_most_even_work(state: State, event_id: Str) -> Bool {
+  every other: State {
+    every limit: Int {
+      if is_alternative(other, state, event_id) {
+        state.excess(event_id, limit) <= other.excess(event_id, limit)
+      }
+    }
+  }
+}
+
 // Fills every panel of an event as far as it can, and evens out the workloads by moving any seat
 // that hasn't been scored. Returns the projects that are still short.
 pub fn assign(edit state: State, event_id: Str) -> List<Shortfall> {
@@ -70,6 +89,10 @@ pub fn assign(edit state: State, event_id: Str) -> List<Shortfall> {
   claim if (old state).is_valid_but_for(event_id) { is_filled(state, event_id, result) }
   claim every id: Text {
     state.eligible(event_id, id) == (old state).eligible(event_id, id)
+  }
+
+  claim if (old state).is_valid_but_for(event_id) and state.panel_size(event_id) > 0 {
+    has_most_even_work(state, event_id)
   }
 
   short = replan(edit state, event_id, unscored: :movable)
@@ -167,6 +190,11 @@ fn replan(edit state: State, event_id: Str, unscored: Cell) -> List<Shortfall> {
   proved require unscored is :movable | :fixed
   claim only_reseats(old state, state, event_id)
   claim if (old state).is_valid_but_for(event_id) { is_filled(state, event_id, result) }
+  claim if unscored is :movable
+      and (old state).is_valid_but_for(event_id)
+      and state.panel_size(event_id) > 0 {
+    has_most_even_work(state, event_id)
+  }
 
   spec before = state
   panel_size = state.event(event_id).panel_size else return []
@@ -209,6 +237,27 @@ fn replan(edit state: State, event_id: Str, unscored: Cell) -> List<Shortfall> {
 
   prove if before.is_valid_but_for(event_id) { state.is_valid() } by {
     stays_valid(before, state, event_id)
+  }
+
+  prove if unscored is :movable and before.is_valid_but_for(event_id) {
+    has_most_even_work(state, event_id)
+  } by {
+    prove is_grid_of(plan.grid, state, event_id, project_ids, judge_ids)
+    prove every at, id in project_ids {
+      is_row_of(plan.grid[at], state, event_id, id, judge_ids, :movable)
+    } by {
+      planned_row_is_stored(before, state, event_id, id, judge_ids, given[at], plan.grid[at])
+    }
+
+    prove every other: State {
+      every limit: Int {
+        if is_alternative(other, state, event_id) {
+          state.excess(event_id, limit) <= other.excess(event_id, limit)
+        }
+      }
+    } by {
+      even_grid_is_even_work(plan.grid, state, other, event_id, project_ids, judge_ids, limit)
+    }
   }
 
   short = plan.short.map(at => {

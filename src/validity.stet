@@ -54,6 +54,23 @@ pub proof fn no_panel_is_larger(state: State, event_id: Str, project_id: Str, pa
   pigeonhole(panel, id => id, eligible.map(row => row.0))
 }
 
+pub spec fn State.project_ids(self, event_id: Str) -> [Text] {
+  @projects.entries().filter(((key, _)) => key.0 == event_id).map(((key, _)) => key.1)
+}
+
+pub spec fn State.judge_ids(self, event_id: Str) -> [Text] {
+  @judges.entries().filter(((_, judge)) => judge.event_id == event_id).map(((id, _)) => id)
+}
+
+pub spec fn State.workload(self, event_id: Str, judge_id: Str) -> Int {
+  @project_ids(event_id).count(project_id => @is_seated((event_id, project_id, judge_id)))
+}
+
+// How many seats an event's judges hold beyond `limit` each.
+pub spec fn State.excess(self, event_id: Str, limit: Int) -> Int {
+  @judge_ids(event_id).sum(judge_id => max(@workload(event_id, judge_id) - limit, 0))
+}
+
 // Every pairing is of a project and a judge of one event, and no unscored seat is a dropout's.
 pub spec fn State.has_sound_pairings(self) -> Bool {
   every key: PairingKey {

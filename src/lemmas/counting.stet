@@ -82,3 +82,43 @@ proof fn listed_once(rows: [(PairingKey, Pairing)], row: (PairingKey, Pairing)) 
   require rows.all_distinct(each => each.0)
   claim rows.count_of(row) == Int(rows.has(row))
 }
+
+pub proof fn lists_each_project_once(state: State, event_id: Str, ids: [Text]) {
+  require ids.all_distinct(id => id),
+    every id: Text { ids.has(id) == state.has_project(event_id, id) }
+  claim is_permutation(ids, state.project_ids(event_id))
+
+  spec rows = state.projects.entries().filter(((key, _)) => key.0 == event_id)
+  prove state.projects.entries().all_distinct(row => row.0)
+  prove rows.all_distinct(row => row.0)
+  prove every id in ids { rows.any(row => row.0.1 == id) }
+  same_ids(ids, state.project_ids(event_id))
+}
+
+pub proof fn lists_each_judge_once(state: State, event_id: Str, ids: [Text]) {
+  require ids.all_distinct(id => id),
+    every id: Text { ids.has(id) == (state.judges.row(id)?.event_id == event_id) }
+  claim is_permutation(ids, state.judge_ids(event_id))
+
+  spec rows = state.judges.entries().filter(((_, judge)) => judge.event_id == event_id)
+  prove state.judges.entries().all_distinct(row => row.0)
+  prove rows.all_distinct(row => row.0)
+  prove every id in ids { rows.any(row => row.0 == id) }
+  same_ids(ids, state.judge_ids(event_id))
+}
+
+proof fn same_ids(a: [Text], b: [Text]) {
+  require a.all_distinct(id => id), b.all_distinct(id => id)
+  require every id in a { b.has(id) }, every id in b { a.has(id) }
+  claim is_permutation(a, b)
+
+  prove every id in a + b { a.count_of(id) == 1 and b.count_of(id) == 1 } by {
+    id_listed_once(a, id)
+    id_listed_once(b, id)
+  }
+}
+
+proof fn id_listed_once(ids: [Text], id: Text) {
+  require ids.all_distinct(each => each)
+  claim ids.count_of(id) == Int(ids.has(id))
+}

@@ -1,6 +1,22 @@
 // Lemmas that carry what's proved of the planner's grid over to the stored rows.
 part of panels
 
+proof fn row_counts_panel(
+  row: [Cell],
+  state: State,
+  event_id: Str,
+  project_id: Str,
+  judge_ids: [Text],
+) {
+  require state.has_sound_pairings(), lists_judges(state, event_id, judge_ids)
+  require has_seats_of(row, state, event_id, project_id, judge_ids)
+  claim state.panel(event_id, project_id).size == planner.seated(row)
+
+  count_panel(state, event_id, project_id, judge_ids)
+  prove judge_ids.map(id => state.is_seated((event_id, project_id, id)))
+    == row.map(each => each is :movable | :fixed)
+}
+
 // A project's stored panel is as full as the planner's row for it.
 proof fn full_row_is_full_panel(
   before: State,
@@ -26,10 +42,8 @@ proof fn full_row_is_full_panel(
   count_eligible(before, event_id, project_id, judge_ids)
   prove judge_ids.map(id => before.may_sit((event_id, project_id, id)))
     == given.map(each => each is not :barred)
-  count_panel(after, event_id, project_id, judge_ids)
-  prove judge_ids.map(id => after.is_seated((event_id, project_id, id)))
-    == planned.map(each => each is :movable | :fixed)
-  prove after.panel(event_id, project_id).size == planner.seated(planned)
+  prove after.has_sound_pairings()
+  row_counts_panel(planned, after, event_id, project_id, judge_ids)
   prove planned.map(each => each is :barred) == given.map(each => each is :barred)
   prove planner.eligible(planned) == planner.eligible(given)
   prove planner.eligible(planned) == planner.seated(planned) + planned.count(each => each is :free)
@@ -65,4 +79,134 @@ proof fn reseating_keeps_eligibility(before: State, after: State, event_id: Str,
   prove every id: Text {
     after.may_sit((event_id, project_id, id)) == before.may_sit((event_id, project_id, id))
   }
+}
+
+// Whether a grid has a row for each of the event's projects, with just the seats that are stored.
+spec fn is_grid_of(
+  grid: [List<Cell>],
+  state: State,
+  event_id: Str,
+  project_ids: [Text],
+  judge_ids: [Text],
+) -> Bool {
+  lists_judges(state, event_id, judge_ids)
+    and project_ids.all_distinct(id => id)
+    and (every id: Text { project_ids.has(id) == state.has_project(event_id, id) })
+    and grid.size == project_ids.size
+    and every at, id in project_ids { has_seats_of(grid[at], state, event_id, id, judge_ids) }
+}
+
+proof fn grid_has_stored_excess(
+  grid: [List<Cell>],
+  state: State,
+  event_id: Str,
+  project_ids: [Text],
+  judge_ids: [Text],
+  limit: Int,
+) {
+  require is_grid_of(grid, state, event_id, project_ids, judge_ids)
+  claim planner.excess(grid, judge_ids.size, limit) == state.excess(event_id, limit)
+
+  lists_each_project_once(state, event_id, project_ids)
+  lists_each_judge_once(state, event_id, judge_ids)
+  prove every column, id in judge_ids {
+    planner.load(grid, column) == state.workload(event_id, id)
+  } by {
+    prove grid.map(row => planner.is_seated_in(row, column))
+      == project_ids.map(each => state.is_seated((event_id, each, id)))
+    prove planner.load(grid, column)
+      == project_ids.count(each => state.is_seated((event_id, each, id)))
+  }
+
+  prove range_list(0, judge_ids.size).map(column => max(planner.load(grid, column) - limit, 0))
+    == judge_ids.map(id => max(state.workload(event_id, id) - limit, 0))
+  prove planner.excess(grid, judge_ids.size, limit)
+    == judge_ids.sum(id => max(state.workload(event_id, id) - limit, 0))
+}
+
+// The planner's row is the stored one, if it was free to move every unscored seat.
+proof fn planned_row_is_stored(
+  before: State,
+  after: State,
+  event_id: Str,
+  project_id: Str,
+  judge_ids: [Text],
+  given: [Cell],
+  planned: [Cell],
+) {
+  require before.has_sound_pairings(), only_reseats(before, after, event_id)
+  require is_row_of(given, before, event_id, project_id, judge_ids, :movable)
+  require planner.respects(planned, given),
+    has_seats_of(planned, after, event_id, project_id, judge_ids)
+  claim is_row_of(planned, after, event_id, project_id, judge_ids, :movable)
+}
+
+proof fn reseated_row_is_alternative(
+  state: State,
+  other: State,
+  event_id: Str,
+  project_id: Str,
+  judge_ids: [Text],
+  row: [Cell],
+  other_row: [Cell],
+) {
+  require state.has_sound_pairings(),
+    only_reseats(state, other, event_id),
+    lists_judges(state, event_id, judge_ids)
+  require is_row_of(row, state, event_id, project_id, judge_ids, :movable)
+  require is_row_of(other_row, other, event_id, project_id, judge_ids, :movable)
+  require other.panel(event_id, project_id).size == state.panel(event_id, project_id).size
+  claim planner.respects(other_row, row) and planner.seated(other_row) == planner.seated(row)
+
+  prove other.has_sound_pairings()
+
+  row_counts_panel(row, state, event_id, project_id, judge_ids)
+  row_counts_panel(other_row, other, event_id, project_id, judge_ids)
+}
+
+proof fn even_grid_is_even_work(
+  grid: Grid,
+  state: State,
+  other: State,
+  event_id: Str,
+  project_ids: List<Text>,
+  judge_ids: List<Text>,
+  limit: Int,
+) {
+  require state.has_sound_pairings(), planner.is_most_even(grid, judge_ids.size)
+  require is_grid_of(grid, state, event_id, project_ids, judge_ids)
+  require every at, id in project_ids {
+    is_row_of(grid[at], state, event_id, id, judge_ids, :movable)
+  }
+
+  require is_alternative(other, state, event_id)
+  require project_ids.size <= 1 << 48, judge_ids.size <= 1 << 48
+  claim state.excess(event_id, limit) <= other.excess(event_id, limit)
+
+  spec other_grid: Grid = project_ids.map(
+    project_id => judge_ids.map(id => cell(other, (event_id, project_id, id), :movable))
+  )
+  prove every at, id in project_ids {
+    is_row_of(other_grid[at], other, event_id, id, judge_ids, :movable)
+  }
+
+  prove every at, row in grid {
+    planner.respects(other_grid[at], row) and planner.seated(other_grid[at]) == planner.seated(row)
+  } by {
+    reseated_row_is_alternative(
+      state,
+      other,
+      event_id,
+      project_ids[at],
+      judge_ids,
+      row,
+      other_grid[at],
+    )
+  }
+
+  prove planner.is_alternative(other_grid, grid)
+  prove planner.excess(grid, judge_ids.size, limit)
+    <= planner.excess(other_grid, judge_ids.size, limit)
+  grid_has_stored_excess(grid, state, event_id, project_ids, judge_ids, limit)
+  grid_has_stored_excess(other_grid, other, event_id, project_ids, judge_ids, limit)
 }
