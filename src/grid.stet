@@ -119,6 +119,7 @@ fn save_panel(
   proved require judge_ids.all_distinct(id => id), planner.respects(planned, given)
   proved require is_row_of(given, state, event_id, project_id, judge_ids, unscored)
   claim only_reseats(old state, state, event_id)
+  claim if unscored is :fixed { keeps_seats(old state, state) }
   claim has_seats_of(planned, state, event_id, project_id, judge_ids)
   claim every key: PairingKey {
     key.1 == project_id or state.pairings.row(key) == (old state).pairings.row(key)
@@ -126,6 +127,7 @@ fn save_panel(
 
   for column, judge_id in judge_ids {
     invariant only_reseats(old state, state, event_id)
+    invariant if unscored is :fixed { keeps_seats(old state, state) }
     invariant every i in 0..column {
       state.is_seated((event_id, project_id, judge_ids[i])) == (planned[i] is :movable | :fixed)
     }
@@ -164,10 +166,12 @@ fn save_grid(
   }
 
   claim only_reseats(old state, state, event_id)
+  claim if unscored is :fixed { keeps_seats(old state, state) }
   claim every at, id in project_ids { has_seats_of(planned[at], state, event_id, id, judge_ids) }
 
   for at, project_id in project_ids {
     invariant only_reseats(old state, state, event_id)
+    invariant if unscored is :fixed { keeps_seats(old state, state) }
     invariant every i in 0..at {
       has_seats_of(planned[i], state, event_id, project_ids[i], judge_ids)
     }

@@ -6,7 +6,9 @@ import server/http { Request, Response, SignedIn }
 import server/verbs { Verbs }
 import ./access
 import ./panels
-import ./state { Conflict, database, PairingKey, Reason, Score }
+import ./state {
+  Conflict, database, needs_only_filling, PairingKey, panels_stay_full, Reason, Score, State,
+}
 
 pub fn add_routes(edit router: http.Router<Text>) {
   router.read("GET /me/projects", list_projects)
@@ -43,18 +45,42 @@ fn declare_conflict(
 ) -> Response {
   database.write(request, caller, (state, tx) => {
     event_id = access.joined_judge(state, tx.user_id, tx.role).event_id
-    if not state.projects.has((event_id, project_id)) { fail error.not_found() }
-
-    key: PairingKey = (event_id, project_id, tx.user_id)
-    pairing = state.pairings.get(key)
-    if pairing is some(:conflict(_)) { return http.empty(204) }
-
-    set_aside = pairing?.submitted_score()
-    state.pairings.put(key, :conflict(Conflict { reason: new.reason, set_aside }))
-    if pairing is not none { _ = panels.fill_empty_seats(edit state, event_id) }
-
+    record_conflict(edit state, (event_id, project_id, tx.user_id), new.reason)
     http.empty(204)
   })
+}
+
+fn record_conflict(edit state: State, key: PairingKey, reason: Reason) {
+  proved require state.judges.row(key.2)?.event_id == key.0
+  claim if (old state).is_valid() { state.is_valid() }
+
+  // A conflict with one of the event's projects is never turned away.
+  claim succeeds == (old state).has_project(key.0, key.1)
+  claim if succeeds { state.pairings.row(key) is some(:conflict(_)) }
+
+  // No other judge loses a seat by it.
+  claim every other: PairingKey {
+    if other != key and (old state).is_seated(other) { state.is_seated(other) }
+  }
+
+  (event_id, project_id, _) = key
+  if not state.projects.has((event_id, project_id)) { fail error.not_found() }
+
+  pairing = state.pairings.get(key)
+  if pairing is some(:conflict(_)) { return }
+
+  set_aside = pairing?.submitted_score()
+  state.pairings.put(key, :conflict(Conflict { reason, set_aside }))
+  if pairing is none {
+    prove if (old state).is_valid() { state.is_valid() } by { panels_stay_full(old state, state) }
+    return
+  }
+
+  prove if (old state).is_valid() { state.is_valid_but_for(event_id) } by {
+    needs_only_filling(old state, state, event_id)
+  }
+
+  _ = panels.fill_empty_seats(edit state, event_id)
 }
 
 data Assignment { project_id: Text, title: Text, entrants: Text, score: Int? }
@@ -85,13 +111,23 @@ fn submit_score(
 ) -> Response {
   database.write(request, caller, (state, tx) => {
     event_id = access.joined_judge(state, tx.user_id, tx.role).event_id
-    key: PairingKey = (event_id, project_id, tx.user_id)
-    match state.pairings.get(key) {
-      some(:assigned) => state.pairings.put(key, :scored(new.score))
-      some(:scored(_)) => fail error.conflict("A submitted score is final.", code: "score_locked")
-      some(:conflict(_)) | none => fail error.not_found()
-    }
-
+    record_score(edit state, (event_id, project_id, tx.user_id), new.score)
     http.json_of(201, new)
   })
+}
+
+fn record_score(edit state: State, key: PairingKey, score: Score) {
+  claim if (old state).is_valid() { state.is_valid() }
+
+  // A score for a seat that's waiting for one is never turned away, and is stored as it was given.
+  claim succeeds == ((old state).pairings.row(key) is some(:assigned))
+  claim if succeeds { state.pairings.row(key) == :scored(score) }
+
+  match state.pairings.get(key) {
+    some(:assigned) => state.pairings.put(key, :scored(score))
+    some(:scored(_)) => fail error.conflict("A submitted score is final.", code: "score_locked")
+    some(:conflict(_)) | none => fail error.not_found()
+  }
+
+  prove if (old state).is_valid() { state.is_valid() } by { panels_stay_full(old state, state) }
 }

@@ -109,6 +109,7 @@ pub fn assign(edit state: State, event_id: Str) -> List<Shortfall> {
 pub fn fill_empty_seats(edit state: State, event_id: Str) -> List<Shortfall> {
   claim only_reseats(old state, state, event_id)
   claim if (old state).is_valid_but_for(event_id) { is_filled(state, event_id, result) }
+  claim keeps_seats(old state, state)
 
   replan(edit state, event_id, unscored: :fixed)
 }
@@ -185,9 +186,16 @@ pub spec fn only_reseats(before: State, after: State, event_id: Str) -> Bool {
     }
 }
 
+pub spec fn keeps_seats(before: State, after: State) -> Bool {
+  every key: PairingKey {
+    if before.is_seated(key) { after.is_seated(key) }
+  }
+}
+
 // Does nothing until the event has a panel size.
 fn replan(edit state: State, event_id: Str, unscored: Cell) -> List<Shortfall> {
   proved require unscored is :movable | :fixed
+  claim if unscored is :fixed { keeps_seats(old state, state) }
   claim only_reseats(old state, state, event_id)
   claim if (old state).is_valid_but_for(event_id) { is_filled(state, event_id, result) }
   claim if unscored is :movable

@@ -1,6 +1,21 @@
 // Lemmas that show that a change leaves the stored data valid.
 part of state
 
+// A change that gives and takes no seat, and brings in no judge or project, leaves the panels full.
+pub proof fn panels_stay_full(before: State, after: State) {
+  require before.is_valid(), after.has_sound_pairings()
+  require every id: Text { is_untouched(before, after, id) }
+  claim after.is_valid()
+
+  prove every event_id: Text {
+    every id: Text {
+      if after.has_project(event_id, id) { after.has_fullest_panel(event_id, id) }
+    }
+  } by {
+    same_seats_count_alike(before, after, event_id, id)
+  }
+}
+
 // A change to one event leaves only that event's panels to be filled.
 pub proof fn needs_only_filling(before: State, after: State, event_id: Str) {
   require before.is_valid(), after.has_sound_pairings()
