@@ -8,7 +8,7 @@ import ./state { database, Event, Judge, State }
 
 // Organizers are the server's staff, so a handler that takes a `Staff` is only for them.
 pub const organizer_role = 1
-const judge_role = 0
+pub const judge_role = 0
 
 pub fn sign_in(organizers: config.Tokens, request: http.SignInRequest) -> auth.SignIn<Text> {
   if auth.verify_token(request.bearer(), organizers) is some(proof) {

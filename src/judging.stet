@@ -17,20 +17,28 @@ pub fn add_routes(edit router: http.Router<Text>) {
   router.write("POST /me/assignments/:project_id/score", submit_score)
 }
 
-data ListedProject is Json { id: Text, title: Text, entrants: Text, has_conflict: Bool }
-data ProjectList is Json { projects: List<ListedProject> }
+pub data ListedProject is Json { id: Text, title: Text, entrants: Text, has_conflict: Bool }
+pub data ProjectList is Json { projects: List<ListedProject> }
 
 // Shows just enough of every project for a judge to recognize a conflict.
 fn list_projects(caller: SignedIn<Text>, request: Request) -> ProjectList {
-  database.read(request, state => {
-    event_id = access.joined_judge(state, caller.id, caller.role).event_id
-    projects = state.projects_of(event_id).map(((id, project)) => {
-      has_conflict = state.pairings.get((event_id, id, caller.id)) is some(:conflict(_))
-      ListedProject { id, title: project.title, entrants: project.entrants, has_conflict }
-    })
+  claim if succeeds {
+    any projects_for(_, id, role) returned list {
+      id == caller.id and role == caller.role and result == list
+    }
+  }
 
-    ProjectList { projects }
+  database.read(request, state => projects_for(state, caller.id, caller.role))
+}
+
+pub fn projects_for(state: State, user_id: Str, role: Int) -> ProjectList {
+  event_id = access.joined_judge(state, user_id, role).event_id
+  projects = state.projects_of(event_id).map(((id, project)) => {
+    has_conflict = state.pairings.get((event_id, id, user_id)) is some(:conflict(_))
+    ListedProject { id, title: project.title, entrants: project.entrants, has_conflict }
   })
+
+  ProjectList { projects }
 }
 
 data NewConflict is Json { reason: Reason = "" }
@@ -89,16 +97,48 @@ Assignment is Json { writes_null = true }
 data AssignmentList is Json { assignments: List<Assignment> }
 
 fn list_assignments(caller: SignedIn<Text>, request: Request) -> AssignmentList {
-  database.read(request, state => {
-    event_id = access.joined_judge(state, caller.id, caller.role).event_id
-    assignments = state.seats_of(caller.id).map(((project_id, pairing)) => {
-      project = state.projects.get((event_id, project_id)) else panic("no project is ever removed")
-      score = pairing.submitted_score()
-      Assignment { project_id, title: project.title, entrants: project.entrants, score }
-    })
+  claim if succeeds {
+    any assignments_for(_, id, role) returned list {
+      id == caller.id and role == caller.role and result == list
+    }
+  }
 
-    AssignmentList { assignments }
+  database.read(request, state => assignments_for(state, caller.id, caller.role))
+}
+
+// Whether a row shows a seat that this judge has, with their own score.
+spec fn is_own_seat(state: State, event_id: Str, judge_id: Str, row: Assignment) -> Bool {
+  match state.pairings.row((event_id, row.project_id, judge_id)) {
+    some(:assigned) => row.score is none
+    some(:scored(score)) => row.score is some(shown) and shown == score
+    some(:conflict(_)) | none => false
+  }
+}
+
+fn assignments_for(state: State, user_id: Str, role: Int) -> AssignmentList {
+  claim succeeds == (role == access.judge_role and state.judges.row(user_id)?.status == :joined)
+
+  // It has all of the caller's seats, and nobody else's.
+  claim if succeeds and state.is_valid() and state.judges.row(user_id) is some(judge) {
+    result.assignments.all(row => is_own_seat(state, judge.event_id, user_id, row))
+  }
+
+  claim if succeeds and state.judges.row(user_id) is some(judge) {
+    every id: Text {
+      if state.is_seated((judge.event_id, id, user_id)) {
+        result.assignments.any(row => row.project_id == id)
+      }
+    }
+  }
+
+  event_id = access.joined_judge(state, user_id, role).event_id
+  assignments = state.seats_of(user_id).map(((project_id, pairing)) => {
+    project = state.projects.get((event_id, project_id)) else panic("no project is ever removed")
+    score = pairing.submitted_score()
+    Assignment { project_id, title: project.title, entrants: project.entrants, score }
   })
+
+  AssignmentList { assignments }
 }
 
 data Scored is Json { score: Score }

@@ -10,6 +10,7 @@ import ./access
 import ./events
 import ./judges
 import ./judging
+import ./privacy
 import ./projects
 import ./reports
 import ./state { database }

@@ -156,8 +156,18 @@ pub fn State.seats_of(self, judge_id: Str) -> List<(Text, Pairing)> {
     }
   }
 
-  rows = @pairings.all_with_key(it => it.judge, judge_id)
-  rows.to_list().map((((_, project_id, _), pairing)) => (project_id, pairing))
+  claim if @has_sound_pairings() and @judges.row(judge_id) is some(judge) {
+    every (id, pairing) in result {
+      pairing is not :conflict(_) and @pairings.row((judge.event_id, id, judge_id)) == pairing
+    }
+  }
+
+  rows = @pairings.all_with_key(it => it.judge, judge_id).to_list()
+  prove every (key, pairing) in rows {
+    key.2 == judge_id and pairing is not :conflict(_) and @pairings.row(key) == pairing
+  }
+
+  rows.map((((_, project_id, _), pairing)) => (project_id, pairing))
 }
 
 pub fn State.seat_count(self, judge_id: Str) -> Int { @pairings.count_by(it => it.judge, judge_id) }
