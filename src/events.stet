@@ -5,7 +5,7 @@ import server/http { Created, Reply, Request, Response, Staff }
 import server/verbs { Verbs }
 import ./access
 import ./panels
-import ./state { database, Event, Name, PanelSize, State }
+import ./state { database, Event, Name, needs_only_filling, PanelSize, State }
 
 const max_events = 1_000  // for each organizer
 
@@ -94,7 +94,23 @@ fn assign_panels(edit state: State, organizer: Str, event_id: Str, size: PanelSi
 
   event.panel_size = size
   state.events.put(event_id, event)
+
+  // Setting the size changes nobody's right to sit, and leaves only these panels to be filled.
+  prove every id: Text {
+    state.eligible(event_id, id) == (old state).eligible(event_id, id)
+  }
+
+  prove if (old state).is_valid() { state.is_valid_but_for(event_id) } by {
+    needs_only_filling(old state, state, event_id)
+  }
+
   short = panels.assign(edit state, event_id)
+
+  // The first project in the list shows that there's a short one.
+  prove if (old state).is_valid() and short.first() is some(first) {
+    panels.is_short(old state, event_id, first.project_id, size)
+  }
+
   if not short.is_empty() { return panels.refusal(short) }
   http.json_of(200, view(event_id, event))
 }
