@@ -49,7 +49,6 @@ pub proof fn heaviest_are_lightest(grid: Grid, other: Grid, judge_count: Size, l
 
   same_counts_give_same_excess(grid, other, judge_count, limit + 1)
   excess_steps_down(grid, judge_count, limit)
-  excess_steps_down(other, judge_count, limit)
 }
 
 // Each judge's workload is their tier or one more, and no seat could go to a judge of a lower tier.

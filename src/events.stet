@@ -95,11 +95,12 @@ fn assign_panels(edit state: State, organizer: Str, event_id: Str, size: PanelSi
   event.panel_size = size
   state.events.put(event_id, event)
 
-  // Setting the size changes nobody's right to sit, and leaves only these panels to be filled.
+  // Setting the size changes nobody's right to sit.
   prove every id: Text {
     state.eligible(event_id, id) == (old state).eligible(event_id, id)
   }
 
+  // It leaves only this event's panels to be filled.
   prove if (old state).is_valid() { state.is_valid_but_for(event_id) } by {
     needs_only_filling(old state, state, event_id)
   }

@@ -126,19 +126,8 @@ fn save_panel(
   }
 
   for column, judge_id in judge_ids {
-    invariant only_reseats(old state, state, event_id)
-    invariant if unscored is :fixed { keeps_seats(old state, state) }
     invariant every i in 0..column {
       state.is_seated((event_id, project_id, judge_ids[i])) == (planned[i] is :movable | :fixed)
-    }
-
-    invariant every i in column..judge_ids.size {
-      key: PairingKey = (event_id, project_id, judge_ids[i])
-      state.pairings.row(key) == (old state).pairings.row(key)
-    }
-
-    invariant every key: PairingKey {
-      key.1 == project_id or state.pairings.row(key) == (old state).pairings.row(key)
     }
 
     is_seated = planned[column].is_seated()
@@ -170,8 +159,6 @@ fn save_grid(
   claim every at, id in project_ids { has_seats_of(planned[at], state, event_id, id, judge_ids) }
 
   for at, project_id in project_ids {
-    invariant only_reseats(old state, state, event_id)
-    invariant if unscored is :fixed { keeps_seats(old state, state) }
     invariant every i in 0..at {
       has_seats_of(planned[i], state, event_id, project_ids[i], judge_ids)
     }

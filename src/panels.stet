@@ -95,14 +95,7 @@ pub fn assign(edit state: State, event_id: Str) -> List<Shortfall> {
     has_most_even_work(state, event_id)
   }
 
-  short = replan(edit state, event_id, unscored: :movable)
-  prove every id: Text {
-    state.eligible(event_id, id) == (old state).eligible(event_id, id)
-  } by {
-    reseating_keeps_eligibility(old state, state, event_id, id)
-  }
-
-  short
+  replan(edit state, event_id, unscored: :movable)
 }
 
 // The same, but it takes nobody off a panel, since they may be halfway through judging it.
@@ -186,6 +179,7 @@ pub spec fn only_reseats(before: State, after: State, event_id: Str) -> Bool {
     }
 }
 
+// Whether nobody has been taken off a panel.
 pub spec fn keeps_seats(before: State, after: State) -> Bool {
   every key: PairingKey {
     if before.is_seated(key) { after.is_seated(key) }
@@ -213,60 +207,9 @@ fn replan(edit state: State, event_id: Str, unscored: Cell) -> List<Shortfall> {
   plan = planner.plan(given, judge_ids.size, panel_size)
   save_grid(edit state, event_id, project_ids, judge_ids, given, plan.grid, proof_only(unscored))
 
-  prove if before.is_valid_but_for(event_id) {
-    every at, id in project_ids {
-      state.has_fullest_panel(event_id, id)
-        and state.eligible(event_id, id) == planner.eligible(given[at])
-        and state.panel(event_id, id).size == min(panel_size, state.eligible(event_id, id))
-    }
-  } by {
-    prove every at, id in project_ids {
-      state.has_fullest_panel(event_id, id)
-        and state.eligible(event_id, id) == planner.eligible(given[at])
-        and state.panel(event_id, id).size == min(panel_size, state.eligible(event_id, id))
-    } by {
-      full_row_is_full_panel(
-        before,
-        state,
-        event_id,
-        id,
-        judge_ids,
-        given[at],
-        plan.grid[at],
-        unscored,
-      )
-      reseating_keeps_eligibility(before, state, event_id, id)
-    }
-  }
-
-  prove every id: Text {
-    if state.has_project(event_id, id) { project_ids.has(id) }
-  }
-
-  prove if before.is_valid_but_for(event_id) { state.is_valid() } by {
-    stays_valid(before, state, event_id)
-  }
-
-  prove if unscored is :movable and before.is_valid_but_for(event_id) {
-    has_most_even_work(state, event_id)
-  } by {
-    prove is_grid_of(plan.grid, state, event_id, project_ids, judge_ids)
-    prove every at, id in project_ids {
-      is_row_of(plan.grid[at], state, event_id, id, judge_ids, :movable)
-    } by {
-      planned_row_is_stored(before, state, event_id, id, judge_ids, given[at], plan.grid[at])
-    }
-
-    prove every other: State {
-      every limit: Int {
-        if is_alternative(other, state, event_id) {
-          state.excess(event_id, limit) <= other.excess(event_id, limit)
-        }
-      }
-    } by {
-      even_grid_is_even_work(plan.grid, state, other, event_id, project_ids, judge_ids, limit)
-    }
-  }
+  proof saved_plan_is_right(
+    before, state, event_id, project_ids, judge_ids, given, plan.grid, unscored,
+  )
 
   short = plan.short.map(at => {
     (project_id, project) = projects[at]

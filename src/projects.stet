@@ -74,18 +74,12 @@ fn enter(edit state: State, event_id: Str, id: Str, project: Project) -> Respons
     }
   }
 
-  spec before = state
   state.projects.insert((event_id, id), project)
-  prove if before.is_valid() { state.is_valid_but_for(event_id) } by {
-    needs_only_filling(before, state, event_id)
-  }
+  prove if (old state).is_valid() { state.is_valid_but_for(event_id) }
 
   short = panels.fill_empty_seats(edit state, event_id).filter(each => each.project_id == id)
-  prove if before.is_valid() {
-    panels.names_short(short, state, event_id, state.panel_size(event_id), each => each == id)
-  }
 
-  prove if before.is_valid() {
+  prove if (old state).is_valid() {
     short.is_empty() == not panels.is_short(state, event_id, id, state.panel_size(event_id))
   }
 

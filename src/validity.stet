@@ -50,7 +50,6 @@ pub proof fn no_panel_is_larger(state: State, event_id: Str, project_id: Str, pa
 
   spec eligible =
     state.judges.entries().filter(((id, _)) => state.may_sit((event_id, project_id, id)))
-  prove every id in panel { eligible.any(row => row.0 == id) }
   pigeonhole(panel, id => id, eligible.map(row => row.0))
 }
 

@@ -13,7 +13,6 @@ pub proof fn panel_has_each_seat_once(state: State, event_id: Str, project_id: S
   }
 
   prove state.pairings.entries().all_distinct(row => row.0)
-  prove panel.all_distinct(row => row.0)
 }
 
 // Any list that has each of the panel's judges once will do for counting them.
@@ -71,16 +70,6 @@ proof fn same_rows(a: [(PairingKey, Pairing)], b: [(PairingKey, Pairing)]) {
   require a.all_distinct(row => row.0), b.all_distinct(row => row.0)
   require every row in a { b.has(row) }, every row in b { a.has(row) }
   claim is_permutation(a, b)
-
-  prove every row in a + b { a.count_of(row) == 1 and b.count_of(row) == 1 } by {
-    listed_once(a, row)
-    listed_once(b, row)
-  }
-}
-
-proof fn listed_once(rows: [(PairingKey, Pairing)], row: (PairingKey, Pairing)) {
-  require rows.all_distinct(each => each.0)
-  claim rows.count_of(row) == Int(rows.has(row))
 }
 
 pub proof fn lists_each_project_once(state: State, event_id: Str, ids: [Text]) {
@@ -101,8 +90,6 @@ pub proof fn lists_each_judge_once(state: State, event_id: Str, ids: [Text]) {
   claim is_permutation(ids, state.judge_ids(event_id))
 
   spec rows = state.judges.entries().filter(((_, judge)) => judge.event_id == event_id)
-  prove state.judges.entries().all_distinct(row => row.0)
-  prove rows.all_distinct(row => row.0)
   prove every id in ids { rows.any(row => row.0 == id) }
   same_ids(ids, state.judge_ids(event_id))
 }
@@ -111,14 +98,4 @@ proof fn same_ids(a: [Text], b: [Text]) {
   require a.all_distinct(id => id), b.all_distinct(id => id)
   require every id in a { b.has(id) }, every id in b { a.has(id) }
   claim is_permutation(a, b)
-
-  prove every id in a + b { a.count_of(id) == 1 and b.count_of(id) == 1 } by {
-    id_listed_once(a, id)
-    id_listed_once(b, id)
-  }
-}
-
-proof fn id_listed_once(ids: [Text], id: Text) {
-  require ids.all_distinct(each => each)
-  claim ids.count_of(id) == Int(ids.has(id))
 }

@@ -21,10 +21,6 @@ spec fn upper_load(grid: [List<Cell>], tiers: [Int], limit: Int, judge: Int) -> 
 proof fn seats_are_upper_or_lower(row: [Cell], tiers: [Int], limit: Int) {
   require row.size == tiers.size
   claim upper_seats(row, tiers, limit) + lower_seats(row, tiers, limit) == seated(row)
-
-  prove range_list(0, row.size).map(judge => is_seated_in(row, judge))
-    == row.map(cell => cell is :movable | :fixed)
-  prove range_list(0, row.size).count(judge => is_seated_in(row, judge)) == seated(row)
 }
 
 proof fn upper_seats_are_fewest(row: [Cell], other: [Cell], tiers: [Int], limit: Int) {
@@ -39,8 +35,8 @@ proof fn upper_seats_are_fewest(row: [Cell], other: [Cell], tiers: [Int], limit:
 
     prove lower_seats(other, tiers, limit) <= lower_seats(row, tiers, limit)
     seats_are_upper_or_lower(row, tiers, limit)
-    seats_are_upper_or_lower(other, tiers, limit)
   } else {
+    // Then each upper judge's seat is fixed.
     prove every judge in 0..row.size {
       if tiers[judge] >= limit and is_seated_in(row, judge) { is_seated_in(other, judge) }
     }
@@ -84,10 +80,6 @@ proof fn tiers_give_least_excess(
 
   upper_loads_add_up(grid, tiers, limit)
   upper_loads_add_up(other, tiers, limit)
-  prove every judge in 0..tiers.size {
-    max(load(grid, judge) - limit, 0) + upper_load(other, tiers, limit, judge)
-      <= max(load(other, judge) - limit, 0) + upper_load(grid, tiers, limit, judge)
-  }
 
   spec judges = range_list(0, tiers.size)
   prove judges.sum(
@@ -120,10 +112,5 @@ proof fn same_counts_give_same_excess(
   if from < a.size {
     same_counts_give_same_excess(a, b, judge_count, from + 1)
     excess_steps_down(a, judge_count, from)
-    excess_steps_down(b, judge_count, from)
-  } else {
-    prove every judge in 0..judge_count { load(a, judge) <= from and load(b, judge) <= from }
-    prove excess(a, judge_count, from) == 0
-    prove excess(b, judge_count, from) == 0
   }
 }

@@ -1,6 +1,69 @@
 // Lemmas that carry what's proved of the planner's grid over to the stored rows.
 part of panels
 
+// Once a plan is saved, the stored panels are as full and as even as the planner's.
+proof fn saved_plan_is_right(
+  before: State,
+  after: State,
+  event_id: Str,
+  project_ids: List<Text>,
+  judge_ids: List<Text>,
+  given: Grid,
+  planned: Grid,
+  unscored: Cell,
+) {
+  spec size = before.panel_size(event_id)
+
+  require unscored is :movable | :fixed, only_reseats(before, after, event_id)
+  require is_grid_of(planned, after, event_id, project_ids, judge_ids), given.size == planned.size
+  require project_ids.size <= 1 << 48, judge_ids.size <= 1 << 48
+  require planner.is_most_even(planned, judge_ids.size)
+  require every at, id in project_ids {
+    is_row_of(given[at], before, event_id, id, judge_ids, unscored)
+      and planner.respects(planned[at], given[at])
+      and planner.seated(planned[at]) == min(size, planner.eligible(given[at]))
+  }
+
+  claim if before.is_valid_but_for(event_id) {
+    after.is_valid() and every at, id in project_ids {
+      after.eligible(event_id, id) == planner.eligible(given[at])
+        and after.panel(event_id, id).size == min(size, after.eligible(event_id, id))
+    }
+  }
+
+  claim if before.is_valid_but_for(event_id) and unscored is :movable {
+    has_most_even_work(after, event_id)
+  }
+
+  if not before.is_valid_but_for(event_id) { return }
+  prove every at, id in project_ids {
+    after.has_fullest_panel(event_id, id)
+      and after.eligible(event_id, id) == planner.eligible(given[at])
+      and after.panel(event_id, id).size == min(size, after.eligible(event_id, id))
+  } by {
+    full_row_is_full_panel(before, after, event_id, id, judge_ids, given[at], planned[at], unscored)
+    reseating_keeps_eligibility(before, after, event_id, id)
+  }
+
+  stays_valid(before, after, event_id)
+  if unscored is not :movable { return }
+  prove every at, id in project_ids {
+    is_row_of(planned[at], after, event_id, id, judge_ids, :movable)
+  } by {
+    planned_row_is_stored(before, after, event_id, id, judge_ids, given[at], planned[at])
+  }
+
+  prove every other: State {
+    every limit: Int {
+      if is_alternative(other, after, event_id) {
+        after.excess(event_id, limit) <= other.excess(event_id, limit)
+      }
+    }
+  } by {
+    even_grid_is_even_work(planned, after, other, event_id, project_ids, judge_ids, limit)
+  }
+}
+
 proof fn row_counts_panel(
   row: [Cell],
   state: State,
@@ -13,8 +76,6 @@ proof fn row_counts_panel(
   claim state.panel(event_id, project_id).size == planner.seated(row)
 
   count_panel(state, event_id, project_id, judge_ids)
-  prove judge_ids.map(id => state.is_seated((event_id, project_id, id)))
-    == row.map(each => each is :movable | :fixed)
 }
 
 // A project's stored panel is as full as the planner's row for it.
@@ -42,11 +103,8 @@ proof fn full_row_is_full_panel(
   count_eligible(before, event_id, project_id, judge_ids)
   prove judge_ids.map(id => before.may_sit((event_id, project_id, id)))
     == given.map(each => each is not :barred)
-  prove after.has_sound_pairings()
   row_counts_panel(planned, after, event_id, project_id, judge_ids)
   prove planned.map(each => each is :barred) == given.map(each => each is :barred)
-  prove planner.eligible(planned) == planner.eligible(given)
-  prove planner.eligible(planned) == planner.seated(planned) + planned.count(each => each is :free)
   prove if planner.seated(planned) < before.panel_size(event_id) {
     every each in planned { each is not :free }
   }
@@ -60,7 +118,6 @@ proof fn stays_valid(before: State, after: State, event_id: Str) {
 
   claim after.is_valid()
 
-  prove after.has_sound_pairings()
   prove every other_id: Text {
     every id: Text {
       if other_id != event_id and after.has_project(other_id, id) {
@@ -75,10 +132,6 @@ proof fn stays_valid(before: State, after: State, event_id: Str) {
 proof fn reseating_keeps_eligibility(before: State, after: State, event_id: Str, project_id: Str) {
   require only_reseats(before, after, event_id)
   claim after.eligible(event_id, project_id) == before.eligible(event_id, project_id)
-
-  prove every id: Text {
-    after.may_sit((event_id, project_id, id)) == before.may_sit((event_id, project_id, id))
-  }
 }
 
 // Whether a grid has a row for each of the event's projects, with just the seats that are stored.
@@ -112,14 +165,10 @@ proof fn grid_has_stored_excess(
   prove every column, id in judge_ids {
     planner.load(grid, column) == state.workload(event_id, id)
   } by {
-    prove grid.map(row => planner.is_seated_in(row, column))
-      == project_ids.map(each => state.is_seated((event_id, each, id)))
     prove planner.load(grid, column)
       == project_ids.count(each => state.is_seated((event_id, each, id)))
   }
 
-  prove range_list(0, judge_ids.size).map(column => max(planner.load(grid, column) - limit, 0))
-    == judge_ids.map(id => max(state.workload(event_id, id) - limit, 0))
   prove planner.excess(grid, judge_ids.size, limit)
     == judge_ids.sum(id => max(state.workload(event_id, id) - limit, 0))
 }
@@ -157,8 +206,6 @@ proof fn reseated_row_is_alternative(
   require is_row_of(other_row, other, event_id, project_id, judge_ids, :movable)
   require other.panel(event_id, project_id).size == state.panel(event_id, project_id).size
   claim planner.respects(other_row, row) and planner.seated(other_row) == planner.seated(row)
-
-  prove other.has_sound_pairings()
 
   row_counts_panel(row, state, event_id, project_id, judge_ids)
   row_counts_panel(other_row, other, event_id, project_id, judge_ids)
@@ -204,9 +251,6 @@ proof fn even_grid_is_even_work(
     )
   }
 
-  prove planner.is_alternative(other_grid, grid)
-  prove planner.excess(grid, judge_ids.size, limit)
-    <= planner.excess(other_grid, judge_ids.size, limit)
   grid_has_stored_excess(grid, state, event_id, project_ids, judge_ids, limit)
   grid_has_stored_excess(other_grid, other, event_id, project_ids, judge_ids, limit)
 }

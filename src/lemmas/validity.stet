@@ -39,10 +39,6 @@ pub proof fn needs_only_filling(before: State, after: State, event_id: Str) {
 
   prove every id: Text {
     if after.panel_size(event_id) == 0 { after.panel(event_id, id).size == 0 }
-  } by {
-    panel_has_each_seat_once(before, event_id, id)
-    panel_has_each_seat_once(after, event_id, id)
-    prove if after.panel(event_id, id).size > 0 { before.is_seated(after.panel(event_id, id)[0].0) }
   }
 }
 
