@@ -52,6 +52,8 @@ pub fn invited_or_joined(state: State, user_id: Str, role: Int) -> Judge {
 
 // The same, but it refuses an invitation, since the organizer has seen that.
 pub fn joined_judge(state: State, user_id: Str, role: Int) -> Judge {
+  claim succeeds == (role == judge_role and state.judges.row(user_id)?.status == :joined)
+
   judge = invited_or_joined(state, user_id, role)
   if judge.status is not :joined {
     fail error.forbidden("First swap your invitation for a token.", code: "not_joined")
