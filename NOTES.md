@@ -21,6 +21,9 @@
 6. A score that hasn't come in never counts as zero, and a project that's waiting for one is marked
    incomplete.
 7. A judge sees and scores only their own assignments, and an organizer only their own events.
+8. An event's panel size never changes once it's set, and a judge who has dropped out stays out.
+9. A score that's set aside is one that its judge really submitted.
+10. No other judge learns a judge's score, even one that's set aside, or the reason for a conflict.
 
 ## Other rules
 - Two judges of one event can't have the same name, whatever its case, even if one has dropped out.

@@ -74,27 +74,54 @@ header. `GET /healthz` needs no token.
 
 ## What's proved, and what's tested
 
-Proved of every route, taking the store's own code on trust:
+The proofs take the store's own code on trust, including that a refused change saves nothing. They
+don't rule out a panic, which gets 500 and saves nothing either.
+
+**Proved of every route,** including any that's added later, and also checked on every change:
+- Each panel has the event's size, unless every remaining judge is on it or has a conflict with it.
+  No unscored seat is held by a dropout, or by another event's judge. These two proofs start from an
+  empty store.
 - A declared conflict is never changed or removed, so its judge never gets a seat on that panel.
-- A submitted score is never changed or removed. It can only be set aside by its judge's conflict.
+- A submitted score is never changed or removed. It can only be set aside by its judge's conflict,
+  and a set-aside score is always the one that they submitted.
 - Only a judge who has swapped their invitation can give their score or declare their conflict, and
   they can only score a seat that they hold.
 - While a judge has a score that counts, nobody else can replace their token.
+- An event's panel size never changes once it's set, and a dropout stays dropped. No event, project
+  or judge is removed, and no judge moves to another event.
+- Only its organizer can change an event, its projects or its judges, though a judge can change
+  their own record. Only its organizer and its judges can change its panels.
 
-Proved of the calculations. Feeding them the stored rows and sending their answers is only tested.
-- The planner leaves out barred judges, keeps scored seats, and gives each project exactly the panel
-  size, or else every judge that it may have. It calls a project short just when no panel would do.
-- An average is the mean of the scores received, to the nearest hundredth, and never below the worst
-  of them. A project is complete just when it has a whole panel's scores.
-- A higher average has a better rank, and equal averages have the same one.
+**Proved of particular changes,** from the stored rows to the rows or the reply that they make. That
+each route passes on the request's ids and values, and sends that reply, is only tested.
+- An organizer's assignment, at the event's size if it has one, is refused just when some project
+  has too few judges who may sit on it, so that no panel would do. The refusal names those projects
+  and no others, and says how short each is. Otherwise every project gets a whole panel.
+- A dropout is refused just when one of their unscored projects would be short. A late project,
+  within the event's limit, is refused just when it would be short itself. Those refusals name the
+  right projects too.
+- A joined judge's score for a seat that's waiting is accepted, and stored as it was given. Their
+  conflict with any of the event's projects is accepted, and takes no other judge off a panel.
 
-Checked on every change, which is refused if it fails:
-- Each panel has the event's size, unless no judge is left for it, and no seat waits for a dropout.
-- One organizer can't change another's events, projects or judges.
+**Proved of what these routes return.** Writing it as JSON is only tested.
+- `GET /events/:id/standings` answers the event's organizer, and nobody else. It lists each project
+  once, in order of rank. An average is the mean of just the scores that count, to the nearest
+  hundredth, and there's none without a score. A project is complete just when it has a whole
+  panel's scores. A higher average has a better rank, and equal averages have the same one.
+- `GET /me/assignments` has all of the judge's own seats and no others, each with their own score.
+- `GET /me/projects` is the same whatever seats, scores or conflicts the other judges have.
 
-Only tested:
-- That workloads are as even as possible. Small plans are compared with every possible assignment,
-  and larger ones are searched for a move that would help.
-- Signing in, and who may see what.
-- Crashes, requests that race, and the whole server against a plain model.
+**Checked on every plan,** which panics if it fails: that workloads are as even as possible. It's
+proved that an assignment which passes stores the most even panels that the conflicts and the scores
+allow: for any limit, no other choice gives the judges fewer seats beyond it. That the planner
+always passes is only tested, against every possible assignment for small events.
+
+**Only tested:**
+- Signing in, and who may see what on the other routes.
+- That no route tells another judge, another organizer or a stranger of a score, a conflict's reason
+  or a set-aside score.
+- That the checks on panels and on unscored seats never refuse a change that's valid.
+- The counts in the progress report, and that rounding an average never makes a tie.
+- That adding a judge or a project, or dropping a judge, moves nobody else's seat.
+- Crashes, requests that race, and the whole server against a plain model, with panels of 1 to 4.
 - The largest event, by test/run.stet, and by slow/conflicts.py with hard patterns of conflicts.
