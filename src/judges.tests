@@ -45,6 +45,21 @@ test "a judge can't be added to an event twice" {
   })
 }
 
+test "a judge can't be added again under a name that's only typed differently" {
+  (name, again) = each(
+    ("Cy Young", "Cy\u{a0}Young"),
+    ("Cy Young", "Cy  Young"),
+    ("Cy Young", "Cy Young\u{200e}"),
+    ("Di O'Neil", "Di O’Neil"),
+    ("Işık", "IŞIK"),
+  )
+  with_server(() => {
+    fair = Fair("ann")
+    _ = fair.add_judge(name)
+    expect fair.post("/judges", named(again)).status() == 409
+  })
+}
+
 test "judges and organizers can't use each other's routes" {
   with_server(() => {
     fair = Fair("ann")
