@@ -26,7 +26,8 @@
 10. No other judge learns a judge's score, even one that's set aside, or the reason for a conflict.
 
 ## Other rules
-- Two judges of one event can't have the same name, whatever its case, even if one has dropped out.
+- A judge can't be added under the name of another in their event, even a dropout. Names are compared
+  word by word, ignoring case, punctuation, invisible characters and the dot on an i, but not accents.
 - A judge can be given seats before they've used their invitation.
 - Nothing can be edited or deleted: not an event, a project, a judge's name, a conflict or a dropout.
 - Declaring a conflict again, or dropping a judge again, succeeds and changes nothing.

@@ -40,12 +40,12 @@ fn add(caller: Staff<Text>, request: Request, event_id: Str, new: NewJudge) -> R
       fail error.conflict("An event can have {max_judges} judges.", code: "too_many_judges")
     }
 
-    id = tx.new_id()
-    judge = Judge { event_id, name: new.name, token_hash: codec.hex(invitation.hash) }
-    if state.judges.has_conflict(id, judge) {
+    if state.judges_named(event_id, new.name) > 0 {
       fail error.conflict("This event already has a judge of that name.", code: "name_taken")
     }
 
+    id = tx.new_id()
+    judge = Judge { event_id, name: new.name, token_hash: codec.hex(invitation.hash) }
     state.judges.insert(id, judge)
     _ = panels.fill_empty_seats(edit state, event_id)
     Created(view(id, judge)).respond()

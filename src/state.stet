@@ -5,6 +5,7 @@ import error
 import unicode
 import server/saved_state { Tx }
 import server/store
+import ./names
 
 pub type Name = Text
   where not unicode.trim(it).is_empty() and it.char_count() <= 200, "must have 1 to 200 characters"
@@ -37,9 +38,9 @@ pub JudgeIndexes is store.Indexes<Text, Judge> {
     @event.add(judge.event_id)
     @token_hash.add_unique(judge.token_hash)
 
-    // Someone who was added twice could get two seats on a panel, or one that they have a conflict
-    // with.
-    @name.add_unique((judge.event_id, unicode.name_key(judge.name)))
+    // `State.rules` keeps new names apart. With a unique index, the server wouldn't start on saved
+    // names that share a key.
+    @name.add((judge.event_id, names.key(judge.name)))
   }
 }
 
@@ -180,6 +181,11 @@ pub fn State.judge(self, id: Str) -> Judge {
   @judges.get(id) else panic("a stored id names a judge, since none is ever removed")
 }
 
+// Returns how many of an event's judges have this name, however it's typed.
+pub fn State.judges_named(self, event_id: Str, name: Str) -> Int {
+  @judges.count_by(it => it.name, (event_id, names.key(name)))
+}
+
 // Returns the id of the judge whom this invitation or token signs in.
 pub fn State.token_holder(self, token_hash: Str) -> Text? {
   (id, judge) = try @judges.find(it => it.token_hash, token_hash)
@@ -282,6 +288,16 @@ pub State is saved_state.Stored {
 
     kept_judges_stay = tx.keeps_rule("a judge stays in their event", judges_stay)
     proved require kept_judges_stay
+
+    // Someone who was added twice could get two seats on a panel, or one that they have a conflict
+    // with.
+    names_differ = judges.all_new_values(
+      before.judges,
+      judge => (judge.event_id, judge.name),
+      ((event_id, name)) => after.judges_named(event_id, name) == 1,
+    )
+
+    tx.guard_rule("a new judge's name isn't another judge's", names_differ)
 
     only_own_word = pairings.all_changes(before.pairings, ((_, _, judge_id), _, new_pairing) => {
       new_pairing is none | some(:assigned)

@@ -22,6 +22,10 @@ fn State.add_judge(edit self, id: Name) {
   @judges.put(id, Judge { event_id: "e", name: id, token_hash: id, status: :joined })
 }
 
+fn State.invite(edit self, id: Name) {
+  @judges.put(id, Judge { event_id: "e", name: id, token_hash: id })
+}
+
 fn State.pair(edit self, judge_id: Str, pairing: Pairing?) {
   key: PairingKey = ("e", "p", judge_id)
   if pairing is some(row) { @pairings.put(key, row) } else { @pairings.remove(key) }
@@ -87,6 +91,12 @@ test "a dropout stays dropped, and a judge stays in their event" {
   expect broken("ann", state => state.judges.remove("hal")).contains("a dropout")
   expect broken("flo", state => state.edit_judge("flo", judge => judge.event_id = "new"))
     .contains("stays in their event")
+}
+
+test "a new judge can't have another's name, even a dropout's" {
+  expect broken("ann", state => state.invite("Gus")) == ""
+  expect broken("ann", state => state.invite("Cy.")).contains("another judge's")
+  expect broken("ann", state => state.invite("HAL")).contains("another judge's")
 }
 
 test "nobody speaks for a judge" {
