@@ -33,6 +33,7 @@ test "a new invitation ends the old token" {
     cy = fair.add_judge("Cy")
     invitation = fair.post("/judges/{cy.id}/invitation", "").text_at("invitation")
     expect cy.client.get("/me").status() == 401
+    expect with_token("cy", invitation).get("/me").text_at("error") == "not_joined"
     expect with_token("cy", invitation).post("/me/token", "").text_at("id") == cy.id
   })
 }

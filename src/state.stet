@@ -328,6 +328,17 @@ pub State is saved_state.Stored {
       tx.keeps_rule("once a judge has scored, only they can replace their token", no_takeover)
     proved require kept_no_takeover
 
+    // Otherwise an invitation, which the organizer has seen, would work as a token.
+    only_own_token = judges.all_changes(before.judges, (id, old_judge, new_judge) => {
+      id == tx.user_id
+        or new_judge?.status != :joined
+        or (old_judge?.status == :joined and new_judge?.token_hash == old_judge?.token_hash)
+    })
+
+    kept_only_own_token =
+      tx.keeps_rule("only a judge can swap their invitation for a token", only_own_token)
+    proved require kept_only_own_token
+
     panels_are_full = reseated_events(before, after).all(id => after.has_fullest_panels(id))
     tx.guard_rule(
       "every panel has the event's size, unless no judge is left for it",

@@ -39,6 +39,10 @@ fn State.swap(edit self, judge_id: Str, pairing: Pairing?, successor: Str) {
 
 fn State.edit_judge(edit self, id: Str, change: fn(edit Judge)) { _ = @judges.update(id, change) }
 
+fn State.invite_again(edit self, id: Str) {
+  @edit_judge(id, judge => judge = Judge { ..judge, token_hash: "new", status: :invited })
+}
+
 fn State.set_panel_size(edit self, event_id: Str, size: PanelSize?) {
   _ = @events.update(event_id, event => event.panel_size = size)
 }
@@ -108,10 +112,15 @@ test "nobody speaks for a judge" {
 }
 
 test "an organizer can't take over a judge who has scored" {
-  expect broken("ann", state => state.edit_judge("di", judge => judge.token_hash = "new")) == ""
+  expect broken("ann", state => state.invite_again("di")) == ""
   expect broken("cy", state => state.edit_judge("cy", judge => judge.token_hash = "new")) == ""
-  expect broken("ann", state => state.edit_judge("cy", judge => judge.token_hash = "new"))
-    .contains("their token")
+  expect broken("ann", state => state.invite_again("cy")).contains("their token")
+}
+
+test "an organizer can give out an invitation, but never a token" {
+  expect broken("ann", state => state.add_judge("gus")).contains("can swap")
+  expect broken("ann", state => state.edit_judge("di", judge => judge.token_hash = "new"))
+    .contains("can swap")
 }
 
 test "panels are whole" {
@@ -140,6 +149,6 @@ test "one organizer can't change another's rows" {
   expect broken("bo", state => state.events.put("e", event)).contains("change an event")
   project = Project { title: "Renamed", entrants: "Lu" }
   expect broken("bo", state => state.projects.put(("e", "p"), project)).contains("change a project")
-  expect broken("bo", state => state.add_judge("gus")).contains("their organizer")
+  expect broken("bo", state => state.invite("gus")).contains("their organizer")
   expect broken("bo", state => state.swap("di", none, "flo")).contains("change its panels")
 }
