@@ -378,8 +378,9 @@ pub State is saved_state.Stored {
     )
     proved require kept_only_own_projects
 
-    only_own_judges = judges.all_changes(before.judges, (id, _, new) => {
-      new is some(judge) and (id == tx.user_id or after.is_organizer(tx.user_id, judge.event_id))
+    only_own_judges = judges.all_changes(before.judges, (id, old_judge, new_judge) => {
+      judge = new_judge else return false
+      (id == tx.user_id and old_judge is not none) or after.is_organizer(tx.user_id, judge.event_id)
     })
 
     kept_only_own_judges = tx.keeps_rule(

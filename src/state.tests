@@ -144,6 +144,11 @@ test "no seat waits for a dropout or a stranger" {
   expect broken("ann", state => state.swap("di", none, "stranger")).contains("unscored seat")
 }
 
+test "nobody can make themselves a judge" {
+  expect broken("bo", state => state.invite("bo")).contains("their organizer")
+  expect broken("bo", state => state.add_judge("bo")).contains("their organizer")
+}
+
 test "one organizer can't change another's rows" {
   event = Event { organizer: "bo", name: "Fair", panel_size: 2 }
   expect broken("bo", state => state.events.put("e", event)).contains("change an event")
