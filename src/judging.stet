@@ -124,6 +124,15 @@ fn assignments_for(state: State, user_id: Str, role: Int) -> AssignmentList {
     result.assignments.all(row => is_own_seat(state, judge.event_id, user_id, row))
   }
 
+  // Each has its own project's title and entrants, since the judge goes by those.
+  claim if succeeds and state.judges.row(user_id) is some(judge) {
+    result.assignments.all(row => {
+      state.projects.row((judge.event_id, row.project_id)) is some(project)
+        and row.title == project.title
+        and row.entrants == project.entrants
+    })
+  }
+
   claim if succeeds and state.judges.row(user_id) is some(judge) {
     every id: Text {
       if state.is_seated((judge.event_id, id, user_id)) {

@@ -1,6 +1,6 @@
 import tasks
 import server/scenarios
-import ./fair { Assigned, Fair, with_server }
+import ./fair { Assigned, Fair, texts_in, with_server }
 
 with scenarios
 
@@ -34,6 +34,17 @@ test "a judge sees and scores only their own assignments" {
     expect judges[0].score(projects[1], 50).status() == 404
     expect fair.organizer.post("/me/assignments/{projects[0]}/score", `{"score":1}`).status() == 403
     expect judges[0].client.get("/me/assignments").json_at("assignments.0.score") == "null"
+  })
+}
+
+test "a judge's lists have each project's own title and entrants" {
+  with_server(() => {
+    judge = Assigned(2, 1, 1).judges[0]
+    for list in ["projects", "assignments"] {
+      reply = judge.client.get("/me/{list}")
+      expect texts_in(reply, list, "title") == ["P0", "P1"]
+      expect texts_in(reply, list, "entrants") == ["The makers of P0", "The makers of P1"]
+    }
   })
 }
 

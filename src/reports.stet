@@ -83,10 +83,10 @@ spec fn is_ranked(row: Standing, rows: [Standing]) -> Bool {
     and rank == 1 + rows.count(other => other.average is some(average) and average > own)
 }
 
-// Whether the rows have each of the event's projects once, and no others.
+// Whether the rows have each of the event's projects once, under its own title, and no others.
 spec fn lists_projects(state: State, event_id: Str, rows: [Standing]) -> Bool {
   rows.all_distinct(row => row.project_id)
-    and rows.all(row => state.projects.row((event_id, row.project_id)) is not none)
+    and rows.all(row => state.projects.row((event_id, row.project_id))?.title == row.title)
     and every id: Text {
       state.projects.row((event_id, id)) is none or rows.any(row => row.project_id == id)
     }
@@ -141,6 +141,7 @@ fn standings_as_entered(state: State, event_id: Str) -> List<Standing> {
     invariant standings.size == at
     invariant every i in 0..at {
       standings[i].project_id == projects[i].0
+        and standings[i].title == projects[i].1.title
         and standings[i].average == tallies[i].average
         and standings[i].rank == ranking.rank(tallies[i], tallies)
         and matches_scores(state, event_id, standings[i])
