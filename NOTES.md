@@ -33,5 +33,5 @@
 - Declaring a conflict again, or dropping a judge again, succeeds and changes nothing.
 - A dropout's token stops working, so they can't declare a conflict afterward.
 - Another organizer's event, and a project that isn't assigned to the judge who scores it, get 404.
-- An idempotency key that's repeated on a request for an invitation or a token gets 409, since those
-  are shown only once.
+- A request for an invitation that repeats an idempotency key gets 409. A repeated swap for a token
+  gets 401, since the first one ended the invitation or token that it was sent with.

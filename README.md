@@ -37,7 +37,7 @@ This runs a fair with one project and one judge:
 | `GET /events/:id/projects/:id` | | Shows its panel, scores and conflicts |
 | `POST /events/:id/judges` | `name` | Adds a judge, and returns an `invitation` to pass on |
 | `GET /events/:id/judges` | | Lists the judges |
-| `POST /events/:id/judges/:id/invitation` | | Replaces a lost invitation or token, until the judge has scored |
+| `POST /events/:id/judges/:id/invitation` | | Replaces a lost invitation or token, unless the judge has a score that counts |
 | `POST /events/:id/judges/:id/dropout` | | Drops a judge, and gives their unscored seats to others |
 | `POST /events/:id/assignment` | `panel_size` | Assigns the panels |
 | `GET /events/:id/progress` | | Lists the projects and judges, with counts of `scored`, `waiting` and `empty` seats |
@@ -54,8 +54,12 @@ This runs a fair with one project and one judge:
 
 An error has a code in `error`, and a `message`. When too few judges are free of conflicts, an
 assignment, a dropout or a late project gets 409 `not_enough_judges`, with a list of
-`short_projects`, and nothing is changed. A write can be retried safely under an `idempotency-key`
-header. `GET /healthz` needs no token.
+`short_projects`, and nothing is changed. `GET /healthz` needs no token.
+
+A write that's retried under an `idempotency-key` header is only done once. But an invitation or a
+token is never sent twice, so if that reply is lost, the organizer has to invite the judge again.
+They can't once the judge has a score that counts, so **a judge who swaps their token after scoring,
+and loses the reply, is locked out.**
 
 ## How it decides
 

@@ -38,6 +38,32 @@ test "a new invitation ends the old token" {
   })
 }
 
+test "a token or an invitation is never sent twice, even under an idempotency key" {
+  with_server(() => {
+    fair = Fair("ann")
+    ann = fair.organizer.with_header("idempotency-key", "add")
+    invitation = ann.post("{fair.path}/judges", named("Cy")).text_at("invitation")
+    expect ann.post("{fair.path}/judges", named("Cy")).text_at("error") == "already_done"
+
+    invited = with_token("cy", invitation).with_header("idempotency-key", "swap")
+    expect invited.post("/me/token", "").status() == 201
+    expect invited.post("/me/token", "").status() == 401
+  })
+}
+
+test "a judge can be invited again once none of their scores counts" {
+  with_server(() => {
+    Assigned { fair, projects, judges } = Assigned(1, 1, 1)
+    path = "/judges/{judges[0].id}/invitation"
+    _ = judges[0].score(projects[0], 80)
+    expect fair.post(path, "").text_at("error") == "has_scored"
+
+    _ = judges[0].declare_conflict(projects[0])
+    expect fair.post(path, "").status() == 201
+    expect fair.get("/projects/{projects[0]}").int_at("conflicts.0.set_aside_score") == 80
+  })
+}
+
 test "a judge can't be added to an event twice" {
   with_server(() => {
     fair = Fair("ann")
