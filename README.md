@@ -71,8 +71,9 @@ and loses the reply, is locked out.**
   counts, and another judge takes the seat.
 - **Even workloads** means that the heaviest is as light as it can be, then the next, and so on.
 - **Late changes** only fill empty seats, so nobody loses a project that they're halfway through.
-  Assigning again evens out all the unscored seats, as you may want after adding a judge. The first
-  assignment fixes the panel size.
+  Assigning again evens out all the unscored seats, as you may want after adding a judge. It can
+  move any of them, so have judges look at their lists again. The first assignment fixes the panel
+  size.
 - **Limits:** 10 judges to a panel, 1,000 projects and 300 judges to an event, 1,000 events to an
   organizer, and 200 characters to a text.
 
@@ -88,8 +89,9 @@ don't rule out a panic, which gets 500 and saves nothing either.
 - A declared conflict is never changed or removed, so its judge never gets a seat on that panel.
 - A submitted score is never changed or removed. It can only be set aside by its judge's conflict,
   and a set-aside score is always the one that they submitted.
-- Only a judge who has swapped their invitation can give their score or declare their conflict, and
-  they can only score a seat that they hold.
+- Only whoever swapped a judge's invitation can give that judge's score or declare their conflict,
+  and they can only score a seat that they hold. That could be the organizer, who sees the
+  invitation. It's only tested that a swap ends the invitation.
 - While a judge has a score that counts, nobody else can replace their token.
 - An event's panel size never changes once it's set, and a dropout stays dropped. No event, project
   or judge is removed, and no judge moves to another event.
@@ -109,10 +111,11 @@ each route passes on the request's ids and values, and sends that reply, is only
 
 **Proved of what these routes return.** Writing it as JSON is only tested.
 - `GET /events/:id/standings` answers the event's organizer, and nobody else. It lists each project
-  once, in order of rank. An average is the mean of just the scores that count, to the nearest
-  hundredth, and there's none without a score. A project is complete just when it has a whole
-  panel's scores. A higher average has a better rank, and equal averages have the same one.
-- `GET /me/assignments` has all of the judge's own seats and no others, each with their own score.
+  once, under its own title, in order of rank. An average is the mean of just the scores that count,
+  to the nearest hundredth, and there's none without a score. A project is complete just when it has
+  a whole panel's scores. A higher average has a better rank, and equal averages have the same one.
+- `GET /me/assignments` has all of the judge's own seats and no others, each with its project's
+  title and entrants, and their own score.
 - `GET /me/projects` is the same whatever seats, scores or conflicts the other judges have.
 
 **Checked on every plan,** which panics if it fails: that workloads are as even as possible. It's
@@ -124,7 +127,10 @@ always passes is only tested, against every possible assignment for small events
 - Signing in, and who may see what on the other routes.
 - That no route tells another judge, another organizer or a stranger of a score, a conflict's reason
   or a set-aside score.
-- That the checks on panels and on unscored seats never refuse a change that's valid.
+- That a judge can't be added twice under one name, which is also checked on every change. Two
+  different names for one person, such as Cy and Cyrus, aren't noticed.
+- That the checks on panels, unscored seats and names never refuse a change that's valid.
+- That `GET /me/projects` lists every project.
 - The counts in the progress report, and that rounding an average never makes a tie.
 - That adding a judge or a project, or dropping a judge, moves nobody else's seat.
 - Crashes, requests that race, and the whole server against a plain model, with panels of 1 to 4.

@@ -1,7 +1,7 @@
 // The routes that add judges and give them their tokens.
 //
-// An organizer never sees a judge's token, since they could then act as that judge. They get an
-// invitation to pass on, which the judge swaps for a token.
+// An organizer never sees a judge's token, since they could then set that judge's scores aside.
+// They get an invitation to pass on, which the judge swaps for a token.
 import codec
 import error
 import json { Json }
