@@ -1,32 +1,7 @@
 # Notes
 
 ## Open questions about the spec
-- **What may a judge see of projects that aren't theirs?** The spec has judges see only their own
-  assignments, but they can't declare a conflict with a project that they can't see. So a judge can
-  list the title and entrants of every project in their event, and nothing else about those.
-- **What if a late conflict leaves nobody to take the seat?** Equal panels and no conflicts can't
-  both hold then. The conflict wins: it's recorded, and the project stays short and incomplete until
-  the organizer adds a judge.
-- **What if a judge loses their token after scoring?** Whoever holds that token can set the judge's
-  scores aside by declaring conflicts, so an organizer can't be given a new one. The judge is
-  replaced as a dropout, and their scores stand. One lost reply from `POST /me/token` is enough for
-  that. The old token could be allowed to swap again, but then so could a thief who had it. If the
-  same person is added under another name, they have to declare their conflicts again.
-- **May an organizer be trusted not to pose as a judge?** An organizer sees each invitation, and can
-  issue a new one until the judge has a score that counts. So they can swap it themselves and score
-  in that judge's name, and the judge only notices that they can't sign in. Preventing that takes a
-  way to reach judges that bypasses the organizer, such as email.
-- **Is a conflict with a project, or with its entrants?** It's with one project. If an entrant enters
-  a second one late, their coach may be seated on it at once, and has to declare that conflict too.
-  Carrying conflicts over would need entrants to be records, and not free text.
-- **Who records a conflict that comes out after its judge has left?** Nobody can. Only judges declare
-  conflicts, and a dropout's token has ended, so their score counts for good. If organizers could
-  record one, they could also set aside any score that they disliked.
-- **Should an event ever close?** None does. A judge can declare a conflict after the prizes are
-  given, which sets their score aside and changes the standings.
-- **Should assigning again move as few seats as it can?** It only aims for even workloads. With 200
-  projects, panels of 3 and a 21st judge, it moved 56 seats where 28 would do, and one judge lost 10
-  of their 30. A judge who was halfway through a moved project gets 404 for their score.
+None.
 
 ## Rules that must always hold
 1. Nobody judges a project that they've declared a conflict with.
@@ -42,8 +17,25 @@
 9. A score that's set aside is one that its judge really submitted.
 10. No other judge learns a judge's score, even one that's set aside, or the reason for a conflict.
 11. Only its organizer can add a judge to an event, and an invitation is only good for a token.
+12. Assigning again moves no more seats than the most even workloads need. Evenness comes first, so
+    the work is never left less even to save a move.
 
 ## Other rules
+- A judge may list the title and entrants of every project in their own event, so that they can spot
+  conflicts. They see nothing else of a project that isn't theirs.
+- A late conflict is recorded even if it leaves a panel short. The project is then incomplete until
+  the organizer adds a judge.
+- A judge who loses their token after scoring is replaced as a dropout, and their scores stand. An
+  old token never works again. If they're added under another name, they have to declare their
+  conflicts again.
+- Organizers are trusted to pass invitations on, and not to use them.
+- A conflict is with one project, and not with its entrants. If they enter another, their coach has
+  to declare that conflict too.
+- Only a judge declares their conflicts, so a dropout's scores stand, whatever comes out later.
+- An event doesn't close, so a conflict can change the standings until its judge is dropped.
+- A seat is moved when a judge who was on a project's panel before an assignment isn't on it
+  afterward. Their score for it then gets 404. Of the assignments that move equally few, any may be
+  chosen.
 - An assignment fixes the panel size even if the event has no projects or judges yet. Projects are
   then refused until it has enough judges.
 - A judge can't be added under the name of another in their event, even a dropout. Names are compared
