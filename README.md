@@ -59,7 +59,15 @@ assignment, a dropout or a late project gets 409 `not_enough_judges`, with a lis
 A write that's retried under an `idempotency-key` header is only done once. But an invitation or a
 token is never sent twice, so if that reply is lost, the organizer has to invite the judge again.
 They can't once the judge has a score that counts, so **a judge who swaps their token after scoring,
-and loses the reply, is locked out.**
+and loses the reply, is locked out.** Replace them as a dropout.
+
+**Organizers are trusted to pass invitations on.** An organizer sees each invitation, and can issue
+a new one until its judge has a score that counts. Nothing stops them from using it themselves, and
+scoring in that judge's name.
+
+**To keep the results from changing, drop each judge once every score is in.** An event doesn't
+close, so until then a judge can still declare a conflict, which sets their score aside. A dropout's
+token stops working, and their scores stand.
 
 ## How it decides
 

@@ -181,6 +181,23 @@ test "a dropout is refused until someone can take their seats" {
   })
 }
 
+test "once every score is in, dropping each judge keeps the results from changing" {
+  with_server(() => {
+    Assigned { fair, projects, judges } = Assigned(3, 3, 2)
+    for at, judge in judges {
+      for id in judge.assignments() { _ = judge.score(id, 70 + at) }
+    }
+
+    results = fair.get("/standings")
+    expect results.json_at("is_complete") == "true"
+    for judge in judges { expect fair.drop_out(judge).status() == 200 }
+
+    for judge in judges { expect judge.declare_conflict(projects[0]).status() == 401 }
+    expect fair.assign(2).status() == 200
+    expect fair.get("/standings").body == results.body
+  })
+}
+
 test "a late project is refused if too few judges remain" {
   with_server(() => {
     Assigned { fair, projects, judges } = Assigned(1, 2, 2)
