@@ -79,9 +79,10 @@ token stops working, and their scores stand.
   counts, and another judge takes the seat.
 - **Even workloads** means that the heaviest is as light as it can be, then the next, and so on.
 - **Late changes** only fill empty seats, so nobody loses a project that they're halfway through.
-  Assigning again evens out all the unscored seats, as you may want after adding a judge. It can
-  move any of them, so have judges look at their lists again. The first assignment fixes the panel
-  size.
+  The first assignment fixes the panel size.
+- **Assigning again** evens out the unscored seats, as you may want after adding a judge. It moves
+  as few seats as the most even workloads need, and none if they're already that even. Evenness
+  comes first, so a seat may also pass between two judges who were already there.
 - **Limits:** 10 judges to a panel, 1,000 projects and 300 judges to an event, 1,000 events to an
   organizer, and 200 characters to a text.
 

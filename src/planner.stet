@@ -1,5 +1,5 @@
 // Chooses the panels. Projects and judges are just positions here, and nothing is stored.
-part evenness, lemmas/evenness
+part evenness, lemmas/evenness, moves
 
 import graph
 
@@ -30,7 +30,7 @@ pub spec fn respects(row: [Cell], given: [Cell]) -> Bool {
 }
 
 // Seats `panel_size` judges on each project, or all that it may have if there are too few. The
-// workloads are as even as they can be, and if they already were, no seat is moved.
+// workloads are as even as they can be, and no more seats are moved than that takes.
 pub fn plan(given: Grid, judge_count: Size, panel_size: Size) -> Plan {
   require given.all(
     row => row.size == judge_count and row.count(cell => cell.is_seated()) <= panel_size
@@ -53,6 +53,7 @@ pub fn plan(given: Grid, judge_count: Size, panel_size: Size) -> Plan {
   }
 
   tiers = even_out(edit grid, edit loads)
+  if has_moves(grid, given) { move_fewest(edit grid, given, tiers) }
   if not fits_tiers(grid, tiers) { panic("the workloads aren't as even as they could be") }
   Plan { grid, short }
 }

@@ -42,6 +42,10 @@ test "a fixed seat stays, however uneven that is" {
   expect plan_of("F. F. F. m.", 1).grid == grid_of("F. F. F. .m")
 }
 
+test "of two judges who could pass on a seat, the one who needs no chain does" {
+  expect plan_of("m.x m.x xm. xm.", 1).grid[..2] == grid_of("m.x m.x")
+}
+
 // Any cells will do, except that seats past the panel's size are left free.
 fn random_grid(seed: u64, project_count: Size, judge_count: Size, panel_size: Size) -> Grid {
   var rng = random.new(seed), grid: Grid = []
@@ -71,10 +75,22 @@ fn loads_in(grid: Grid, judge_count: Size) -> List<Int> {
 // Of two of these, the lesser is the more even.
 fn heaviest_first(loads: [Int]) -> List<Int> { loads.sorted().reversed() }
 
-// Tries every panel for every project. Returns none if there's no way to give each a whole one.
-fn most_even(grid: [List<Cell>], loads: [Int], panel_size: Size) -> List<Int>? {
-  row = grid.first() else return heaviest_first(loads)
-  var best: List<Int>? = none
+fn moves_in(grid: Grid, given: Grid) -> Int {
+  var moves = 0
+  for project, row in given {
+    for judge, cell in row {
+      if cell is :movable | :fixed and grid[project][judge] is :free | :barred { moves += 1 }
+    }
+  }
+
+  moves
+}
+
+// Tries every panel for every project, and returns the most even workloads and the fewest moves
+// that they take. Returns none if there's no way to give each project a whole panel.
+fn best_of_all(grid: [List<Cell>], loads: [Int], panel_size: Size) -> (List<Int>, Int)? {
+  row = grid.first() else return (heaviest_first(loads), 0)
+  var best: (List<Int>, Int)? = none
   for bits in 0..(1 << row.size) {
     seats = List.filled_by(row.size, judge => (bits >> judge) & 1)
     is_allowed = every judge in 0..row.size {
@@ -84,23 +100,102 @@ fn most_even(grid: [List<Cell>], loads: [Int], panel_size: Size) -> List<Int>? {
     if seats.sum() != panel_size or not is_allowed { continue }
 
     more = List.filled_by(row.size, judge => loads[judge] + seats[judge])
-    found = most_even(grid[1..], more, panel_size) else continue
+    (workloads_found, other_moves) = best_of_all(grid[1..], more, panel_size) else continue
+    moves = List.filled_by(row.size, judge => Int(row[judge] is :movable and seats[judge] == 0))
+    found = (workloads_found, other_moves + moves.sum())
     best = if best is some(other) and other <= found { other } else { found }
   }
 
   best
 }
 
-test "small plans are as even as the best of all assignments, and short only if there is none" {
+fn expect_best_of_all(given: Grid, judge_count: Size, panel_size: Size) {
+  planned = plan(given, judge_count, panel_size)
+  best = best_of_all(given, List.filled(judge_count, 0), panel_size)
+  expect planned.short.is_empty() == (best is not none)
+  if best is some((loads, moves)) {
+    expect heaviest_first(loads_in(planned.grid, judge_count)) == loads
+    expect moves_in(planned.grid, given) == moves
+  }
+}
+
+test "small plans are as good as the best of all assignments, and short only if there is none" {
   for seed in 0..3_000 {
     (project_count, judge_count, panel_size) = (1 + seed % 5, 2 + seed % 4, 1 + seed % 3)
     given = random_grid(u64(seed), project_count, judge_count, panel_size)
-    planned = plan(given, judge_count, panel_size)
-    best = most_even(given, List.filled(judge_count, 0), panel_size)
-    expect planned.short.is_empty() == (best is not none)
-    if best is some(loads) {
-      expect heaviest_first(loads_in(planned.grid, judge_count)) == loads
+    expect_best_of_all(given, judge_count, panel_size)
+  }
+}
+
+// Every panel is whole, and the first judges have most of the work.
+fn lopsided_grid(seed: u64, project_count: Size, judge_count: Size, panel_size: Size) -> Grid {
+  var rng = random.new(seed), grid: Grid = []
+  barred_percent = rng.below(95)
+  for _ in 0..project_count {
+    var row = List.filled_by(judge_count, _ => {
+      if rng.below(100) < barred_percent { Cell.barred } else { Cell.free }
+    })
+
+    while row.count(cell => cell is :movable | :fixed) < panel_size {
+      row[rng.below(1 + rng.below(judge_count))] = if rng.below(8) == 0 { :fixed } else { :movable }
     }
+
+    grid.push(row)
+  }
+
+  grid
+}
+
+test "small events that are assigned again move as few seats as the best of all assignments" {
+  for seed in 0..1_000 {
+    (project_count, judge_count, panel_size) = (3 + seed % 4, 3 + seed % 3, 1 + seed / 12 % 2)
+    given = lopsided_grid(u64(seed), project_count, judge_count, panel_size)
+    expect_best_of_all(given, judge_count, panel_size)
+  }
+}
+
+// Whether some handovers, by way of any judges, would undo more moves than they make, and leave the
+// workloads as even. They'd form a cycle of negative cost, which Floyd's algorithm finds.
+fn could_save_a_move(grid: Grid, given: Grid, judge_count: Size) -> Bool {
+  no_way = 1_000_000
+  var cost = List.filled(judge_count, List.filled(judge_count, no_way))
+  for project, row in grid {
+    for from in 0..judge_count {
+      for to in 0..judge_count {
+        if row[from] is not :movable or row[to] is not :free { continue }
+        moves = Int(given[project][from] is :movable) - Int(given[project][to] is :movable)
+        cost[from][to] = min(cost[from][to], moves)
+      }
+    }
+  }
+
+  // A chain of handovers may also end with a judge who has one seat fewer than its first.
+  loads = loads_in(grid, judge_count)
+  for first in 0..judge_count {
+    for last in 0..judge_count {
+      if loads[last] == loads[first] - 1 { cost[last][first] = min(cost[last][first], 0) }
+    }
+  }
+
+  for via in 0..judge_count {
+    for from in 0..judge_count {
+      for to in 0..judge_count {
+        if cost[from][via] == no_way or cost[via][to] == no_way { continue }
+        cost[from][to] = min(cost[from][to], cost[from][via] + cost[via][to])
+        if from == to and cost[from][to] < 0 { return true }
+      }
+    }
+  }
+
+  false
+}
+
+test "in a larger plan no chain of handovers would save a move" {
+  expect could_save_a_move(grid_of(".m. ..m m.."), grid_of("m.. .m. m.."), 3)
+  for seed in 0..400 {
+    (judge_count, panel_size) = (5 + seed % 21, 1 + seed % 4)
+    given = lopsided_grid(u64(seed), 10 + seed % 50, judge_count, panel_size)
+    expect not could_save_a_move(plan(given, judge_count, panel_size).grid, given, judge_count)
   }
 }
 
