@@ -141,8 +141,9 @@ fn Model.check_panels(edit self, may_move: Bool) {
 
   // An assignment chooses all the unscored seats, and any other action just the new ones.
   chosen = seats.filter(pair => not @scores.has(pair) and (may_move or not @seats.has(pair)))
-  @seats = seats
+  before = replace(edit @seats, seats)
   @check_workloads(chosen.keys())
+  if may_move { @check_moves(before, chosen.keys()) }
 }
 
 fn Model.workload(self, judge: Int) -> Int { @seats.count(((_, holder)) => holder == judge) }
@@ -161,6 +162,28 @@ fn Model.check_workloads(self, chosen: [(Int, Int)]) {
     }
 
     expect reached.all(taker => @workload(taker) >= @workload(giver) - 1)
+  }
+}
+
+// No chain of handovers would undo more moves than it makes, if it leaves the workloads as even. So
+// it ends with its first judge, or with one who has a seat fewer.
+fn Model.check_moves(self, before: Set<(Int, Int)>, chosen: [(Int, Int)]) {
+  for giver in 0..@judges.size {
+    var extra_moves = Map.of_pairs([(giver, 0)])  // to pass a seat to each judge
+    for _ in @judges {
+      for (project, holder) in chosen {
+        so_far = extra_moves.get(holder) else continue
+        for taker in 0..@judges.size {
+          if not @may_sit(project, taker) or @seats.has((project, taker)) { continue }
+          extra = so_far + Int(before.has((project, holder))) - Int(before.has((project, taker)))
+          extra_moves[taker] = min(extra, extra_moves.get(taker) else extra)
+        }
+      }
+    }
+
+    for taker, extra in extra_moves {
+      if taker == giver or @workload(taker) == @workload(giver) - 1 { expect extra >= 0 }
+    }
   }
 }
 
@@ -305,4 +328,11 @@ test "the server agrees with the model through a whole fair, with ties and late 
   }
 
   play(each(1..=4), actions)
+}
+
+test "the server agrees with the model as late judges arrive one by one" {
+  set_time_limit(120s)
+  var actions = List.filled(9, Action.add_project) + [:assign]
+  for late in 0..3 { actions += [:add_judge, :conflict(late, 3 + late), :assign] }
+  play(each(1..=2), actions)
 }

@@ -1,6 +1,6 @@
 import tasks
 import server/scenarios
-import ./fair { Assigned, Fair, with_server }
+import ./fair { Assigned, Fair, TestJudge, with_server }
 
 with scenarios
 
@@ -53,6 +53,94 @@ test "a late judge gets a share when the event is assigned again, at the same si
     expect fair.assign(2).text_at("error") == "panel_size_fixed"
     expect fair.assign(1).status() == 200
     expect cy.assignments().size == 1 and di.assignments().size == 1
+  })
+}
+
+// What an assignment did to each judge: how many seats they lost, and how many they then had.
+data Outcome { lost: List<Int>, workloads: List<Int> }
+
+fn assign_again(fair: Fair, judges: [TestJudge], panel_size: Int) -> Outcome {
+  before = judges.map(judge => judge.assignments())
+  expect fair.assign(panel_size).status() == 200
+  after = judges.map(judge => judge.assignments())
+  Outcome {
+    lost: List.filled_by(judges.size, at => before[at].count(id => not after[at].has(id))),
+    workloads: after.map(ids => ids.size),
+  }
+}
+
+test "a fourth judge takes one seat from each of the other three" {
+  with_server(() => {
+    Assigned { fair, judges, .. } = Assigned(12, 3, 1)
+    expect assign_again(fair, judges + [fair.add_judge("Late")], 1)
+      == Outcome { lost: [1, 1, 1, 0], workloads: [3, 3, 3, 3] }
+  })
+}
+
+test "a 31st judge takes 11 seats from 11 judges, and assigning once more moves nothing" {
+  set_time_limit(120s)
+  with_server(() => {
+    Assigned { fair, judges, .. } = Assigned(120, 30, 3)
+    everyone = judges + [fair.add_judge("Late")]
+    Outcome { lost, workloads } = assign_again(fair, everyone, 3)
+    expect lost.sum() == 11 and workloads[30] == 11 and lost.max() == 1
+    expect assign_again(fair, everyone, 3).lost.sum() == 0
+  })
+}
+
+test "a 21st judge takes 28 seats, and no others move" {
+  set_time_limit(120s)
+  with_server(() => {
+    Assigned { fair, judges, .. } = Assigned(200, 20, 3)
+    Outcome { lost, workloads } = assign_again(fair, judges + [fair.add_judge("Late")], 3)
+    expect lost.sum() == 28 and workloads[20] == 28
+    expect workloads.count(n => n == 29) == 12 and workloads.count(n => n == 28) == 9
+  })
+}
+
+// Cy has A and B, and Di has the projects that are entered late. Then Ed is added, who has
+// conflicts with A and B.
+fn with_three_judges(late_titles: [Text]) -> Assigned {
+  fair = Fair("ann")
+  early = ["A", "B"].map(title => fair.add_project(title))
+  cy = fair.add_judge("Cy")
+  expect fair.assign(1).status() == 200
+
+  di = fair.add_judge("Di")
+  late = late_titles.map(title => fair.add_project(title))
+  expect di.assignments() == late
+
+  ed = fair.add_judge("Ed")
+  for id in early { _ = ed.declare_conflict(id) }
+  Assigned { fair, projects: early + late, judges: [cy, di, ed] }
+}
+
+test "two seats move if one would leave the work less even" {
+  with_server(() => {
+    Assigned { fair, projects, judges } = with_three_judges(["C"])
+    expect assign_again(fair, judges, 1) == Outcome { lost: [1, 1, 0], workloads: [1, 1, 1] }
+    expect fair.panel(projects[2]) == "Ed"
+  })
+}
+
+test "one seat moves if a second would leave the work no more even" {
+  with_server(() => {
+    Assigned { fair, projects, judges } = with_three_judges(["C", "D"])
+    expect assign_again(fair, judges, 1) == Outcome { lost: [0, 1, 0], workloads: [2, 1, 1] }
+    expect judges[0].assignments() == projects[..2]
+  })
+}
+
+test "assigning again leaves the scored seats, and their scores" {
+  with_server(() => {
+    Assigned { fair, projects, judges } = Assigned(4, 1, 1)
+    for at, id in projects[..3] { _ = judges[0].score(id, 70 + at) }
+    expect assign_again(fair, judges + [fair.add_judge("Di")], 1)
+      == Outcome { lost: [1, 0], workloads: [3, 1] }
+    expect fair.panel(projects[3]) == "Di"
+    for at, id in projects[..3] {
+      expect fair.get("/projects/{id}").int_at("panel.0.score") == 70 + at
+    }
   })
 }
 

@@ -103,9 +103,14 @@ fn judge_everything(ann: web.Client) -> Text {
   var judges = List.filled_by(10, number => add_judge(ann, event, number))
   _ = ann.post_json<Saved>("/events/{event}/assignment", largest_panels)
   for number in 10..max_judges { judges.push(add_judge(ann, event, number)) }
+  began = Clock.monotonic()
   _ = ann.post_json<Saved>("/events/{event}/assignment", largest_panels)
+  ensure(Clock.monotonic() - began <= 3s, "assigning again takes 3 seconds at most")
   workloads = ann.get_json<Progress>("/events/{event}/progress").judges
   ensure(workloads.all(judge => judge.waiting is 33 | 34), "the work is even")
+
+  // The first ten were on every panel, so each seat that they have now is one that they kept.
+  ensure(workloads[..10].all(judge => judge.waiting == 34), "just 9,660 seats move")
 
   _ = ann.post_json<Saved>("/events/{event}/judges/{judges[0].id}/dropout", `{}`)
   _ = tasks.map(judges[1..], max_tasks: 16, invited => {
