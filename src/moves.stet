@@ -7,19 +7,9 @@
 // others have taken it.
 part of planner
 
-// Whether anyone has been taken off a panel.
-fn has_moves(grid: Grid, given: Grid) -> Bool {
-  for project, row in given {
-    for judge, cell in row {
-      if cell is :movable and grid[project][judge] is not :movable { return true }
-    }
-  }
-
-  false
-}
-
-// Takes a most even plan, and leaves it as even.
-fn move_fewest(edit grid: Grid, given: Grid, tiers: [Int]) {
+// Takes a most even plan, and leaves it as even. Returns the prices that it ends with.
+fn move_fewest(edit grid: Grid, given: Grid, tiers: [Int]) -> Prices {
+  claim result.of_judges.size == tiers.size
   claim grid.size == (old grid).size
   claim every project, row in grid {
     respects(row, (old grid)[project]) and seated(row) == seated((old grid)[project])
@@ -61,6 +51,14 @@ fn move_fewest(edit grid: Grid, given: Grid, tiers: [Int]) {
 
     for judge in round.heavier { raises[judge] += 1 }
   }
+
+  // Only the differences between prices mattered so far. Now they're all lowered, until a judge is
+  // only above their starting price if they have the extra seat.
+  cut = dearest(resting, raises)
+  Prices {
+    of_judges: everyone.map(judge => tier_price * (tiers[judge] + 1) + raises[judge] - cut),
+    per_seat: tier_price,
+  }
 }
 
 // Returns each seat to the judge who had it, if a newcomer of their tier is on the panel.
@@ -80,16 +78,22 @@ fn give_back(edit row: List<Cell>, given: [Cell], tiers: [Int]) {
 
 // What each judge costs a panel.
 fn costs(given: [Cell], prices: [Int]) -> List<Int> {
-  List.filled_by(prices.size, judge => prices[judge] - Int(given[judge] is :movable))
+  List.filled_by(prices.size, judge => prices[judge] - Int(given[judge].is_seated()))
+}
+
+// The highest cost of a judge who could leave the panel, or the least Int if none could.
+fn dearest(row: [Cell], costs: [Int]) -> Int {
+  var highest = Int.min_value()
+  for judge, cell in row {
+    if cell is :movable { highest = max(highest, costs[judge]) }
+  }
+
+  highest
 }
 
 // Bars all but the judges who cost as much as the panel's dearest, so that any trade among the rest
 // leaves it as cheap.
 fn ties(row: [Cell], costs: [Int]) -> List<Cell> {
-  var dearest = Int.min_value()
-  for judge, cell in row {
-    if cell is :movable { dearest = max(dearest, costs[judge]) }
-  }
-
-  List.filled_by(row.size, judge => if costs[judge] == dearest { row[judge] } else { Cell.barred })
+  cutoff = dearest(row, costs)
+  List.filled_by(row.size, judge => if costs[judge] == cutoff { row[judge] } else { Cell.barred })
 }

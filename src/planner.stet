@@ -1,5 +1,5 @@
 // Chooses the panels. Projects and judges are just positions here, and nothing is stored.
-part evenness, lemmas/evenness, moves
+part evenness, lemmas/evenness, lemmas/prices, moves, prices
 
 import graph
 
@@ -43,8 +43,9 @@ pub fn plan(given: Grid, judge_count: Size, panel_size: Size) -> Plan {
 
   claim every project, row in given { result.short.has(project) == (eligible(row) < panel_size) }
 
-  // This one holds because the plan is checked before it's returned.
+  // These hold because the plan is checked before it's returned.
   claim is_most_even(result.grid, judge_count)
+  claim has_fewest_moves(result.grid, given, judge_count)
 
   var grid = copy given, loads = workloads(given, judge_count), short = List<Int>()
   for project in 0..grid.size {
@@ -53,7 +54,11 @@ pub fn plan(given: Grid, judge_count: Size, panel_size: Size) -> Plan {
   }
 
   tiers = even_out(edit grid, edit loads)
-  if has_moves(grid, given) { move_fewest(edit grid, given, tiers) }
+  if has_moves(grid, given) {
+    prices = move_fewest(edit grid, given, tiers)
+    if not fits_prices(grid, given, prices) { panic("more seats were moved than had to be") }
+  }
+
   if not fits_tiers(grid, tiers) { panic("the workloads aren't as even as they could be") }
   Plan { grid, short }
 }

@@ -234,3 +234,19 @@ test "the check of a plan refuses uneven workloads, whatever tiers it's given" {
     expect not fits_tiers(grid_of("m.x mxx xm."), tiers)
   }
 }
+
+test "the check of a plan refuses a needless move, whatever prices it's given" {
+  given = grid_of("m.. m.. .m. .m.")
+  expect fits_prices(grid_of("m.. m.. .m. ..m"), given, Prices {
+    of_judges: [10, 10, 9],
+    per_seat: 5,
+  })
+
+  wasteful = grid_of("m.. .m. .m. ..m")
+  for digits in 0..16 * 16 * 16 {
+    of_judges: List<Int> = [digits % 16, digits / 16 % 16, digits / 256]
+    for per_seat in 0..=5 {
+      expect not fits_prices(wasteful, given, Prices { of_judges, per_seat })
+    }
+  }
+}
