@@ -127,10 +127,14 @@ each route passes on the request's ids and values, and sends that reply, is only
   title and entrants, and their own score.
 - `GET /me/projects` is the same whatever seats, scores or conflicts the other judges have.
 
-**Checked on every plan,** which panics if it fails: that workloads are as even as possible. It's
-proved that an assignment which passes stores the most even panels that the conflicts and the scores
-allow: for any limit, no other choice gives the judges fewer seats beyond it. That the planner
-always passes is only tested, against every possible assignment for small events.
+**Checked on every plan,** which panics if it fails: that workloads are as even as possible, and
+that no more seats are moved than that takes. Two things are proved of an assignment that passes:
+- It stores the most even panels that the conflicts and the scores allow: for any limit, no other
+  choice gives the judges fewer seats beyond it.
+- No other choice that's as even takes fewer judges off panels.
+
+That the planner always passes is only tested: against every possible assignment for small events,
+and against every chain of moves for larger ones.
 
 **Only tested:**
 - Signing in, and who may see what on the other routes.

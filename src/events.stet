@@ -86,6 +86,9 @@ fn assign_panels(edit state: State, organizer: Str, event_id: Str, size: PanelSi
   }
 
   claim if succeeds and (old state).is_valid() { panels.has_most_even_work(state, event_id) }
+  claim if succeeds and (old state).is_valid() {
+    panels.has_fewest_moves(old state, state, event_id)
+  }
 
   var event = access.own_event(state, organizer, event_id)
   if event.panel_size is some(fixed) and fixed != size {
@@ -105,7 +108,11 @@ fn assign_panels(edit state: State, organizer: Str, event_id: Str, size: PanelSi
     needs_only_filling(old state, state, event_id)
   }
 
+  spec sized = state
   short = panels.assign(edit state, event_id)
+  prove if (old state).is_valid() { panels.has_fewest_moves(old state, state, event_id) } by {
+    panels.moves_ignore_events(old state, sized, state, event_id)
+  }
 
   // The first project in the list shows that there's a short one.
   prove if (old state).is_valid() and short.first() is some(first) {

@@ -82,8 +82,35 @@ pub spec fn has_most_even_work(state: State, event_id: Str) -> Bool {
   }
 }
 
-// Fills every panel of an event as far as it can, and evens out the workloads by moving any seat
-// that hasn't been scored. Returns the projects that are still short.
+// How many times a judge who was on one of the event's panels `before` isn't on it `after`.
+pub spec fn moves(before: State, after: State, event_id: Str) -> Int {
+  before.project_ids(event_id).sum(id => moved(before, after, event_id, id))
+}
+
+pub spec fn moved(before: State, after: State, event_id: Str, project_id: Str) -> Int {
+  before.judge_ids(event_id).count(id => {
+    before.is_seated((event_id, project_id, id)) and not after.is_seated((event_id, project_id, id))
+  })
+}
+
+// Whatever limit you pick, `other` gives the judges no more seats beyond it.
+pub spec fn is_as_even(other: State, state: State, event_id: Str) -> Bool {
+  every limit: Int {
+    other.excess(event_id, limit) <= state.excess(event_id, limit)
+  }
+}
+
+// No other choice of panels that's as even would have moved fewer seats.
+pub spec fn has_fewest_moves(before: State, after: State, event_id: Str) -> Bool {
+  every other: State {
+    if is_alternative(other, after, event_id) and is_as_even(other, after, event_id) {
+      moves(before, after, event_id) <= moves(before, other, event_id)
+    }
+  }
+}
+
+// Fills every panel of an event as far as it can, and evens out the workloads by moving as few
+// unscored seats as that takes. Returns the projects that are still short.
 pub fn assign(edit state: State, event_id: Str) -> List<Shortfall> {
   claim only_reseats(old state, state, event_id)
   claim if (old state).is_valid_but_for(event_id) { is_filled(state, event_id, result) }
@@ -92,7 +119,7 @@ pub fn assign(edit state: State, event_id: Str) -> List<Shortfall> {
   }
 
   claim if (old state).is_valid_but_for(event_id) and state.panel_size(event_id) > 0 {
-    has_most_even_work(state, event_id)
+    has_most_even_work(state, event_id) and has_fewest_moves(old state, state, event_id)
   }
 
   replan(edit state, event_id, unscored: :movable)
@@ -195,7 +222,7 @@ fn replan(edit state: State, event_id: Str, unscored: Cell) -> List<Shortfall> {
   claim if unscored is :movable
       and (old state).is_valid_but_for(event_id)
       and state.panel_size(event_id) > 0 {
-    has_most_even_work(state, event_id)
+    has_most_even_work(state, event_id) and has_fewest_moves(old state, state, event_id)
   }
 
   spec before = state
@@ -210,6 +237,12 @@ fn replan(edit state: State, event_id: Str, unscored: Cell) -> List<Shortfall> {
   proof saved_plan_is_right(
     before, state, event_id, project_ids, judge_ids, given, plan.grid, unscored,
   )
+
+  prove if unscored is :movable and before.is_valid_but_for(event_id) {
+    has_fewest_moves(before, state, event_id)
+  } by {
+    saved_plan_moves_fewest(before, state, event_id, project_ids, judge_ids, given, plan.grid)
+  }
 
   short = plan.short.map(at => {
     (project_id, project) = projects[at]

@@ -233,6 +233,32 @@ proof fn even_grid_is_even_work(
   spec other_grid: Grid = project_ids.map(
     project_id => judge_ids.map(id => cell(other, (event_id, project_id, id), :movable))
   )
+  reseated_grid_is_alternative(grid, other_grid, state, other, event_id, project_ids, judge_ids)
+  grid_has_stored_excess(grid, state, event_id, project_ids, judge_ids, limit)
+  grid_has_stored_excess(other_grid, other, event_id, project_ids, judge_ids, limit)
+}
+
+proof fn reseated_grid_is_alternative(
+  grid: Grid,
+  other_grid: Grid,
+  state: State,
+  other: State,
+  event_id: Str,
+  project_ids: List<Text>,
+  judge_ids: List<Text>,
+) {
+  require state.has_sound_pairings(), is_alternative(other, state, event_id)
+  require is_grid_of(grid, state, event_id, project_ids, judge_ids)
+  require every at, id in project_ids {
+    is_row_of(grid[at], state, event_id, id, judge_ids, :movable)
+  }
+
+  require other_grid == project_ids.map(
+    project_id => judge_ids.map(id => cell(other, (event_id, project_id, id), :movable))
+  )
+  claim planner.is_alternative(other_grid, grid)
+  claim is_grid_of(other_grid, other, event_id, project_ids, judge_ids)
+
   prove every at, id in project_ids {
     is_row_of(other_grid[at], other, event_id, id, judge_ids, :movable)
   }
@@ -250,7 +276,138 @@ proof fn even_grid_is_even_work(
       other_grid[at],
     )
   }
+}
 
-  grid_has_stored_excess(grid, state, event_id, project_ids, judge_ids, limit)
-  grid_has_stored_excess(other_grid, other, event_id, project_ids, judge_ids, limit)
+// Once a plan is saved, the stored panels have moved as few seats as the planner's.
+proof fn saved_plan_moves_fewest(
+  before: State,
+  after: State,
+  event_id: Str,
+  project_ids: List<Text>,
+  judge_ids: List<Text>,
+  given: Grid,
+  planned: Grid,
+) {
+  require before.has_sound_pairings(), only_reseats(before, after, event_id)
+  require is_grid_of(planned, after, event_id, project_ids, judge_ids), given.size == planned.size
+  require project_ids.size <= 1 << 48, judge_ids.size <= 1 << 48
+  require planner.has_fewest_moves(planned, given, judge_ids.size)
+  require every at, id in project_ids {
+    is_row_of(given[at], before, event_id, id, judge_ids, :movable)
+      and planner.respects(planned[at], given[at])
+  }
+
+  claim has_fewest_moves(before, after, event_id)
+
+  prove every at, id in project_ids {
+    is_row_of(planned[at], after, event_id, id, judge_ids, :movable)
+  } by {
+    planned_row_is_stored(before, after, event_id, id, judge_ids, given[at], planned[at])
+  }
+
+  prove after.has_sound_pairings()
+  prove is_grid_of(given, before, event_id, project_ids, judge_ids)
+  prove every other: State {
+    if is_alternative(other, after, event_id) and is_as_even(other, after, event_id) {
+      moves(before, after, event_id) <= moves(before, other, event_id)
+    }
+  } by {
+    even_alternative_moves_as_many(
+      before, after, other, event_id, project_ids, judge_ids, given, planned,
+    )
+  }
+}
+
+proof fn even_alternative_moves_as_many(
+  before: State,
+  after: State,
+  other: State,
+  event_id: Str,
+  project_ids: List<Text>,
+  judge_ids: List<Text>,
+  given: Grid,
+  planned: Grid,
+) {
+  require after.has_sound_pairings(), planner.has_fewest_moves(planned, given, judge_ids.size)
+  require is_grid_of(given, before, event_id, project_ids, judge_ids)
+  require is_grid_of(planned, after, event_id, project_ids, judge_ids)
+  require every at, id in project_ids {
+    is_row_of(planned[at], after, event_id, id, judge_ids, :movable)
+  }
+
+  require is_alternative(other, after, event_id), is_as_even(other, after, event_id)
+  require project_ids.size <= 1 << 48, judge_ids.size <= 1 << 48
+  claim moves(before, after, event_id) <= moves(before, other, event_id)
+
+  spec other_grid: Grid = project_ids.map(
+    project_id => judge_ids.map(id => cell(other, (event_id, project_id, id), :movable))
+  )
+  reseated_grid_is_alternative(planned, other_grid, after, other, event_id, project_ids, judge_ids)
+  prove every limit: Int {
+    planner.excess(other_grid, judge_ids.size, limit)
+      <= planner.excess(planned, judge_ids.size, limit)
+  } by {
+    grid_has_stored_excess(planned, after, event_id, project_ids, judge_ids, limit)
+    grid_has_stored_excess(other_grid, other, event_id, project_ids, judge_ids, limit)
+  }
+
+  prove planner.is_as_even(other_grid, planned, judge_ids.size)
+  prove planner.moves(planned, given) <= planner.moves(other_grid, given)
+  grid_has_stored_moves(planned, given, before, after, event_id, project_ids, judge_ids)
+  grid_has_stored_moves(other_grid, given, before, other, event_id, project_ids, judge_ids)
+}
+
+proof fn grid_has_stored_moves(
+  grid: [List<Cell>],
+  given: [List<Cell>],
+  before: State,
+  after: State,
+  event_id: Str,
+  project_ids: [Text],
+  judge_ids: [Text],
+) {
+  require is_grid_of(given, before, event_id, project_ids, judge_ids)
+  require is_grid_of(grid, after, event_id, project_ids, judge_ids)
+  claim planner.moves(grid, given) == moves(before, after, event_id)
+
+  lists_each_project_once(before, event_id, project_ids)
+  prove every at, id in project_ids {
+    planner.moved(planner.row_at(grid, at), planner.row_at(given, at))
+      == moved(before, after, event_id, id)
+  } by {
+    row_has_stored_moves(grid[at], given[at], before, after, event_id, id, judge_ids)
+  }
+
+  prove planner.moves(grid, given) == project_ids.sum(id => moved(before, after, event_id, id))
+}
+
+proof fn row_has_stored_moves(
+  row: [Cell],
+  given: [Cell],
+  before: State,
+  after: State,
+  event_id: Str,
+  project_id: Str,
+  judge_ids: [Text],
+) {
+  require lists_judges(before, event_id, judge_ids)
+  require has_seats_of(given, before, event_id, project_id, judge_ids)
+  require has_seats_of(row, after, event_id, project_id, judge_ids)
+  claim planner.moved(row, given) == moved(before, after, event_id, project_id)
+
+  lists_each_judge_once(before, event_id, judge_ids)
+  prove planner.moved(row, given) == judge_ids.count(id => {
+    before.is_seated((event_id, project_id, id)) and not after.is_seated((event_id, project_id, id))
+  })
+}
+
+// Moves can be counted from before an event was edited, or from after.
+pub proof fn moves_ignore_events(before: State, edited: State, after: State, event_id: Str) {
+  require identical(edited, State { ..before, events: edited.events })
+  require has_fewest_moves(edited, after, event_id)
+  claim has_fewest_moves(before, after, event_id)
+
+  prove every other: State {
+    moves(before, other, event_id) == moves(edited, other, event_id)
+  }
 }
