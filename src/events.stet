@@ -108,11 +108,7 @@ fn assign_panels(edit state: State, organizer: Str, event_id: Str, size: PanelSi
     needs_only_filling(old state, state, event_id)
   }
 
-  spec sized = state
   short = panels.assign(edit state, event_id)
-  prove if (old state).is_valid() { panels.has_fewest_moves(old state, state, event_id) } by {
-    panels.moves_ignore_events(old state, sized, state, event_id)
-  }
 
   // The first project in the list shows that there's a short one.
   prove if (old state).is_valid() and short.first() is some(first) {

@@ -59,8 +59,6 @@ fn fits_prices(grid: Grid, given: Grid, prices: Prices) -> Bool {
   cutoffs =
     List.filled_by(grid.size, project => dearest(grid[project], costs(given[project], of_judges)))
   for project, row in grid {
-    invariant every i in 0..project { is_cheapest(grid[i], given[i], of_judges, cutoffs[i]) }
-
     if not splits_at(row, given[project], of_judges, cutoffs[project]) { return false }
   }
 

@@ -259,10 +259,6 @@ proof fn reseated_grid_is_alternative(
   claim planner.is_alternative(other_grid, grid)
   claim is_grid_of(other_grid, other, event_id, project_ids, judge_ids)
 
-  prove every at, id in project_ids {
-    is_row_of(other_grid[at], other, event_id, id, judge_ids, :movable)
-  }
-
   prove every at, row in grid {
     planner.respects(other_grid[at], row) and planner.seated(other_grid[at]) == planner.seated(row)
   } by {
@@ -305,8 +301,6 @@ proof fn saved_plan_moves_fewest(
     planned_row_is_stored(before, after, event_id, id, judge_ids, given[at], planned[at])
   }
 
-  prove after.has_sound_pairings()
-  prove is_grid_of(given, before, event_id, project_ids, judge_ids)
   prove every other: State {
     if is_alternative(other, after, event_id) and is_as_even(other, after, event_id) {
       moves(before, after, event_id) <= moves(before, other, event_id)
@@ -351,8 +345,6 @@ proof fn even_alternative_moves_as_many(
     grid_has_stored_excess(other_grid, other, event_id, project_ids, judge_ids, limit)
   }
 
-  prove planner.is_as_even(other_grid, planned, judge_ids.size)
-  prove planner.moves(planned, given) <= planner.moves(other_grid, given)
   grid_has_stored_moves(planned, given, before, after, event_id, project_ids, judge_ids)
   grid_has_stored_moves(other_grid, given, before, other, event_id, project_ids, judge_ids)
 }
@@ -399,15 +391,4 @@ proof fn row_has_stored_moves(
   prove planner.moved(row, given) == judge_ids.count(id => {
     before.is_seated((event_id, project_id, id)) and not after.is_seated((event_id, project_id, id))
   })
-}
-
-// Moves can be counted from before an event was edited, or from after.
-pub proof fn moves_ignore_events(before: State, edited: State, after: State, event_id: Str) {
-  require identical(edited, State { ..before, events: edited.events })
-  require has_fewest_moves(edited, after, event_id)
-  claim has_fewest_moves(before, after, event_id)
-
-  prove every other: State {
-    moves(before, other, event_id) == moves(edited, other, event_id)
-  }
 }

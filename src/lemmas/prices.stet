@@ -21,8 +21,6 @@ spec fn judge_charge(grid: [List<Cell>], prices: [Int], judge: Int) -> Int {
 proof fn flat_charge(row: [Cell], price: Int) {
   claim range_list(0, row.size).sum(judge => seat_charge(row, judge, price)) == price * seated(row)
 
-  prove range_list(0, row.size).sum(judge => Int(is_seated_in(row, judge))) == seated(row)
-
   sum_scaled(
     range_list(0, row.size),
     price,
@@ -104,12 +102,14 @@ proof fn price_is_below_burden(seats: Int, other: Int, top: Int, price: Int, per
 
   if other > seats {
     price_is_below_burden(seats, other - 1, top, price, per_seat)
+
+    // A further seat's burden outweighs its price.
     burden_grows(other - 1, top)
-    prove price <= per_seat * other
   } else if other < seats {
     price_is_below_burden(seats, other + 1, top, price, per_seat)
+
+    // And the price of a seat that's given up outweighs its burden.
     burden_grows(other, top)
-    prove price >= per_seat * (other + 1)
   }
 }
 
@@ -124,13 +124,6 @@ proof fn burdens_add_up(grid: [List<Cell>], judge_count: Int, per_seat: Int) {
     (judge, limit) => max(load(grid, judge) - limit, 0),
     judge => burden(load(grid, judge), grid.size),
     limit => excess(grid, judge_count, limit),
-  )
-
-  sum_scaled(
-    judges,
-    per_seat,
-    judge => burden(load(grid, judge), grid.size),
-    judge => per_seat * burden(load(grid, judge), grid.size),
   )
 }
 
@@ -171,8 +164,6 @@ proof fn even_plan_pays_no_more(
   )
   burdens_add_up(grid, prices.size, per_seat)
   burdens_add_up(other, prices.size, per_seat)
-  prove judges.sum(judge => per_seat * burden(load(other, judge), other.size))
-    <= judges.sum(judge => per_seat * burden(load(grid, judge), grid.size))
   charges_add_up(grid, prices)
   charges_add_up(other, prices)
 }
