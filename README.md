@@ -148,3 +148,4 @@ and against every chain of moves for larger ones.
 - That adding a judge or a project, or dropping a judge, moves nobody else's seat.
 - Crashes, requests that race, and the whole server against a plain model, with panels of 1 to 4.
 - The largest event, by test/run.stet, and by slow/conflicts.py with hard patterns of conflicts.
+  Both check that assigning again takes 3 seconds at most.

@@ -47,20 +47,84 @@ def timed(name, *request):
     return reply
 
 
-def try_pattern(has_conflict):
-    event = "/events/" + call(ORGANIZER, "POST", "/events", {"name": "Fair"})["id"]
-    project = {"title": "P", "entrants": "E"}
-    projects = [call(ORGANIZER, "POST", f"{event}/projects", project)["id"] for _ in range(PROJECTS)]
-    judges = [call(ORGANIZER, "POST", f"{event}/judges", {"name": f"J{n}"}) for n in range(JUDGES)]
-    tokens = [call(judge["invitation"], "POST", "/me/token")["token"] for judge in judges]
+def add_event():
+    return "/events/" + call(ORGANIZER, "POST", "/events", {"name": "Fair"})["id"]
 
+
+def add_projects(event, count):
+    project = {"title": "P", "entrants": "E"}
+    return [call(ORGANIZER, "POST", f"{event}/projects", project)["id"] for _ in range(count)]
+
+
+def add_judges(event, numbers):
+    """Returns the judges, and their tokens by number."""
+    judges = [call(ORGANIZER, "POST", f"{event}/judges", {"name": f"J{n}"}) for n in numbers]
+    tokens = [call(judge["invitation"], "POST", "/me/token")["token"] for judge in judges]
+    return judges, dict(zip(numbers, tokens))
+
+
+def declare_conflicts(projects, tokens, has_conflict):
     def declare(judge):
         for at, project_id in enumerate(projects):
             if has_conflict(at, judge):
                 call(tokens[judge], "POST", f"/me/projects/{project_id}/conflict", {"reason": "r" * 200})
 
     with ThreadPoolExecutor(16) as pool:
-        list(pool.map(declare, range(JUDGES)))
+        list(pool.map(declare, tokens))
+
+
+def seats_of(tokens):
+    return {
+        (judge, seat["project_id"])
+        for judge, token in tokens.items()
+        for seat in call(token, "GET", "/me/assignments")["assignments"]
+    }
+
+
+def assign_again(event, panel_size, tokens):
+    """Returns how many seats moved."""
+    before = seats_of(tokens)
+    began = time.monotonic()
+    assert "id" in timed("assignment again", ORGANIZER, "POST", f"{event}/assignment", {"panel_size": panel_size})
+    assert time.monotonic() - began <= 3
+    return len(before - seats_of(tokens))
+
+
+def try_late_judges(has_conflict):
+    """Ten judges have all the work, and then the others arrive with their conflicts."""
+    event = add_event()
+    projects = add_projects(event, PROJECTS)
+    _, early = add_judges(event, range(PANEL_SIZE))
+    call(ORGANIZER, "POST", f"{event}/assignment", {"panel_size": PANEL_SIZE})
+    _, late = add_judges(event, range(PANEL_SIZE, JUDGES))
+    declare_conflicts(projects, late, has_conflict)
+    assert assign_again(event, PANEL_SIZE, early | late) == len(seats_of(late))
+    assert assign_again(event, PANEL_SIZE, early | late) == 0
+
+
+def try_chain():
+    """Each judge has three projects, which only the next could take. So the first judge's fourth
+    has to be passed on by nearly everyone, which takes the planner the most rounds."""
+    event = add_event()
+    projects = add_projects(event, 3 * (JUDGES - 1))
+    _, early = add_judges(event, range(JUDGES - 1))
+    has_conflict = lambda project, judge: judge - project // 3 not in (0, 1)
+    declare_conflicts(projects, early, has_conflict)
+    call(ORGANIZER, "POST", f"{event}/assignment", {"panel_size": 1})
+    fourth = add_projects(event, 1)
+    _, late = add_judges(event, [JUDGES - 1])
+    declare_conflicts(projects, late, has_conflict)
+    declare_conflicts(fourth, early | late, lambda _, judge: judge != 0)
+
+    # Each judge takes one seat from the one before, and the last takes a second.
+    assert assign_again(event, 1, early | late) == JUDGES
+
+
+def try_pattern(has_conflict):
+    event = add_event()
+    projects = add_projects(event, PROJECTS)
+    judges, tokens = add_judges(event, range(JUDGES))
+    declare_conflicts(projects, tokens, has_conflict)
 
     assignment = (ORGANIZER, "POST", f"{event}/assignment", {"panel_size": PANEL_SIZE})
     reply = timed("assignment", *assignment)
@@ -69,10 +133,10 @@ def try_pattern(has_conflict):
         return
 
     assert "id" in timed("dropout", ORGANIZER, "POST", f"{event}/judges/{judges[0]['id']}/dropout")
-    assert "id" in timed("assignment again", *assignment)
+    assign_again(event, PANEL_SIZE, {judge: tokens[judge] for judge in range(1, JUDGES)})
     judge, seat = next(
         (token, seat["project_id"])
-        for token in tokens[1:]
+        for token in list(tokens.values())[1:]
         for seat in call(token, "GET", "/me/assignments")["assignments"]
     )
     timed("late conflict", judge, "POST", f"/me/projects/{seat}/conflict")
@@ -92,6 +156,10 @@ with tempfile.TemporaryDirectory() as data:
         for name, has_conflict in PATTERNS.items():
             print(name, flush=True)
             try_pattern(has_conflict)
+            print(f"{name}, with late judges", flush=True)
+            try_late_judges(has_conflict)
+        print("chain", flush=True)
+        try_chain()
     finally:
         server.terminate()
         server.wait()

@@ -34,7 +34,7 @@ fn move_fewest(edit grid: Grid, given: Grid, tiers: [Int]) -> Prices {
   while surpluses.any(surplus => surplus > 0) {
     prices = everyone.map(judge => tier_price * (tiers[judge] + 1) + raises[judge])
     var offers =
-      List.filled_by(grid.size, project => { ties(grid[project], costs(given[project], prices)) })
+      List.filled_by(grid.size, project => ties(grid[project], costs(given[project], prices)))
 
     offers.push(ties(resting, raises))
     round = level(offers, surpluses, everyone, 0)

@@ -199,6 +199,19 @@ test "in a larger plan no chain of handovers would save a move" {
   }
 }
 
+// This raises a price as far as any plan can.
+test "a seat is passed along a chain of 300 judges" {
+  var given = List.filled_by(299, project => List.filled_by(300, judge => match judge - project {
+    0 => Cell.movable
+    1 => Cell.free
+    else => Cell.barred
+  }))
+
+  given.push(List.filled_by(300, judge => if judge == 0 { Cell.fixed } else { Cell.barred }))
+  planned = plan(given, 300, 1).grid
+  expect loads_in(planned, 300).all(load => load == 1) and moves_in(planned, given) == 299
+}
+
 // Returns the judges to whom `giver` could pass work, directly or through others.
 fn could_relieve(grid: Grid, giver: Int) -> List<Int> {
   var reached: List<Int> = [giver], done = 0
