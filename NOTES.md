@@ -17,8 +17,13 @@ None.
 9. A score that's set aside is one that its judge really submitted.
 10. No other judge learns a judge's score, even one that's set aside, or the reason for a conflict.
 11. Only its organizer can add a judge to an event, and an invitation is only good for a token.
-12. Assigning again moves no more seats than the most even workloads need. Evenness comes first, so
-    the work is never left less even to save a move.
+12. An assignment leaves as few projects without an expert as the most even workloads allow, and
+    then gives experts as many seats as it can. A late change fills empty seats by the same aims.
+13. Assigning again moves no more seats than rules 4 and 12 need. They come first, so nothing of
+    theirs is given up to save a move.
+14. Categories never make the work less even, seat a judge who has a conflict, or cause an
+    assignment to be refused.
+15. Once a project has had a score, its category never changes, even if that score is set aside.
 
 ## Other rules
 - A judge may list the title and entrants of every project in their own event, so that they can spot
@@ -34,14 +39,18 @@ None.
 - Only a judge declares their conflicts, so a dropout's scores stand, whatever comes out later.
 - An event doesn't close, so a conflict can change the standings until its judge is dropped.
 - A seat is moved when a judge who was on a project's panel before an assignment isn't on it
-  afterward. Their score for it then gets 404. Of the assignments that move equally few, any may be
-  chosen.
+  afterward. Their score for it then gets 404. Of the assignments that are equally good by every aim,
+  any may be chosen.
 - An assignment fixes the panel size even if the event has no projects or judges yet. Projects are
   then refused until it has enough judges.
 - A judge can't be added under the name of another in their event, even a dropout. Names are compared
   word by word, ignoring case, punctuation, invisible characters and the dot on an i, but not accents.
 - A judge can be given seats before they've used their invitation.
-- Nothing can be edited or deleted: not an event, a project, a judge's name, a conflict or a dropout.
+- A project's category and a judge's categories can be replaced. Nothing else can be edited or
+  deleted: not an event, a category, a project, a judge's name, a conflict or a dropout.
+- A judge is an expert by the categories that they have now, even on a project that they've scored.
+- A category that the event doesn't have gets 400, even where the request would also get a 409. An
+  event that has 50 categories gets `too_many_categories`, even for a name that's taken.
 - Declaring a conflict again, or dropping a judge again, succeeds and changes nothing.
 - A dropout's token stops working, so they can't declare a conflict afterward.
 - Another organizer's event, and a project that isn't assigned to the judge who scores it, get 404.
