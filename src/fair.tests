@@ -35,6 +35,16 @@ pub fn Fair.get(self, path: Str) -> Reply { @organizer.get("{@path}{path}") }
 
 pub fn Fair.post(self, path: Str, body: Str) -> Reply { @organizer.post("{@path}{path}", body) }
 
+// Returns a new event of Ann's that has three categories.
+pub fn science_fair() -> Fair {
+  fair = Fair("ann")
+  for name in ["Physics", "Biology", "Chemistry"] {
+    expect fair.post("/categories", named(name)).status() == 201
+  }
+
+  fair
+}
+
 // Returns the project's id.
 pub fn Fair.add_project(self, title: Str) -> Text {
   body = json.object().put("title", title).put("entrants", "The makers of {title}").finish()

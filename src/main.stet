@@ -7,6 +7,7 @@ import server/config
 import server/http
 import server/saved_state
 import ./access
+import ./categories
 import ./events
 import ./judges
 import ./judging
@@ -17,6 +18,7 @@ import ./state { database }
 
 fn add_routes(edit router: http.Router<Text>) {
   events.add_routes(edit router)
+  categories.add_routes(edit router)
   judges.add_routes(edit router)
   projects.add_routes(edit router)
   judging.add_routes(edit router)

@@ -4,12 +4,14 @@ import server/access_test { Customer }
 import server/request_search
 import server/scenarios { anonymous }
 import server/two_worlds
-import ./fair { Assigned, Fair, organizer, with_server }
+import ./fair { Assigned, Fair, named, organizer, with_server }
 
 with scenarios
 
 fn set_up_customer(name: Str) -> Customer {
   fair = Fair(name)
+  category = "{name}-category"
+  expect fair.post("/categories", named(category)).status() == 201
   (judge, leaver) = (fair.add_judge("{name}-judge"), fair.add_judge("{name}-leaver"))
   _ = fair.add_judge("{name}-spare")
   projects = List.filled_by(6, at => fair.add_project("{name}-project-{at}"))

@@ -12,8 +12,14 @@ pub type Name = Text
 
 pub type PanelSize = Int where 1 <= it <= 10
 
-// An event has no `panel_size` until its panels have been assigned.
-pub data Event { organizer: Text, name: Name, panel_size: PanelSize? = none }
+// An event has no `panel_size` until its panels have been assigned. Its `categories` are in the
+// order that they were added.
+pub data Event {
+  organizer: Text,
+  name: Name,
+  panel_size: PanelSize? = none,
+  categories: List<Name> = [],
+}
 
 pub data EventIndexes { organizer: store.Index<Text> }
 

@@ -1,0 +1,44 @@
+// The routes for an event's categories.
+import error
+import json { Json }
+import server/http { Created, Reply, Request, Response, Staff }
+import server/verbs { Verbs }
+import ./access
+import ./names
+import ./state { database, Name }
+
+const max_categories = 50  // in each event
+
+pub fn add_routes(edit router: http.Router<Text>) {
+  router.write("POST /events/:event_id/categories", add)
+  router.read("GET /events/:event_id/categories", list)
+}
+
+data Category is Json { name: Name }
+data CategoryList is Json { categories: List<Name> }
+
+fn add(caller: Staff<Text>, request: Request, event_id: Str, new: Category) -> Response {
+  database.write(request, caller, (state, tx) => {
+    var event = access.own_event(state, tx.user_id, event_id)
+    if event.categories.size >= max_categories {
+      fail error.conflict(
+        "An event can have {max_categories} categories.",
+        code: "too_many_categories",
+      )
+    }
+
+    if event.categories.map(name => names.key(name)).has(names.key(new.name)) {
+      fail error.conflict("This event already has a category of that name.", code: "name_taken")
+    }
+
+    event.categories.push(new.name)
+    state.events.put(event_id, event)
+    Created(new).respond()
+  })
+}
+
+fn list(caller: Staff<Text>, request: Request, event_id: Str) -> CategoryList {
+  database.read(request, state => {
+    CategoryList { categories: access.own_event(state, caller.id, event_id).categories }
+  })
+}
