@@ -1,11 +1,11 @@
-// The routes for an event's categories.
+// The routes for an event's categories, and how other routes look them up.
 import error
 import json { Json }
 import server/http { Created, Reply, Request, Response, Staff }
 import server/verbs { Verbs }
 import ./access
 import ./names
-import ./state { database, Name }
+import ./state { database, Event, Name }
 
 const max_categories = 50  // in each event
 
@@ -41,4 +41,22 @@ fn list(caller: Staff<Text>, request: Request, event_id: Str) -> CategoryList {
   database.read(request, state => {
     CategoryList { categories: access.own_event(state, caller.id, event_id).categories }
   })
+}
+
+// Returns the category that a request's `category` field names, as the event spells it.
+pub fn one_named(event: Event, typed: Text?) -> Name? {
+  key = names.key(try typed)
+  found = event.categories.find_where(name => names.key(name) == key)
+  event.categories[error.check_field("category", found, "isn't one of this event's categories")]
+}
+
+// The same for a `categories` field. Each is returned once, in the event's order.
+pub fn all_named(event: Event, typed: [Text]) -> List<Name> {
+  keys = Set.of(typed.map(name => names.key(name)))
+  found = event.categories.filter(name => keys.has(names.key(name)))
+  if found.size < keys.size {
+    fail error.with_field(error.bad_request("has a name that this event doesn't"), "categories")
+  }
+
+  found
 }

@@ -1,6 +1,6 @@
 import tasks
 import server/scenarios
-import ./fair { Fair, named, organizer, science_fair, with_server }
+import ./fair { Fair, named, organizer, science_fair, with_server, with_token }
 
 with scenarios
 
@@ -49,5 +49,64 @@ test "only the event's organizer can add or list its categories" {
       expect client.get("{fair.path}/categories").status() == status
       expect client.post("{fair.path}/categories", named("Art")).status() == status
     }
+  })
+}
+
+test "a project's category is spelled as it was added, and has to be one of the event's" {
+  with_server(() => {
+    fair = science_fair()
+    entered = fair.enter("A", "PHYSICS")
+    expect entered.text_at("category") == "Physics"
+    expect fair.get("/projects/{entered.text_at("id")}").text_at("category") == "Physics"
+    expect fair.enter("B", none).json_at("category") == "null"
+    expect fair.post("/projects", `{"title":"C","entrants":"Lu","category":null}`).status() == 201
+
+    for refused in [
+      fair.enter("D", "Phisics"),
+      fair.enter("D", ""),
+      Fair("ann").enter("D", "Physics"),
+    ] {
+      expect refused.status() == 400 and refused.text_at("field") == "category"
+    }
+
+    expect fair.get("/progress").int_at("projects.size") == 3
+  })
+}
+
+test "a judge's categories are shown once each, in the event's order, beside their status" {
+  with_server(() => {
+    fair = science_fair()
+    added = fair.invite("Cy", ["biology", "Physics", "Biology"])
+    path = "/judges/{added.text_at("id")}"
+    invited = fair.post("{path}/invitation", "")
+    joined = with_token("cy", invited.text_at("invitation")).post("/me/token", "")
+    for reply in [added, invited, joined, fair.post("{path}/dropout", "")] {
+      expect reply.json_at("categories") == `["Physics","Biology"]`
+    }
+
+    expect fair.get("/judges").json_at("judges.0.categories") == `["Physics","Biology"]`
+    expect fair.invite("Di", []).json_at("categories") == "[]"
+  })
+}
+
+test "a judge isn't added if one of their categories isn't the event's" {
+  with_server(() => {
+    fair = science_fair()
+    refused = fair.invite("Cy", ["Physics", each("Phisics", "")])
+    expect refused.status() == 400 and refused.text_at("field") == "categories"
+    expect fair.get("/judges").int_at("judges.size") == 0
+  })
+}
+
+test "a judge can have 50 of the longest names, even if they're sent escaped" {
+  with_server(() => {
+    fair = Fair("ann")
+    quoted = List.filled_by(50, at => "\"{`\ud83c\udf0b`.repeat(198)}{at.zero_pad(2)}\"")
+    for name in quoted {
+      expect fair.post("/categories", "\{\"name\":{name}}").status() == 201
+    }
+
+    added = fair.post("/judges", "\{\"name\":{quoted[0]},\"categories\":[{quoted.join(",")}]}")
+    expect added.int_at("categories.size") == 50
   })
 }

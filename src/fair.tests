@@ -45,10 +45,15 @@ pub fn science_fair() -> Fair {
   fair
 }
 
+pub fn Fair.enter(self, title: Str, category: Text?) -> Reply {
+  var body = json.object().put("title", title).put("entrants", "The makers of {title}")
+  if category is some(name) { body = body.put("category", name) }
+  @post("/projects", body.finish())
+}
+
 // Returns the project's id.
-pub fn Fair.add_project(self, title: Str) -> Text {
-  body = json.object().put("title", title).put("entrants", "The makers of {title}").finish()
-  @post("/projects", body).text_at("id")
+pub fn Fair.add_project(self, title: Str, category: Text? = none) -> Text {
+  @enter(title, category).text_at("id")
 }
 
 pub fn Fair.assign(self, panel_size: Int) -> Reply {
@@ -67,9 +72,15 @@ pub fn texts_in(reply: Reply, list: Str, field: Str) -> List<Text> {
 
 pub data TestJudge { id: Text, client: TestClient }
 
+pub fn Fair.invite(self, name: Str, categories: List<Text>) -> Reply {
+  var body = json.object().put("name", name)
+  if not categories.is_empty() { body = body.put("categories", categories) }
+  @post("/judges", body.finish())
+}
+
 // Adds a judge, who then swaps their invitation for a token.
-pub fn Fair.add_judge(self, name: Str) -> TestJudge {
-  invitation = @post("/judges", named(name)).text_at("invitation")
+pub fn Fair.add_judge(self, name: Str, categories: List<Text> = []) -> TestJudge {
+  invitation = @invite(name, categories).text_at("invitation")
   joined = with_token(name, invitation).post("/me/token", "")
   TestJudge { id: joined.text_at("id"), client: with_token(name, joined.text_at("token")) }
 }

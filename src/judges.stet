@@ -9,13 +9,21 @@ import server/auth
 import server/http { Created, Reply, Request, Response, SignedIn, Staff }
 import server/verbs { Verbs }
 import ./access
+import ./categories
 import ./panels
 import ./state { database, Judge, JudgeStatus, Name, State }
 
 const max_judges = 300  // in each event
 
+// A body that lists all of an event's categories can take 12 bytes for each character, if they're
+// escaped.
+const max_body = 131_072
+
 pub fn add_routes(edit router: http.Router<Text>) {
-  router.write("POST /events/:event_id/judges", add)
+  router.with(http.Options { max_body }, group => {
+    group.write("POST /events/:event_id/judges", add)
+  })
+
   router.read("GET /events/:event_id/judges", list)
   router.write("POST /events/:event_id/judges/:judge_id/invitation", invite_again)
   router.write("POST /events/:event_id/judges/:judge_id/dropout", drop_out)
@@ -23,19 +31,19 @@ pub fn add_routes(edit router: http.Router<Text>) {
   router.read("GET /me", show_me)
 }
 
-data NewJudge is Json { name: Name }
-data JudgeView is Json { id: Text, name: Text, status: JudgeStatus }
+data NewJudge is Json { name: Name, categories: List<Text> = [] }
+data JudgeView is Json { id: Text, name: Text, status: JudgeStatus, categories: List<Name> }
 data JudgeList is Json { judges: List<JudgeView> }
 data Me is Json { id: Text, name: Text, event: Text }
 
 fn view(id: Str, judge: Judge) -> JudgeView {
-  JudgeView { id, name: judge.name, status: judge.status }
+  JudgeView { id, name: judge.name, status: judge.status, categories: judge.categories }
 }
 
 fn add(caller: Staff<Text>, request: Request, event_id: Str, new: NewJudge) -> Response {
   invitation = auth.new_token()
   response = database.write(request, caller, (state, tx) => {
-    _ = access.own_event(state, tx.user_id, event_id)
+    known = categories.all_named(access.own_event(state, tx.user_id, event_id), new.categories)
     if state.judges.count_by(it => it.event, event_id) >= max_judges {
       fail error.conflict("An event can have {max_judges} judges.", code: "too_many_judges")
     }
@@ -45,7 +53,8 @@ fn add(caller: Staff<Text>, request: Request, event_id: Str, new: NewJudge) -> R
     }
 
     id = tx.new_id()
-    judge = Judge { event_id, name: new.name, token_hash: codec.hex(invitation.hash) }
+    token_hash = codec.hex(invitation.hash)
+    judge = Judge { event_id, name: new.name, token_hash, categories: known }
     state.judges.insert(id, judge)
     _ = panels.fill_empty_seats(edit state, event_id)
     Created(view(id, judge)).respond()

@@ -12,9 +12,12 @@ fn set_up_customer(name: Str) -> Customer {
   fair = Fair(name)
   category = "{name}-category"
   expect fair.post("/categories", named(category)).status() == 201
-  (judge, leaver) = (fair.add_judge("{name}-judge"), fair.add_judge("{name}-leaver"))
+  (judge, leaver) = (fair.add_judge("{name}-judge", [category]), fair.add_judge("{name}-leaver"))
   _ = fair.add_judge("{name}-spare")
-  projects = List.filled_by(6, at => fair.add_project("{name}-project-{at}"))
+  projects = List.filled_by(6, at => {
+    fair.add_project("{name}-project-{at}", if at % 2 == 0 { category } else { none })
+  })
+
   expect judge.declare_conflict(projects[0]).status() == 204
   expect leaver.declare_conflict(projects[1]).status() == 204
   expect fair.assign(2).status() == 200

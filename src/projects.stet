@@ -4,6 +4,7 @@ import json { Json }
 import server/http { Created, Reply, Request, Response, Staff }
 import server/verbs { Verbs }
 import ./access
+import ./categories
 import ./panels
 import ./state { database, Name, needs_only_filling, Project, State }
 
@@ -14,7 +15,7 @@ pub fn add_routes(edit router: http.Router<Text>) {
   router.read("GET /events/:event_id/projects/:project_id", show)
 }
 
-data NewProject is Json { title: Name, entrants: Name }
+data NewProject is Json { title: Name, entrants: Name, category: Text? = none }
 
 data SeatView { judge_id: Text, judge: Text, score: Int? }
 SeatView is Json { writes_null = true }
@@ -22,13 +23,16 @@ SeatView is Json { writes_null = true }
 data ConflictView { judge_id: Text, judge: Text, reason: Text, set_aside_score: Int? }
 ConflictView is Json { writes_null = true }
 
-data ProjectView is Json {
+data ProjectView {
   id: Text,
   title: Text,
   entrants: Text,
+  category: Name?,
   panel: List<SeatView>,
   conflicts: List<ConflictView>,
 }
+
+ProjectView is Json { writes_null = true }
 
 fn view(state: State, event_id: Str, id: Str, project: Project) -> ProjectView {
   var panel = List<SeatView>(), conflicts = List<ConflictView>()
@@ -46,17 +50,19 @@ fn view(state: State, event_id: Str, id: Str, project: Project) -> ProjectView {
     }
   }
 
-  ProjectView { id, title: project.title, entrants: project.entrants, panel, conflicts }
+  Project { title, entrants, category } = project
+  ProjectView { id, title, entrants, category, panel, conflicts }
 }
 
 fn add(caller: Staff<Text>, request: Request, event_id: Str, new: NewProject) -> Response {
   database.write(request, caller, (state, tx) => {
-    _ = access.own_event(state, tx.user_id, event_id)
+    category = categories.one_named(access.own_event(state, tx.user_id, event_id), new.category)
     if state.projects.count_under(event_id) >= max_projects {
       fail error.conflict("An event can have {max_projects} projects.", code: "too_many_projects")
     }
 
-    enter(edit state, event_id, tx.new_id(), Project { title: new.title, entrants: new.entrants })
+    project = Project { title: new.title, entrants: new.entrants, category }
+    enter(edit state, event_id, tx.new_id(), project)
   })
 }
 

@@ -30,8 +30,15 @@ pub EventIndexes is store.Indexes<Text, Event> {
 // A judge is `invited` until they swap their invitation for a token.
 pub type JudgeStatus = invited | joined | dropped_out
 
-// A judge belongs to one event. `token_hash` is the hash of their invitation or their token.
-pub data Judge { event_id: Text, name: Name, token_hash: Text, status: JudgeStatus = :invited }
+// A judge belongs to one event. `token_hash` is the hash of their invitation or their token. Their
+// `categories` are spelled and ordered as the event's are.
+pub data Judge {
+  event_id: Text,
+  name: Name,
+  token_hash: Text,
+  status: JudgeStatus = :invited,
+  categories: List<Name> = [],
+}
 
 pub data JudgeIndexes {
   event: store.Index<Text>,
@@ -50,7 +57,8 @@ pub JudgeIndexes is store.Indexes<Text, Judge> {
   }
 }
 
-pub data Project { title: Name, entrants: Name }
+// A `category` is spelled as it is in the event.
+pub data Project { title: Name, entrants: Name, category: Name? = none }
 
 pub type Reason = Text where it.char_count() <= 200, "can have 200 characters"
 pub type Score = Int where 0 <= it <= 100
