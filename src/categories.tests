@@ -42,13 +42,24 @@ test "when a category is added twice at once, only one is kept" {
   })
 }
 
-test "only the event's organizer can add or list its categories" {
+test "only the event's organizer can use the routes for categories" {
   with_server(() => {
     fair = science_fair()
-    for (client, status) in [(organizer("bo"), 404), (fair.add_judge("Cy").client, 403)] {
+    (project, cy) = (fair.add_project("A"), fair.add_judge("Cy"))
+    for (client, status) in [(organizer("bo"), 404), (cy.client, 403)] {
       expect client.get("{fair.path}/categories").status() == status
-      expect client.post("{fair.path}/categories", named("Art")).status() == status
+      for (path, body) in [
+        ("/categories", named("Art")),
+        ("/projects/{project}/category", `{"category":"Physics"}`),
+        ("/judges/{cy.id}/categories", `{"categories":["Phisics"]}`),
+      ] {
+        expect client.post("{fair.path}{path}", body).status() == status
+      }
     }
+
+    other = science_fair()
+    expect other.set_category(project, "Physics").status() == 404
+    expect other.set_categories(cy, ["Physics"]).status() == 404
   })
 }
 
@@ -108,5 +119,85 @@ test "a judge can have 50 of the longest names, even if they're sent escaped" {
 
     added = fair.post("/judges", "\{\"name\":{quoted[0]},\"categories\":[{quoted.join(",")}]}")
     expect added.int_at("categories.size") == 50
+  })
+}
+
+test "a project's category can be replaced, or taken away by a null" {
+  with_server(() => {
+    fair = science_fair()
+    id = fair.add_project("A", "Physics")
+    replaced = fair.set_category(id, "biology")
+    expect replaced.status() == 200 and replaced.text_at("category") == "Biology"
+    for refused in [fair.set_category(id, "Art"), fair.post("/projects/{id}/category", `{}`)] {
+      expect refused.status() == 400 and refused.text_at("field") == "category"
+    }
+
+    expect fair.get("/projects/{id}").body == replaced.body
+    expect fair.set_category(id, none).json_at("category") == "null"
+  })
+}
+
+test "a judge's categories can be replaced, until they drop out" {
+  with_server(() => {
+    fair = science_fair()
+    cy = fair.add_judge("Cy", ["Physics"])
+    replaced = fair.set_categories(cy, ["chemistry", "Biology"])
+    expect replaced.status() == 200 and replaced.json_at("categories") == `["Biology","Chemistry"]`
+    for body in [`{"categories":["Art"]}`, `{"categories":null}`, `{}`] {
+      refused = fair.post("/judges/{cy.id}/categories", body)
+      expect refused.status() == 400 and refused.text_at("field") == "categories"
+    }
+
+    expect fair.get("/judges").json_at("judges.0") == replaced.body
+    expect fair.set_categories(cy, []).json_at("categories") == "[]"
+    expect cy.client.get("/me").status() == 200
+
+    _ = fair.drop_out(cy)
+    late = fair.set_categories(cy, ["Physics"])
+    expect late.status() == 409 and late.text_at("error") == "dropped_out"
+  })
+}
+
+test "a project's category is locked by a score, even one that's been set aside" {
+  with_server(() => {
+    fair = science_fair()
+    (a, f) = (fair.add_project("A", "Physics"), fair.add_project("F", "Biology"))
+    (g, cy) = (fair.add_project("G"), fair.add_judge("Cy"))
+    expect fair.assign(1).status() == 200
+    for id in [a, g] { expect cy.score(id, 90).status() == 201 }
+
+    expect fair.set_category(f, "Physics").status() == 200
+    for is_set_aside in [false, true] {
+      if is_set_aside {
+        for id in [a, f] { expect cy.declare_conflict(id).status() == 204 }
+      }
+
+      expect fair.set_category(a, "physics").text_at("category") == "Physics"
+      expect fair.set_category(g, none).status() == 200
+      for refused in [
+        fair.set_category(g, "Biology"),
+        fair.set_category(a, "Biology"),
+        fair.set_category(a, none),
+      ] {
+        expect refused.status() == 409 and refused.text_at("error") == "category_locked"
+      }
+    }
+
+    // A conflict that had no score locks nothing.
+    expect fair.set_category(f, "Chemistry").status() == 200
+  })
+}
+
+test "a change of category that races with a score is either made or refused" {
+  with_server(() => {
+    fair = science_fair()
+    (id, cy) = (fair.add_project("A", "Physics"), fair.add_judge("Cy"))
+    expect fair.assign(1).status() == 200
+    statuses = simulate(only: [], () => tasks.map_index(2, at => {
+      if at == 0 { cy.score(id, 80).status() } else { fair.set_category(id, "Biology").status() }
+    }))
+
+    expect (statuses, fair.get("/projects/{id}").text_at("category")) is ([201, 200], "Biology")
+      | ([201, 409], "Physics")
   })
 }

@@ -56,6 +56,11 @@ pub fn Fair.add_project(self, title: Str, category: Text? = none) -> Text {
   @enter(title, category).text_at("id")
 }
 
+pub fn Fair.set_category(self, project_id: Str, category: Text?) -> Reply {
+  value = if category is some(name) { json.quote(name) } else { "null" }
+  @post("/projects/{project_id}/category", "\{\"category\":{value}}")
+}
+
 pub fn Fair.assign(self, panel_size: Int) -> Reply {
   @post("/assignment", json.object().put("panel_size", panel_size).finish())
 }
@@ -83,6 +88,10 @@ pub fn Fair.add_judge(self, name: Str, categories: List<Text> = []) -> TestJudge
   invitation = @invite(name, categories).text_at("invitation")
   joined = with_token(name, invitation).post("/me/token", "")
   TestJudge { id: joined.text_at("id"), client: with_token(name, joined.text_at("token")) }
+}
+
+pub fn Fair.set_categories(self, judge: TestJudge, categories: List<Text>) -> Reply {
+  @post("/judges/{judge.id}/categories", json.object().put("categories", categories).finish())
 }
 
 pub fn Fair.drop_out(self, judge: TestJudge) -> Reply { @post("/judges/{judge.id}/dropout", "") }

@@ -1,4 +1,4 @@
-// The routes that add judges and give them their tokens.
+// The routes that add judges, and give them their categories and their tokens.
 //
 // An organizer never sees a judge's token, since they could then set that judge's scores aside.
 // They get an invitation to pass on, which the judge swaps for a token.
@@ -22,6 +22,7 @@ const max_body = 131_072
 pub fn add_routes(edit router: http.Router<Text>) {
   router.with(http.Options { max_body }, group => {
     group.write("POST /events/:event_id/judges", add)
+    group.write("POST /events/:event_id/judges/:judge_id/categories", set_categories)
   })
 
   router.read("GET /events/:event_id/judges", list)
@@ -32,6 +33,7 @@ pub fn add_routes(edit router: http.Router<Text>) {
 }
 
 data NewJudge is Json { name: Name, categories: List<Text> = [] }
+data NewCategories is Json { categories: List<Text> }
 data JudgeView is Json { id: Text, name: Text, status: JudgeStatus, categories: List<Name> }
 data JudgeList is Json { judges: List<JudgeView> }
 data Me is Json { id: Text, name: Text, event: Text }
@@ -67,6 +69,25 @@ fn list(caller: Staff<Text>, request: Request, event_id: Str) -> JudgeList {
   database.read(request, state => {
     _ = access.own_event(state, caller.id, event_id)
     JudgeList { judges: state.judges_of(event_id).map(((id, judge)) => view(id, judge)) }
+  })
+}
+
+fn set_categories(
+  caller: Staff<Text>,
+  request: Request,
+  event_id: Str,
+  judge_id: Str,
+  new: NewCategories,
+) -> Response {
+  database.write(request, caller, (state, tx) => {
+    var judge = access.own_judge(state, tx.user_id, event_id, judge_id)
+    judge.categories = categories.all_named(state.event(event_id), new.categories)
+    if judge.status is :dropped_out {
+      fail error.conflict("This judge has dropped out.", code: "dropped_out")
+    }
+
+    state.judges.put(judge_id, judge)
+    http.json_of(200, view(judge_id, judge))
   })
 }
 

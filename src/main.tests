@@ -40,11 +40,21 @@ test "no sequence of requests breaks a rule, panics or gets a 500" (seed: reques
   request_search.run(with_server, seed, set_up_customer)
 }
 
+// Assigns an event whose first judge knows its first project's category. The requests that say so
+// show two_worlds what to send to those routes, where a locked category would tell of a score.
+fn with_an_expert(project_count: Size, judge_count: Size) -> Assigned {
+  event = Assigned(project_count, judge_count, 2)
+  expect event.fair.post("/categories", named("Physics")).status() == 201
+  expect event.fair.set_category(event.projects[0], "Physics").status() == 200
+  expect event.fair.set_categories(event.judges[0], ["Physics"]).status() == 200
+  event
+}
+
 // This runs with the score and without it, and fails if the others are sent anything different.
 test "nobody but the organizer can tell that another judge has scored" {
   set_time_limit(120s)
   two_worlds.run(with_server, worlds => {
-    Assigned { projects, judges, .. } = Assigned(1, 2, 2)
+    Assigned { projects, judges, .. } = with_an_expert(1, 2)
     _ = worlds.secretly(
       owner: judges[0].client,
       outsiders: [judges[1].client, organizer("bo"), anonymous()],
@@ -56,7 +66,7 @@ test "nobody but the organizer can tell that another judge has scored" {
 test "nobody but the organizer can tell why a judge has a conflict" {
   set_time_limit(120s)
   two_worlds.run(with_server, worlds => {
-    Assigned { fair, projects, judges } = Assigned(1, 3, 2)
+    Assigned { fair, projects, judges } = with_an_expert(1, 3)
     path = "/me/projects/{projects[0]}/conflict"
     _ = worlds.secretly_either(
       owner: fair.organizer,
@@ -71,7 +81,7 @@ test "nobody but the organizer can tell why a judge has a conflict" {
 test "nobody but the organizer can tell that a conflict has set a score aside" {
   set_time_limit(120s)
   two_worlds.run(with_server, worlds => {
-    Assigned { fair, projects, judges } = Assigned(1, 3, 2)
+    Assigned { fair, projects, judges } = with_an_expert(1, 3)
     _ = worlds.secretly(
       owner: fair.organizer,
       outsiders: [judges[1].client, judges[2].client, organizer("bo"), anonymous()],
@@ -84,7 +94,7 @@ test "nobody but the organizer can tell that a conflict has set a score aside" {
 test "nobody but the organizer can tell that a judge who had no seat has a conflict" {
   set_time_limit(120s)
   two_worlds.run(with_server, worlds => {
-    Assigned { fair, projects, judges } = Assigned(2, 4, 2)
+    Assigned { fair, projects, judges } = with_an_expert(2, 4)
     _ = worlds.secretly(
       owner: fair.organizer,
       outsiders: [judges[0].client, judges[3].client, organizer("bo"), anonymous()],

@@ -1,4 +1,4 @@
-// The routes with which an organizer enters projects and looks at them.
+// The routes with which an organizer enters projects, looks at them and changes their categories.
 import error
 import json { Json }
 import server/http { Created, Reply, Request, Response, Staff }
@@ -6,13 +6,14 @@ import server/verbs { Verbs }
 import ./access
 import ./categories
 import ./panels
-import ./state { database, Name, needs_only_filling, Project, State }
+import ./state { database, Name, needs_only_filling, panels_stay_full, Project, State }
 
 const max_projects = 1_000  // in each event
 
 pub fn add_routes(edit router: http.Router<Text>) {
   router.write("POST /events/:event_id/projects", add)
   router.read("GET /events/:event_id/projects/:project_id", show)
+  router.write("POST /events/:event_id/projects/:project_id/category", set_category)
 }
 
 data NewProject is Json { title: Name, entrants: Name, category: Text? = none }
@@ -97,5 +98,32 @@ fn show(caller: Staff<Text>, request: Request, event_id: Str, project_id: Str) -
   database.read(request, state => {
     _ = access.own_event(state, caller.id, event_id)
     view(state, event_id, project_id, error.found(state.projects.get((event_id, project_id))))
+  })
+}
+
+// The field has to be sent, but may be null.
+data NewCategory is Json { category: Text?? }
+
+fn set_category(
+  caller: Staff<Text>,
+  request: Request,
+  event_id: Str,
+  project_id: Str,
+  new: NewCategory,
+) -> Response {
+  database.write(request, caller, (state, tx) => {
+    event = access.own_event(state, tx.user_id, event_id)
+    var project = error.found(state.projects.get((event_id, project_id)))
+    category = categories.one_named(event, error.check_field("category", new.category, "is needed"))
+    if category != project.category and state.has_had_score(event_id, project_id) {
+      fail error.conflict("This project has had a score.", code: "category_locked")
+    }
+
+    spec before = state
+    project.category = category
+    state.projects.put((event_id, project_id), project)
+    prove if before.is_valid() { state.is_valid() } by { panels_stay_full(before, state) }
+
+    http.json_of(200, view(state, event_id, project_id, project))
   })
 }

@@ -146,6 +146,15 @@ pub fn State.pairings_of(self, event_id: Str, project_id: Str) -> List<(Text, Pa
   rows.to_list().map((((_, _, judge_id), pairing)) => (judge_id, pairing))
 }
 
+// Whether a project has been given a score, even one that's since been set aside.
+pub fn State.has_had_score(self, event_id: Str, project_id: Str) -> Bool {
+  claim result == any judge_id: Text {
+    @pairings.row((event_id, project_id, judge_id))?.submitted_score() is not none
+  }
+
+  @pairings_of(event_id, project_id).any(((_, pairing)) => pairing.submitted_score() is not none)
+}
+
 // Returns the seats on a project's panel.
 pub fn State.panel_of(self, event_id: Str, project_id: Str) -> List<(PairingKey, Pairing)> {
   claim is_permutation(result, @panel(event_id, project_id))
@@ -282,6 +291,16 @@ pub State is saved_state.Stored {
     kept_set_aside_is_real =
       tx.keeps_rule("a score that's set aside is one that was submitted", set_aside_is_real)
     proved require kept_set_aside_is_real
+
+    category_stays = projects.all_changes(before.projects, ((event_id, id), old_project, new) => {
+      old_project is none
+        or new?.category == old_project?.category
+        or not before.has_had_score(event_id, id)
+    })
+
+    kept_category_stays =
+      tx.keeps_rule("once a project has had a score, its category stays", category_stays)
+    proved require kept_category_stays
 
     size_stays = events.all_changes(before.events, (_, old_event, new_event) => {
       earlier = old_event else return true

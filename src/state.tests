@@ -49,7 +49,10 @@ fn State.set_panel_size(edit self, event_id: Str, size: PanelSize?) {
 
 // Returns the name of the first rule that this edit breaks, or "".
 fn broken(user_id: Str, make_edit: fn(edit State)) -> Text {
-  before = sample()
+  broken_from(sample(), user_id, make_edit)
+}
+
+fn broken_from(before: State, user_id: Str, make_edit: fn(edit State)) -> Text {
   var after = copy before, tx = saved_state.fake_tx(user_id, Moment.epoch())
   make_edit(edit after)
   saved_state.run_rules(before, after, edit tx)
@@ -73,6 +76,22 @@ test "a score can't be set aside unless it was submitted" {
   expect broken("di", state => state.swap("di", conflict(none), "flo")) == ""
   expect broken("di", state => state.swap("di", conflict(0), "flo")).contains("that's set aside")
   expect broken("flo", state => state.pair("flo", conflict(70))).contains("that's set aside")
+}
+
+test "a project's category stays once it has had a score" {
+  moved = Project { title: "Volcano", entrants: "Lu", category: "Physics" }
+  for (pairing, is_locked) in [
+    (Pairing.scored(70), true),
+    (conflict(70), true),
+    (conflict(none), false),
+    (Pairing.assigned, false),
+  ] {
+    var before = sample()
+    before.swap("cy", none, "flo")
+    if pairing is :conflict(_) { before.pair("cy", pairing) } else { before.pair("flo", pairing) }
+    rule = broken_from(before, "ann", state => state.projects.put(("e", "p"), moved))
+    expect if is_locked { rule.contains("its category stays") } else { rule == "" }
+  }
 }
 
 test "an event's panel size is set once" {
