@@ -7,7 +7,8 @@ import server/verbs { Verbs }
 import ./access
 import ./panels
 import ./state {
-  Conflict, database, needs_only_filling, PairingKey, panels_stay_full, Reason, Score, State,
+  Conflict, database, Name, needs_only_filling, PairingKey, panels_stay_full, Project, Reason,
+  Score, State,
 }
 
 pub fn add_routes(edit router: http.Router<Text>) {
@@ -92,7 +93,7 @@ fn record_conflict(edit state: State, key: PairingKey, reason: Reason) {
   _ = panels.fill_empty_seats(edit state, event_id)
 }
 
-data Assignment { project_id: Text, title: Text, entrants: Text, score: Int? }
+data Assignment { project_id: Text, title: Text, entrants: Text, category: Name?, score: Int? }
 Assignment is Json { writes_null = true }
 
 data AssignmentList is Json { assignments: List<Assignment> }
@@ -124,12 +125,13 @@ fn assignments_for(state: State, user_id: Str, role: Int) -> AssignmentList {
     result.assignments.all(row => is_own_seat(state, judge.event_id, user_id, row))
   }
 
-  // Each has its own project's title and entrants, since the judge goes by those.
+  // Each has its own project's title, entrants and category, since the judge goes by those.
   claim if succeeds and state.judges.row(user_id) is some(judge) {
     result.assignments.all(row => {
       state.projects.row((judge.event_id, row.project_id)) is some(project)
         and row.title == project.title
         and row.entrants == project.entrants
+        and row.category == project.category
     })
   }
 
@@ -144,8 +146,8 @@ fn assignments_for(state: State, user_id: Str, role: Int) -> AssignmentList {
   event_id = access.joined_judge(state, user_id, role).event_id
   assignments = state.seats_of(user_id).map(((project_id, pairing)) => {
     project = state.projects.get((event_id, project_id)) else panic("no project is ever removed")
-    score = pairing.submitted_score()
-    Assignment { project_id, title: project.title, entrants: project.entrants, score }
+    Project { title, entrants, category } = project
+    Assignment { project_id, title, entrants, category, score: pairing.submitted_score() }
   })
 
   AssignmentList { assignments }

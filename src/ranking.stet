@@ -1,5 +1,5 @@
 // Works out averages and ranks from the scores that have been received.
-import ./state { PanelSize, Score }
+import ./state { Name, PanelSize, Score }
 
 pub type Average = Decimal(2)
 
@@ -49,6 +49,14 @@ pub fn rank(project: Tally, all: [Tally]) -> Int? {
 
   own = try project.average
   1 + all.count(other => other.average is some(average) and average > own)
+}
+
+// Ranks a project among those of its category. `categories` has the category of each of `all`.
+pub fn category_rank(at: Size, all: [Tally], categories: [Name?]) -> Int? {
+  if categories[at] is none { return none }
+  rivals =
+    List.filled_by(all.size, other => other).filter(other => categories[other] == categories[at])
+  rank(all[at], rivals.map(other => all[other]))
 }
 
 pub proof fn ranks_follow_averages(a: Tally, b: Tally, all: [Tally]) {

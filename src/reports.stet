@@ -4,7 +4,7 @@ import server/http { Request, Staff }
 import server/verbs { Verbs }
 import ./access
 import ./ranking { Average, Tally }
-import ./state { database, JudgeStatus, Score, State }
+import ./state { database, Judge, JudgeStatus, Name, Score, State }
 
 pub fn add_routes(edit router: http.Router<Text>) {
   router.read("GET /events/:event_id/standings", show_standings)
@@ -31,8 +31,10 @@ fn panel_scores(state: State, event_id: Str, project_id: Str) -> List<Score?> {
 
 data Standing {
   rank: Int?,
+  category_rank: Int?,
   project_id: Text,
   title: Text,
+  category: Name?,
   average: Average?,
   scores_received: Int,
   is_complete: Bool,
@@ -83,10 +85,26 @@ spec fn is_ranked(row: Standing, rows: [Standing]) -> Bool {
     and rank == 1 + rows.count(other => other.average is some(average) and average > own)
 }
 
-// Whether the rows have each of the event's projects once, under its own title, and no others.
+// The same, counting only the rows of its own category.
+spec fn is_ranked_in_category(row: Standing, rows: [Standing]) -> Bool {
+  if row.category is none { return row.category_rank is none }
+  own = row.average else return row.category_rank is none
+  row.category_rank is some(rank)
+    and rank
+      == 1 + rows.count(other => {
+        other.category == row.category and other.average is some(average) and average > own
+      })
+}
+
+// Whether the rows have each of the event's projects once, under its own title and category, and no
+// others.
 spec fn lists_projects(state: State, event_id: Str, rows: [Standing]) -> Bool {
   rows.all_distinct(row => row.project_id)
-    and rows.all(row => state.projects.row((event_id, row.project_id))?.title == row.title)
+    and rows.all(row => {
+      state.projects.row((event_id, row.project_id)) is some(project)
+        and row.title == project.title
+        and row.category == project.category
+    })
     and every id: Text {
       state.projects.row((event_id, id)) is none or rows.any(row => row.project_id == id)
     }
@@ -101,6 +119,10 @@ fn standings_for(state: State, organizer: Str, event_id: Str) -> Standings {
 
   claim if succeeds {
     result.standings.all(row => is_ranked(row, result.standings))
+  }
+
+  claim if succeeds {
+    result.standings.all(row => is_ranked_in_category(row, result.standings))
   }
 
   // The best rank comes first, and those with none come last.
@@ -132,9 +154,11 @@ fn standings_as_entered(state: State, event_id: Str) -> List<Standing> {
   claim lists_projects(state, event_id, result)
   claim result.all(row => matches_scores(state, event_id, row))
   claim result.all(row => is_ranked(row, result))
+  claim result.all(row => is_ranked_in_category(row, result))
 
   projects = state.projects_of(event_id)
   tallies = projects.map(((id, _)) => tally_of(state, event_id, id))
+  categories = projects.map(((_, project)) => project.category)
 
   var standings = List<Standing>()
   for at, (project_id, project) in projects {
@@ -142,16 +166,20 @@ fn standings_as_entered(state: State, event_id: Str) -> List<Standing> {
     invariant every i in 0..at {
       standings[i].project_id == projects[i].0
         and standings[i].title == projects[i].1.title
+        and standings[i].category == categories[i]
         and standings[i].average == tallies[i].average
         and standings[i].rank == ranking.rank(tallies[i], tallies)
+        and standings[i].category_rank == ranking.category_rank(i, tallies, categories)
         and matches_scores(state, event_id, standings[i])
     }
 
     tally = tallies[at]
     standings.push(Standing {
       rank: ranking.rank(tally, tallies),
+      category_rank: ranking.category_rank(at, tallies, categories),
       project_id,
       title: project.title,
+      category: project.category,
       average: tally.average,
       scores_received: tally.received,
       is_complete: tally.is_complete,
@@ -169,15 +197,40 @@ fn tally_of(state: State, event_id: Str, project_id: Str) -> Tally {
 
 // Of a project's seats, those that are `waiting` have a judge but no score, and those that are
 // `empty` have no judge.
-data ProjectProgress { id: Text, title: Text, scored: Int, waiting: Int, empty: Int }
-data JudgeProgress { id: Text, name: Text, status: JudgeStatus, scored: Int, waiting: Int }
+data ProjectProgress {
+  id: Text,
+  title: Text,
+  category: Name?,
+  scored: Int,
+  waiting: Int,
+  empty: Int,
+  experts: Int,
+}
+
+ProjectProgress is Json { writes_null = true }
+
+data JudgeProgress {
+  id: Text,
+  name: Text,
+  status: JudgeStatus,
+  categories: List<Name>,
+  scored: Int,
+  waiting: Int,
+}
 
 data Progress is Json {
   scored: Int,
   waiting: Int,
   empty: Int,
+  without_expert: Int,
   projects: List<ProjectProgress>,
   judges: List<JudgeProgress>,
+}
+
+// Returns how many of the judges on a project's panel know its category.
+fn count_experts(state: State, event_id: Str, project_id: Str, category: Name?) -> Int {
+  name = category else return 0
+  state.panel_of(event_id, project_id).count(((key, _)) => state.judge(key.2).categories.has(name))
 }
 
 fn show_progress(caller: Staff<Text>, request: Request, event_id: Str) -> Progress {
@@ -187,19 +240,29 @@ fn show_progress(caller: Staff<Text>, request: Request, event_id: Str) -> Progre
       scores = panel_scores(state, event_id, id)
       waiting = scores.count(score => score is none)
       empty = if event.panel_size is some(size) { size - scores.size } else { 0 }
-      ProjectProgress { id, title: project.title, scored: scores.size - waiting, waiting, empty }
+      ProjectProgress {
+        id,
+        title: project.title,
+        category: project.category,
+        scored: scores.size - waiting,
+        waiting,
+        empty,
+        experts: count_experts(state, event_id, id, project.category),
+      }
     })
 
     judges = state.judges_of(event_id).map(((id, judge)) => {
       scored = state.scored_count(id)
       waiting = state.seat_count(id) - scored
-      JudgeProgress { id, name: judge.name, status: judge.status, scored, waiting }
+      Judge { name, status, categories, .. } = judge
+      JudgeProgress { id, name, status, categories, scored, waiting }
     })
 
     Progress {
       scored: projects.sum(project => project.scored),
       waiting: projects.sum(project => project.waiting),
       empty: projects.sum(project => project.empty),
+      without_expert: projects.count(each => each.category is not none and each.experts == 0),
       projects,
       judges,
     }

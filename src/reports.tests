@@ -1,5 +1,5 @@
-import server/scenarios
-import ./fair { Assigned, Fair, with_server }
+import server/scenarios { Reply }
+import ./fair { Assigned, Fair, science_fair, texts_in, with_server }
 
 with scenarios
 
@@ -75,5 +75,50 @@ test "progress counts the seats that are scored, waiting and empty" {
     expect counts.map(name => progress.int_at("projects.2.{name}")) == [1, 0, 1]
     expect progress.int_at("judges.0.scored") == 3 and progress.int_at("judges.0.waiting") == 0
     expect progress.int_at("judges.1.scored") == 0 and progress.int_at("judges.1.waiting") == 2
+  })
+}
+
+// Returns one field of each item in a list, as JSON.
+fn column(reply: Reply, list: Str, field: Str) -> Text {
+  List.filled_by(reply.int_at("{list}.size"), at => reply.json_at("{list}.{at}.{field}")).join(" ")
+}
+
+test "each project is also ranked among those of its category" {
+  with_server(() => {
+    fair = science_fair()
+    physics = ["A", "B", "C", "D"].map(title => fair.add_project(title, "Physics"))
+    (e, _) = (fair.add_project("E", "Biology"), fair.add_project("F", "Biology"))
+    (g, cy) = (fair.add_project("G"), fair.add_judge("Cy"))
+    expect fair.assign(1).status() == 200
+    for at, id in physics + [e, g] { _ = cy.score(id, [90, 80, 80, 70, 85, 95][at]) }
+
+    reply = fair.get("/standings")
+    expect texts_in(reply, "standings", "title").join(" ") == "G A E B C D F"
+    expect column(reply, "standings", "rank") == "1 2 3 4 4 6 null"
+    expect column(reply, "standings", "category_rank") == "null 1 1 2 2 4 null"
+    expect column(reply, "standings", "category")
+      == `null "Physics" "Biology" "Physics" "Physics" "Physics" "Biology"`
+    expect column(cy.client.get("/me/assignments"), "assignments", "category")
+      == `"Physics" "Physics" "Physics" "Physics" "Biology" "Biology" null`
+  })
+}
+
+test "progress counts each panel's experts, including a dropout whose score counts" {
+  with_server(() => {
+    fair = science_fair()
+    a = fair.add_project("A", "Physics")
+    (b, c) = (fair.add_project("B", "Biology"), fair.add_project("C"))
+    (cy, _) = (fair.add_judge("Cy", ["Physics", "Chemistry"]), fair.add_judge("Di", ["Physics"]))
+    expect fair.get("/progress").int_at("without_expert") == 2
+
+    expect fair.assign(2).status() == 200
+    for id in [a, b, c] { _ = cy.score(id, 50) }
+    expect fair.drop_out(cy).status() == 200
+
+    progress = fair.get("/progress")
+    expect progress.int_at("without_expert") == 1
+    expect column(progress, "projects", "experts") == "2 0 0"
+    expect column(progress, "projects", "category") == `"Physics" "Biology" null`
+    expect column(progress, "judges", "categories") == `["Physics","Chemistry"] ["Physics"]`
   })
 }
