@@ -1,7 +1,8 @@
 // Chooses the panels. Projects and judges are just positions here, and nothing is stored.
-part evenness, lemmas/evenness, lemmas/prices, moves, prices
+part evenness, lemmas/evenness, lemmas/prices, prices, trades
 
 import graph
+import ./routing { Link }
 
 // What one judge is to one project.
 pub type Cell =

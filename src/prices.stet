@@ -96,3 +96,18 @@ fn splits_at(row: [Cell], given: [Cell], prices: [Int], cutoff: Int) -> Bool {
       (row[judge] is not :movable or cost <= cutoff) and (row[judge] is not :free or cost >= cutoff)
     }
 }
+
+// What each judge costs a panel.
+fn costs(given: [Cell], prices: [Int]) -> List<Int> {
+  List.filled_by(prices.size, judge => prices[judge] - Int(given[judge].is_seated()))
+}
+
+// The highest cost of a judge who could leave the panel, or the least Int if none could.
+fn dearest(row: [Cell], costs: [Int]) -> Int {
+  var highest = Int.min_value()
+  for judge, cell in row {
+    if cell is :movable { highest = max(highest, costs[judge]) }
+  }
+
+  highest
+}
