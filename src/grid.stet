@@ -93,6 +93,20 @@ fn read_grid(
   grid
 }
 
+// Many projects share a category, so each one's experts are only looked up once.
+fn read_experts(state: State, projects: [(Text, Project)], judge_ids: [Text]) -> Experts {
+  if projects.all(((_, project)) => project.category is none) {
+    return List.filled(projects.size, [])
+  }
+
+  judges = judge_ids.map(id => state.judge(id))
+  var by_category = Map<Text, List<Bool>>()
+  projects.map(((_, project)) => {
+    name = project.category else return []
+    by_category.get_or_insert_by(name, () => judges.map(judge => judge.categories.has(name)))
+  })
+}
+
 // Whether the seats that are stored for a project are those of a row of the planner's grid.
 spec fn has_seats_of(
   row: [Cell],

@@ -3,10 +3,10 @@ part grid, lemmas/panels
 
 import json { Json }
 import server/http { Response }
-import ./planner { Cell, Grid }
+import ./planner { Cell, Experts, Grid }
 import ./state {
   count_eligible, count_panel, lists_each_judge_once, lists_each_project_once, needs_only_filling,
-  PairingKey, same_seats_count_alike, State,
+  PairingKey, Project, same_seats_count_alike, State,
 }
 
 // A project that too few judges may judge.
@@ -109,8 +109,9 @@ pub spec fn has_fewest_moves(before: State, after: State, event_id: Str) -> Bool
   }
 }
 
-// Fills every panel of an event as far as it can, and evens out the workloads by moving as few
-// unscored seats as that takes. Returns the projects that are still short.
+// Fills every panel of an event as far as it can, and moves unscored seats to even out the
+// workloads and gain experts, though no more than that takes. Returns the projects that are still
+// short.
 pub fn assign(edit state: State, event_id: Str) -> List<Shortfall> {
   claim only_reseats(old state, state, event_id)
   claim if (old state).is_valid_but_for(event_id) { is_filled(state, event_id, result) }
@@ -231,7 +232,8 @@ fn replan(edit state: State, event_id: Str, unscored: Cell) -> List<Shortfall> {
   project_ids = projects.map(((id, _)) => id)
   judge_ids = judge_ids_of(state, event_id)
   given = read_grid(state, event_id, project_ids, judge_ids, unscored)
-  plan = planner.plan(given, judge_ids.size, panel_size)
+  experts = read_experts(state, projects, judge_ids)
+  plan = planner.plan(given, experts, judge_ids.size, panel_size)
   save_grid(edit state, event_id, project_ids, judge_ids, given, plan.grid, proof_only(unscored))
 
   proof saved_plan_is_right(

@@ -16,6 +16,20 @@ pub fn Cell.is_seated(self) -> Bool { self is :movable | :fixed }
 // A row for each project, with a cell for each judge. So no judge can have two seats on a panel.
 pub type Grid = List<List<Cell>>
 
+// For each project, whether each judge knows its category. The row is empty if it has none.
+pub type Experts = List<List<Bool>>
+
+fn knows(experts: [Bool], judge: Int) -> Bool { experts.get(judge) is some(true) }
+
+fn count_experts(row: [Cell], experts: [Bool]) -> Int {
+  var count = 0
+  for judge, is_expert in experts {
+    if is_expert and row[judge].is_seated() { count += 1 }
+  }
+
+  count
+}
+
 // `short` is the projects that didn't get a whole panel.
 pub data Plan { grid: Grid, short: List<Int> }
 
@@ -31,8 +45,9 @@ pub spec fn respects(row: [Cell], given: [Cell]) -> Bool {
 }
 
 // Seats `panel_size` judges on each project, or all that it may have if there are too few. The
-// workloads are as even as they can be, and no more seats are moved than that takes.
-pub fn plan(given: Grid, judge_count: Size, panel_size: Size) -> Plan {
+// workloads are as even as they can be. Then, in order, as few panels as possible have no expert,
+// experts have as many seats as possible, and as few seats as possible are moved.
+pub fn plan(given: Grid, experts: Experts, judge_count: Size, panel_size: Size) -> Plan {
   require given.all(
     row => row.size == judge_count and row.count(cell => cell.is_seated()) <= panel_size
   )
@@ -55,9 +70,12 @@ pub fn plan(given: Grid, judge_count: Size, panel_size: Size) -> Plan {
   }
 
   tiers = even_out(edit grid, edit loads)
-  if has_moves(grid, given) {
-    prices = move_fewest(edit grid, given, tiers)
-    if not fits_prices(grid, given, prices) { panic("more seats were moved than had to be") }
+  if experts.any(row => not row.is_empty()) or has_moves(grid, given) {
+    // This is more than there are seats, and more than one aim can set two prices apart, since a
+    // path through the network passes each judge once at most.
+    base = grid.size * panel_size + judge_count + 3
+    prices = trade_seats(edit grid, given, experts, tiers, base)
+    if not fits_prices(grid, given, experts, prices) { panic("a plan that's as even is better") }
   }
 
   if not fits_tiers(grid, tiers) { panic("the workloads aren't as even as they could be") }

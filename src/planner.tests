@@ -15,9 +15,16 @@ fn cell_of(letter: u8) -> Cell {
   }
 }
 
+fn no_experts(grid: Grid) -> Experts { List.filled(grid.size, []) }
+
+// Plans an event that has no categories.
+fn plain_plan(given: Grid, judge_count: Size, panel_size: Size) -> Plan {
+  plan(given, no_experts(given), judge_count, panel_size)
+}
+
 fn plan_of(picture: Str, panel_size: Size) -> Plan {
   grid = grid_of(picture)
-  plan(grid, grid[0].size, panel_size)
+  plain_plan(grid, grid[0].size, panel_size)
 }
 
 test "empty seats go to the judges with the least work" {
@@ -30,8 +37,8 @@ test "a project with too few judges gets them all, and is called short" {
 }
 
 test "there may be no projects, or no judges" {
-  expect plan([], 3, 2) == Plan { grid: [], short: [] }
-  expect plan([[]], 0, 2).short == [0]
+  expect plain_plan([], 3, 2) == Plan { grid: [], short: [] }
+  expect plain_plan([[]], 0, 2).short == [0]
 }
 
 test "work is passed along a chain of judges when no direct move would help" {
@@ -86,44 +93,81 @@ fn moves_in(grid: Grid, given: Grid) -> Int {
   moves
 }
 
-// Tries every panel for every project, and returns the most even workloads and the fewest moves
-// that they take. Returns none if there's no way to give each project a whole panel.
-fn best_of_all(grid: [List<Cell>], loads: [Int], panel_size: Size) -> (List<Int>, Int)? {
-  row = grid.first() else return (heaviest_first(loads), 0)
-  var best: (List<Int>, Int)? = none
+// How a plan does by each aim, in order. The lesser of two is the better.
+type Faults = (List<Int>, Int, Int, Int)
+
+fn faults_of(grid: Grid, given: Grid, experts: Experts, judge_count: Size) -> Faults {
+  counts = List.filled_by(grid.size, project => {
+    seats = List.filled_by(
+      experts[project].size,
+      judge => (grid[project][judge], experts[project][judge]),
+    )
+    seats.count(seat => seat is (:movable | :fixed, true))
+  })
+
+  loads = heaviest_first(loads_in(grid, judge_count))
+  (loads, counts.count(count => count == 0), -counts.sum(), moves_in(grid, given))
+}
+
+// Tries every panel for each project that `chosen` has none for yet. Returns none if there's no way
+// to give each project a whole panel.
+fn best_of_all(edit chosen: Grid, given: Grid, experts: Experts, panel_size: Size) -> Faults? {
+  row = given.get(chosen.size) else return faults_of(chosen, given, experts, given[0].size)
+  var best: Faults? = none
   for bits in 0..(1 << row.size) {
-    seats = List.filled_by(row.size, judge => (bits >> judge) & 1)
+    if u64(bits).count_ones() != panel_size { continue }
+    panel = List.filled_by(row.size, judge => if ((bits >> judge) & 1) == 1 {
+      Cell.movable
+    } else {
+      Cell.free
+    })
+
     is_allowed = every judge in 0..row.size {
-      row[judge] != if seats[judge] == 1 { :barred } else { :fixed }
+      row[judge] != if panel[judge] is :movable { :barred } else { :fixed }
     }
 
-    if seats.sum() != panel_size or not is_allowed { continue }
+    if not is_allowed { continue }
 
-    more = List.filled_by(row.size, judge => loads[judge] + seats[judge])
-    (workloads_found, other_moves) = best_of_all(grid[1..], more, panel_size) else continue
-    moves = List.filled_by(row.size, judge => Int(row[judge] is :movable and seats[judge] == 0))
-    found = (workloads_found, other_moves + moves.sum())
-    best = if best is some(other) and other <= found { other } else { found }
+    chosen.push(panel)
+    found = best_of_all(edit chosen, given, experts, panel_size)
+    _ = chosen.pop()
+    if found is some(faults) and (best is not some(other) or faults < other) { best = faults }
   }
 
   best
 }
 
-fn expect_best_of_all(given: Grid, judge_count: Size, panel_size: Size) {
-  planned = plan(given, judge_count, panel_size)
-  best = best_of_all(given, List.filled(judge_count, 0), panel_size)
+fn expect_best_of_all(given: Grid, experts: Experts, judge_count: Size, panel_size: Size) {
+  planned = plan(given, experts, judge_count, panel_size)
+  var chosen: Grid = []
+  best = best_of_all(edit chosen, given, experts, panel_size)
   expect planned.short.is_empty() == (best is not none)
-  if best is some((loads, moves)) {
-    expect heaviest_first(loads_in(planned.grid, judge_count)) == loads
-    expect moves_in(planned.grid, given) == moves
+  if best is some(faults) {
+    expect faults_of(planned.grid, given, experts, judge_count) == faults
   }
+}
+
+// Some projects have no category, and the others have anything from no experts to all.
+fn random_experts(seed: u64, project_count: Size, judge_count: Size) -> Experts {
+  var rng = random.new(~seed)
+  percents = List.filled_by(judge_count, _ => rng.below(101))
+  most = rng.below(150)
+  categories = List.filled_by(1 + rng.below(project_count), _ => {
+    percents.map(percent => rng.below(10_000) < percent * most)
+  })
+
+  List.filled_by(project_count, _ => {
+    if rng.below(8) == 0 { [] } else { copy categories[rng.below(categories.size)] }
+  })
 }
 
 test "small plans are as good as the best of all assignments, and short only if there is none" {
   for seed in 0..3_000 {
     (project_count, judge_count, panel_size) = (1 + seed % 5, 2 + seed % 4, 1 + seed % 3)
     given = random_grid(u64(seed), project_count, judge_count, panel_size)
-    expect_best_of_all(given, judge_count, panel_size)
+    for experts in [no_experts(given), random_experts(u64(seed), project_count, judge_count)] {
+      expect_best_of_all(given, experts, judge_count, panel_size)
+    }
   }
 }
 
@@ -146,11 +190,13 @@ fn lopsided_grid(seed: u64, project_count: Size, judge_count: Size, panel_size: 
   grid
 }
 
-test "small events that are assigned again move as few seats as the best of all assignments" {
+test "small events that are assigned again are as good as the best of all assignments" {
   for seed in 0..1_000 {
     (project_count, judge_count, panel_size) = (3 + seed % 4, 3 + seed % 3, 1 + seed / 12 % 2)
     given = lopsided_grid(u64(seed), project_count, judge_count, panel_size)
-    expect_best_of_all(given, judge_count, panel_size)
+    for experts in [no_experts(given), random_experts(u64(seed), project_count, judge_count)] {
+      expect_best_of_all(given, experts, judge_count, panel_size)
+    }
   }
 }
 
@@ -195,7 +241,11 @@ test "in a larger plan no chain of handovers would save a move" {
   for seed in 0..400 {
     (judge_count, panel_size) = (5 + seed % 21, 1 + seed % 4)
     given = lopsided_grid(u64(seed), 10 + seed % 50, judge_count, panel_size)
-    expect not could_save_a_move(plan(given, judge_count, panel_size).grid, given, judge_count)
+    expect not could_save_a_move(
+      plain_plan(given, judge_count, panel_size).grid,
+      given,
+      judge_count,
+    )
   }
 }
 
@@ -208,7 +258,7 @@ test "a seat is passed along a chain of 300 judges" {
   }))
 
   given.push(List.filled_by(300, judge => if judge == 0 { Cell.fixed } else { Cell.barred }))
-  planned = plan(given, 300, 1).grid
+  planned = plain_plan(given, 300, 1).grid
   expect loads_in(planned, 300).all(load => load == 1) and moves_in(planned, given) == 299
 }
 
@@ -231,13 +281,33 @@ fn could_relieve(grid: Grid, giver: Int) -> List<Int> {
 
 test "in a larger plan no chain of moves would help, and planning again moves nothing" (seed: u64) {
   (judge_count, panel_size) = (Int(2 + seed % 19), Int(1 + seed % 4))
-  planned = plan(random_grid(seed, 60, judge_count, panel_size), judge_count, panel_size)
+  planned = plain_plan(random_grid(seed, 60, judge_count, panel_size), judge_count, panel_size)
   loads = loads_in(planned.grid, judge_count)
   for giver in 0..judge_count {
     expect could_relieve(planned.grid, giver).all(judge => loads[judge] >= loads[giver] - 1)
   }
 
-  expect plan(planned.grid, judge_count, panel_size) == planned
+  expect plain_plan(planned.grid, judge_count, panel_size) == planned
+}
+
+// `plan` panics unless its check shows that no plan is better.
+test "a larger plan with experts is as even as one without, and planning again moves nothing" {
+  for seed in 0..600 {
+    (project_count, judge_count, panel_size) = (1 + seed % 47, 5 + seed % 23, 1 + seed % 5)
+    given = if seed % 2 == 0 {
+      random_grid(u64(seed), project_count, judge_count, panel_size)
+    } else {
+      lopsided_grid(u64(seed), project_count, judge_count, panel_size)
+    }
+
+    experts = random_experts(u64(seed), project_count, judge_count)
+    planned = plan(given, experts, judge_count, panel_size)
+    plain = plain_plan(given, judge_count, panel_size)
+    expect planned.short == plain.short
+    expect loads_in(planned.grid, judge_count).sorted()
+      == loads_in(plain.grid, judge_count).sorted()
+    expect plan(planned.grid, experts, judge_count, panel_size) == planned
+  }
 }
 
 test "the check of a plan refuses uneven workloads, whatever tiers it's given" {
@@ -250,16 +320,36 @@ test "the check of a plan refuses uneven workloads, whatever tiers it's given" {
 
 test "the check of a plan refuses a needless move, whatever prices it's given" {
   given = grid_of("m.. m.. .m. .m.")
-  expect fits_prices(grid_of("m.. m.. .m. ..m"), given, Prices {
+  expect fits_prices(grid_of("m.. m.. .m. ..m"), given, no_experts(given), Prices {
     of_judges: [10, 10, 9],
     per_seat: 5,
+    base: 5,
   })
 
   wasteful = grid_of("m.. .m. .m. ..m")
   for digits in 0..16 * 16 * 16 {
     of_judges: List<Int> = [digits % 16, digits / 16 % 16, digits / 256]
     for per_seat in 0..=5 {
-      expect not fits_prices(wasteful, given, Prices { of_judges, per_seat })
+      prices = Prices { of_judges, per_seat, base: 5 }
+      expect not fits_prices(wasteful, given, no_experts(given), prices)
+    }
+  }
+}
+
+// The first judge is an expert on both projects, and the second on just the second.
+test "the check of a plan refuses one that loses an expert, whatever prices it's given" {
+  experts: Experts = [[true, false], [true, true]]
+  given = grid_of(".m m.")
+  expect fits_prices(grid_of("m. .m"), given, experts, Prices {
+    of_judges: [29, 27],
+    per_seat: 27,
+    base: 3,
+  })
+
+  for digits in 0..60 * 60 {
+    for base in 0..=4 {
+      prices = Prices { of_judges: [digits % 60, digits / 60], per_seat: 27, base }
+      expect not fits_prices(given, given, experts, prices)
     }
   }
 }

@@ -46,20 +46,23 @@ fn has_moves(grid: Grid, given: Grid) -> Bool {
   false
 }
 
-// A price for each judge, and how much it goes up with each seat that they hold.
-data Prices { of_judges: List<Int>, per_seat: Size }
+// A price for each judge, and how much it goes up with each seat that they hold. Against those, a
+// move counts for 1, an expert's seat for `base`, and a panel with no expert for `base` times that.
+data Prices { of_judges: List<Int>, per_seat: Size, base: Size }
 
-// Each judge's price is in step with their workload, and each panel has its cheapest judges. That
-// shows that no plan that's as even moves fewer seats, however the prices were found.
-fn fits_prices(grid: Grid, given: Grid, prices: Prices) -> Bool {
+// Each judge's price is in step with their workload, each panel has its cheapest judges, and no
+// number of seats could outweigh an earlier aim. That shows that no plan that's as even is better,
+// however the prices were found.
+fn fits_prices(grid: Grid, given: Grid, experts: Experts, prices: Prices) -> Bool {
   claim if result { has_fewest_moves(grid, given, prices.of_judges.size) }
 
-  Prices { of_judges, per_seat } = prices
-  if grid.size != given.size { return false }
-  cutoffs =
-    List.filled_by(grid.size, project => dearest(grid[project], costs(given[project], of_judges)))
+  Prices { of_judges, per_seat, base } = prices
+  if grid.size != given.size or count_seats(grid) >= base or count_seats(given) >= base {
+    return false
+  }
+
   for project, row in grid {
-    if not splits_at(row, given[project], of_judges, cutoffs[project]) { return false }
+    if not has_cheapest_judges(row, given[project], experts[project], prices) { return false }
   }
 
   loads = workloads(grid, of_judges.size)
@@ -67,16 +70,10 @@ fn fits_prices(grid: Grid, given: Grid, prices: Prices) -> Bool {
     if price < per_seat * loads[judge] or price > per_seat * (loads[judge] + 1) { return false }
   }
 
-  prove every other: Grid {
-    if is_alternative(other, grid) and is_as_even(other, grid, of_judges.size) {
-      moves(grid, given) <= moves(other, given)
-    }
-  } by {
-    prices_give_fewest_moves(grid, other, given, of_judges, per_seat, cutoffs)
-  }
-
   true
 }
+
+fn count_seats(grid: Grid) -> Int { grid.sum(row => row.count(cell => cell.is_seated())) }
 
 // Whether no judge who could leave the panel costs more than `cutoff`, and none who could join it
 // costs less.
@@ -87,19 +84,37 @@ spec fn is_cheapest(row: [Cell], given: [Cell], prices: [Int], cutoff: Int) -> B
   }
 }
 
-fn splits_at(row: [Cell], given: [Cell], prices: [Int], cutoff: Int) -> Bool {
-  claim if result { is_cheapest(row, given, prices, cutoff) }
+// Having an expert at all is worth a bonus, which is shown as a further discount on every expert.
+// A panel that has none must be cheapest with the whole bonus, and one that has several with none
+// of it. A panel that has one may use as much as it takes to keep them.
+fn has_cheapest_judges(row: [Cell], given: [Cell], experts: [Bool], prices: Prices) -> Bool {
+  Prices { of_judges, base, .. } = prices
+  if row.size != of_judges.size or given.size != of_judges.size { return false }
+  bonus = match count_experts(row, experts) {
+    0 => base * base
+    1 => min(overcharge(row, costs(given, experts, of_judges, base)), base * base)
+    else => 0
+  }
 
-  row.size == prices.size
-    and given.size == prices.size
-    and every judge, cost in costs(given, prices) {
-      (row[judge] is not :movable or cost <= cutoff) and (row[judge] is not :free or cost >= cutoff)
-    }
+  overcharge(row, costs(given, experts, of_judges, base + bonus)) == 0
 }
 
 // What each judge costs a panel.
-fn costs(given: [Cell], prices: [Int]) -> List<Int> {
-  List.filled_by(prices.size, judge => prices[judge] - Int(given[judge].is_seated()))
+fn costs(given: [Cell], experts: [Bool], prices: [Int], discount: Int) -> List<Int> {
+  List.filled_by(prices.size, judge => {
+    prices[judge] - Int(given[judge].is_seated()) - if knows(experts, judge) { discount } else { 0 }
+  })
+}
+
+// The most that a panel could save by trading one judge for another.
+fn overcharge(row: [Cell], costs: [Int]) -> Size {
+  cutoff = dearest(row, costs)
+  var most = 0
+  for judge, cell in row {
+    if cell is :free and costs[judge] < cutoff { most = max(most, cutoff - costs[judge]) }
+  }
+
+  most
 }
 
 // The highest cost of a judge who could leave the panel, or the least Int if none could.
