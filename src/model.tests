@@ -2,17 +2,20 @@
 // plain lists. The model doesn't choose panels. It reads the server's, and judges them.
 import json { Json }
 import server/scenarios { Reply, kill, start }
-import ./fair { Fair, TestJudge, texts_in, with_server }
+import ./fair { Fair, TestJudge, science_fair, texts_in, with_server }
 
 with scenarios
 
 type PanelSize = Int where 1 <= it <= 4
-type Pick = Int where 0 <= it <= 5  // a project or a judge, which wraps around
+type Pick = Int where 0 <= it <= 5    // a project or a judge, which wraps around
+type Choice = Int where 0 <= it <= 7  // a category, or a bit for each
 type Points = Int where 0 <= it <= 100
 
 type Action =
-  | add_project
-  | add_judge
+  | add_project(Choice)
+  | add_judge(Choice)
+  | set_category(project: Pick, choice: Choice)
+  | set_categories(judge: Pick, choice: Choice)
   | assign
   | resize(PanelSize)
   | conflict(project: Pick, judge: Pick)
@@ -26,13 +29,33 @@ type Actions = List<Action> where it.size <= 30
 type Model {
   fair: Fair,
   panel_size: PanelSize,
+  categories: List<Text>,
   projects: List<Text> = [],
+  category_of: List<Text?> = [],
   judges: List<TestJudge> = [],
+  known_by: List<List<Text>> = [],
   is_assigned: Bool = false,
   dropouts: Set<Int> = Set(),
   conflicts: Set<(Int, Int)> = Set(),
   scores: Map<(Int, Int), Int> = Map(),  // those that count
   seats: Set<(Int, Int)> = Set(),
+  ever_scored: Set<Int> = Set(),
+}
+
+fn Model.one_category(self, choice: Choice) -> Text? { @categories.get(choice % 4) }
+
+fn Model.some_categories(self, choice: Choice) -> List<Text> {
+  List
+    .filled_by(3, at => at)
+    .filter_map(at => if ((choice >> at) & 1) == 1 { @categories.get(at) } else { none })
+}
+
+fn Model.is_expert(self, project: Int, judge: Int) -> Bool {
+  @category_of[project] is some(name) and @known_by[judge].has(name)
+}
+
+fn Model.experts(self, project: Int) -> Int {
+  @seats.count(((seated_on, judge)) => seated_on == project and @is_expert(project, judge))
 }
 
 fn Model.may_sit(self, project: Int, judge: Int) -> Bool {
@@ -68,13 +91,21 @@ fn Model.expect_outcome(self, reply: Reply, is_about: fn(Int) -> Bool) -> Bool {
 
 fn Model.perform(edit self, action: Action) {
   match action {
-    :add_project => {
-      reply = @fair.post("/projects", `{"title":"P","entrants":"E"}`)
+    :add_project(choice) => {
+      reply = @fair.enter("P", @one_category(choice))
       is_short = @is_assigned and @judges.size - @dropouts.size < @panel_size
       expect reply.status() == if is_short { 409 } else { 201 }
-      if not is_short { @projects.push(reply.text_at("id")) }
+      if is_short { return }
+      @projects.push(reply.text_at("id"))
+      @category_of.push(@one_category(choice))
     }
-    :add_judge => @judges.push(@fair.add_judge("J{@judges.size}"))
+    :add_judge(choice) => {
+      @judges.push(@fair.add_judge("J{@judges.size}", @some_categories(choice)))
+      @known_by.push(@some_categories(choice))
+    }
+    :set_category(project, choice) => @set_category(project % @projects.size, @one_category(choice))
+    :set_categories(judge, choice) =>
+      @set_categories(judge % @judges.size, @some_categories(choice))
     :assign => if @expect_outcome(@fair.assign(@panel_size), _ => true) { @is_assigned = true }
     :resize(size) => if not @is_assigned {
       @panel_size = size
@@ -89,6 +120,19 @@ fn Model.perform(edit self, action: Action) {
       start([])
     }
   }
+}
+
+fn Model.set_category(edit self, project: Int, category: Text?) {
+  is_locked = @ever_scored.has(project) and category != @category_of[project]
+  status = @fair.set_category(@projects[project], category).status()
+  expect status == if is_locked { 409 } else { 200 }
+  if status == 200 { @category_of[project] = category }
+}
+
+fn Model.set_categories(edit self, judge: Int, categories: List<Text>) {
+  status = @fair.set_categories(@judges[judge], categories).status()
+  expect status == if @dropouts.has(judge) { 409 } else { 200 }
+  if status == 200 { @known_by[judge] = categories }
 }
 
 fn Model.declare_conflict(edit self, project: Int, judge: Int) {
@@ -109,7 +153,9 @@ fn Model.score(edit self, project: Int, judge: Int, points: Int) {
     else => 404
   }
 
-  if status == 201 { @scores[pair] = points }
+  if status != 201 { return }
+  @scores[pair] = points
+  @ever_scored.add(project)
 }
 
 fn Model.drop_out(edit self, judge: Int) {
@@ -143,7 +189,7 @@ fn Model.check_panels(edit self, may_move: Bool) {
   chosen = seats.filter(pair => not @scores.has(pair) and (may_move or not @seats.has(pair)))
   before = replace(edit @seats, seats)
   @check_workloads(chosen.keys())
-  if may_move { @check_moves(before, chosen.keys()) }
+  @check_later_aims(before, chosen.keys())
 }
 
 fn Model.workload(self, judge: Int) -> Int { @seats.count(((_, holder)) => holder == judge) }
@@ -165,24 +211,33 @@ fn Model.check_workloads(self, chosen: [(Int, Int)]) {
   }
 }
 
-// No chain of handovers would undo more moves than it makes, if it leaves the workloads as even. So
-// it ends with its first judge, or with one who has a seat fewer.
-fn Model.check_moves(self, before: Set<(Int, Int)>, chosen: [(Int, Int)]) {
+// What one handover would lose by the later aims. Each counts for more than any chain could gain by
+// those after it.
+fn Model.loss(self, before: Set<(Int, Int)>, project: Int, holder: Int, taker: Int) -> Int {
+  had = @experts(project)
+  left = had - Int(@is_expert(project, holder)) + Int(@is_expert(project, taker))
+  moves = Int(before.has((project, holder))) - Int(before.has((project, taker)))
+  1_000_000 * (Int(left == 0) - Int(had == 0)) + 1_000 * (had - left) + moves
+}
+
+// No chain of handovers would gain more than it loses, if it leaves the workloads as even. So it
+// ends with its first judge, or with one who has a seat fewer.
+fn Model.check_later_aims(self, before: Set<(Int, Int)>, chosen: [(Int, Int)]) {
   for giver in 0..@judges.size {
-    var extra_moves = Map.of_pairs([(giver, 0)])  // to pass a seat to each judge
+    var losses = Map.of_pairs([(giver, 0)])  // to pass a seat to each judge
     for _ in @judges {
       for (project, holder) in chosen {
-        so_far = extra_moves.get(holder) else continue
+        so_far = losses.get(holder) else continue
         for taker in 0..@judges.size {
           if not @may_sit(project, taker) or @seats.has((project, taker)) { continue }
-          extra = so_far + Int(before.has((project, holder))) - Int(before.has((project, taker)))
-          extra_moves[taker] = min(extra, extra_moves.get(taker) else extra)
+          loss = so_far + @loss(before, project, holder, taker)
+          losses[taker] = min(loss, losses.get(taker) else loss)
         }
       }
     }
 
-    for taker, extra in extra_moves {
-      if taker == giver or @workload(taker) == @workload(giver) - 1 { expect extra >= 0 }
+    for taker, loss in losses {
+      if taker == giver or @workload(taker) == @workload(giver) - 1 { expect loss >= 0 }
     }
   }
 }
@@ -191,7 +246,9 @@ type Average = Decimal(2)
 
 data Row {
   rank: Int?,
+  category_rank: Int?,
   project_id: Text,
+  category: Text?,
   average: Average?,
   scores_received: Int,
   is_complete: Bool,
@@ -206,12 +263,20 @@ fn Model.scores_of(self, project: Int) -> List<Int> {
 // Ranks come from the exact means, though averages are shown rounded.
 fn Model.row(self, project: Int) -> Row {
   scores = @scores_of(project)
-  better = List
-    .filled_by(@projects.size, other => @scores_of(other))
-    .count(others => others.sum() * scores.size > scores.sum() * others.size)
+  category = @category_of[project]
+  better = List.filled_by(@projects.size, other => other).filter(other => {
+    @scores_of(other).sum() * scores.size > scores.sum() * @scores_of(other).size
+  })
+
   Row {
-    rank: if scores.is_empty() { none } else { better + 1 },
+    rank: if scores.is_empty() { none } else { better.size + 1 },
+    category_rank: if scores.is_empty() or category is none {
+      none
+    } else {
+      better.count(other => @category_of[other] == category) + 1
+    },
     project_id: @projects[project],
+    category,
     average: if scores.is_empty() {
       none
     } else {
@@ -250,7 +315,9 @@ fn Model.counts(self, wanted: Int?, includes: fn(Int, Int) -> Bool) -> Counts {
 fn Model.check_progress(self) {
   size = if @is_assigned { @panel_size } else { 0 }
   Counts { scored, waiting, empty } = @counts(size * @projects.size, (_, _) => true)
-  expect json.decode<Progress>(@fair.get("/progress").body) == Progress {
+  report = @fair.get("/progress").body
+  expect json.decode<Expertise>(report) == @expertise()
+  expect json.decode<Progress>(report) == Progress {
     scored,
     waiting,
     empty,
@@ -259,7 +326,30 @@ fn Model.check_progress(self) {
   }
 }
 
-data Assignment { project_id: Text, score: Int? }
+data ProjectCategory { category: Text?, experts: Int }
+data JudgeCategories { categories: List<Text> }
+
+data Expertise is Json {
+  without_expert: Int,
+  projects: List<ProjectCategory>,
+  judges: List<JudgeCategories>,
+}
+
+fn Model.expertise(self) -> Expertise {
+  projects = List.filled_by(@projects.size, at => {
+    ProjectCategory { category: @category_of[at], experts: @experts(at) }
+  })
+
+  Expertise {
+    without_expert: projects.count(
+      each => each is ProjectCategory { category: some(_), experts: 0 }
+    ),
+    projects,
+    judges: @known_by.map(categories => JudgeCategories { categories }),
+  }
+}
+
+data Assignment { project_id: Text, category: Text?, score: Int? }
 data Assignments is Json { assignments: List<Assignment> }
 
 // Each judge is shown their own seats and scores, and no others.
@@ -272,7 +362,11 @@ fn Model.check_assignments(self) {
     var own = List<Assignment>()
     for project, project_id in @projects {
       if not @seats.has((project, at)) { continue }
-      own.push(Assignment { project_id, score: @scores.get((project, at)) })
+      own.push(Assignment {
+        project_id,
+        category: @category_of[project],
+        score: @scores.get((project, at)),
+      })
     }
 
     expect json.decode<Assignments>(reply.body).assignments == own
@@ -290,11 +384,16 @@ fn Model.step(edit self, action: Action) {
 }
 
 // Starts with three projects, and one judge more than a panel needs.
-fn play(panel_size: PanelSize, actions: [Action]) {
+fn play(panel_size: PanelSize, has_categories: Bool, actions: [Action]) {
   with_server(() => {
-    var model = Model { fair: Fair("ann"), panel_size }
-    for _ in 0..3 { model.perform(:add_project) }
-    for _ in 0..=panel_size { model.perform(:add_judge) }
+    var model = if has_categories {
+      Model { fair: science_fair(), panel_size, categories: ["Physics", "Biology", "Chemistry"] }
+    } else {
+      Model { fair: Fair("ann"), panel_size, categories: [] }
+    }
+
+    for choice in [0, 1, 1] { model.perform(:add_project(choice)) }
+    for choice in 0..=panel_size { model.perform(:add_judge(choice)) }
     model.check_panels(may_move: false)
     for action in actions { model.step(action) }
     model.check_assignments()
@@ -303,36 +402,41 @@ fn play(panel_size: PanelSize, actions: [Action]) {
 
 test "the server agrees with a plain model" (
   panel_size: PanelSize,
+  has_categories: Bool,
   starts_assigned: Bool,
   actions: Actions,
 ) {
   set_time_limit(120s)
   var all = copy actions
   if starts_assigned { all.insert(0, :assign) }
-  play(panel_size, all)
+  play(panel_size, has_categories, all)
 }
 
 // Generated actions seldom get this far.
 test "the server agrees with the model through a whole fair, with ties and late changes" {
   set_time_limit(120s)
-  var actions: List<Action> = [:conflict(0, 0), :add_project, :assign]
+  var actions: List<Action> = [:conflict(0, 0), :add_project(0), :assign]
   for project in 0..4 {
     for judge in 1..4 {
       actions.push(:score(project, judge, 50 + project / 2 + judge / 3))
     }
   }
 
-  actions += [:add_judge, :assign, :conflict(1, 2), :drop_out(1), :add_project, :add_judge, :assign]
+  actions += [:add_judge(3), :assign, :conflict(1, 2), :set_category(1, 0), :drop_out(1)]
+  actions += [:add_project(2), :add_judge(4), :set_categories(0, 7), :assign]
   for project in 0..5 {
     for judge in 0..6 { actions.push(:score(project, judge, 51)) }
   }
 
-  play(each(1..=4), actions)
+  play(each(1..=4), each(false, true), actions)
 }
 
 test "the server agrees with the model as late judges arrive one by one" {
   set_time_limit(120s)
-  var actions = List.filled(9, Action.add_project) + [:assign]
-  for late in 0..3 { actions += [:add_judge, :conflict(late, 3 + late), :assign] }
-  play(each(1..=2), actions)
+  var actions = List.filled_by(9, at => Action.add_project(at % 4)) + [:assign]
+  for late in 0..3 {
+    actions += [:add_judge(4 + late), :conflict(late, 3 + late), :assign]
+  }
+
+  play(each(1..=2), each(false, true), actions)
 }

@@ -200,17 +200,24 @@ test "small events that are assigned again are as good as the best of all assign
   }
 }
 
-// Whether some handovers, by way of any judges, would undo more moves than they make, and leave the
-// workloads as even. They'd form a cycle of negative cost, which Floyd's algorithm finds.
-fn could_save_a_move(grid: Grid, given: Grid, judge_count: Size) -> Bool {
-  no_way = 1_000_000
+// Whether some handovers, by way of any judges, would gain more by the later aims than they lose,
+// and leave the workloads as even. They'd form a cycle of negative cost, which Floyd's algorithm
+// finds.
+fn could_do_better(grid: Grid, given: Grid, experts: Experts, judge_count: Size) -> Bool {
+  no_way = 1_000_000_000
   var cost = List.filled(judge_count, List.filled(judge_count, no_way))
   for project, row in grid {
+    expert = List.filled_by(judge_count, judge => Int(experts[project].get(judge) else false))
+    had = List
+      .filled_by(judge_count, judge => expert[judge] * Int(row[judge] is :movable | :fixed))
+      .sum()
     for from in 0..judge_count {
       for to in 0..judge_count {
         if row[from] is not :movable or row[to] is not :free { continue }
+        left = had - expert[from] + expert[to]
         moves = Int(given[project][from] is :movable) - Int(given[project][to] is :movable)
-        cost[from][to] = min(cost[from][to], moves)
+        loss = 1_000_000 * (Int(left == 0) - Int(had == 0)) + 1_000 * (had - left) + moves
+        cost[from][to] = min(cost[from][to], loss)
       }
     }
   }
@@ -236,16 +243,16 @@ fn could_save_a_move(grid: Grid, given: Grid, judge_count: Size) -> Bool {
   false
 }
 
-test "in a larger plan no chain of handovers would save a move" {
-  expect could_save_a_move(grid_of(".m. ..m m.."), grid_of("m.. .m. m.."), 3)
+test "in a larger plan no chain of handovers would gain an expert or save a move" {
+  expect could_do_better(grid_of(".m. ..m m.."), grid_of("m.. .m. m.."), [[], [], []], 3)
+  expect could_do_better(grid_of("m."), grid_of("m."), [[false, true]], 2)
   for seed in 0..400 {
     (judge_count, panel_size) = (5 + seed % 21, 1 + seed % 4)
     given = lopsided_grid(u64(seed), 10 + seed % 50, judge_count, panel_size)
-    expect not could_save_a_move(
-      plain_plan(given, judge_count, panel_size).grid,
-      given,
-      judge_count,
-    )
+    for experts in [no_experts(given), random_experts(u64(seed), given.size, judge_count)] {
+      planned = plan(given, experts, judge_count, panel_size)
+      expect not could_do_better(planned.grid, given, experts, judge_count)
+    }
   }
 }
 
