@@ -87,7 +87,7 @@ fn assign_panels(edit state: State, organizer: Str, event_id: Str, size: PanelSi
 
   claim if succeeds and (old state).is_valid() { panels.has_most_even_work(state, event_id) }
   claim if succeeds and (old state).is_valid() {
-    panels.has_fewest_moves(old state, state, event_id)
+    panels.has_best_panels(old state, state, event_id)
   }
 
   var event = access.own_event(state, organizer, event_id)

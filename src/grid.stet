@@ -93,18 +93,59 @@ fn read_grid(
   grid
 }
 
+// Whether the planner is told just which of these judges are experts on each of these projects.
+spec fn are_experts_of(
+  experts: [List<Bool>],
+  state: State,
+  event_id: Str,
+  project_ids: [Text],
+  judge_ids: [Text],
+) -> Bool {
+  experts.size == project_ids.size and every at, project_id in project_ids {
+    every column, judge_id in judge_ids {
+      planner.is_expert_in(experts[at], column) == state.is_expert((event_id, project_id, judge_id))
+    }
+  }
+}
+
+spec fn knows_category(row: [Bool], state: State, project: Project, judge_ids: [Text]) -> Bool {
+  every column, id in judge_ids {
+    planner.is_expert_in(row, column)
+      == (project.category is some(name)
+        and state.judges.row(id) is some(judge)
+        and judge.categories.has(name))
+  }
+}
+
 // Many projects share a category, so each one's experts are only looked up once.
 fn read_experts(state: State, projects: [(Text, Project)], judge_ids: [Text]) -> Experts {
+  claim result.size == projects.size
+  claim every at, (_, project) in projects { knows_category(result[at], state, project, judge_ids) }
+
   if projects.all(((_, project)) => project.category is none) {
     return List.filled(projects.size, [])
   }
 
   judges = judge_ids.map(id => state.judge(id))
-  var by_category = Map<Text, List<Bool>>()
-  projects.map(((_, project)) => {
-    name = project.category else return []
-    by_category.get_or_insert_by(name, () => judges.map(judge => judge.categories.has(name)))
-  })
+  var experts: Experts = [], by_category = Map<Name, List<Bool>>()
+  for at, (_, project) in projects {
+    invariant experts.size == at
+    invariant every i in 0..at { knows_category(experts[i], state, projects[i].1, judge_ids) }
+    invariant every name, row in by_category {
+      row.size == judges.size
+        and every column, judge in judges { row[column] == judge.categories.has(name) }
+    }
+
+    if project.category is some(name) {
+      experts.push(
+        by_category.get_or_insert_by(name, () => judges.map(judge => judge.categories.has(name)))
+      )
+    } else {
+      experts.push([])
+    }
+  }
+
+  experts
 }
 
 // Whether the seats that are stored for a project are those of a row of the planner's grid.

@@ -3,10 +3,10 @@ part grid, lemmas/panels
 
 import json { Json }
 import server/http { Response }
-import ./planner { Cell, Experts, Grid }
+import ./planner { Cell, Experts, Grid, Merits }
 import ./state {
-  count_eligible, count_panel, lists_each_judge_once, lists_each_project_once, needs_only_filling,
-  PairingKey, Project, same_seats_count_alike, State,
+  count_eligible, count_panel, lists_each_judge_once, lists_each_project_once, Name,
+  needs_only_filling, PairingKey, Project, same_seats_count_alike, State,
 }
 
 // A project that too few judges may judge.
@@ -100,11 +100,20 @@ pub spec fn is_as_even(other: State, state: State, event_id: Str) -> Bool {
   }
 }
 
-// No other choice of panels that's as even would have moved fewer seats.
-pub spec fn has_fewest_moves(before: State, after: State, event_id: Str) -> Bool {
+pub spec fn merits(before: State, after: State, event_id: Str) -> Merits {
+  Merits {
+    without_expert: after.without_expert(event_id),
+    expert_seats: after.expert_seats(event_id),
+    moves: moves(before, after, event_id),
+  }
+}
+
+// No other choice of panels that's as even would have left fewer projects without an expert, or
+// else given experts more seats, or else moved fewer seats.
+pub spec fn has_best_panels(before: State, after: State, event_id: Str) -> Bool {
   every other: State {
     if is_alternative(other, after, event_id) and is_as_even(other, after, event_id) {
-      moves(before, after, event_id) <= moves(before, other, event_id)
+      planner.is_as_good(merits(before, after, event_id), merits(before, other, event_id))
     }
   }
 }
@@ -120,7 +129,7 @@ pub fn assign(edit state: State, event_id: Str) -> List<Shortfall> {
   }
 
   claim if (old state).is_valid_but_for(event_id) and state.panel_size(event_id) > 0 {
-    has_most_even_work(state, event_id) and has_fewest_moves(old state, state, event_id)
+    has_most_even_work(state, event_id) and has_best_panels(old state, state, event_id)
   }
 
   replan(edit state, event_id, unscored: :movable)
@@ -223,7 +232,7 @@ fn replan(edit state: State, event_id: Str, unscored: Cell) -> List<Shortfall> {
   claim if unscored is :movable
       and (old state).is_valid_but_for(event_id)
       and state.panel_size(event_id) > 0 {
-    has_most_even_work(state, event_id) and has_fewest_moves(old state, state, event_id)
+    has_most_even_work(state, event_id) and has_best_panels(old state, state, event_id)
   }
 
   spec before = state
@@ -233,6 +242,7 @@ fn replan(edit state: State, event_id: Str, unscored: Cell) -> List<Shortfall> {
   judge_ids = judge_ids_of(state, event_id)
   given = read_grid(state, event_id, project_ids, judge_ids, unscored)
   experts = read_experts(state, projects, judge_ids)
+  prove are_experts_of(experts, state, event_id, project_ids, judge_ids)
   plan = planner.plan(given, experts, judge_ids.size, panel_size)
   save_grid(edit state, event_id, project_ids, judge_ids, given, plan.grid, proof_only(unscored))
 
@@ -241,9 +251,9 @@ fn replan(edit state: State, event_id: Str, unscored: Cell) -> List<Shortfall> {
   )
 
   prove if unscored is :movable and before.is_valid_but_for(event_id) {
-    has_fewest_moves(before, state, event_id)
+    has_best_panels(before, state, event_id)
   } by {
-    saved_plan_moves_fewest(before, state, event_id, project_ids, judge_ids, given, plan.grid)
+    saved_plan_is_best(before, state, event_id, project_ids, judge_ids, given, experts, plan.grid)
   }
 
   short = plan.short.map(at => {

@@ -22,9 +22,15 @@ pub type Experts = List<List<Bool>>
 fn knows(experts: [Bool], judge: Int) -> Bool { experts.get(judge) is some(true) }
 
 fn count_experts(row: [Cell], experts: [Bool]) -> Int {
+  claim result == seated_experts(row, experts)
+
+  if experts.is_empty() { return 0 }
   var count = 0
-  for judge, is_expert in experts {
-    if is_expert and row[judge].is_seated() { count += 1 }
+  for judge, cell in row {
+    invariant count
+      == range_list(0, judge).count(i => is_seated_in(row, i) and is_expert_in(experts, i))
+
+    if cell.is_seated() and knows(experts, judge) { count += 1 }
   }
 
   count
@@ -61,7 +67,7 @@ pub fn plan(given: Grid, experts: Experts, judge_count: Size, panel_size: Size) 
 
   // These hold because the plan is checked before it's returned.
   claim is_most_even(result.grid, judge_count)
-  claim has_fewest_moves(result.grid, given, judge_count)
+  claim is_best(result.grid, given, experts, judge_count)
 
   var grid = copy given, loads = workloads(given, judge_count), short = List<Int>()
   for project in 0..grid.size {
@@ -70,7 +76,7 @@ pub fn plan(given: Grid, experts: Experts, judge_count: Size, panel_size: Size) 
   }
 
   tiers = even_out(edit grid, edit loads)
-  if experts.any(row => not row.is_empty()) or has_moves(grid, given) {
+  if not is_plainly_best(grid, given, experts) {
     // This is more than there are seats, and more than one aim can set two prices apart, since a
     // path through the network passes each judge once at most.
     base = grid.size * panel_size + judge_count + 3

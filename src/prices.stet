@@ -1,4 +1,5 @@
-// What it means to move as few seats as possible, and a quick check that shows it.
+// What it means for a plan to be best by the aims that come after evenness, and a quick check that
+// shows it.
 part of planner
 
 // How many of the judges who were on a panel aren't any more.
@@ -15,6 +16,40 @@ pub spec fn moves(grid: [List<Cell>], given: [List<Cell>]) -> Int {
   range_list(0, given.size).sum(project => moved(row_at(grid, project), row_at(given, project)))
 }
 
+pub spec fn is_expert_in(experts: [Bool], judge: Int) -> Bool { experts.get(judge) is some(true) }
+
+pub spec fn seated_experts(row: [Cell], experts: [Bool]) -> Int {
+  range_list(0, row.size).count(judge => is_seated_in(row, judge) and is_expert_in(experts, judge))
+}
+
+pub spec fn experts_on(grid: [List<Cell>], experts: [List<Bool>], project: Int) -> Int {
+  if 0 <= project < experts.size {
+    seated_experts(row_at(grid, project), experts[project])
+  } else {
+    0
+  }
+}
+
+// How a choice of panels does by each of those aims.
+pub spec data Merits { without_expert: Int, expert_seats: Int, moves: Int }
+
+// The first aim on which the two differ decides.
+pub spec fn is_as_good(a: Merits, b: Merits) -> Bool {
+  if a.without_expert != b.without_expert { return a.without_expert < b.without_expert }
+  if a.expert_seats != b.expert_seats { return a.expert_seats > b.expert_seats }
+  a.moves <= b.moves
+}
+
+// A project with no category counts as without an expert here, as it does in every other plan.
+pub spec fn merits(grid: [List<Cell>], given: [List<Cell>], experts: [List<Bool>]) -> Merits {
+  Merits {
+    without_expert: range_list(0, grid.size)
+      .count(project => experts_on(grid, experts, project) == 0),
+    expert_seats: range_list(0, grid.size).sum(project => experts_on(grid, experts, project)),
+    moves: moves(grid, given),
+  }
+}
+
 // Whatever limit you pick, `other` has no more seats beyond it than `grid` has.
 pub spec fn is_as_even(other: [List<Cell>], grid: [List<Cell>], judge_count: Int) -> Bool {
   every limit: Int {
@@ -22,13 +57,37 @@ pub spec fn is_as_even(other: [List<Cell>], grid: [List<Cell>], judge_count: Int
   }
 }
 
-// No other choice of panels that's as even moves fewer of the seats that were given.
-pub spec fn has_fewest_moves(grid: [List<Cell>], given: [List<Cell>], judge_count: Int) -> Bool {
+// No other choice of panels that's as even is better.
+pub spec fn is_best(
+  grid: [List<Cell>],
+  given: [List<Cell>],
+  experts: [List<Bool>],
+  judge_count: Int,
+) -> Bool {
   every other: Grid {
     if is_alternative(other, grid) and is_as_even(other, grid, judge_count) {
-      moves(grid, given) <= moves(other, given)
+      is_as_good(merits(grid, given, experts), merits(other, given, experts))
     }
   }
+}
+
+// With no categories and no moves, there's nothing to gain.
+fn is_plainly_best(grid: Grid, given: Grid, experts: Experts) -> Bool {
+  claim every judge_count: Int {
+    if result { is_best(grid, given, experts, judge_count) }
+  }
+
+  if experts.any(row => not row.is_empty()) or has_moves(grid, given) { return false }
+  prove every other: Grid {
+    if other.size == grid.size {
+      is_as_good(merits(grid, given, experts), merits(other, given, experts))
+    }
+  } by {
+    no_categories_no_experts(grid, given, experts)
+    no_categories_no_experts(other, given, experts)
+  }
+
+  true
 }
 
 // Whether anyone has been taken off a panel.
@@ -54,14 +113,16 @@ data Prices { of_judges: List<Int>, per_seat: Size, base: Size }
 // number of seats could outweigh an earlier aim. That shows that no plan that's as even is better,
 // however the prices were found.
 fn fits_prices(grid: Grid, given: Grid, experts: Experts, prices: Prices) -> Bool {
-  claim if result { has_fewest_moves(grid, given, prices.of_judges.size) }
+  claim if result { is_best(grid, given, experts, prices.of_judges.size) }
 
   Prices { of_judges, per_seat, base } = prices
-  if grid.size != given.size or count_seats(grid) >= base or count_seats(given) >= base {
-    return false
-  }
-
+  if given.size != grid.size or experts.size != grid.size { return false }
+  if count_seats(grid) >= base or count_seats(given) >= base { return false }
   for project, row in grid {
+    invariant every i in 0..project {
+      is_cheapest_panel(grid[i], given[i], experts[i], of_judges, base)
+    }
+
     if not has_cheapest_judges(row, given[project], experts[project], prices) { return false }
   }
 
@@ -70,24 +131,32 @@ fn fits_prices(grid: Grid, given: Grid, experts: Experts, prices: Prices) -> Boo
     if price < per_seat * loads[judge] or price > per_seat * (loads[judge] + 1) { return false }
   }
 
+  prove every other: Grid {
+    if is_alternative(other, grid) and is_as_even(other, grid, of_judges.size) {
+      is_as_good(merits(grid, given, experts), merits(other, given, experts))
+    }
+  } by {
+    prices_give_least_penalty(grid, other, given, experts, of_judges, per_seat, base)
+    least_penalty_is_best(grid, other, given, experts, base)
+  }
+
   true
 }
 
-fn count_seats(grid: Grid) -> Int { grid.sum(row => row.count(cell => cell.is_seated())) }
+fn count_seats(grid: Grid) -> Int {
+  claim result == grid.sum(row => seated(row))
 
-// Whether no judge who could leave the panel costs more than `cutoff`, and none who could join it
-// costs less.
-spec fn is_cheapest(row: [Cell], given: [Cell], prices: [Int], cutoff: Int) -> Bool {
-  row.size == prices.size and given.size == prices.size and every judge, price in prices {
-    cost = price - Int(is_seated_in(given, judge))
-    (row[judge] is not :movable or cost <= cutoff) and (row[judge] is not :free or cost >= cutoff)
-  }
+  grid.sum(row => row.count(cell => cell.is_seated()))
 }
 
 // Having an expert at all is worth a bonus, which is shown as a further discount on every expert.
 // A panel that has none must be cheapest with the whole bonus, and one that has several with none
 // of it. A panel that has one may use as much as it takes to keep them.
 fn has_cheapest_judges(row: [Cell], given: [Cell], experts: [Bool], prices: Prices) -> Bool {
+  claim if result {
+    is_cheapest_panel(row, given, experts, prices.of_judges, prices.base)
+  }
+
   Prices { of_judges, base, .. } = prices
   if row.size != of_judges.size or given.size != of_judges.size { return false }
   bonus = match count_experts(row, experts) {
@@ -96,11 +165,20 @@ fn has_cheapest_judges(row: [Cell], given: [Cell], experts: [Bool], prices: Pric
     else => 0
   }
 
-  overcharge(row, costs(given, experts, of_judges, base + bonus)) == 0
+  charged = costs(given, experts, of_judges, base + bonus)
+  if overcharge(row, charged) > 0 { return false }
+
+  cutoff = dearest(row, charged)
+  prove splits_at(row, given, experts, of_judges, base + bonus, cutoff)
+  proof bonus_gives_cheapest_panel(row, given, experts, of_judges, base, bonus, cutoff)
+  true
 }
 
 // What each judge costs a panel.
 fn costs(given: [Cell], experts: [Bool], prices: [Int], discount: Int) -> List<Int> {
+  claim result.size == prices.size
+  claim every judge, each in result { each == cost(given, experts, prices, discount, judge) }
+
   List.filled_by(prices.size, judge => {
     prices[judge] - Int(given[judge].is_seated()) - if knows(experts, judge) { discount } else { 0 }
   })
@@ -108,6 +186,12 @@ fn costs(given: [Cell], experts: [Bool], prices: [Int], discount: Int) -> List<I
 
 // The most that a panel could save by trading one judge for another.
 fn overcharge(row: [Cell], costs: [Int]) -> Size {
+  claim if result == 0 {
+    every judge, cell in row {
+      cell is not :free or (costs.get(judge) is some(each) and each >= dearest(row, costs))
+    }
+  }
+
   cutoff = dearest(row, costs)
   var most = 0
   for judge, cell in row {
@@ -119,6 +203,10 @@ fn overcharge(row: [Cell], costs: [Int]) -> Size {
 
 // The highest cost of a judge who could leave the panel, or the least Int if none could.
 fn dearest(row: [Cell], costs: [Int]) -> Int {
+  claim every judge, cell in row {
+    cell is not :movable or (costs.get(judge) is some(each) and each <= result)
+  }
+
   var highest = Int.min_value()
   for judge, cell in row {
     if cell is :movable { highest = max(highest, costs[judge]) }

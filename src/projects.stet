@@ -113,17 +113,29 @@ fn set_category(
 ) -> Response {
   database.write(request, caller, (state, tx) => {
     event = access.own_event(state, tx.user_id, event_id)
-    var project = error.found(state.projects.get((event_id, project_id)))
+    project = error.found(state.projects.get((event_id, project_id)))
     category = categories.one_named(event, error.check_field("category", new.category, "is needed"))
-    if category != project.category and state.has_had_score(event_id, project_id) {
-      fail error.conflict("This project has had a score.", code: "category_locked")
-    }
-
-    spec before = state
-    project.category = category
-    state.projects.put((event_id, project_id), project)
-    prove if before.is_valid() { state.is_valid() } by { panels_stay_full(before, state) }
-
-    http.json_of(200, view(state, event_id, project_id, project))
+    store_category(edit state, event_id, project_id, category)
+    http.json_of(200, view(state, event_id, project_id, Project { ..project, category }))
   })
+}
+
+fn store_category(edit state: State, event_id: Str, id: Str, category: Name?) {
+  proved require state.has_project(event_id, id)
+  claim if (old state).is_valid() { state.is_valid() }
+
+  // It's refused just if it's a change, and the project has had a score. No seat moves.
+  claim succeeds
+    == ((old state).projects.row((event_id, id))?.category == category
+      or not (old state).has_had_score(event_id, id))
+  claim if succeeds { state.projects.row((event_id, id))?.category == category }
+  claim identical(state.pairings, (old state).pairings)
+
+  if state.projects.get((event_id, id))?.category == category { return }
+  if state.has_had_score(event_id, id) {
+    fail error.conflict("This project has had a score.", code: "category_locked")
+  }
+
+  _ = state.projects.update((event_id, id), project => project.category = category)
+  prove if (old state).is_valid() { state.is_valid() } by { panels_stay_full(old state, state) }
 }

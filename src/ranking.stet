@@ -53,10 +53,31 @@ pub fn rank(project: Tally, all: [Tally]) -> Int? {
 
 // Ranks a project among those of its category. `categories` has the category of each of `all`.
 pub fn category_rank(at: Size, all: [Tally], categories: [Name?]) -> Int? {
+  require categories.size == all.size, at < all.size
+  claim (result is none) == (categories[at] is none or all[at].average is none)
+  claim if result is some(place) and all[at].average is some(own) {
+    place
+      == 1 + range_list(0, all.size).count(other => {
+        categories[other] == categories[at]
+          and all[other].average is some(average)
+          and average > own
+      })
+  }
+
   if categories[at] is none { return none }
-  rivals =
-    List.filled_by(all.size, other => other).filter(other => categories[other] == categories[at])
-  rank(all[at], rivals.map(other => all[other]))
+  var rivals = List<Tally>()
+  for other, category in categories {
+    invariant if all[at].average is some(own) {
+      rivals.count(rival => rival.average is some(average) and average > own)
+        == range_list(0, other).count(i => {
+          categories[i] == categories[at] and all[i].average is some(average) and average > own
+        })
+    }
+
+    if category == categories[at] { rivals.push(all[other]) }
+  }
+
+  rank(all[at], rivals)
 }
 
 pub proof fn ranks_follow_averages(a: Tally, b: Tally, all: [Tally]) {

@@ -152,7 +152,10 @@ pub fn State.has_had_score(self, event_id: Str, project_id: Str) -> Bool {
     @pairings.row((event_id, project_id, judge_id))?.submitted_score() is not none
   }
 
-  @pairings_of(event_id, project_id).any(((_, pairing)) => pairing.submitted_score() is not none)
+  rows = @pairings.all().under((event_id, project_id)).to_list()
+  prove every (key, pairing) in rows { @pairings.row((event_id, project_id, key.2)) == pairing }
+
+  rows.any(((_, pairing)) => pairing.submitted_score() is not none)
 }
 
 // Returns the seats on a project's panel.

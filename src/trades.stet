@@ -64,11 +64,11 @@ fn Trades.add_panel(
   // Experts are reached by way of the project's second node, over a link for each seat that they
   // could have. The first of those gives the panel an expert, unless it has one who's staying.
   if judges.any(judge => knows(experts, judge)) {
-    seated_experts = judges.count(judge => row[judge] is :movable and knows(experts, judge))
-    if seated_experts == count_experts(row, experts) { @first_experts.push(@links.size) }
+    movable_experts = judges.count(judge => row[judge] is :movable and knows(experts, judge))
+    if movable_experts == count_experts(row, experts) { @first_experts.push(@links.size) }
     for seat in 0..judges.count(judge => row[judge] is :movable) {
       @expert_seats.push(@links.size)
-      @links.push(Link { from: project, to: for_experts, is_used: seat < seated_experts })
+      @links.push(Link { from: project, to: for_experts, is_used: seat < movable_experts })
     }
   }
 

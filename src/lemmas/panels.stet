@@ -274,26 +274,28 @@ proof fn reseated_grid_is_alternative(
   }
 }
 
-// Once a plan is saved, the stored panels have moved as few seats as the planner's.
-proof fn saved_plan_moves_fewest(
+// Once a plan is saved, the stored panels do as well by the later aims as the planner's.
+proof fn saved_plan_is_best(
   before: State,
   after: State,
   event_id: Str,
   project_ids: List<Text>,
   judge_ids: List<Text>,
   given: Grid,
+  experts: Experts,
   planned: Grid,
 ) {
   require before.has_sound_pairings(), only_reseats(before, after, event_id)
   require is_grid_of(planned, after, event_id, project_ids, judge_ids), given.size == planned.size
   require project_ids.size <= 1 << 48, judge_ids.size <= 1 << 48
-  require planner.has_fewest_moves(planned, given, judge_ids.size)
+  require planner.is_best(planned, given, experts, judge_ids.size)
+  require are_experts_of(experts, after, event_id, project_ids, judge_ids)
   require every at, id in project_ids {
     is_row_of(given[at], before, event_id, id, judge_ids, :movable)
       and planner.respects(planned[at], given[at])
   }
 
-  claim has_fewest_moves(before, after, event_id)
+  claim has_best_panels(before, after, event_id)
 
   prove every at, id in project_ids {
     is_row_of(planned[at], after, event_id, id, judge_ids, :movable)
@@ -303,16 +305,16 @@ proof fn saved_plan_moves_fewest(
 
   prove every other: State {
     if is_alternative(other, after, event_id) and is_as_even(other, after, event_id) {
-      moves(before, after, event_id) <= moves(before, other, event_id)
+      planner.is_as_good(merits(before, after, event_id), merits(before, other, event_id))
     }
   } by {
-    even_alternative_moves_as_many(
-      before, after, other, event_id, project_ids, judge_ids, given, planned,
+    even_alternative_is_no_better(
+      before, after, other, event_id, project_ids, judge_ids, given, experts, planned,
     )
   }
 }
 
-proof fn even_alternative_moves_as_many(
+proof fn even_alternative_is_no_better(
   before: State,
   after: State,
   other: State,
@@ -320,9 +322,11 @@ proof fn even_alternative_moves_as_many(
   project_ids: List<Text>,
   judge_ids: List<Text>,
   given: Grid,
+  experts: Experts,
   planned: Grid,
 ) {
-  require after.has_sound_pairings(), planner.has_fewest_moves(planned, given, judge_ids.size)
+  require after.has_sound_pairings(), planner.is_best(planned, given, experts, judge_ids.size)
+  require are_experts_of(experts, after, event_id, project_ids, judge_ids)
   require is_grid_of(given, before, event_id, project_ids, judge_ids)
   require is_grid_of(planned, after, event_id, project_ids, judge_ids)
   require every at, id in project_ids {
@@ -331,7 +335,7 @@ proof fn even_alternative_moves_as_many(
 
   require is_alternative(other, after, event_id), is_as_even(other, after, event_id)
   require project_ids.size <= 1 << 48, judge_ids.size <= 1 << 48
-  claim moves(before, after, event_id) <= moves(before, other, event_id)
+  claim planner.is_as_good(merits(before, after, event_id), merits(before, other, event_id))
 
   spec other_grid: Grid = project_ids.map(
     project_id => judge_ids.map(id => cell(other, (event_id, project_id, id), :movable))
@@ -345,6 +349,15 @@ proof fn even_alternative_moves_as_many(
     grid_has_stored_excess(other_grid, other, event_id, project_ids, judge_ids, limit)
   }
 
+  prove planner.is_as_good(
+    planner.merits(planned, given, experts),
+    planner.merits(other_grid, given, experts),
+  )
+  prove are_experts_of(experts, other, event_id, project_ids, judge_ids)
+  prove project_ids.count(id => not other.has_category(event_id, id))
+    == project_ids.count(id => not after.has_category(event_id, id))
+  grid_has_stored_experts(planned, given, experts, after, event_id, project_ids, judge_ids)
+  grid_has_stored_experts(other_grid, given, experts, other, event_id, project_ids, judge_ids)
   grid_has_stored_moves(planned, given, before, after, event_id, project_ids, judge_ids)
   grid_has_stored_moves(other_grid, given, before, other, event_id, project_ids, judge_ids)
 }
@@ -390,5 +403,62 @@ proof fn row_has_stored_moves(
   lists_each_judge_once(before, event_id, judge_ids)
   prove planner.moved(row, given) == judge_ids.count(id => {
     before.is_seated((event_id, project_id, id)) and not after.is_seated((event_id, project_id, id))
+  })
+}
+
+// The planner also counts the projects that have no category as without an expert.
+proof fn grid_has_stored_experts(
+  grid: [List<Cell>],
+  given: [List<Cell>],
+  experts: [List<Bool>],
+  state: State,
+  event_id: Str,
+  project_ids: [Text],
+  judge_ids: [Text],
+) {
+  require is_grid_of(grid, state, event_id, project_ids, judge_ids)
+  require are_experts_of(experts, state, event_id, project_ids, judge_ids)
+  claim planner.merits(grid, given, experts).expert_seats == state.expert_seats(event_id)
+  claim planner.merits(grid, given, experts).without_expert
+    == state.without_expert(event_id)
+      + project_ids.count(id => not state.has_category(event_id, id))
+
+  lists_each_project_once(state, event_id, project_ids)
+  prove every at, id in project_ids {
+    planner.experts_on(grid, experts, at) == state.experts_on(event_id, id)
+      and (state.has_category(event_id, id) or state.experts_on(event_id, id) == 0)
+  } by {
+    row_has_stored_experts(grid[at], experts[at], state, event_id, id, judge_ids)
+  }
+
+  prove planner.merits(grid, given, experts).expert_seats
+    == project_ids.sum(id => state.experts_on(event_id, id))
+  prove planner.merits(grid, given, experts).without_expert
+    == project_ids.count(id => state.experts_on(event_id, id) == 0)
+  prove state.without_expert(event_id) == project_ids.count(
+    id => state.has_category(event_id, id) and state.experts_on(event_id, id) == 0
+  )
+}
+
+proof fn row_has_stored_experts(
+  row: [Cell],
+  experts: [Bool],
+  state: State,
+  event_id: Str,
+  project_id: Str,
+  judge_ids: [Text],
+) {
+  require lists_judges(state, event_id, judge_ids)
+  require has_seats_of(row, state, event_id, project_id, judge_ids)
+  require every column, id in judge_ids {
+    planner.is_expert_in(experts, column) == state.is_expert((event_id, project_id, id))
+  }
+
+  claim planner.seated_experts(row, experts) == state.experts_on(event_id, project_id)
+  claim state.has_category(event_id, project_id) or state.experts_on(event_id, project_id) == 0
+
+  lists_each_judge_once(state, event_id, judge_ids)
+  prove planner.seated_experts(row, experts) == judge_ids.count(id => {
+    state.is_seated((event_id, project_id, id)) and state.is_expert((event_id, project_id, id))
   })
 }

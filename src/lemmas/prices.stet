@@ -1,7 +1,7 @@
-// Why prices show that a plan moves the fewest seats. Charge a plan its judge's price for each
-// seat, and one for each move. No other plan is charged less, since each panel has its cheapest
-// judges. And one that's as even pays no more for its seats, since prices rise with workloads. So
-// it has at least as many moves.
+// Why prices show that a plan is best. Charge a plan its judge's price for each seat, and a penalty
+// for how it does by the later aims. No other plan is charged less, since each panel has its
+// cheapest judges. And one that's as even pays no more for its seats, since prices rise with
+// workloads. So its penalty is at least as high, and the earlier aims weigh the most in that.
 part of planner
 
 spec fn seat_charge(row: [Cell], judge: Int, price: Int) -> Int {
@@ -29,30 +29,124 @@ proof fn flat_charge(row: [Cell], price: Int) {
   )
 }
 
-proof fn cheapest_panel_is_charged_least(
+spec fn panel_penalty(row: [Cell], given: [Cell], experts: [Bool], base: Int) -> Int {
+  count = seated_experts(row, experts)
+  (if count == 0 { base * base } else { 0 }) - base * count + moved(row, given)
+}
+
+spec fn penalty(each: Merits, base: Int) -> Int {
+  base * base * each.without_expert - base * each.expert_seats + each.moves
+}
+
+// No other choice of judges for this panel is charged less.
+spec fn is_cheapest_panel(
+  row: [Cell],
+  given: [Cell],
+  experts: [Bool],
+  prices: [Int],
+  base: Int,
+) -> Bool {
+  every other: List<Cell> {
+    if respects(other, row) and seated(other) == seated(row) {
+      panel_charge(row, prices) + panel_penalty(row, given, experts, base)
+        <= panel_charge(other, prices) + panel_penalty(other, given, experts, base)
+    }
+  }
+}
+
+spec fn cost(given: [Cell], experts: [Bool], prices: [Int], discount: Int, judge: Int) -> Int {
+  price_of(prices, judge)
+    - Int(is_seated_in(given, judge))
+    - if is_expert_in(experts, judge) { discount } else { 0 }
+}
+
+// Whether no judge who could leave the panel costs more than `cutoff`, and none who could join it
+// costs less.
+spec fn splits_at(
+  row: [Cell],
+  given: [Cell],
+  experts: [Bool],
+  prices: [Int],
+  discount: Int,
+  cutoff: Int,
+) -> Bool {
+  row.size == prices.size and given.size == prices.size and every judge, cell in row {
+    (cell is not :movable or cost(given, experts, prices, discount, judge) <= cutoff)
+      and (cell is not :free or cost(given, experts, prices, discount, judge) >= cutoff)
+  }
+}
+
+spec fn rebate(row: [Cell], experts: [Bool], discount: Int, judge: Int) -> Int {
+  if is_seated_in(row, judge) and is_expert_in(experts, judge) { discount } else { 0 }
+}
+
+proof fn rebates_add_up(row: [Cell], experts: [Bool], discount: Int) {
+  claim range_list(0, row.size).sum(judge => rebate(row, experts, discount, judge))
+    == discount * seated_experts(row, experts)
+
+  sum_scaled(
+    range_list(0, row.size),
+    discount,
+    judge => Int(is_seated_in(row, judge) and is_expert_in(experts, judge)),
+    judge => rebate(row, experts, discount, judge),
+  )
+}
+
+proof fn split_panel_is_charged_least(
   row: [Cell],
   other: [Cell],
   given: [Cell],
+  experts: [Bool],
   prices: [Int],
+  discount: Int,
   cutoff: Int,
 ) {
-  require is_cheapest(row, given, prices, cutoff),
-    respects(other, row),
-    seated(other) == seated(row)
-  claim panel_charge(row, prices) + moved(row, given)
-    <= panel_charge(other, prices) + moved(other, given)
+  require splits_at(row, given, experts, prices, discount, cutoff)
+  require respects(other, row), seated(other) == seated(row)
+  claim panel_charge(row, prices) + moved(row, given) + discount * seated_experts(other, experts)
+    <= panel_charge(other, prices) + moved(other, given) + discount * seated_experts(row, experts)
 
   flat_charge(row, cutoff)
   flat_charge(other, cutoff)
+  rebates_add_up(row, experts, discount)
+  rebates_add_up(other, experts, discount)
   sum_le(
     range_list(0, prices.size),
     judge => seat_charge(row, judge, price_of(prices, judge))
       + Int(is_seated_in(given, judge) and not is_seated_in(row, judge))
+      + rebate(other, experts, discount, judge)
       + seat_charge(other, judge, cutoff),
     judge => seat_charge(other, judge, price_of(prices, judge))
       + Int(is_seated_in(given, judge) and not is_seated_in(other, judge))
+      + rebate(row, experts, discount, judge)
       + seat_charge(row, judge, cutoff),
   )
+}
+
+// The bonus on each expert never overstates what another panel would gain, or understates what it
+// would lose.
+proof fn bonus_gives_cheapest_panel(
+  row: [Cell],
+  given: [Cell],
+  experts: [Bool],
+  prices: [Int],
+  base: Int,
+  bonus: Int,
+  cutoff: Int,
+) {
+  require splits_at(row, given, experts, prices, base + bonus, cutoff), 0 <= bonus <= base * base
+  require seated_experts(row, experts) != 0 or bonus == base * base
+  require seated_experts(row, experts) <= 1 or bonus == 0
+  claim is_cheapest_panel(row, given, experts, prices, base)
+
+  prove every other: List<Cell> {
+    if respects(other, row) and seated(other) == seated(row) {
+      panel_charge(row, prices) + panel_penalty(row, given, experts, base)
+        <= panel_charge(other, prices) + panel_penalty(other, given, experts, base)
+    }
+  } by {
+    split_panel_is_charged_least(row, other, given, experts, prices, base + bonus, cutoff)
+  }
 }
 
 proof fn charges_add_up(grid: [List<Cell>], prices: [Int]) {
@@ -168,35 +262,76 @@ proof fn even_plan_pays_no_more(
   charges_add_up(other, prices)
 }
 
-proof fn prices_give_fewest_moves(
+spec fn penalty_at(
   grid: [List<Cell>],
-  other: [List<Cell>],
   given: [List<Cell>],
+  experts: [List<Bool>],
+  base: Int,
+  at: Int,
+) -> Int {
+  count = experts_on(grid, experts, at)
+  (if count == 0 { base * base } else { 0 })
+    - base * count
+    + moved(row_at(grid, at), row_at(given, at))
+}
+
+proof fn penalties_add_up(
+  grid: [List<Cell>],
+  given: [List<Cell>],
+  experts: [List<Bool>],
+  base: Int,
+) {
+  require given.size == grid.size
+
+  spec projects = range_list(0, grid.size)
+  claim projects.sum(at => penalty_at(grid, given, experts, base, at))
+    == penalty(merits(grid, given, experts), base)
+
+  sum_scaled(
+    projects,
+    base * base,
+    at => Int(experts_on(grid, experts, at) == 0),
+    at => if experts_on(grid, experts, at) == 0 { base * base } else { 0 },
+  )
+  sum_scaled(
+    projects,
+    base,
+    at => experts_on(grid, experts, at),
+    at => base * experts_on(grid, experts, at),
+  )
+}
+
+proof fn prices_give_least_penalty(
+  grid: Grid,
+  other: Grid,
+  given: Grid,
+  experts: Experts,
   prices: [Int],
   per_seat: Int,
-  cutoffs: [Int],
+  base: Int,
 ) {
-  require given.size == grid.size, cutoffs.size == grid.size, grid.size <= 1 << 48, 0 <= per_seat
-  require every project, row in grid { is_cheapest(row, given[project], prices, cutoffs[project]) }
+  require given.size == grid.size, experts.size == grid.size, grid.size <= 1 << 48, 0 <= per_seat
+  require every at, row in grid { is_cheapest_panel(row, given[at], experts[at], prices, base) }
   require every judge, price in prices {
     per_seat * load(grid, judge) <= price <= per_seat * (load(grid, judge) + 1)
   }
 
   require is_alternative(other, grid), is_as_even(other, grid, prices.size)
-  claim moves(grid, given) <= moves(other, given)
+  claim penalty(merits(grid, given, experts), base) <= penalty(merits(other, given, experts), base)
 
   spec projects = range_list(0, grid.size)
   prove every at in 0..grid.size {
-    panel_charge(row_at(grid, at), prices) + moved(row_at(grid, at), row_at(given, at))
-      <= panel_charge(row_at(other, at), prices) + moved(row_at(other, at), row_at(given, at))
+    panel_charge(row_at(grid, at), prices) + penalty_at(grid, given, experts, base, at)
+      <= panel_charge(row_at(other, at), prices) + penalty_at(other, given, experts, base, at)
   } by {
-    cheapest_panel_is_charged_least(grid[at], other[at], given[at], prices, cutoffs[at])
+    prove panel_charge(grid[at], prices) + panel_penalty(grid[at], given[at], experts[at], base)
+      <= panel_charge(other[at], prices) + panel_penalty(other[at], given[at], experts[at], base)
   }
 
   sum_le(
     projects,
-    at => panel_charge(row_at(grid, at), prices) + moved(row_at(grid, at), row_at(given, at)),
-    at => panel_charge(row_at(other, at), prices) + moved(row_at(other, at), row_at(given, at)),
+    at => panel_charge(row_at(grid, at), prices) + penalty_at(grid, given, experts, base, at),
+    at => panel_charge(row_at(other, at), prices) + penalty_at(other, given, experts, base, at),
   )
 
   prove projects.sum(at => panel_charge(row_at(grid, at), prices))
@@ -204,4 +339,71 @@ proof fn prices_give_fewest_moves(
   prove projects.sum(at => panel_charge(row_at(other, at), prices))
     == other.sum(row => panel_charge(row, prices))
   even_plan_pays_no_more(grid, other, prices, per_seat)
+  penalties_add_up(grid, given, experts, base)
+  penalties_add_up(other, given, experts, base)
+}
+
+proof fn seats_bound_a_panel(row: [Cell], given: [Cell], experts: [Bool]) {
+  claim seated_experts(row, experts) <= seated(row), moved(row, given) <= seated(given)
+
+  prove range_list(0, row.size).count(judge => is_seated_in(row, judge)) == seated(row)
+  prove range_list(0, given.size).count(judge => is_seated_in(given, judge)) == seated(given)
+}
+
+proof fn seats_bound_merits(grid: [List<Cell>], given: [List<Cell>], experts: [List<Bool>]) {
+  require given.size == grid.size, experts.size == grid.size
+  claim 0 <= merits(grid, given, experts).expert_seats <= grid.sum(row => seated(row))
+  claim 0 <= moves(grid, given) <= given.sum(row => seated(row))
+
+  spec projects = range_list(0, grid.size)
+  prove every at in 0..grid.size {
+    experts_on(grid, experts, at) <= seated(row_at(grid, at))
+      and moved(row_at(grid, at), row_at(given, at)) <= seated(row_at(given, at))
+  } by {
+    seats_bound_a_panel(grid[at], given[at], experts[at])
+  }
+
+  sum_le(projects, at => experts_on(grid, experts, at), at => seated(row_at(grid, at)))
+  sum_le(
+    projects,
+    at => moved(row_at(grid, at), row_at(given, at)),
+    at => seated(row_at(given, at)),
+  )
+  prove projects.sum(at => seated(row_at(grid, at))) == grid.sum(row => seated(row))
+  prove projects.sum(at => seated(row_at(given, at))) == given.sum(row => seated(row))
+}
+
+// The merits are the digits of the penalty, so they're compared as it is.
+proof fn earlier_aims_weigh_most(a: Merits, b: Merits, base: Int) {
+  require 0 <= a.expert_seats < base, 0 <= a.moves < base
+  require 0 <= b.expert_seats < base, 0 <= b.moves < base
+  require penalty(a, base) <= penalty(b, base)
+  claim is_as_good(a, b)
+
+  spec gap = base * (a.without_expert - b.without_expert) + b.expert_seats - a.expert_seats
+  prove base * gap < base
+  prove gap <= 0
+  prove a.without_expert <= b.without_expert
+}
+
+proof fn least_penalty_is_best(grid: Grid, other: Grid, given: Grid, experts: Experts, base: Int) {
+  require given.size == grid.size, experts.size == grid.size, is_alternative(other, grid)
+  require grid.sum(row => seated(row)) < base, given.sum(row => seated(row)) < base
+  require penalty(merits(grid, given, experts), base)
+    <= penalty(merits(other, given, experts), base)
+  claim is_as_good(merits(grid, given, experts), merits(other, given, experts))
+
+  prove other.sum(row => seated(row)) == grid.sum(row => seated(row))
+
+  seats_bound_merits(grid, given, experts)
+  seats_bound_merits(other, given, experts)
+  earlier_aims_weigh_most(merits(grid, given, experts), merits(other, given, experts), base)
+}
+
+proof fn no_categories_no_experts(grid: [List<Cell>], given: [List<Cell>], experts: [List<Bool>]) {
+  require every row in experts { row.size == 0 }
+  claim merits(grid, given, experts).without_expert == grid.size
+  claim merits(grid, given, experts).expert_seats == 0, moves(grid, given) >= 0
+
+  prove every at in 0..grid.size { experts_on(grid, experts, at) == 0 }
 }
