@@ -1,6 +1,7 @@
 #!/usr/bin/env python3
 """Times the built server on the largest event, under the hardest patterns of conflicts.
 
+The events with late judges are then given categories, and timed again.
 Declaring that many conflicts takes minutes. Usage: slow/conflicts.py PROGRAM [PORT]
 """
 import http.client
@@ -14,7 +15,7 @@ import threading
 import time
 from concurrent.futures import ThreadPoolExecutor
 
-PROJECTS, JUDGES, PANEL_SIZE = 1000, 300, 10
+PROJECTS, JUDGES, CATEGORIES, PANEL_SIZE = 1000, 300, 50, 10
 ORGANIZER = "a-token-for-this-test-only"
 PORT = int(sys.argv[2]) if len(sys.argv) > 2 else 8080
 
@@ -24,6 +25,13 @@ PATTERNS = {
     "band": lambda project, judge: not 0 <= judge - project**2 * 286 // PROJECTS**2 < 16,
     "too few": lambda project, judge: judge < JUDGES - 9,
     "random": lambda project, judge: judge > 10 and random.random() < judge / JUDGES,
+}
+
+# Each says whether a judge knows a category.
+EXPERTISE = {
+    "scarce": lambda category, judge: random.random() < 0.02,
+    "nested": lambda category, judge: judge // 6 >= category,
+    "nearly all": lambda category, judge: judge % CATEGORIES != category,
 }
 
 local = threading.local()
@@ -43,7 +51,9 @@ def call(token, method, path, body=None):
 def timed(name, *request):
     began = time.monotonic()
     reply = call(*request)
-    print(f"  {name}: {time.monotonic() - began:.3f} s", flush=True)
+    seconds = time.monotonic() - began
+    print(f"  {name}: {seconds:.3f} s", flush=True)
+    assert seconds <= 3
     return reply
 
 
@@ -84,10 +94,38 @@ def seats_of(tokens):
 def assign_again(event, panel_size, tokens):
     """Returns how many seats moved."""
     before = seats_of(tokens)
-    began = time.monotonic()
     assert "id" in timed("assignment again", ORGANIZER, "POST", f"{event}/assignment", {"panel_size": panel_size})
-    assert time.monotonic() - began <= 3
     return len(before - seats_of(tokens))
+
+
+def try_categories(event, projects, panel_size, tokens):
+    """Gives categories with the longest names to an event that's been assigned without any."""
+    names = [f"{'🌋' * 198}{n:02}" for n in range(CATEGORIES)]
+    for name in names:
+        call(ORGANIZER, "POST", f"{event}/categories", {"name": name})
+    for at, project_id in enumerate(projects):
+        name = names[at * CATEGORIES // len(projects)]
+        call(ORGANIZER, "POST", f"{event}/projects/{project_id}/category", {"category": name})
+
+    def workloads():
+        return sorted(judge["waiting"] for judge in timed("progress", ORGANIZER, "GET", f"{event}/progress")["judges"])
+
+    even = workloads()
+    ids = {judge: call(token, "GET", "/me")["id"] for judge, token in tokens.items()}
+    for expertise, knows in EXPERTISE.items():
+        print(f" with {expertise} experts", flush=True)
+        for judge, judge_id in ids.items():
+            known = [name for category, name in enumerate(names) if knows(category, judge)]
+            call(ORGANIZER, "POST", f"{event}/judges/{judge_id}/categories", {"categories": known})
+        assign_again(event, panel_size, tokens)
+        assert workloads() == even
+        assert assign_again(event, panel_size, tokens) == 0
+
+    judge, seat = min(seats_of(tokens))
+    timed("late conflict", tokens[judge], "POST", f"/me/projects/{seat}/conflict")
+    timed("dropout", ORGANIZER, "POST", f"{event}/judges/{ids[judge]}/dropout")
+    timed("standings", ORGANIZER, "GET", f"{event}/standings")
+    timed("judges", ORGANIZER, "GET", f"{event}/judges")
 
 
 def try_late_judges(has_conflict):
@@ -100,11 +138,12 @@ def try_late_judges(has_conflict):
     declare_conflicts(projects, late, has_conflict)
     assert assign_again(event, PANEL_SIZE, early | late) == len(seats_of(late))
     assert assign_again(event, PANEL_SIZE, early | late) == 0
+    try_categories(event, projects, PANEL_SIZE, early | late)
 
 
 def try_chain():
     """Each judge has three projects, which only the next could take. So the first judge's fourth
-    has to be passed on by nearly everyone, which takes the planner the most rounds."""
+    has to be passed on by nearly everyone, which is the longest path that the planner can meet."""
     event = add_event()
     projects = add_projects(event, 3 * (JUDGES - 1))
     _, early = add_judges(event, range(JUDGES - 1))
@@ -118,6 +157,7 @@ def try_chain():
 
     # Each judge takes one seat from the one before, and the last takes a second.
     assert assign_again(event, 1, early | late) == JUDGES
+    try_categories(event, projects + fourth, 1, early | late)
 
 
 def try_pattern(has_conflict):

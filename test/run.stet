@@ -8,7 +8,9 @@ import tasks
 import web
 
 data Named is Json { name: Text }
-data NewProject is Json { title: Text, entrants: Text }
+data NewProject is Json { title: Text, entrants: Text, category: Text? = none }
+data NewJudge is Json { name: Text, categories: List<Text> }
+data Known is Json { categories: List<Text> }
 data Saved is Json { id: Text }
 data Invited is Json { id: Text, invitation: Text }
 data Joined is Json { token: Text }
@@ -16,12 +18,14 @@ data Seat { project_id: Text }
 data Seats is Json { assignments: List<Seat> }
 data Refusal is Json { short_projects: List<Seat> }
 data Workload { scored: Int, waiting: Int }
-data Progress is Json { judges: List<Workload> }
+data Panel { experts: Int }
+data Progress is Json { judges: List<Workload>, projects: List<Panel> }
 data Standing { average: F64?, is_complete: Bool }
 data Standings is Json { standings: List<Standing> }
 
 const max_projects = 1_000
 const max_judges = 300
+const max_categories = 50
 const largest_panels = `{"panel_size":10}`
 
 const organizer_token = "a-token-for-this-test-only"
@@ -96,6 +100,47 @@ fn refuse_everything(ann: web.Client) {
   ensure(refusal.short_projects.size == max_projects, "every project is short")
 }
 
+fn assign_evenly(ann: web.Client, event: Str) -> Progress {
+  began = Clock.monotonic()
+  _ = ann.post_json<Saved>("/events/{event}/assignment", largest_panels)
+  ensure(Clock.monotonic() - began <= 3s, "assigning takes 3 seconds at most")
+  progress = ann.get_json<Progress>("/events/{event}/progress")
+  ensure(progress.judges.all(judge => judge.waiting is 33 | 34), "the work is even")
+  progress
+}
+
+// Each category has 20 projects, and 6 judges who know just that one. Then each judge knows every
+// category but that one, so most seats have to move.
+fn seat_experts(ann: web.Client) {
+  event = ann.post_json<Saved>("/events", named(0)).id
+  names = List.filled_by(max_categories, number => long_name(number))
+  for number in 0..max_categories {
+    _ = ann.post_json<Named>("/events/{event}/categories", named(number))
+  }
+
+  _ = refused(ann, "/events/{event}/categories", named(max_categories))
+  _ = tasks.map_index(max_projects, max_tasks: 8, at => {
+    project = NewProject { title: "P", entrants: "E", category: names[at % max_categories] }
+    ann.post_json<Saved>("/events/{event}/projects", json.encode(project))
+  })
+
+  judges = List.filled_by(max_judges, at => {
+    judge = NewJudge { name: long_name(at), categories: [names[at % max_categories]] }
+    ann.post_json<Saved>("/events/{event}/judges", json.encode(judge))
+  })
+
+  panels = assign_evenly(ann, event).projects
+  ensure(panels.all(panel => panel.experts == 6), "each project has its 6 experts")
+
+  for at, judge in judges {
+    known = Known { categories: names.filter(name => name != names[at % max_categories]) }
+    _ = ann.post_json<Saved>("/events/{event}/judges/{judge.id}/categories", json.encode(known))
+  }
+
+  reseated = assign_evenly(ann, event).projects
+  ensure(reseated.all(panel => panel.experts == 10), "experts have every seat")
+}
+
 // Ten judges get all the work, and then the others arrive and nearly every seat moves. Returns the
 // event's id, once it's all scored.
 fn judge_everything(ann: web.Client) -> Text {
@@ -103,11 +148,7 @@ fn judge_everything(ann: web.Client) -> Text {
   var judges = List.filled_by(10, number => add_judge(ann, event, number))
   _ = ann.post_json<Saved>("/events/{event}/assignment", largest_panels)
   for number in 10..max_judges { judges.push(add_judge(ann, event, number)) }
-  began = Clock.monotonic()
-  _ = ann.post_json<Saved>("/events/{event}/assignment", largest_panels)
-  ensure(Clock.monotonic() - began <= 3s, "assigning again takes 3 seconds at most")
-  workloads = ann.get_json<Progress>("/events/{event}/progress").judges
-  ensure(workloads.all(judge => judge.waiting is 33 | 34), "the work is even")
+  workloads = assign_evenly(ann, event).judges
 
   // The first ten were on every panel, so each seat that they have now is one that they kept.
   ensure(workloads[..10].all(judge => judge.waiting == 34), "just 9,660 seats move")
@@ -127,6 +168,7 @@ fn main() {
   var server = start()
   ann = client(organizer_token)
   refuse_everything(ann)
+  seat_experts(ann)
   event = judge_everything(ann)
 
   // The scores are really on the disk.
