@@ -146,7 +146,7 @@ fn even_out(edit grid: Grid, edit loads: List<Int>) -> List<Int> {
     respects(row, (old grid)[project]) and seated(row) == seated((old grid)[project])
   }
 
-  var tiers = List.filled(loads.size, 0)
+  var tiers = List.filled(loads.size, 0), is_first_round = true
   var groups: List<List<Int>> = [List.filled_by(loads.size, judge => judge)]
   while groups.pop() is some(group) {
     group_loads = group.map(judge => loads[judge])
@@ -157,7 +157,10 @@ fn even_out(edit grid: Grid, edit loads: List<Int>) -> List<Int> {
       continue
     }
 
-    round = level(grid, loads, group, (lightest + heaviest) / 2)
+    // If few judges are barred, everyone can reach the average at once, so that's tried first.
+    target = if is_first_round { group_loads.sum() / group.size } else { (lightest + heaviest) / 2 }
+    is_first_round = false
+    round = level(grid, loads, group, target)
     for handover in round.handovers {
       hand_over(edit grid[handover.project], handover.from, handover.to)
       loads[handover.from] -= 1
