@@ -2,6 +2,7 @@
 
 An HTTP service that divides up the judging of a contest. It gives every project an equal-sized
 panel of judges without conflicts, locks submitted scores, and never treats a missing score as zero.
+If the contest has categories, it seats judges who know them, and ranks the projects within each.
 
 ## Running it
 
@@ -33,15 +34,19 @@ This runs a fair with one project and one judge:
 |-|-|-|
 | `POST /events` | `name` | Creates an event |
 | `GET /events`, `GET /events/:id` | | Lists your events, or shows one |
-| `POST /events/:id/projects` | `title`, `entrants` | Enters a project |
-| `GET /events/:id/projects/:id` | | Shows its panel, scores and conflicts |
-| `POST /events/:id/judges` | `name` | Adds a judge, and returns an `invitation` to pass on |
+| `POST /events/:id/categories` | `name` | Adds a category |
+| `GET /events/:id/categories` | | Lists the `categories`, in the order added |
+| `POST /events/:id/projects` | `title`, `entrants`, any `category` | Enters a project |
+| `POST /events/:id/projects/:id/category` | `category`, or null there | Replaces its category, unless it has had a score |
+| `GET /events/:id/projects/:id` | | Shows its category, panel, scores and conflicts |
+| `POST /events/:id/judges` | `name`, any `categories` | Adds a judge, and returns an `invitation` to pass on |
+| `POST /events/:id/judges/:id/categories` | `categories` | Replaces the categories that a judge knows, unless they've dropped out |
 | `GET /events/:id/judges` | | Lists the judges |
 | `POST /events/:id/judges/:id/invitation` | | Replaces a lost invitation or token, unless the judge has a score that counts |
 | `POST /events/:id/judges/:id/dropout` | | Drops a judge, and gives their unscored seats to others |
 | `POST /events/:id/assignment` | `panel_size` | Assigns the panels |
-| `GET /events/:id/progress` | | Lists the projects and judges, with counts of `scored`, `waiting` and `empty` seats |
-| `GET /events/:id/standings` | | Lists each project's `rank`, `average` and `is_complete` |
+| `GET /events/:id/progress` | | Lists the projects and judges, with counts of `scored`, `waiting` and `empty` seats, each panel's `experts`, and how many projects are `without_expert` |
+| `GET /events/:id/standings` | | Lists each project's `rank`, `category`, `category_rank`, `average` and `is_complete` |
 
 | For judges | Body | What it does |
 |-|-|-|
@@ -49,12 +54,17 @@ This runs a fair with one project and one judge:
 | `GET /me` | | Shows who you are |
 | `GET /me/projects` | | Lists every project's title and entrants, so that you can spot conflicts |
 | `POST /me/projects/:id/conflict` | `reason`, or `{}` | Declares a conflict |
-| `GET /me/assignments` | | Lists your projects, and your scores for them |
+| `GET /me/assignments` | | Lists your projects, their categories, and your scores for them |
 | `POST /me/assignments/:id/score` | `score` | Submits a score, once |
 
 An error has a code in `error`, and a `message`. When too few judges are free of conflicts, an
 assignment, a dropout or a late project gets 409 `not_enough_judges`, with a list of
 `short_projects`, and nothing is changed. `GET /healthz` needs no token.
+
+A category's name is compared as judges' names are, and is shown as it was added. Adding it again
+gets 409 `name_taken`, and one that the event doesn't have gets 400, with its `field`. Changing the
+category of a project that has had a score gets 409 `category_locked`, even if that score has been
+set aside.
 
 A write that's retried under an `idempotency-key` header is only done once. But an invitation or a
 token is never sent twice, so if that reply is lost, the organizer has to invite the judge again.
@@ -78,13 +88,19 @@ token stops working, and their scores stand.
 - **A conflict after scoring** sets that score aside. It stays on record unchanged, but no longer
   counts, and another judge takes the seat.
 - **Even workloads** means that the heaviest is as light as it can be, then the next, and so on.
-- **Late changes** only fill empty seats, so nobody loses a project that they're halfway through.
-  The first assignment fixes the panel size.
-- **Assigning again** evens out the unscored seats, as you may want after adding a judge. It moves
-  as few seats as the most even workloads need, and none if they're already that even. Evenness
-  comes first, so a seat may also pass between two judges who were already there.
-- **Limits:** 10 judges to a panel, 1,000 projects and 300 judges to an event, 1,000 events to an
-  organizer, and 200 characters to a text.
+- **An expert** on a project is a judge who has its category. Others may judge it too, so categories
+  never cause a refusal or an empty seat.
+- **An assignment** has four aims, and never gives up any of an earlier one for a later one: the
+  most even workloads, the fewest projects that have a category but no expert, the most seats for
+  experts, and the fewest seats moved.
+- **Late changes** only fill empty seats, by the first three aims, so nobody loses a project that
+  they're halfway through. The first assignment fixes the panel size.
+- **Assigning again** chooses the unscored seats anew, as you may want after adding a judge or
+  changing categories, neither of which moves a seat by itself. It moves as few as the first three
+  aims need, so a seat may also pass between two judges who were already there.
+- **A category's ranks** count just its own projects, and share ties in the same way.
+- **Limits:** 10 judges to a panel, 1,000 projects, 300 judges and 50 categories to an event, 1,000
+  events to an organizer, and 200 characters to a text.
 
 ## What's proved, and what's tested
 
@@ -98,6 +114,7 @@ don't rule out a panic, which gets 500 and saves nothing either.
 - A declared conflict is never changed or removed, so its judge never gets a seat on that panel.
 - A submitted score is never changed or removed. It can only be set aside by its judge's conflict,
   and a set-aside score is always the one that they submitted.
+- Once a project has had a score, even one that's set aside, its category never changes.
 - Only whoever swapped a judge's invitation can give that judge's score or declare their conflict,
   and they can only score a seat that they hold. That could be the organizer, who sees the
   invitation. It's only tested that a swap ends the invitation.
@@ -117,24 +134,31 @@ each route passes on the request's ids and values, and sends that reply, is only
   right projects too.
 - A joined judge's score for a seat that's waiting is accepted, and stored as it was given. Their
   conflict with any of the event's projects is accepted, and takes no other judge off a panel.
+- A change to a project's category is refused as locked just when it's had a score, and moves no seat.
 
 **Proved of what these routes return.** Writing it as JSON is only tested.
 - `GET /events/:id/standings` answers the event's organizer, and nobody else. It lists each project
-  once, under its own title, in order of rank. An average is the mean of just the scores that count,
-  to the nearest hundredth, and there's none without a score. A project is complete just when it has
-  a whole panel's scores. A higher average has a better rank, and equal averages have the same one.
+  once, under its own title and category, in order of rank. An average is the mean of just the
+  scores that count, to the nearest hundredth, and there's none without a score. A project is
+  complete just when it has a whole panel's scores. A higher average has a better rank, and equal
+  averages have the same one. The same goes for ranks within a category, and there's none without a
+  category or a score.
 - `GET /me/assignments` has all of the judge's own seats and no others, each with its project's
-  title and entrants, and their own score.
+  title, entrants and category, and their own score.
 - `GET /me/projects` is the same whatever seats, scores or conflicts the other judges have.
 
-**Checked on every plan,** which panics if it fails: that workloads are as even as possible, and
-that no more seats are moved than that takes. Two things are proved of an assignment that passes:
-- It stores the most even panels that the conflicts and the scores allow: for any limit, no other
-  choice gives the judges fewer seats beyond it.
-- No other choice that's as even takes fewer judges off panels.
+**Checked on every plan,** which panics if it fails: that no other plan is better by the four aims,
+taken in order. Two things are proved of an assignment that passes:
+- It stores the most even panels that the conflicts and the scores allow, whatever the categories:
+  for any limit, no other choice gives the judges fewer seats beyond it.
+- No other choice that's as even leaves fewer projects without an expert. None that leaves as few
+  gives experts more seats, and none that also gives them as many takes fewer judges off panels.
+
+A late change's plan gets the same check, but that its stored panels are the best is only tested.
 
 That the planner always passes is only tested: against every possible assignment for small events,
-and against every chain of moves for larger ones.
+and against every chain of moves for larger ones. So it's only tested that categories never make an
+assignment fail with a 500.
 
 **Only tested:**
 - Signing in, and who may see what on the other routes.
@@ -142,10 +166,12 @@ and against every chain of moves for larger ones.
   or a set-aside score.
 - That a judge can't be added twice under one name, which is also checked on every change. Two
   different names for one person, such as Cy and Cyrus, aren't noticed.
+- Adding and listing categories, finding them by name, and giving them to judges.
 - That the checks on panels, unscored seats and names never refuse a change that's valid.
 - That `GET /me/projects` lists every project.
-- The counts in the progress report, and that rounding an average never makes a tie.
-- That adding a judge or a project, or dropping a judge, moves nobody else's seat.
+- The counts in the progress report, including those of experts, and that rounding an average never makes a tie.
+- That adding a judge or a project, dropping a judge or changing their categories moves nobody
+  else's seat.
 - Crashes, requests that race, and the whole server against a plain model, with panels of 1 to 4.
 - The largest event, by test/run.stet, and by slow/conflicts.py with hard patterns of conflicts.
-  Both check that assigning again takes 3 seconds at most.
+  Both check that assigning takes 3 seconds at most, with categories and without.
