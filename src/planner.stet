@@ -27,9 +27,6 @@ fn count_experts(row: [Cell], experts: [Bool]) -> Int {
   if experts.is_empty() { return 0 }
   var count = 0
   for judge, cell in row {
-    invariant count
-      == range_list(0, judge).count(i => is_seated_in(row, i) and is_expert_in(experts, i))
-
     if cell.is_seated() and knows(experts, judge) { count += 1 }
   }
 

@@ -83,6 +83,7 @@ fn is_plainly_best(grid: Grid, given: Grid, experts: Experts) -> Bool {
       is_as_good(merits(grid, given, experts), merits(other, given, experts))
     }
   } by {
+    // Both plans leave every panel without an expert, so only their moves could differ.
     no_categories_no_experts(grid, given, experts)
     no_categories_no_experts(other, given, experts)
   }
@@ -119,10 +120,6 @@ fn fits_prices(grid: Grid, given: Grid, experts: Experts, prices: Prices) -> Boo
   if given.size != grid.size or experts.size != grid.size { return false }
   if count_seats(grid) >= base or count_seats(given) >= base { return false }
   for project, row in grid {
-    invariant every i in 0..project {
-      is_cheapest_panel(grid[i], given[i], experts[i], of_judges, base)
-    }
-
     if not has_cheapest_judges(row, given[project], experts[project], prices) { return false }
   }
 
@@ -169,7 +166,6 @@ fn has_cheapest_judges(row: [Cell], given: [Cell], experts: [Bool], prices: Pric
   if overcharge(row, charged) > 0 { return false }
 
   cutoff = dearest(row, charged)
-  prove splits_at(row, given, experts, of_judges, base + bonus, cutoff)
   proof bonus_gives_cheapest_panel(row, given, experts, of_judges, base, bonus, cutoff)
   true
 }

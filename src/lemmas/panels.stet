@@ -349,13 +349,6 @@ proof fn even_alternative_is_no_better(
     grid_has_stored_excess(other_grid, other, event_id, project_ids, judge_ids, limit)
   }
 
-  prove planner.is_as_good(
-    planner.merits(planned, given, experts),
-    planner.merits(other_grid, given, experts),
-  )
-  prove are_experts_of(experts, other, event_id, project_ids, judge_ids)
-  prove project_ids.count(id => not other.has_category(event_id, id))
-    == project_ids.count(id => not after.has_category(event_id, id))
   grid_has_stored_experts(planned, given, experts, after, event_id, project_ids, judge_ids)
   grid_has_stored_experts(other_grid, given, experts, other, event_id, project_ids, judge_ids)
   grid_has_stored_moves(planned, given, before, after, event_id, project_ids, judge_ids)

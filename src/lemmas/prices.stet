@@ -345,9 +345,6 @@ proof fn prices_give_least_penalty(
 
 proof fn seats_bound_a_panel(row: [Cell], given: [Cell], experts: [Bool]) {
   claim seated_experts(row, experts) <= seated(row), moved(row, given) <= seated(given)
-
-  prove range_list(0, row.size).count(judge => is_seated_in(row, judge)) == seated(row)
-  prove range_list(0, given.size).count(judge => is_seated_in(given, judge)) == seated(given)
 }
 
 proof fn seats_bound_merits(grid: [List<Cell>], given: [List<Cell>], experts: [List<Bool>]) {
@@ -355,22 +352,12 @@ proof fn seats_bound_merits(grid: [List<Cell>], given: [List<Cell>], experts: [L
   claim 0 <= merits(grid, given, experts).expert_seats <= grid.sum(row => seated(row))
   claim 0 <= moves(grid, given) <= given.sum(row => seated(row))
 
-  spec projects = range_list(0, grid.size)
   prove every at in 0..grid.size {
     experts_on(grid, experts, at) <= seated(row_at(grid, at))
       and moved(row_at(grid, at), row_at(given, at)) <= seated(row_at(given, at))
   } by {
     seats_bound_a_panel(grid[at], given[at], experts[at])
   }
-
-  sum_le(projects, at => experts_on(grid, experts, at), at => seated(row_at(grid, at)))
-  sum_le(
-    projects,
-    at => moved(row_at(grid, at), row_at(given, at)),
-    at => seated(row_at(given, at)),
-  )
-  prove projects.sum(at => seated(row_at(grid, at))) == grid.sum(row => seated(row))
-  prove projects.sum(at => seated(row_at(given, at))) == given.sum(row => seated(row))
 }
 
 // The merits are the digits of the penalty, so they're compared as it is.
@@ -379,11 +366,6 @@ proof fn earlier_aims_weigh_most(a: Merits, b: Merits, base: Int) {
   require 0 <= b.expert_seats < base, 0 <= b.moves < base
   require penalty(a, base) <= penalty(b, base)
   claim is_as_good(a, b)
-
-  spec gap = base * (a.without_expert - b.without_expert) + b.expert_seats - a.expert_seats
-  prove base * gap < base
-  prove gap <= 0
-  prove a.without_expert <= b.without_expert
 }
 
 proof fn least_penalty_is_best(grid: Grid, other: Grid, given: Grid, experts: Experts, base: Int) {
@@ -392,8 +374,6 @@ proof fn least_penalty_is_best(grid: Grid, other: Grid, given: Grid, experts: Ex
   require penalty(merits(grid, given, experts), base)
     <= penalty(merits(other, given, experts), base)
   claim is_as_good(merits(grid, given, experts), merits(other, given, experts))
-
-  prove other.sum(row => seated(row)) == grid.sum(row => seated(row))
 
   seats_bound_merits(grid, given, experts)
   seats_bound_merits(other, given, experts)
