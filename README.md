@@ -37,7 +37,7 @@ This runs a fair with one project and one judge:
 | `POST /events/:id/categories` | `name` | Adds a category |
 | `GET /events/:id/categories` | | Lists the `categories`, in the order added |
 | `POST /events/:id/projects` | `title`, `entrants`, any `category` | Enters a project |
-| `POST /events/:id/projects/:id/category` | `category`, or null there | Replaces its category, unless it has had a score |
+| `POST /events/:id/projects/:id/category` | `category`, which may be null | Replaces its category, unless it has had a score |
 | `GET /events/:id/projects/:id` | | Shows its category, panel, scores and conflicts |
 | `POST /events/:id/judges` | `name`, any `categories` | Adds a judge, and returns an `invitation` to pass on |
 | `POST /events/:id/judges/:id/categories` | `categories` | Replaces the categories that a judge knows, unless they've dropped out |
@@ -134,7 +134,8 @@ each route passes on the request's ids and values, and sends that reply, is only
   right projects too.
 - A joined judge's score for a seat that's waiting is accepted, and stored as it was given. Their
   conflict with any of the event's projects is accepted, and takes no other judge off a panel.
-- A change to a project's category is refused as locked just when it's had a score, and moves no seat.
+- A change to a project's category is refused as locked just when it's had a score. It moves no
+  seat.
 
 **Proved of what these routes return.** Writing it as JSON is only tested.
 - `GET /events/:id/standings` answers the event's organizer, and nobody else. It lists each project
@@ -169,7 +170,8 @@ assignment fail with a 500.
 - Adding and listing categories, finding them by name, and giving them to judges.
 - That the checks on panels, unscored seats and names never refuse a change that's valid.
 - That `GET /me/projects` lists every project.
-- The counts in the progress report, including those of experts, and that rounding an average never makes a tie.
+- The counts in the progress report, including those of experts, and that rounding an average never
+  makes a tie.
 - That adding a judge or a project, dropping a judge or changing their categories moves nobody
   else's seat.
 - Crashes, requests that race, and the whole server against a plain model, with panels of 1 to 4.
