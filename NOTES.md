@@ -1,11 +1,15 @@
 # Notes
 
 ## Open questions about the spec
-None.
+- Should an organizer be able to withdraw a project that has a score that counts? The ticket on
+  withdrawals makes no exception for one. But that would let an organizer take submitted scores out
+  of the results, which rule 5 forbids, so it gets 409 `score_locked`. The cost is that a project
+  that leaves halfway through its judging, or a no-show that was given a made-up score, stays in.
 
 ## Rules that must always hold
 1. Nobody judges a project that they've declared a conflict with.
-2. Every project gets the same number of judges, unless a late conflict has left nobody for a seat.
+2. Every project that isn't withdrawn gets the same number of judges, unless a late conflict has
+   left nobody for a seat.
 3. An assignment is refused only when none exists, and the refusal names the projects that fall
    short.
 4. An assignment makes the workloads as even as the conflicts and the submitted scores allow.
@@ -24,10 +28,14 @@ None.
 14. Categories never make the work less even, seat a judge who has a conflict, or cause an
     assignment to be refused.
 15. Once a project has had a score, its category never changes, even if that score is set aside.
+16. A withdrawn project has no judges. It never keeps the standings incomplete, keeps a judge
+    waiting, or causes an assignment to be refused.
+17. Withdrawing a project changes no other project's panel.
+18. A withdrawal can't be undone.
 
 ## Other rules
-- A judge may list the title and entrants of every project in their own event, so that they can spot
-  conflicts. They see nothing else of a project that isn't theirs.
+- A judge may list the title and entrants of every project in their own event that isn't withdrawn,
+  so that they can spot conflicts. They see nothing else of a project that isn't theirs.
 - A late conflict is recorded even if it leaves a panel short. The project is then incomplete until
   the organizer adds a judge.
 - A judge who loses their token after scoring is replaced as a dropout, and their scores stand. An
@@ -46,12 +54,17 @@ None.
 - A judge can't be added under the name of another in their event, even a dropout. Names are compared
   word by word, ignoring case, punctuation, invisible characters and the dot on an i, but not accents.
 - A judge can be given seats before they've used their invitation.
-- A project's category and a judge's categories can be replaced. Nothing else can be edited or
-  deleted: not an event, a category, a project, a judge's name, a conflict or a dropout.
+- A project's category and a judge's categories can be replaced, and a project can be withdrawn.
+  Nothing else can be edited or deleted: not an event, a category, a project, a judge's name, a
+  conflict or a dropout.
+- A score that's been set aside doesn't stop a withdrawal, and stays on the project's record.
+- Setting a withdrawn project's category gets `withdrawn`, even if it's the one that it has, or it's
+  locked too. A conflict with it gets 404, even one that was already declared.
 - A judge is an expert by the categories that they have now, even on a project that they've scored.
 - A category that the event doesn't have gets 400, even where the request would also get a 409. An
   event that has 50 categories gets `too_many_categories`, even for a name that's taken.
-- Declaring a conflict again, or dropping a judge again, succeeds and changes nothing.
+- Declaring a conflict again, dropping a judge again, or withdrawing a project again, succeeds and
+  changes nothing.
 - A dropout's token stops working, so they can't declare a conflict afterward.
 - Another organizer's event, and a project that isn't assigned to the judge who scores it, get 404.
 - A request for an invitation that repeats an idempotency key gets 409. A repeated swap for a token
