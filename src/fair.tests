@@ -61,6 +61,10 @@ pub fn Fair.set_category(self, project_id: Str, category: Text?) -> Reply {
   @post("/projects/{project_id}/category", "\{\"category\":{value}}")
 }
 
+pub fn Fair.withdraw(self, project_id: Str) -> Reply {
+  @post("/projects/{project_id}/withdrawal", "")
+}
+
 pub fn Fair.assign(self, panel_size: Int) -> Reply {
   @post("/assignment", json.object().put("panel_size", panel_size).finish())
 }

@@ -34,7 +34,7 @@ fn list_projects(caller: SignedIn<Text>, request: Request) -> ProjectList {
 
 pub fn projects_for(state: State, user_id: Str, role: Int) -> ProjectList {
   event_id = access.joined_judge(state, user_id, role).event_id
-  projects = state.projects_of(event_id).map(((id, project)) => {
+  projects = state.competing_projects(event_id).map(((id, project)) => {
     has_conflict = state.pairings.get((event_id, id, user_id)) is some(:conflict(_))
     ListedProject { id, title: project.title, entrants: project.entrants, has_conflict }
   })
@@ -146,7 +146,7 @@ fn assignments_for(state: State, user_id: Str, role: Int) -> AssignmentList {
   event_id = access.joined_judge(state, user_id, role).event_id
   assignments = state.seats_of(user_id).map(((project_id, pairing)) => {
     project = state.projects.get((event_id, project_id)) else panic("no project is ever removed")
-    Project { title, entrants, category } = project
+    Project { title, entrants, category, .. } = project
     Assignment { project_id, title, entrants, category, score: pairing.submitted_score() }
   })
 

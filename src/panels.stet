@@ -201,6 +201,13 @@ fn vacate(edit state: State, event_id: Str, judge_id: Str) -> Set<Text> {
   vacated
 }
 
+// Takes every judge off a panel that has no scores.
+pub fn release_judges(edit state: State, event_id: Str, project_id: Str) {
+  for (key, _) in state.panel_of(event_id, project_id) {
+    set_seat(edit state, key, is_seated: false)
+  }
+}
+
 // Whether all that changed is which of the event's remaining judges have its unscored seats.
 pub spec fn only_reseats(before: State, after: State, event_id: Str) -> Bool {
   identical(after.events, before.events)
@@ -237,7 +244,7 @@ fn replan(edit state: State, event_id: Str, unscored: Cell) -> List<Shortfall> {
 
   spec before = state
   panel_size = state.event(event_id).panel_size else return []
-  projects = state.projects_of(event_id)
+  projects = state.competing_projects(event_id)
   project_ids = projects.map(((id, _)) => id)
   judge_ids = judge_ids_of(state, event_id)
   given = read_grid(state, event_id, project_ids, judge_ids, unscored)

@@ -1,4 +1,5 @@
-// The routes with which an organizer enters projects, looks at them and changes their categories.
+// The routes with which an organizer enters projects, looks at them, changes their categories and
+// withdraws them.
 import error
 import json { Json }
 import server/http { Created, Reply, Request, Response, Staff }
@@ -14,6 +15,7 @@ pub fn add_routes(edit router: http.Router<Text>) {
   router.write("POST /events/:event_id/projects", add)
   router.read("GET /events/:event_id/projects/:project_id", show)
   router.write("POST /events/:event_id/projects/:project_id/category", set_category)
+  router.write("POST /events/:event_id/projects/:project_id/withdrawal", withdraw)
 }
 
 data NewProject is Json { title: Name, entrants: Name, category: Text? = none }
@@ -29,6 +31,7 @@ data ProjectView {
   title: Text,
   entrants: Text,
   category: Name?,
+  is_withdrawn: Bool,
   panel: List<SeatView>,
   conflicts: List<ConflictView>,
 }
@@ -51,8 +54,8 @@ fn view(state: State, event_id: Str, id: Str, project: Project) -> ProjectView {
     }
   }
 
-  Project { title, entrants, category } = project
-  ProjectView { id, title, entrants, category, panel, conflicts }
+  Project { title, entrants, category, is_withdrawn } = project
+  ProjectView { id, title, entrants, category, is_withdrawn, panel, conflicts }
 }
 
 fn add(caller: Staff<Text>, request: Request, event_id: Str, new: NewProject) -> Response {
@@ -140,4 +143,26 @@ fn store_category(edit state: State, event_id: Str, id: Str, category: Name?) {
 
   // A category has no bearing on how full a panel has to be.
   prove if (old state).is_valid() { state.is_valid() } by { panels_stay_full(old state, state) }
+}
+
+fn withdraw(caller: Staff<Text>, request: Request, event_id: Str, project_id: Str) -> Response {
+  database.write(request, caller, (state, tx) => {
+    _ = access.own_event(state, tx.user_id, event_id)
+    project = error.found(state.projects.get((event_id, project_id)))
+    store_withdrawal(edit state, event_id, project_id)
+    http.json_of(200, view(state, event_id, project_id, Project { ..project, is_withdrawn: true }))
+  })
+}
+
+// The judges that it releases aren't given other seats until the organizer assigns again.
+fn store_withdrawal(edit state: State, event_id: Str, id: Str) {
+  if state.is_withdrawn(event_id, id) { return }
+
+  // Otherwise an organizer could take submitted scores out of the results.
+  if state.panel_of(event_id, id).any(((_, pairing)) => pairing is :scored(_)) {
+    fail error.conflict("This project has a score, which is final.", code: "score_locked")
+  }
+
+  panels.release_judges(edit state, event_id, id)
+  _ = state.projects.update((event_id, id), project => project.is_withdrawn = true)
 }

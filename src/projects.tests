@@ -1,5 +1,5 @@
 import server/scenarios
-import ./fair { Fair, with_server }
+import ./fair { Assigned, Fair, organizer, science_fair, texts_in, with_server }
 
 with scenarios
 
@@ -12,5 +12,130 @@ test "a project is only found in its own event" {
 
     expect spring.add_judge("Cy").client.get("/me/projects").text_at("projects.0.id") == volcano
     expect fall.add_judge("Di").client.get("/me/projects").int_at("projects.size") == 0
+  })
+}
+
+test "a withdrawn project is left out of the standings, the progress and a judge's lists" {
+  with_server(() => {
+    Assigned { fair, projects, judges } = Assigned(3, 1, 1)
+    (cy, judged) = (judges[0], projects[..2])
+    expect cy.score(projects[0], 90).status() == 201 and cy.score(projects[1], 80).status() == 201
+    expect fair.get("/standings").json_at("is_complete") == "false"
+
+    withdrawn = fair.withdraw(projects[2])
+    expect withdrawn.status() == 200 and withdrawn.json_at("is_withdrawn") == "true"
+    expect withdrawn.json_at("panel") == "[]"
+    expect fair.get("/projects/{projects[2]}").body == withdrawn.body
+    expect fair.get("/projects/{projects[0]}").json_at("is_withdrawn") == "false"
+
+    standings = fair.get("/standings")
+    expect standings.json_at("is_complete") == "true"
+    expect texts_in(standings, "standings", "project_id") == judged
+    expect standings.int_at("standings.0.rank") == 1 and standings.int_at("standings.1.rank") == 2
+
+    progress = fair.get("/progress")
+    expect texts_in(progress, "projects", "id") == judged
+    expect ["scored", "waiting", "empty"].map(count => progress.int_at(count)) == [2, 0, 0]
+    expect progress.int_at("judges.0.waiting") == 0
+
+    expect texts_in(cy.client.get("/me/projects"), "projects", "id") == judged
+    expect cy.assignments() == judged
+  })
+}
+
+test "only the event's organizer can withdraw a project" {
+  with_server(() => {
+    Assigned { fair, projects, judges } = Assigned(1, 1, 1)
+    path = "{fair.path}/projects/{projects[0]}/withdrawal"
+    expect organizer("bo").post(path, "").status() == 404
+    expect judges[0].client.post(path, "").status() == 403
+    expect Fair("ann").withdraw(projects[0]).status() == 404
+    expect judges[0].assignments() == projects
+  })
+}
+
+test "a withdrawn project doesn't hold up an assignment, and is never given judges" {
+  with_server(() => {
+    fair = Fair("ann")
+    (a, b) = (fair.add_project("A"), fair.add_project("B"))
+    for name in ["Cy", "Di"] {
+      expect fair.add_judge(name).declare_conflict(b).status() == 204
+    }
+
+    refused = fair.assign(2)
+    expect refused.status() == 409 and refused.text_at("error") == "not_enough_judges"
+
+    expect fair.withdraw(b).status() == 200
+    expect fair.assign(2).status() == 200 and fair.panel(a) == "Cy Di"
+
+    _ = fair.add_judge("Ed")
+    expect fair.assign(2).status() == 200 and fair.panel(b) == ""
+    expect texts_in(fair.get("/projects/{b}"), "conflicts", "judge") == ["Cy", "Di"]
+  })
+}
+
+test "withdrawing moves no other seat, and later changes go by the projects that remain" {
+  with_server(() => {
+    Assigned { fair, judges, .. } = Assigned(6, 2, 1)
+    (cy, di) = (judges[0], judges[1])
+    kept = di.assignments()
+    for id in cy.assignments() { expect fair.withdraw(id).status() == 200 }
+    expect cy.assignments().is_empty() and di.assignments() == kept and kept.size == 3
+
+    late = fair.add_project("Late")
+    expect cy.assignments() == [late]
+
+    expect fair.assign(1).status() == 200
+    expect cy.assignments().size == 2 and cy.assignments().has(late)
+    expect di.assignments().size == 2 and di.assignments().all(id => kept.has(id))
+  })
+}
+
+test "a withdrawn project isn't counted as without an expert" {
+  with_server(() => {
+    fair = science_fair()
+    (_, b) = (fair.add_project("A", "Physics"), fair.add_project("B", "Biology"))
+    _ = fair.add_judge("Cy", ["Physics"])
+    expect fair.assign(1).status() == 200 and fair.get("/progress").int_at("without_expert") == 1
+    expect fair.withdraw(b).status() == 200 and fair.get("/progress").int_at("without_expert") == 0
+  })
+}
+
+test "a withdrawn project doesn't hold up a dropout" {
+  with_server(() => {
+    fair = Fair("ann")
+    (a, cy) = (fair.add_project("A"), fair.add_judge("Cy"))
+    expect fair.add_judge("Di").declare_conflict(a).status() == 204
+    expect fair.assign(1).status() == 200
+    refused = fair.drop_out(cy)
+    expect refused.status() == 409 and refused.text_at("error") == "not_enough_judges"
+
+    expect fair.withdraw(a).status() == 200 and fair.drop_out(cy).status() == 200
+    standings = fair.get("/standings")
+    expect standings.json_at("is_complete") == "true" and standings.json_at("standings") == "[]"
+  })
+}
+
+test "a project can't be withdrawn while it has a score that counts, even a dropout's" {
+  with_server(() => {
+    Assigned { fair, projects, judges } = Assigned(1, 2, 2)
+    expect judges[1].score(projects[0], 0).status() == 201
+    if each(false, true) { expect fair.drop_out(judges[1]).status() == 200 }
+    before = fair.get("/projects/{projects[0]}").body
+
+    refused = fair.withdraw(projects[0])
+    expect refused.status() == 409 and refused.text_at("error") == "score_locked"
+    expect fair.get("/projects/{projects[0]}").body == before
+    expect fair.get("/standings").int_at("standings.0.scores_received") == 1
+  })
+}
+
+test "a score that's been set aside doesn't stop a withdrawal, and stays on record" {
+  with_server(() => {
+    Assigned { fair, projects, judges } = Assigned(1, 2, 1)
+    expect judges[0].score(projects[0], 95).status() == 201
+    expect judges[0].declare_conflict(projects[0]).status() == 204
+    expect fair.withdraw(projects[0]).int_at("conflicts.0.set_aside_score") == 95
+    expect judges[1].assignments().is_empty()
   })
 }

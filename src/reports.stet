@@ -156,7 +156,7 @@ fn standings_as_entered(state: State, event_id: Str) -> List<Standing> {
   claim result.all(row => is_ranked(row, result))
   claim result.all(row => is_ranked_in_category(row, result))
 
-  projects = state.projects_of(event_id)
+  projects = state.competing_projects(event_id)
   tallies = projects.map(((id, _)) => tally_of(state, event_id, id))
   categories = projects.map(((_, project)) => project.category)
 
@@ -236,7 +236,7 @@ fn count_experts(state: State, event_id: Str, project_id: Str, category: Name?) 
 fn show_progress(caller: Staff<Text>, request: Request, event_id: Str) -> Progress {
   database.read(request, state => {
     event = access.own_event(state, caller.id, event_id)
-    projects = state.projects_of(event_id).map(((id, project)) => {
+    projects = state.competing_projects(event_id).map(((id, project)) => {
       scores = panel_scores(state, event_id, id)
       waiting = scores.count(score => score is none)
       empty = if event.panel_size is some(size) { size - scores.size } else { 0 }

@@ -57,8 +57,8 @@ pub JudgeIndexes is store.Indexes<Text, Judge> {
   }
 }
 
-// A `category` is spelled as it is in the event.
-pub data Project { title: Name, entrants: Name, category: Name? = none }
+// A `category` is spelled as it is in the event. A project is competing until it's withdrawn.
+pub data Project { title: Name, entrants: Name, category: Name? = none, is_withdrawn: Bool = false }
 
 pub type Reason = Text where it.char_count() <= 200, "can have 200 characters"
 pub type Score = Int where 0 <= it <= 100
@@ -127,17 +127,26 @@ pub fn State.judges_of(self, event_id: Str) -> List<(Text, Judge)> {
   @judges.all_with_key(it => it.event, event_id).to_list()
 }
 
-// The same for its projects.
-pub fn State.projects_of(self, event_id: Str) -> List<(Text, Project)> {
+// The same for its projects, apart from those that are withdrawn.
+pub fn State.competing_projects(self, event_id: Str) -> List<(Text, Project)> {
   claim result.all_distinct(((id, _)) => id)
-  claim every (id, project) in result { @projects.row((event_id, id)) == project }
+  claim every (id, project) in result {
+    @projects.row((event_id, id)) == project and not project.is_withdrawn
+  }
+
   claim every id: Text {
-    if @projects.row((event_id, id)) is not none {
+    if @is_competing(event_id, id) {
       any (listed, _) in result { listed == id }
     }
   }
 
-  @projects.all().under(event_id).to_list().map((((_, id), project)) => (id, project))
+  var rows = @projects.all().under(event_id).to_list()
+  rows.retain(((_, project)) => not project.is_withdrawn)
+  rows.map((((_, id), project)) => (id, project))
+}
+
+pub fn State.is_withdrawn(self, event_id: Str, project_id: Str) -> Bool {
+  @projects.get((event_id, project_id))?.is_withdrawn == true
 }
 
 // Returns a project's pairings, each with its judge's id.
@@ -222,15 +231,16 @@ fn State.is_organizer(self, user_id: Str, event_id: Str) -> Bool {
   @events.get(event_id)?.organizer == user_id
 }
 
-// Whether each of an event's projects has a whole panel, or else no judge is left who could join
-// it.
+// Whether each of an event's projects has a whole panel, or else it's withdrawn or no judge is left
+// who could join it.
 fn State.has_fullest_panels(self, event_id: Str) -> Bool {
   size: Int = @event(event_id).panel_size else 0
   remaining = @judges_of(event_id).filter(((_, judge)) => judge.status is not :dropped_out)
   @projects.all().under(event_id).keys().all(((_, project_id)) => {
     seats = @pairings.count_by(it => it.project, (event_id, project_id))
     if seats >= size { return seats == size }
-    remaining.all(((judge_id, _)) => @pairings.has((event_id, project_id, judge_id)))
+    @is_withdrawn(event_id, project_id)
+      or remaining.all(((judge_id, _)) => @pairings.has((event_id, project_id, judge_id)))
   })
 }
 

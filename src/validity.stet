@@ -21,6 +21,10 @@ pub spec fn State.has_project(self, event_id: Str, project_id: Str) -> Bool {
   @projects.row((event_id, project_id)) is not none
 }
 
+pub spec fn State.is_competing(self, event_id: Str, project_id: Str) -> Bool {
+  @projects.row((event_id, project_id)) is some(project) and not project.is_withdrawn
+}
+
 // Whether this is one of the event's judges, and they haven't dropped out.
 pub spec fn State.remains(self, event_id: Str, judge_id: Str) -> Bool {
   @judges.row(judge_id) is some(judge)
