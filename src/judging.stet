@@ -63,8 +63,8 @@ fn record_conflict(edit state: State, key: PairingKey, reason: Reason) {
   proved require state.judges.row(key.2)?.event_id == key.0
   claim if (old state).is_valid() { state.is_valid() }
 
-  // A conflict with one of the event's projects is never turned away.
-  claim succeeds == (old state).has_project(key.0, key.1)
+  // A conflict with one of the event's projects is never turned away, unless that's withdrawn.
+  claim succeeds == (old state).is_competing(key.0, key.1)
   claim if succeeds { state.pairings.row(key) is some(:conflict(_)) }
 
   // No other judge loses a seat by it.
@@ -73,7 +73,7 @@ fn record_conflict(edit state: State, key: PairingKey, reason: Reason) {
   }
 
   (event_id, project_id, _) = key
-  if not state.projects.has((event_id, project_id)) { fail error.not_found() }
+  if error.found(state.projects.get((event_id, project_id))).is_withdrawn { fail error.not_found() }
 
   pairing = state.pairings.get(key)
   if pairing is some(:conflict(_)) { return }

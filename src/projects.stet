@@ -127,12 +127,18 @@ fn store_category(edit state: State, event_id: Str, id: Str, category: Name?) {
   proved require state.has_project(event_id, id)
   claim if (old state).is_valid() { state.is_valid() }
 
-  // It's refused just if it's a change, and the project has had a score. No seat moves.
+  // It's refused just if the project is withdrawn, or if it's a change and the project has had a
+  // score. No seat moves.
   claim succeeds
-    == ((old state).projects.row((event_id, id))?.category == category
-      or not (old state).has_had_score(event_id, id))
+    == ((old state).is_competing(event_id, id)
+      and ((old state).projects.row((event_id, id))?.category == category
+        or not (old state).has_had_score(event_id, id)))
   claim if succeeds { state.projects.row((event_id, id))?.category == category }
   claim identical(state.pairings, (old state).pairings)
+
+  if state.is_withdrawn(event_id, id) {
+    fail error.conflict("This project has been withdrawn.", code: "withdrawn")
+  }
 
   if state.projects.get((event_id, id))?.category == category { return }
   if state.has_had_score(event_id, id) {

@@ -1,4 +1,4 @@
-import server/scenarios
+import server/scenarios { kill, start }
 import ./fair { Assigned, Fair, organizer, science_fair, texts_in, with_server }
 
 with scenarios
@@ -137,5 +137,40 @@ test "a score that's been set aside doesn't stop a withdrawal, and stays on reco
     expect judges[0].declare_conflict(projects[0]).status() == 204
     expect fair.withdraw(projects[0]).int_at("conflicts.0.set_aside_score") == 95
     expect judges[1].assignments().is_empty()
+  })
+}
+
+test "a project stays withdrawn after a restart, and takes no score, conflict or category" {
+  with_server(() => {
+    Assigned { fair, projects, judges } = Assigned(3, 1, 1)
+    (cy, c) = (judges[0], projects[2])
+    expect cy.score(projects[0], 90).status() == 201 and cy.score(projects[1], 80).status() == 201
+    withdrawn = fair.withdraw(c).body
+    kill()
+    start([])
+
+    expect fair.get("/projects/{c}").json_at("is_withdrawn") == "true"
+    again = fair.withdraw(c)
+    expect again.status() == 200 and again.body == withdrawn
+    expect cy.score(c, 70).status() == 404 and cy.declare_conflict(c).status() == 404
+    refused = fair.set_category(c, none)
+    expect refused.status() == 409 and refused.text_at("error") == "withdrawn"
+    expect fair.get("/projects/{c}").body == withdrawn
+  })
+}
+
+test "a withdrawal comes after an unknown category, but before a lock or an earlier conflict" {
+  with_server(() => {
+    fair = science_fair()
+    (a, cy) = (fair.add_project("A", "Physics"), fair.add_judge("Cy"))
+    expect fair.assign(1).status() == 200 and cy.score(a, 90).status() == 201
+    expect cy.declare_conflict(a).status() == 204 and fair.withdraw(a).status() == 200
+
+    expect fair.set_category(a, "Art").status() == 400
+    for name in ["Physics", "Biology"] {
+      expect fair.set_category(a, name).text_at("error") == "withdrawn"
+    }
+
+    expect cy.declare_conflict(a).status() == 404
   })
 }
