@@ -244,6 +244,16 @@ fn State.has_fullest_panels(self, event_id: Str) -> Bool {
   })
 }
 
+fn State.seats_only_competing_projects(self, event_id: Str) -> Bool {
+  for row in @projects.all().under(event_id) {
+    if row.value().is_withdrawn and @pairings.count_by(it => it.project, row.key()) > 0 {
+      return false
+    }
+  }
+
+  true
+}
+
 // Returns the events whose panels a change may have affected. One change can move thousands of
 // seats, which is too many to check a panel for each.
 fn reseated_events(before: State, after: State) -> Set<Text> {
@@ -315,6 +325,11 @@ pub State is saved_state.Stored {
       tx.keeps_rule("once a project has had a score, its category stays", category_stays)
     proved require kept_category_stays
 
+    withdrawals_stay = projects.all_old_rows(before.projects, project => not project.is_withdrawn)
+    kept_withdrawals_stay =
+      tx.keeps_rule("a withdrawn project is never changed or removed", withdrawals_stay)
+    proved require kept_withdrawals_stay
+
     size_stays = events.all_changes(before.events, (_, old_event, new_event) => {
       earlier = old_event else return true
       later = new_event else return false
@@ -385,11 +400,16 @@ pub State is saved_state.Stored {
       tx.keeps_rule("only a judge can swap their invitation for a token", only_own_token)
     proved require kept_only_own_token
 
-    panels_are_full = reseated_events(before, after).all(id => after.has_fullest_panels(id))
+    reseated = reseated_events(before, after)
+    panels_are_full = reseated.all(id => after.has_fullest_panels(id))
     tx.guard_rule(
       "every panel has the event's size, unless no judge is left for it",
       panels_are_full,
     )
+
+    // A score that counts keeps its seat, so no project that has one can be withdrawn.
+    only_competing = reseated.all(id => after.seats_only_competing_projects(id))
+    tx.guard_rule("a withdrawn project has no judges", only_competing)
 
     nobody_waits_in_vain = pairings.all_changes(
       before.pairings,

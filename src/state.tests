@@ -43,6 +43,10 @@ fn State.invite_again(edit self, id: Str) {
   @edit_judge(id, judge => judge = Judge { ..judge, token_hash: "new", status: :invited })
 }
 
+fn State.set_withdrawn(edit self, is_withdrawn: Bool) {
+  _ = @projects.update(("e", "p"), project => project.is_withdrawn = is_withdrawn)
+}
+
 fn State.set_panel_size(edit self, event_id: Str, size: PanelSize?) {
   _ = @events.update(event_id, event => event.panel_size = size)
 }
@@ -91,6 +95,35 @@ test "a project's category stays once it has had a score" {
     if pairing is :conflict(_) { before.pair("cy", pairing) } else { before.pair("flo", pairing) }
     rule = broken_from(before, "ann", state => state.projects.put(("e", "p"), moved))
     expect if is_locked { rule.contains("its category stays") } else { rule == "" }
+  }
+}
+
+test "a withdrawn project has no judges, and stays withdrawn" {
+  var unscored = sample()
+  unscored.swap("cy", none, "flo")
+  expect broken_from(unscored, "ann", state => state.set_withdrawn(true)).contains("has no judges")
+
+  var withdrawn = copy unscored
+  for id in ["di", "flo"] { withdrawn.pair(id, none) }
+  withdrawn.set_withdrawn(true)
+  expect broken_from(unscored, "ann", state => {
+    for id in ["di", "flo"] { state.pair(id, none) }
+    state.set_withdrawn(true)
+  }) == ""
+
+  expect broken_from(withdrawn, "ann", state => state.pair("di", :assigned))
+    .contains("has no judges")
+  expect broken_from(withdrawn, "ann", state => state.set_withdrawn(false))
+    .contains("a withdrawn project is never changed")
+}
+
+test "a withdrawal can neither keep a score that counts nor remove it" {
+  for (pairing, rule) in [(some(Pairing.scored(70)), "has no judges"), (none, "submitted score")] {
+    expect broken("ann", state => {
+      state.pair("cy", pairing)
+      state.pair("di", none)
+      state.set_withdrawn(true)
+    }).contains(rule)
   }
 }
 
