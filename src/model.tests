@@ -21,6 +21,7 @@ type Action =
   | conflict(project: Pick, judge: Pick)
   | score(project: Pick, judge: Pick, points: Points)
   | drop_out(Pick)
+  | withdraw(Pick)
   | crash
 
 type Actions = List<Action> where it.size <= 30
@@ -36,6 +37,7 @@ type Model {
   known_by: List<List<Text>> = [],
   is_assigned: Bool = false,
   dropouts: Set<Int> = Set(),
+  withdrawn: Set<Int> = Set(),
   conflicts: Set<(Int, Int)> = Set(),
   scores: Map<(Int, Int), Int> = Map(),  // those that count
   seats: Set<(Int, Int)> = Set(),
@@ -50,6 +52,10 @@ fn Model.some_categories(self, choice: Choice) -> List<Text> {
     .filter_map(at => if ((choice >> at) & 1) == 1 { @categories.get(at) } else { none })
 }
 
+fn Model.competing(self) -> List<Int> {
+  List.filled_by(@projects.size, project => project).filter(project => not @withdrawn.has(project))
+}
+
 fn Model.is_expert(self, project: Int, judge: Int) -> Bool {
   @category_of[project] is some(name) and @known_by[judge].has(name)
 }
@@ -59,7 +65,7 @@ fn Model.experts(self, project: Int) -> Int {
 }
 
 fn Model.may_sit(self, project: Int, judge: Int) -> Bool {
-  if @conflicts.has((project, judge)) { return false }
+  if @withdrawn.has(project) or @conflicts.has((project, judge)) { return false }
   not @dropouts.has(judge) or @scores.has((project, judge))
 }
 
@@ -73,11 +79,11 @@ data Refusal is Json { short_projects: List<Shortfall> }
 // Expects `reply` to be refused just if some of the projects that it's about are short.
 fn Model.expect_outcome(self, reply: Reply, is_about: fn(Int) -> Bool) -> Bool {
   var short = List<Shortfall>()
-  for project, project_id in @projects {
+  for project in @competing() {
     eligible_judges = @eligible(project)
     missing_judges = @panel_size - eligible_judges
     if is_about(project) and missing_judges > 0 {
-      short.push(Shortfall { project_id, eligible_judges, missing_judges })
+      short.push(Shortfall { project_id: @projects[project], eligible_judges, missing_judges })
     }
   }
 
@@ -115,6 +121,7 @@ fn Model.perform(edit self, action: Action) {
     :conflict(project, judge) => @declare_conflict(project % @projects.size, judge % @judges.size)
     :score(project, judge, points) => @score(project % @projects.size, judge % @judges.size, points)
     :drop_out(judge) => @drop_out(judge % @judges.size)
+    :withdraw(project) => @withdraw(project % @projects.size)
     :crash => {
       kill()
       start([])
@@ -125,7 +132,7 @@ fn Model.perform(edit self, action: Action) {
 fn Model.set_category(edit self, project: Int, category: Text?) {
   is_locked = @ever_scored.has(project) and category != @category_of[project]
   status = @fair.set_category(@projects[project], category).status()
-  expect status == if is_locked { 409 } else { 200 }
+  expect status == if is_locked or @withdrawn.has(project) { 409 } else { 200 }
   if status == 200 { @category_of[project] = category }
 }
 
@@ -137,7 +144,8 @@ fn Model.set_categories(edit self, judge: Int, categories: List<Text>) {
 
 fn Model.declare_conflict(edit self, project: Int, judge: Int) {
   status = @judges[judge].declare_conflict(@projects[project]).status()
-  expect status == if @dropouts.has(judge) { 401 } else { 204 }
+  expect status
+    == if @dropouts.has(judge) { 401 } else if @withdrawn.has(project) { 404 } else { 204 }
   if status != 204 { return }
   @conflicts.add((project, judge))
   _ = @scores.swap_remove((project, judge))
@@ -166,6 +174,12 @@ fn Model.drop_out(edit self, judge: Int) {
   })
 
   if is_done { self = without }
+}
+
+fn Model.withdraw(edit self, project: Int) {
+  status = @fair.withdraw(@projects[project]).status()
+  expect status == if @scores_of(project).is_empty() { 200 } else { 409 }
+  if status == 200 { @withdrawn.add(project) }
 }
 
 // Reads the server's panels, which may only have lost a judge who could have stayed if `may_move`.
@@ -288,9 +302,9 @@ fn Model.row(self, project: Int) -> Row {
 }
 
 fn Model.check_standings(self) {
-  rows = List.filled_by(@projects.size, project => @row(project))
+  rows = @competing().map(project => @row(project))
   expect json.decode<Table>(@fair.get("/standings").body) == Table {
-    is_complete: rows.all(row => row.is_complete),
+    is_complete: @is_assigned and rows.all(row => row.is_complete),
     standings: rows.sorted_by(row => (row.rank is none, row.rank else 0)),
   }
 }
@@ -314,14 +328,14 @@ fn Model.counts(self, wanted: Int?, includes: fn(Int, Int) -> Bool) -> Counts {
 
 fn Model.check_progress(self) {
   size = if @is_assigned { @panel_size } else { 0 }
-  Counts { scored, waiting, empty } = @counts(size * @projects.size, (_, _) => true)
+  Counts { scored, waiting, empty } = @counts(size * @competing().size, (_, _) => true)
   report = @fair.get("/progress").body
   expect json.decode<Expertise>(report) == @expertise()
   expect json.decode<Progress>(report) == Progress {
     scored,
     waiting,
     empty,
-    projects: List.filled_by(@projects.size, at => @counts(size, (project, _) => project == at)),
+    projects: @competing().map(at => @counts(size, (project, _) => project == at)),
     judges: List.filled_by(@judges.size, at => @counts(none, (_, judge) => judge == at)),
   }
 }
@@ -336,7 +350,7 @@ data Expertise is Json {
 }
 
 fn Model.expertise(self) -> Expertise {
-  projects = List.filled_by(@projects.size, at => {
+  projects = @competing().map(at => {
     ProjectCategory { category: @category_of[at], experts: @experts(at) }
   })
 
@@ -352,7 +366,8 @@ fn Model.expertise(self) -> Expertise {
 data Assignment { project_id: Text, category: Text?, score: Int? }
 data Assignments is Json { assignments: List<Assignment> }
 
-// Each judge is shown their own seats and scores, and no others.
+// Each judge is shown their own seats and scores, and no others. They can list each project that
+// isn't withdrawn.
 fn Model.check_assignments(self) {
   for at, judge in @judges {
     reply = judge.client.get("/me/assignments")
@@ -370,6 +385,8 @@ fn Model.check_assignments(self) {
     }
 
     expect json.decode<Assignments>(reply.body).assignments == own
+    expect texts_in(judge.client.get("/me/projects"), "projects", "id")
+      == @competing().map(project => @projects[project])
   }
 }
 
@@ -377,7 +394,7 @@ fn Model.step(edit self, action: Action) {
   @perform(action)
 
   // A refused assignment moves nobody.
-  is_whole = List.filled_by(@projects.size, at => @eligible(at)).all(n => n >= @panel_size)
+  is_whole = @competing().all(at => @eligible(at) >= @panel_size)
   @check_panels(may_move: action is :assign and is_whole)
   @check_standings()
   @check_progress()
@@ -439,4 +456,13 @@ test "the server agrees with the model as late judges arrive one by one" {
   }
 
   play(each(1..=2), each(false, true), actions)
+}
+
+test "the server agrees with the model as projects are withdrawn, among other late changes" {
+  set_time_limit(120s)
+  var actions = List.filled_by(3, at => Action.add_project(at)) + [:withdraw(5), :assign]
+  for judge in 0..2 { actions += [:score(0, judge, 60), :score(1, judge, 70)] }
+  actions += [:withdraw(0), :conflict(1, 0), :conflict(1, 1), :withdraw(1), :withdraw(3), :crash]
+  actions += [:add_project(1), :add_judge(3), :drop_out(0), :conflict(3, 1), :assign]
+  play(each(1..=3), each(false, true), actions)
 }

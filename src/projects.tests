@@ -1,3 +1,4 @@
+import tasks
 import server/scenarios { kill, start }
 import ./fair { Assigned, Fair, organizer, science_fair, texts_in, with_server }
 
@@ -172,5 +173,36 @@ test "a withdrawal comes after an unknown category, but before a lock or an earl
     }
 
     expect cy.declare_conflict(a).status() == 404
+  })
+}
+
+test "when a score and a withdrawal race, just one of them is accepted" {
+  with_server(() => {
+    Assigned { fair, projects, judges } = Assigned(1, 1, 1)
+    statuses = simulate(only: [], () => tasks.map_index(2, at => {
+      (if at == 0 { judges[0].score(projects[0], 80) } else { fair.withdraw(projects[0]) }).status()
+    }))
+
+    expect (statuses, fair.get("/progress").int_at("scored"), fair.panel(projects[0])) is (
+      [201, 409],
+      1,
+      "J0",
+    ) | ([404, 200], 0, "")
+  })
+}
+
+test "whatever crashes, a withdrawal that races with an assignment is whole, and kept" {
+  with_server(() => {
+    Assigned { fair, projects, .. } = Assigned(2, 2, 2)
+    _ = fair.add_judge("Late")
+    replies = simulate(() => tasks.map_index(2, at => {
+      if at == 0 { fair.withdraw(projects[0]) } else { fair.assign(2) }
+    }))
+
+    shown = fair.get("/projects/{projects[0]}")
+    is_withdrawn = shown.json_at("is_withdrawn") == "true"
+    expect is_withdrawn or replies[0].end is not :status(200)
+    expect shown.int_at("panel.size") == if is_withdrawn { 0 } else { 2 }
+    expect fair.get("/projects/{projects[1]}").int_at("panel.size") == 2
   })
 }
