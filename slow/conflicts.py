@@ -124,6 +124,7 @@ def try_categories(event, projects, panel_size, tokens):
     judge, seat = min(seats_of(tokens))
     timed("late conflict", tokens[judge], "POST", f"/me/projects/{seat}/conflict")
     timed("dropout", ORGANIZER, "POST", f"{event}/judges/{ids[judge]}/dropout")
+    assert timed("withdrawal", ORGANIZER, "POST", f"{event}/projects/{projects[0]}/withdrawal")["panel"] == []
     timed("standings", ORGANIZER, "GET", f"{event}/standings")
     timed("judges", ORGANIZER, "GET", f"{event}/judges")
 

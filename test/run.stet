@@ -17,8 +17,9 @@ data Joined is Json { token: Text }
 data Seat { project_id: Text }
 data Seats is Json { assignments: List<Seat> }
 data Refusal is Json { short_projects: List<Seat> }
+data Failure is Json { error: Text }
 data Workload { scored: Int, waiting: Int }
-data Panel { experts: Int }
+data Panel { id: Text, experts: Int }
 data Progress is Json { judges: List<Workload>, projects: List<Panel> }
 data Standing { average: F64?, is_complete: Bool }
 data Standings is Json { standings: List<Standing> }
@@ -109,6 +110,26 @@ fn assign_evenly(ann: web.Client, event: Str) -> Progress {
   progress
 }
 
+// A tenth of the projects are withdrawn, and then the rest.
+fn withdraw_everything(ann: web.Client) {
+  event = add_full_event(ann)
+  for number in 0..max_judges { _ = add_judge(ann, event, number) }
+  projects = assign_evenly(ann, event).projects
+  for (leavers, workload) in [(projects[..100], 30), (projects[100..], 0)] {
+    _ = tasks.map(leavers, max_tasks: 8, project => {
+      ann.post_json<Saved>("/events/{event}/projects/{project.id}/withdrawal", `{}`)
+    })
+
+    _ = ann.post_json<Saved>("/events/{event}/assignment", largest_panels)
+    judges = ann.get_json<Progress>("/events/{event}/progress").judges
+    ensure(judges.all(judge => judge.waiting == workload), "each judge has {workload} seats")
+  }
+
+  late = json.encode(NewProject { title: "P", entrants: "E" })
+  failure = refused(ann, "/events/{event}/projects", late).parse_json<Failure>()
+  ensure(failure.error == "too_many_projects", "withdrawn projects count toward the limit")
+}
+
 // Each category has 20 projects, and 6 judges who know just that one. Then each judge knows every
 // category but that one, so most seats have to move.
 fn seat_experts(ann: web.Client) {
@@ -168,6 +189,7 @@ fn main() {
   var server = start()
   ann = client(organizer_token)
   refuse_everything(ann)
+  withdraw_everything(ann)
   seat_experts(ann)
   event = judge_everything(ann)
 
