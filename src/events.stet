@@ -81,7 +81,7 @@ fn assign_panels(edit state: State, organizer: Str, event_id: Str, size: PanelSi
   // Otherwise every project has as many judges as were asked for.
   claim if succeeds and (old state).is_valid() and result.status == 200 {
     every id: Text {
-      if state.has_project(event_id, id) { state.panel(event_id, id).size == size }
+      if state.is_competing(event_id, id) { state.panel(event_id, id).size == size }
     }
   }
 

@@ -170,7 +170,7 @@ fn save_panel(
   planned: [Cell],
   unscored: ProofOnly<Cell>,
 ) {
-  proved require unscored is :movable | :fixed, state.has_project(event_id, project_id)
+  proved require unscored is :movable | :fixed, state.is_competing(event_id, project_id)
   proved require judge_ids.all_distinct(id => id), planner.respects(planned, given)
   proved require is_row_of(given, state, event_id, project_id, judge_ids, unscored)
   claim only_reseats(old state, state, event_id)
@@ -204,7 +204,7 @@ fn save_grid(
   proved require project_ids.all_distinct(id => id), judge_ids.all_distinct(id => id)
   proved require given.size == project_ids.size, planned.size == project_ids.size
   proved require every at, id in project_ids {
-    state.has_project(event_id, id)
+    state.is_competing(event_id, id)
       and is_row_of(given[at], state, event_id, id, judge_ids, unscored)
       and planner.respects(planned[at], given[at])
   }

@@ -125,6 +125,11 @@ fn assignments_for(state: State, user_id: Str, role: Int) -> AssignmentList {
     result.assignments.all(row => is_own_seat(state, judge.event_id, user_id, row))
   }
 
+  // None is of a withdrawn project.
+  claim if succeeds and state.is_valid() and state.judges.row(user_id) is some(judge) {
+    result.assignments.all(row => state.is_competing(judge.event_id, row.project_id))
+  }
+
   // Each has its own project's title, entrants and category, since the judge goes by those.
   claim if succeeds and state.judges.row(user_id) is some(judge) {
     result.assignments.all(row => {

@@ -29,7 +29,7 @@ pub fn refusal(short_projects: [Shortfall]) -> Response {
 
 // Whether too few judges may sit on a project's panel for it to have `size` of them.
 pub spec fn is_short(state: State, event_id: Str, project_id: Str, size: Int) -> Bool {
-  state.has_project(event_id, project_id) and state.eligible(event_id, project_id) < size
+  state.is_competing(event_id, project_id) and state.eligible(event_id, project_id) < size
 }
 
 // Whether the list names just the short projects that it `is_about`, and says how short each is.
@@ -58,7 +58,7 @@ pub spec fn names_short(
 pub spec fn is_filled(state: State, event_id: Str, short: [Shortfall]) -> Bool {
   size = state.panel_size(event_id)
   state.is_valid() and names_short(short, state, event_id, size, _ => true) and every id: Text {
-    if state.has_project(event_id, id) {
+    if state.is_competing(event_id, id) {
       state.panel(event_id, id).size == min(size, state.eligible(event_id, id))
     }
   }
@@ -203,8 +203,28 @@ fn vacate(edit state: State, event_id: Str, judge_id: Str) -> Set<Text> {
 
 // Takes every judge off a panel that has no scores.
 pub fn release_judges(edit state: State, event_id: Str, project_id: Str) {
-  for (key, _) in state.panel_of(event_id, project_id) {
-    set_seat(edit state, key, is_seated: false)
+  claim identical(state, State { ..old state, pairings: state.pairings })
+  claim every key: PairingKey {
+    was = (old state).pairings.row(key)
+    if key.0 == event_id and key.1 == project_id and (old state).is_seated(key) {
+      was is some(:assigned) and state.pairings.row(key) is none
+    } else {
+      state.pairings.row(key) == was
+    }
+  }
+
+  seats = state.panel_of(event_id, project_id)
+  for at, (seat, _) in seats {
+    invariant every key: PairingKey {
+      was = (old state).pairings.row(key)
+      if seats[..at].any(row => row.0 == key) {
+        was is some(:assigned) and state.pairings.row(key) is none
+      } else {
+        state.pairings.row(key) == was
+      }
+    }
+
+    set_seat(edit state, seat, is_seated: false)
   }
 }
 
@@ -217,7 +237,7 @@ pub spec fn only_reseats(before: State, after: State, event_id: Str) -> Bool {
       (was, now) = (before.pairings.row(key), after.pairings.row(key))
       was == now
         or (key.0 == event_id
-          and before.has_project(event_id, key.1)
+          and before.is_competing(event_id, key.1)
           and ((was is some(:assigned) and now is none)
             or (was is none and now is some(:assigned) and before.remains(event_id, key.2))))
     }

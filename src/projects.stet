@@ -7,7 +7,10 @@ import server/verbs { Verbs }
 import ./access
 import ./categories
 import ./panels
-import ./state { database, Name, needs_only_filling, panels_stay_full, Project, State }
+import ./state {
+  database, Name, needs_only_filling, only_withdraws, PairingKey, panels_stay_full, Project, State,
+  withdrawal_is_valid,
+}
 
 const max_projects = 1_000  // in each event
 
@@ -71,6 +74,8 @@ fn add(caller: Staff<Text>, request: Request, event_id: Str, new: NewProject) ->
 }
 
 fn enter(edit state: State, event_id: Str, id: Str, project: Project) -> Response {
+  proved require not project.is_withdrawn
+
   // It's refused just if this project is short, and otherwise it gets a whole panel.
   claim if (old state).is_valid() {
     size = state.panel_size(event_id)
@@ -162,6 +167,24 @@ fn withdraw(caller: Staff<Text>, request: Request, event_id: Str, project_id: St
 
 // The judges that it releases aren't given other seats until the organizer assigns again.
 fn store_withdrawal(edit state: State, event_id: Str, id: Str) {
+  proved require state.has_project(event_id, id)
+  claim if (old state).is_valid() { state.is_valid() }
+
+  // It's refused just if the project has a score that counts.
+  claim if (old state).is_valid() {
+    fails == any judge_id: Text {
+      (old state).pairings.row((event_id, id, judge_id)) is some(:scored(_))
+    }
+  }
+
+  claim if succeeds and (old state).is_valid() { only_withdraws(old state, state, event_id, id) }
+  claim if not (old state).is_competing(event_id, id) { succeeds and identical(state, old state) }
+
+  // No other project's panel changes.
+  claim every key: PairingKey {
+    (key.0 == event_id and key.1 == id) or state.pairings.row(key) == (old state).pairings.row(key)
+  }
+
   if state.is_withdrawn(event_id, id) { return }
 
   // Otherwise an organizer could take submitted scores out of the results.
@@ -171,4 +194,7 @@ fn store_withdrawal(edit state: State, event_id: Str, id: Str) {
 
   panels.release_judges(edit state, event_id, id)
   _ = state.projects.update((event_id, id), project => project.is_withdrawn = true)
+  prove if (old state).is_valid() { state.is_valid() } by {
+    withdrawal_is_valid(old state, state, event_id, id)
+  }
 }

@@ -96,17 +96,18 @@ spec fn is_ranked_in_category(row: Standing, rows: [Standing]) -> Bool {
       })
 }
 
-// Whether the rows have each of the event's projects once, under its own title and category, and no
-// others.
+// Whether the rows have each of the event's competing projects once, under its own title and
+// category, and no others.
 spec fn lists_projects(state: State, event_id: Str, rows: [Standing]) -> Bool {
   rows.all_distinct(row => row.project_id)
     and rows.all(row => {
       state.projects.row((event_id, row.project_id)) is some(project)
+        and not project.is_withdrawn
         and row.title == project.title
         and row.category == project.category
     })
     and every id: Text {
-      state.projects.row((event_id, id)) is none or rows.any(row => row.project_id == id)
+      not state.is_competing(event_id, id) or rows.any(row => row.project_id == id)
     }
 }
 

@@ -140,9 +140,18 @@ pub fn State.competing_projects(self, event_id: Str) -> List<(Text, Project)> {
     }
   }
 
-  var rows = @projects.all().under(event_id).to_list()
-  rows.retain(((_, project)) => not project.is_withdrawn)
-  rows.map((((_, id), project)) => (id, project))
+  var projects =
+    @projects.all().under(event_id).to_list().map((((_, id), project)) => (id, project))
+  prove projects.all_distinct(((id, _)) => id)
+  prove every (id, project) in projects { @projects.row((event_id, id)) == project }
+  prove every id: Text {
+    if @has_project(event_id, id) {
+      any (listed, _) in projects { listed == id }
+    }
+  }
+
+  projects.retain(((_, project)) => not project.is_withdrawn)
+  projects
 }
 
 pub fn State.is_withdrawn(self, event_id: Str, project_id: Str) -> Bool {
@@ -465,8 +474,8 @@ pub State is saved_state.Stored {
       tx.keeps_rule("only an event's organizer and judges can change its panels", only_own_panels)
     proved require kept_only_own_panels
 
-    // The guards on panels and on unscored seats are proved this way, since they depend on rows
-    // that a change doesn't read.
+    // The guards on panels, on withdrawn projects and on unscored seats are proved this way, since
+    // they depend on rows that a change doesn't read.
     if not tx.skips_proof {
       proved require if before.is_valid() { after.is_valid() }
     }

@@ -57,8 +57,11 @@ pub proof fn no_panel_is_larger(state: State, event_id: Str, project_id: Str, pa
   pigeonhole(panel, id => id, eligible.map(row => row.0))
 }
 
+// Workloads and experts are counted over these, so they leave out withdrawn projects.
 pub spec fn State.project_ids(self, event_id: Str) -> [Text] {
-  @projects.entries().filter(((key, _)) => key.0 == event_id).map(((key, _)) => key.1)
+  @projects.entries()
+    .filter(((key, project)) => key.0 == event_id and not project.is_withdrawn)
+    .map(((key, _)) => key.1)
 }
 
 pub spec fn State.judge_ids(self, event_id: Str) -> [Text] {
@@ -100,12 +103,14 @@ pub spec fn State.expert_seats(self, event_id: Str) -> Int {
   @project_ids(event_id).sum(id => @experts_on(event_id, id))
 }
 
-// Every pairing is of a project and a judge of one event, and no unscored seat is a dropout's.
+// Every pairing is of a project and a judge of one event. No seat is on a withdrawn project, and no
+// unscored seat is a dropout's.
 pub spec fn State.has_sound_pairings(self) -> Bool {
   every key: PairingKey {
     if @pairings.row(key) is some(pairing) {
       @has_project(key.0, key.1)
         and @judges.row(key.2)?.event_id == key.0
+        and (pairing is :conflict(_) or @is_competing(key.0, key.1))
         and (pairing is not :assigned or @remains(key.0, key.2))
     }
   }
@@ -123,7 +128,7 @@ pub spec fn State.has_fullest_panel(self, event_id: Str, project_id: Str) -> Boo
 pub spec fn State.is_valid(self) -> Bool {
   @has_sound_pairings() and every event_id: Text {
     every project_id: Text {
-      if @has_project(event_id, project_id) { @has_fullest_panel(event_id, project_id) }
+      if @is_competing(event_id, project_id) { @has_fullest_panel(event_id, project_id) }
     }
   }
 }
@@ -132,12 +137,35 @@ pub spec fn State.is_valid(self) -> Bool {
 pub spec fn State.is_valid_but_for(self, unfilled_id: Str) -> Bool {
   @has_sound_pairings() and every event_id: Text {
     every project_id: Text {
-      if @has_project(event_id, project_id) {
+      if @is_competing(event_id, project_id) {
         (event_id == unfilled_id and @panel_size(event_id) > 0)
           or @has_fullest_panel(event_id, project_id)
       }
     }
   }
+}
+
+// Whether all that changed is that this project is withdrawn, and has lost its unscored seats.
+pub spec fn only_withdraws(before: State, after: State, event_id: Str, project_id: Str) -> Bool {
+  identical(after.events, before.events)
+    and identical(after.judges, before.judges)
+    and (every key: (Text, Text) {
+      was = before.projects.row(key)
+      if key.0 == event_id and key.1 == project_id {
+        was is some(project)
+          and after.projects.row(key) == Project { ..project, is_withdrawn: true }
+      } else {
+        after.projects.row(key) == was
+      }
+    })
+    and every key: PairingKey {
+      was = before.pairings.row(key)
+      if key.0 == event_id and key.1 == project_id and was is not some(:conflict(_)) {
+        was is not some(:scored(_)) and after.pairings.row(key) is none
+      } else {
+        after.pairings.row(key) == was
+      }
+    }
 }
 
 pub proof fn new_state_is_valid() { claim State {}.is_valid() }

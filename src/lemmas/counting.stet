@@ -74,10 +74,11 @@ proof fn same_rows(a: [(PairingKey, Pairing)], b: [(PairingKey, Pairing)]) {
 
 pub proof fn lists_each_project_once(state: State, event_id: Str, ids: [Text]) {
   require ids.all_distinct(id => id),
-    every id: Text { ids.has(id) == state.has_project(event_id, id) }
+    every id: Text { ids.has(id) == state.is_competing(event_id, id) }
   claim is_permutation(ids, state.project_ids(event_id))
 
-  spec rows = state.projects.entries().filter(((key, _)) => key.0 == event_id)
+  spec rows = state.projects.entries()
+    .filter(((key, project)) => key.0 == event_id and not project.is_withdrawn)
   prove state.projects.entries().all_distinct(row => row.0)
   prove rows.all_distinct(row => row.0)
   prove every id in ids { rows.any(row => row.0.1 == id) }

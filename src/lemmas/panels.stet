@@ -113,14 +113,14 @@ proof fn full_row_is_full_panel(
 proof fn stays_valid(before: State, after: State, event_id: Str) {
   require before.is_valid_but_for(event_id), only_reseats(before, after, event_id)
   require every id: Text {
-    if after.has_project(event_id, id) { after.has_fullest_panel(event_id, id) }
+    if after.is_competing(event_id, id) { after.has_fullest_panel(event_id, id) }
   }
 
   claim after.is_valid()
 
   prove every other_id: Text {
     every id: Text {
-      if other_id != event_id and after.has_project(other_id, id) {
+      if other_id != event_id and after.is_competing(other_id, id) {
         after.has_fullest_panel(other_id, id)
       }
     }
@@ -144,7 +144,7 @@ spec fn is_grid_of(
 ) -> Bool {
   lists_judges(state, event_id, judge_ids)
     and project_ids.all_distinct(id => id)
-    and (every id: Text { project_ids.has(id) == state.has_project(event_id, id) })
+    and (every id: Text { project_ids.has(id) == state.is_competing(event_id, id) })
     and grid.size == project_ids.size
     and every at, id in project_ids { has_seats_of(grid[at], state, event_id, id, judge_ids) }
 }

@@ -9,10 +9,24 @@ pub proof fn panels_stay_full(before: State, after: State) {
 
   prove every event_id: Text {
     every id: Text {
-      if after.has_project(event_id, id) { after.has_fullest_panel(event_id, id) }
+      if after.is_competing(event_id, id) { after.has_fullest_panel(event_id, id) }
     }
   } by {
     same_seats_count_alike(before, after, event_id, id)
+  }
+}
+
+// Nor does withdrawing a project and releasing its judges leave any other panel short.
+pub proof fn withdrawal_is_valid(before: State, after: State, event_id: Str, project_id: Str) {
+  require before.is_valid(), only_withdraws(before, after, event_id, project_id)
+  claim after.is_valid()
+
+  prove every other_id: Text {
+    every id: Text {
+      if after.is_competing(other_id, id) { after.has_fullest_panel(other_id, id) }
+    }
+  } by {
+    same_seats_count_alike(before, after, other_id, id)
   }
 }
 
@@ -29,7 +43,7 @@ pub proof fn needs_only_filling(before: State, after: State, event_id: Str) {
 
   prove every other_id: Text {
     every id: Text {
-      if other_id != event_id and after.has_project(other_id, id) {
+      if other_id != event_id and after.is_competing(other_id, id) {
         after.has_fullest_panel(other_id, id)
       }
     }
@@ -46,7 +60,7 @@ pub proof fn needs_only_filling(before: State, after: State, event_id: Str) {
 pub spec fn is_untouched(before: State, after: State, event_id: Str) -> Bool {
   after.panel_size(event_id) == before.panel_size(event_id)
     and (every id: Text {
-      if after.has_project(event_id, id) { before.has_project(event_id, id) }
+      if after.is_competing(event_id, id) { before.is_competing(event_id, id) }
     })
     and (every id: Text {
       if after.remains(event_id, id) { before.remains(event_id, id) }
