@@ -105,7 +105,7 @@ fn assign_panels(edit state: State, organizer: Str, event_id: Str, size: PanelSi
 
   // It leaves only this event's panels to be filled.
   prove if (old state).is_valid() { state.is_valid_but_for(event_id) } by {
-    needs_only_filling(old state, state, event_id)
+    needs_only_filling(old state, state, event_id)  // It gives nobody a seat.
   }
 
   short = panels.assign(edit state, event_id)

@@ -181,10 +181,6 @@ fn save_panel(
   }
 
   for column, judge_id in judge_ids {
-    invariant every i in 0..column {
-      state.is_seated((event_id, project_id, judge_ids[i])) == (planned[i] is :movable | :fixed)
-    }
-
     is_seated = planned[column].is_seated()
     if is_seated == given[column].is_seated() { continue }
     set_seat(edit state, (event_id, project_id, judge_id), is_seated)

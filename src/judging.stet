@@ -81,8 +81,11 @@ fn record_conflict(edit state: State, key: PairingKey, reason: Reason) {
   set_aside = pairing?.submitted_score()
   state.pairings.put(key, :conflict(Conflict { reason, set_aside }))
   if pairing is none {
-    // The judge had no seat, so no panel has lost one.
-    prove if (old state).is_valid() { state.is_valid() } by { panels_stay_full(old state, state) }
+    prove if (old state).is_valid() { state.is_valid() } by {
+      // The judge had no seat, so no panel has lost one.
+      panels_stay_full(old state, state)
+    }
+
     return
   }
 

@@ -152,8 +152,10 @@ fn store_category(edit state: State, event_id: Str, id: Str, category: Name?) {
 
   _ = state.projects.update((event_id, id), project => project.category = category)
 
-  // A category has no bearing on how full a panel has to be.
-  prove if (old state).is_valid() { state.is_valid() } by { panels_stay_full(old state, state) }
+  prove if (old state).is_valid() { state.is_valid() } by {
+    // A category has no bearing on how full a panel has to be.
+    panels_stay_full(old state, state)
+  }
 }
 
 fn withdraw(caller: Staff<Text>, request: Request, event_id: Str, project_id: Str) -> Response {

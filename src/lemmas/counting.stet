@@ -80,7 +80,6 @@ pub proof fn lists_each_project_once(state: State, event_id: Str, ids: [Text]) {
   spec rows = state.projects.entries()
     .filter(((key, project)) => key.0 == event_id and not project.is_withdrawn)
   prove state.projects.entries().all_distinct(row => row.0)
-  prove rows.all_distinct(row => row.0)
   prove every id in ids { rows.any(row => row.0.1 == id) }
   same_ids(ids, state.project_ids(event_id))
 }

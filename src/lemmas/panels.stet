@@ -50,6 +50,7 @@ proof fn saved_plan_is_right(
   prove every at, id in project_ids {
     is_row_of(planned[at], after, event_id, id, judge_ids, :movable)
   } by {
+    // Every unscored seat was movable, so the plan is the grid that would be read back.
     planned_row_is_stored(before, after, event_id, id, judge_ids, given[at], planned[at])
   }
 
