@@ -37,8 +37,9 @@ This runs a fair with one project and one judge:
 | `POST /events/:id/categories` | `name` | Adds a category |
 | `GET /events/:id/categories` | | Lists the `categories`, in the order added |
 | `POST /events/:id/projects` | `title`, `entrants`, any `category` | Enters a project |
-| `POST /events/:id/projects/:id/category` | `category`, which may be null | Replaces its category, unless it has had a score |
-| `GET /events/:id/projects/:id` | | Shows its category, panel, scores and conflicts |
+| `POST /events/:id/projects/:id/category` | `category`, which may be null | Replaces its category, unless it has had a score or is withdrawn |
+| `POST /events/:id/projects/:id/withdrawal` | | Withdraws it for good and releases its judges, unless it has a score that counts |
+| `GET /events/:id/projects/:id` | | Shows its category, panel, scores and conflicts, and whether it `is_withdrawn` |
 | `POST /events/:id/judges` | `name`, any `categories` | Adds a judge, and returns an `invitation` to pass on |
 | `POST /events/:id/judges/:id/categories` | `categories` | Replaces the categories that a judge knows, unless they've dropped out |
 | `GET /events/:id/judges` | | Lists the judges |
@@ -52,7 +53,7 @@ This runs a fair with one project and one judge:
 |-|-|-|
 | `POST /me/token` | | Swaps your invitation or token for a new `token`, which no organizer sees |
 | `GET /me` | | Shows who you are |
-| `GET /me/projects` | | Lists every project's title and entrants, so that you can spot conflicts |
+| `GET /me/projects` | | Lists each competing project's title and entrants, so that you can spot conflicts |
 | `POST /me/projects/:id/conflict` | `reason`, or `{}` | Declares a conflict |
 | `GET /me/assignments` | | Lists your projects, their categories, and your scores for them |
 | `POST /me/assignments/:id/score` | `score` | Submits a score, once |
@@ -65,6 +66,12 @@ A category's name is compared as judges' names are, and is shown as it was added
 gets 409 `name_taken`, and one that the event doesn't have gets 400, with its `field`. Changing the
 category of a project that has had a score gets 409 `category_locked`, even if that score has been
 set aside.
+
+A project is competing until it's withdrawn. It's then left out of assignments, the standings, the
+progress and the judges' lists, but its organizer can still look it up, and it still counts toward
+the event's limit. A score or a conflict for it gets 404, and setting its category gets 409
+`withdrawn`. **Withdrawing a project that has a score that counts gets 409 `score_locked`,** since no
+organizer may take a submitted score out of the results.
 
 A write that's retried under an `idempotency-key` header is only done once. But an invitation or a
 token is never sent twice, so if that reply is lost, the organizer has to invite the judge again.
@@ -95,9 +102,10 @@ token stops working, and their scores stand.
   experts, and the fewest seats moved.
 - **Late changes** only fill empty seats, by the first three aims, so nobody loses a project that
   they're halfway through. The first assignment fixes the panel size.
-- **Assigning again** chooses the unscored seats anew, as you may want after adding a judge or
-  changing categories, neither of which moves a seat by itself. It moves as few as the first three
-  aims need, so a seat may also pass between two judges who were already there.
+- **Assigning again** chooses the unscored seats anew, as you may want after adding a judge,
+  changing categories or withdrawing a project, none of which passes a seat to another judge by
+  itself. It moves as few as the first three aims need, so a seat may also pass between two judges
+  who were already there.
 - **A category's ranks** count just its own projects, and share ties in the same way.
 - **Limits:** 10 judges to a panel, 1,000 projects, 300 judges and 50 categories to an event, 1,000
   events to an organizer, and 200 characters to a text.
@@ -108,9 +116,10 @@ The proofs take the store's own code on trust, including that a refused change s
 don't rule out a panic, which gets 500 and saves nothing either.
 
 **Proved of every route,** including any that's added later, and also checked on every change:
-- Each panel has the event's size, unless every remaining judge is on it or has a conflict with it.
-  No unscored seat is held by a dropout, or by another event's judge. These two proofs start from an
-  empty store.
+- Each competing project's panel has the event's size, unless every remaining judge is on it or has
+  a conflict with it. A withdrawn project has no judges. No unscored seat is held by a dropout, or
+  by another event's judge. These three proofs start from an empty store.
+- A withdrawn project stays withdrawn, and keeps its category.
 - A declared conflict is never changed or removed, so its judge never gets a seat on that panel.
 - A submitted score is never changed or removed. It can only be set aside by its judge's conflict,
   and a set-aside score is always the one that they submitted.
@@ -126,26 +135,31 @@ don't rule out a panic, which gets 500 and saves nothing either.
 
 **Proved of particular changes,** from the stored rows to the rows or the reply that they make. That
 each route passes on the request's ids and values, and sends that reply, is only tested.
-- An organizer's assignment, at the event's size if it has one, is refused just when some project
-  has too few judges who may sit on it, so that no panel would do. The refusal names those projects
-  and no others, and says how short each is. Otherwise every project gets a whole panel.
+- An organizer's assignment, at the event's size if it has one, is refused just when some competing
+  project has too few judges who may sit on it, so that no panel would do. The refusal names those
+  projects and no others, and says how short each is. Otherwise each competing project gets a whole
+  panel.
 - A dropout is refused just when one of their unscored projects would be short. A late project,
   within the event's limit, is refused just when it would be short itself. Those refusals name the
   right projects too.
 - A joined judge's score for a seat that's waiting is accepted, and stored as it was given. Their
-  conflict with any of the event's projects is accepted, and takes no other judge off a panel.
-- A change to a project's category is refused as locked just when it's had a score. It moves no
-  seat.
+  conflict is accepted just when it's with one of the event's competing projects, and takes no other
+  judge off a panel.
+- A change to a project's category is refused just when it's had a score or is withdrawn. It moves
+  no seat.
+- A withdrawal is refused just when the project has a score that counts. Otherwise it marks that
+  project, takes away its unscored seats, and changes nothing else, so no other panel changes.
+  Withdrawing it again changes nothing.
 
 **Proved of what these routes return.** Writing it as JSON is only tested.
-- `GET /events/:id/standings` answers the event's organizer, and nobody else. It lists each project
-  once, under its own title and category, in order of rank. An average is the mean of just the
-  scores that count, to the nearest hundredth, and there's none without a score. A project is
-  complete just when it has a whole panel's scores. A higher average has a better rank, and equal
-  averages have the same one. The same goes for ranks within a category, and there's none without a
-  category or a score.
+- `GET /events/:id/standings` answers the event's organizer, and nobody else. It lists each competing
+  project once, under its own title and category, in order of rank, and no withdrawn one. An average
+  is the mean of just the scores that count, to the nearest hundredth, and there's none without a
+  score. A project is complete just when it has a whole panel's scores, and an assigned event just
+  when all that are listed are. A higher average has a better rank, and equal averages have the same
+  one. The same goes for ranks within a category, and there's none without a category or a score.
 - `GET /me/assignments` has all of the judge's own seats and no others, each with its project's
-  title, entrants and category, and their own score.
+  title, entrants and category, and their own score. None is of a withdrawn project.
 - `GET /me/projects` is the same whatever seats, scores or conflicts the other judges have.
 
 **Checked on every plan,** which panics if it fails: that no other plan is better by the four aims,
@@ -168,10 +182,12 @@ assignment fail with a 500.
 - That a judge can't be added twice under one name, which is also checked on every change. Two
   different names for one person, such as Cy and Cyrus, aren't noticed.
 - Adding and listing categories, finding them by name, and giving them to judges.
-- That the checks on panels, unscored seats and names never refuse a change that's valid.
-- That `GET /me/projects` lists every project.
-- The counts in the progress report, including those of experts, and that rounding an average never
-  makes a tie.
+- That the checks on panels, withdrawn projects, unscored seats and names never refuse a change
+  that's valid.
+- That `GET /me/projects` lists just the competing projects.
+- The counts in the progress report, including those of experts, and that it leaves out withdrawn
+  projects.
+- That rounding an average never makes a tie.
 - That adding a judge or a project, dropping a judge or changing their categories moves nobody
   else's seat.
 - Crashes, requests that race, and the whole server against a plain model, with panels of 1 to 4.
