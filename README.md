@@ -70,8 +70,8 @@ set aside.
 A project is competing until it's withdrawn. It's then left out of assignments, the standings, the
 progress and the judges' lists, but its organizer can still look it up, and it still counts toward
 the event's limit. A score or a conflict for it gets 404, and setting its category gets 409
-`withdrawn`. **Withdrawing a project that has a score that counts gets 409 `score_locked`,** since no
-organizer may take a submitted score out of the results.
+`withdrawn`. **Withdrawing a project that has a score that counts gets 409 `score_locked`,** since
+no organizer may take a submitted score out of the results.
 
 A write that's retried under an `idempotency-key` header is only done once. But an invitation or a
 token is never sent twice, so if that reply is lost, the organizer has to invite the judge again.
@@ -152,12 +152,13 @@ each route passes on the request's ids and values, and sends that reply, is only
   Withdrawing it again changes nothing.
 
 **Proved of what these routes return.** Writing it as JSON is only tested.
-- `GET /events/:id/standings` answers the event's organizer, and nobody else. It lists each competing
-  project once, under its own title and category, in order of rank, and no withdrawn one. An average
-  is the mean of just the scores that count, to the nearest hundredth, and there's none without a
-  score. A project is complete just when it has a whole panel's scores, and an assigned event just
-  when all that are listed are. A higher average has a better rank, and equal averages have the same
-  one. The same goes for ranks within a category, and there's none without a category or a score.
+- `GET /events/:id/standings` answers the event's organizer, and nobody else. It lists each
+  competing project once, under its own title and category, in order of rank, and no withdrawn one.
+  An average is the mean of just the scores that count, to the nearest hundredth, and there's none
+  without a score. A project is complete just when it has a whole panel's scores, and an assigned
+  event just when every listed project is. A higher average has a better rank, and equal averages
+  have the same one. The same goes for ranks within a category, and there's none without a category
+  or a score.
 - `GET /me/assignments` has all of the judge's own seats and no others, each with its project's
   title, entrants and category, and their own score. None is of a withdrawn project.
 - `GET /me/projects` is the same whatever seats, scores or conflicts the other judges have.
