@@ -112,36 +112,44 @@ token stops working, and their scores stand.
 
 ## What's proved, and what's tested
 
-The proofs take the store's own code on trust, including that a refused change saves nothing. They
-don't rule out a panic, which gets 500 and saves nothing either.
+A score *counts* unless its judge's conflict has set it aside. The proofs share these gaps:
+- They go by who is signed in. It's only tested that a token signs in the right person, and that a
+  used invitation or a replaced token stops working. Whoever swaps a judge's invitation becomes that
+  judge, even the organizer.
+- They treat a person who's added twice as two judges, so that person could score a project twice,
+  or judge one that they have a conflict with.
+- They trust the library that stores the data, including that a refused change saves nothing, and
+  assume that only this program has written that data.
+- A request that's said to be accepted could still panic (500) or run out of computing time (422).
+  It then saves nothing.
 
 **Proved of every route,** including any that's added later, and also checked on every change:
-- Each competing project's panel has the event's size, unless every remaining judge is on it or has
-  a conflict with it. A withdrawn project has no judges. No unscored seat is held by a dropout, or
-  by another event's judge. These three proofs start from an empty store.
+- Once an event is assigned, each competing project's panel has the event's size, unless every
+  remaining judge is on it or has a conflict with it. A withdrawn project has no judges. No unscored
+  seat is held by a dropout, or by another event's judge.
 - A withdrawn project stays withdrawn, and keeps its category.
 - A declared conflict is never changed or removed, so its judge never gets a seat on that panel.
 - A submitted score is never changed or removed. It can only be set aside by its judge's conflict,
   and a set-aside score is always the one that they submitted.
 - Once a project has had a score, even one that's set aside, its category never changes.
-- Only whoever swapped a judge's invitation can give that judge's score or declare their conflict,
-  and they can only score a seat that they hold. That could be the organizer, who sees the
-  invitation. It's only tested that a swap ends the invitation.
-- While a judge has a score that counts, nobody else can replace their token.
+- Only a judge can give their own score or declare their own conflict, and only after swapping their
+  invitation. They can only score a seat that they hold.
+- While a judge has a score that counts, nobody else can replace their token. Finding whether they
+  have such a score is only tested.
 - An event's panel size never changes once it's set, and a dropout stays dropped. No event, project
   or judge is removed, and no judge moves to another event.
 - Only its organizer can change an event, its projects or its judges, though a judge can change
   their own record. Only its organizer and its judges can change its panels.
 
-**Proved of particular changes,** from the stored rows to the rows or the reply that they make. That
-each route passes on the request's ids and values, and sends that reply, is only tested.
+**Proved of particular changes.** It's only tested that each route checks the request's ids,
+category names and limits, passes on the right values, and sends the reply.
 - An organizer's assignment, at the event's size if it has one, is refused just when some competing
-  project has too few judges who may sit on it, so that no panel would do. The refusal names those
-  projects and no others, and says how short each is. Otherwise each competing project gets a whole
-  panel.
+  project has too few judges who may sit on it, so that no panel would do. Otherwise each competing
+  project gets a whole panel.
 - A dropout is refused just when one of their unscored projects would be short. A late project,
-  within the event's limit, is refused just when it would be short itself. Those refusals name the
-  right projects too.
+  within the event's limit, is refused just when it would be short itself.
+- Each of those three refusals gives the ids of just the projects that caused it, and says how short
+  each is. The titles beside them are only tested.
 - A joined judge's score for a seat that's waiting is accepted, and stored as it was given. Their
   conflict is accepted just when it's with one of the event's competing projects, and takes no other
   judge off a panel.
@@ -163,25 +171,25 @@ each route passes on the request's ids and values, and sends that reply, is only
   title, entrants and category, and their own score. None is of a withdrawn project.
 - `GET /me/projects` is the same whatever seats, scores or conflicts the other judges have.
 
-**Checked on every plan,** which panics if it fails: that no other plan is better by the four aims,
-taken in order. Two things are proved of an assignment that passes:
-- It stores the most even panels that the conflicts and the scores allow, whatever the categories:
-  for any limit, no other choice gives the judges fewer seats beyond it.
-- No other choice that's as even leaves fewer projects without an expert. None that leaves as few
-  gives experts more seats, and none that also gives them as many takes fewer judges off panels.
+**Checked whenever panels are chosen:** that no other choice is better by the four aims, taken in
+order. If the check fails, the request gets 500. Two things are proved of an assignment that passes:
+- It stores the most even workloads that the conflicts and the scores allow, whatever the
+  categories.
+- Of the choices that are as even, it leaves the fewest projects without an expert, then gives
+  experts the most seats, and then moves the fewest seats.
 
-A late change's plan gets the same check, but that its stored panels are the best is only tested.
+A late change gets the same check, but it's only tested that the panels it stores are the best.
 
-That the planner always passes is only tested: against every possible assignment for small events,
-and against every chain of moves for larger ones. So it's only tested that categories never make an
-assignment fail with a 500.
+It's only tested that the check always passes, and so that categories never make an assignment fail.
+The tests try every possible assignment for small events, and every chain of moves for larger ones.
 
 **Only tested:**
-- Signing in, and who may see what on the other routes.
+- Who may see what on the other routes.
 - That no route tells another judge, another organizer or a stranger of a score, a conflict's reason
   or a set-aside score.
 - That a judge can't be added twice under one name, which is also checked on every change. Two
-  different names for one person, such as Cy and Cyrus, aren't noticed.
+  different names for one person, such as Cy and Cyrus, aren't noticed. Nor are O'Neil and ONeil,
+  which is a bug (REVIEWS.md).
 - Adding and listing categories, finding them by name, and giving them to judges.
 - That the checks on panels, withdrawn projects, unscored seats and names never refuse a change
   that's valid.
