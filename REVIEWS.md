@@ -67,3 +67,52 @@ them, and README.md now says that these parts aren't proved.
 - A score of 0 is left out of a judge's count of scores. The proof that nobody else can replace their
   token uses the same count as the route.
 - A refusal shows a project's entrants as its title. The claims cover just the ids and the numbers.
+
+## 2027-01-06, a second review, at 0596d1e
+
+I looked where the first review didn't, and found no new bug. The code hasn't changed, so that
+review's bug is still open.
+
+### For the owner to decide
+
+I saw each of these. They follow from the rules as written, but each could hurt a user.
+1. **A stolen token can't be stopped while there's no spare judge.** Cy alone is assigned A and B,
+   and gives A 90. Someone else swaps Cy's token, which locks Cy out. Inviting Cy again gets 409
+   `has_scored`, and dropping Cy gets 409 `not_enough_judges`. The thief gives B 0, and sets aside
+   the 90 by a conflict. Adding a judge lets the dropout through, but neither of those can be undone.
+2. **A project that's entered twice competes twice.** Enter A, let Cy declare a conflict with it, and
+   enter the same title and entrants again, as a retry with no idempotency key would. That gets 201.
+   Cy was assigned the copy and gave it 100, so A was ranked both first and second. Withdrawing the
+   copy then gets 409 `score_locked`.
+3. **A name counts as a new one if a space is left out,** though Japanese names are written both
+   ways. `山田 太郎` declared a conflict with A, and `山田太郎` was added and seated on it. Names are
+   compared word by word, so it isn't the first review's bug, but it's worth settling with that one.
+4. **Dropouts count toward an event's 300 judges,** which the docs don't say. With 300 added and one
+   dropped, a replacement gets 409 `too_many_judges`.
+5. **All names with just punctuation are one name, and a blank matches it.** With `?` added as a
+   category, a project whose `category` is `""` or `--` is put in `?`. Without it, `""` gets 400.
+   A title of just a zero-width space is accepted too.
+
+### Tried, with nothing found
+
+All of this was on the built server.
+- slow/conflicts.py, which passed. Its slowest timed request took 0.68 s.
+- Seven of the largest events, with conflicts, categories, scores, withdrawals and dropouts
+  together. The slowest of 175 assignments took 0.92 s. At the end, every competing project had a
+  whole panel with no conflict on it, and every score was as given.
+- Scoring one of those, 250 judges at a time, while assigning again and reading the reports.
+  Then 252 late conflicts at once, which queued for up to 4.2 s, and held up another organizer's write
+  for 2.5 s. Then dropping every judge, as README.md advises, which left the standings as they were.
+- Disk writes that begin to fail during 10,000 scores, and then work again. Just the scores that got
+  201 were kept, and the others got 507. An assignment that ran out of memory saved nothing.
+- 15 kills while the journal was being rewritten, which lost no score. With the journal removed,
+  emptied, or one bit of it flipped (200 times), the server refused to start.
+- Data from the versions just before categories and just before withdrawals, with their tokens,
+  invitations and idempotency keys, and 80 kills during startup. Those versions refuse the newer
+  data, and leave it whole.
+- Races past the limits on events, projects, judges and categories, and eight callers swapping one
+  invitation at once, 100 times.
+- Fourteen forms of `ORGANIZER_TOKENS`, including two tokens under one name, and an organizer who's
+  named as a judge's id. The tokens that I looked for weren't in the data files.
+- Names in several scripts, text that's slow to normalize, HEAD, a chunked body, two
+  `Authorization` headers, and README.md's example.
