@@ -17,6 +17,24 @@ test "categories are listed in the order added, and each can be added once" {
   })
 }
 
+test "a category's spaces and punctuation make no difference, unless they part two digits" {
+  with_server(() => {
+    fair = Fair("ann")
+    for name in ["Women's Health", "Grades 1-2", "Grades 12"] {
+      expect fair.post("/categories", named(name)).status() == 201
+    }
+
+    for name in ["Womens Health", "grades 1 - 2"] {
+      refused = fair.post("/categories", named(name))
+      expect refused.status() == 409 and refused.text_at("error") == "name_taken"
+    }
+
+    expect fair.enter("A", "womens health").text_at("category") == "Women's Health"
+    expect fair.enter("B", "Grades 1/2").text_at("category") == "Grades 1-2"
+    expect fair.enter("C", "grades12").text_at("category") == "Grades 12"
+  })
+}
+
 test "an event can have 50 categories" {
   with_server(() => {
     fair = science_fair()

@@ -80,11 +80,30 @@ test "a judge can't be added again under a name that's only typed differently" {
     ("Cy Young", "Cy Young\u{200e}"),
     ("Di O'Neil", "Di O’Neil"),
     ("Işık", "IŞIK"),
+    ("J.R. Smith", "JR Smith"),
+    ("Min-jun Kim", "Minjun Kim"),
+    ("山田 太郎", "山田太郎"),
+    ("Judge #1", "Judge 1"),
   )
   with_server(() => {
     fair = Fair("ann")
     _ = fair.add_judge(name)
     expect fair.post("/judges", named(again)).status() == 409
+  })
+}
+
+test "a judge can't get around their conflict by how their apostrophe is typed" {
+  with_server(() => {
+    fair = Fair("ann")
+    expect fair.add_judge("Di O'Neil").declare_conflict(fair.add_project("A")).status() == 204
+    for apostrophe in ["", " ", "\u{b4}", "\u{2bc}", "`"] {
+      refused = fair.invite("Di O{apostrophe}Neil", [])
+      expect refused.status() == 409 and refused.text_at("error") == "name_taken"
+    }
+
+    refused = fair.assign(1)
+    expect refused.status() == 409 and refused.text_at("error") == "not_enough_judges"
+    for name in ["José", "Jose"] { expect fair.invite(name, []).status() == 201 }
   })
 }
 
