@@ -1,6 +1,7 @@
 import tasks
 import server/scenarios
 import ./fair { Fair, named, organizer, science_fair, with_server, with_token }
+import ./typist { Typist }
 
 with scenarios
 
@@ -32,6 +33,20 @@ test "a category's spaces and punctuation make no difference, unless they part t
     expect fair.enter("A", "womens health").text_at("category") == "Women's Health"
     expect fair.enter("B", "Grades 1/2").text_at("category") == "Grades 1-2"
     expect fair.enter("C", "grades12").text_at("category") == "Grades 12"
+  })
+}
+
+test "a category is refused just if it has another's name" (seed: u64) {
+  with_server(() => {
+    fair = Fair("ann")
+    var typist = Typist(seed), added = Set<Text>()
+    for _ in 0..8 {
+      name = typist.draw()
+      for _ in 0..2 {
+        reply = fair.post("/categories", named(typist.typed(name)))
+        expect reply.status() == if added.add(name.plain) { 201 } else { 409 }
+      }
+    }
   })
 }
 

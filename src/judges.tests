@@ -1,7 +1,7 @@
-import random
 import tasks
 import server/scenarios
 import ./fair { Assigned, Fair, named, with_server, with_token }
+import ./typist { Typist }
 
 with scenarios
 
@@ -107,54 +107,15 @@ test "a judge can't get around their conflict by how their apostrophe is typed" 
   })
 }
 
-// Each row has the ways to type one word, and no two rows are the same word.
-const spellings: List<List<Text>> = [
-  ["Ann", "ANN", "ann", "Ａｎｎ"],
-  ["Anna", "anna"],
-  ["Ali", "ALI", "ALİ"],
-  ["Li", "li."],
-  ["Işık", "IŞIK", "ışık"],
-  ["José", "JOSÉ", "Jose\u{301}"],
-  ["Jose", "JOSE"],
-  ["Strauß", "STRAUSS"],
-  ["O'Neil", "O’Neil"],
-  ["Smith-Jones", "Smith–Jones", "Smith - Jones"],
-  ["李"],
-  ["🔴"],
-  ["🔵"],
-]
-
-const gaps: List<Text> = [" ", "  ", "\t", "\u{a0}", "\u{3000}", ", "]
-const invisible: List<Text> = ["\u{ad}", "\u{200b}", "\u{200e}", "\u{feff}", "\u{1}"]
-
-fn pick(edit rng: random.Rng, choices: [Text]) -> Text {
-  rng.choice(choices) else panic("there's a choice")
-}
-
-// Returns these words as someone might type or paste them.
-fn typed(edit rng: random.Rng, words: [Int]) -> Text {
-  var name = ""
-  for word in words {
-    for char in pick(edit rng, spellings[word]).char_list() {
-      name.push_char(char)
-      if rng.below(8) == 0 { name.add(pick(edit rng, invisible)) }
-    }
-
-    name.add(pick(edit rng, gaps))
-  }
-
-  name
-}
-
-test "a judge is refused just if their name has the same words as another's" (seed: u64) {
+test "a judge is refused just if they have another's name" (seed: u64) {
   with_server(() => {
     fair = Fair("ann")
-    var rng = random.new(seed), added = Set<List<Int>>()
+    var typist = Typist(seed), added = Set<Text>()
     for _ in 0..8 {
-      words = List<Int>.filled_by(1 + rng.below(2), _ => rng.below(spellings.size))
+      name = typist.draw()
       for _ in 0..2 {
-        reply = fair.post("/judges", named(typed(edit rng, words)))
-        expect reply.status() == if added.add(words) { 201 } else { 409 }
+        reply = fair.post("/judges", named(typist.typed(name)))
+        expect reply.status() == if added.add(name.plain) { 201 } else { 409 }
       }
     }
   })
