@@ -51,8 +51,7 @@
   any may be chosen.
 - An assignment fixes the panel size even if the event has no projects or judges yet. Projects are
   then refused until it has enough judges.
-- A judge can't be added under the name of another in their event, even a dropout. Names are compared
-  word by word, ignoring case, punctuation, invisible characters and the dot on an i, but not accents.
+- A judge can't be added under the name of another in their event, even a dropout.
 - A judge can be given seats before they've used their invitation.
 - A project's category and a judge's categories can be replaced, and a project can be withdrawn.
   Nothing else can be edited or deleted: not an event, a category, a project, a judge's name, a

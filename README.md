@@ -62,10 +62,10 @@ An error has a code in `error`, and a `message`. When too few judges are free of
 assignment, a dropout or a late project gets 409 `not_enough_judges`, with a list of
 `short_projects`, and nothing is changed. `GET /healthz` needs no token.
 
-A category's name is compared as judges' names are, and is shown as it was added. Adding it again
-gets 409 `name_taken`, and one that the event doesn't have gets 400, with its `field`. Changing the
-category of a project that has had a score gets 409 `category_locked`, even if that score has been
-set aside.
+Adding a judge or a category under a name that the event already has for one gets 409 `name_taken`.
+A category is shown as it was added, and one that the event doesn't have gets 400, with its `field`.
+Changing the category of a project that has had a score gets 409 `category_locked`, even if that
+score has been set aside.
 
 A project is competing until it's withdrawn. It's then left out of assignments, the standings, the
 progress and the judges' lists, but its organizer can still look it up, and it still counts toward
@@ -88,6 +88,13 @@ token stops working, and their scores stand.
 
 ## How it decides
 
+- **Names** are the same if they match with their spaces and punctuation left out, except that those
+  keep two digits apart, as in Grades 1-2 and Grades 12. The marks U+00B4, U+02BC and U+0060, which
+  people type for an apostrophe, count as punctuation. Case, invisible characters and the dot on an
+  i make no difference, but accents do. **So Ann Ali and Anna Li are one name,** and one of them
+  needs an initial.
+- **Events saved by an earlier version** keep all that they hold, even what would now be refused.
+  There, a category's exact name picks it, and any other spelling gets 400 if it fits two.
 - **Scores** are whole numbers from 0 to 100. An average is the mean of the scores received, to two
   places, and is null if there are none.
 - **Ties** share a rank, as in 1, 2, 2, 4. A project that's still waiting is ranked by the scores it
@@ -188,8 +195,8 @@ The tests try every possible assignment for small events, and every chain of mov
 - That no route tells another judge, another organizer or a stranger of a score, a conflict's reason
   or a set-aside score.
 - That a judge can't be added twice under one name, which is also checked on every change. Two
-  different names for one person, such as Cy and Cyrus, aren't noticed. Nor are O'Neil and ONeil,
-  which is a bug (REVIEWS.md).
+  different names for one person, such as Cy and Cyrus, aren't noticed.
+- Which names count as the same, and that data saved by an earlier version still opens.
 - Adding and listing categories, finding them by name, and giving them to judges.
 - That the checks on panels, withdrawn projects, unscored seats and names never refuse a change
   that's valid.

@@ -27,7 +27,7 @@ fn add(caller: Staff<Text>, request: Request, event_id: Str, new: Category) -> R
       )
     }
 
-    if event.categories.map(name => names.key(name)).has(names.key(new.name)) {
+    if keys_of(event).has(names.key(new.name)) {
       fail error.conflict("This event already has a category of that name.", code: "name_taken")
     }
 
@@ -45,18 +45,29 @@ fn list(caller: Staff<Text>, request: Request, event_id: Str) -> CategoryList {
 
 // Returns the category that a request's `category` field names, as the event spells it.
 pub fn one_named(event: Event, typed: Text?) -> Name? {
-  key = names.key(try typed)
-  found = event.categories.find_where(name => names.key(name) == key)
+  name = try typed
+  found = find_named(event, keys_of(event), name)
   event.categories[error.check_field("category", found, "isn't one of this event's categories")]
 }
 
 // The same for a `categories` field. Each is returned once, in the event's order.
 pub fn all_named(event: Event, typed: [Text]) -> List<Name> {
-  keys = Set.of(typed.map(name => names.key(name)))
-  found = event.categories.filter(name => keys.has(names.key(name)))
-  if found.size < keys.size {
-    fail error.with_field(error.bad_request("has a name that this event doesn't"), "categories")
-  }
+  keys = keys_of(event)
+  found = typed.map(name => {
+    at = find_named(event, keys, name)
+    error.check_field("categories", at, "has a name that this event doesn't")
+  })
 
-  found
+  Set.of(found).keys().sorted().map(at => event.categories[at])
+}
+
+fn keys_of(event: Event) -> List<Text> { event.categories.map(name => names.key(name)) }
+
+// Returns the position of the category that's meant. Categories that were saved by an earlier
+// version may share a key, and then only its exact name picks one.
+fn find_named(event: Event, keys: [Text], typed: Str) -> Int? {
+  if event.categories.find_where(name => name == typed) is some(at) { return at }
+  key = names.key(typed)
+  if keys.count(each => each == key) > 1 { return none }
+  keys.find(key)
 }

@@ -7,11 +7,16 @@ import ./main
 fn token_of(name: Str) -> Text { "organizer-token-of-{name}" }
 
 // The organizers are Ann, Bo, and those that the access test asks for.
-pub fn with_server(scene: fn()) {
+pub fn with_server(scene: fn()) { with_saved_server([], scene) }
+
+// The same, with these files in the server's data folder.
+pub fn with_saved_server(saved: [(Str, [u8])], scene: fn()) {
   var names = Set<Text>.of(["ann", "bo"])
   for name in access_test.names { names.add(name) }
   tokens = names.keys().map(name => "{name}:{token_of(name)}").join(",")
-  scenarios.run(main.main, settings: ["ORGANIZER_TOKENS={tokens}"], scene)
+  paths = saved.map(((name, _)) => "data/{name}")
+  files = List<(Str, [u8])>.filled_by(saved.size, at => (paths[at], saved[at].1))
+  scenarios.run(main.main, settings: ["ORGANIZER_TOKENS={tokens}"], files: files, scene)
 }
 
 pub fn with_token(name: Str, token: Str) -> TestClient {

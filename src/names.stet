@@ -1,27 +1,51 @@
 // Decides whether two names that people have typed are the same one.
 import unicode
 
-// Two names have the same key if they have the same words. Case, spacing, punctuation and invisible
-// characters make no difference, but accents do.
+// Two names have the same key if they match with their spaces and punctuation left out, except that
+// those keep two digits apart. Case and invisible characters make no difference, but accents do.
 pub fn key(name: Str) -> Text {
+  // Gaps are found before NFKC as well as after, since it turns some, such as ´, into accents.
   var visible = ""
-  for char in name.chars {
-    if not is_invisible(char) { visible.push_char(char) }
+  for char in unicode.nfc(name).chars {
+    if not is_invisible(char) {
+      visible.push_char(if is_gap(char) { ' ' } else { char })
+    }
   }
 
   // Turkish pairs I with ı and İ with i, so all four have to count as one letter.
-  folded = unicode.name_key(unicode.nfkc(visible)).replace("ı", "i").replace("i\u{307}", "i")
-  unicode.split_where(folded, parts_words).filter(word => not word.is_empty()).join(" ")
+  unicode.name_key(close_gaps(unicode.nfkc(visible))).replace("ı", "i").replace("i\u{307}", "i")
+}
+
+// Leaves out spaces and punctuation, but for one space between two digits.
+fn close_gaps(text: Str) -> Text {
+  var closed = "", last_kept: Char = ' ', follows_gap = false
+  for char in text.chars {
+    if is_gap(char) {
+      follows_gap = true
+      continue
+    }
+
+    if follows_gap and unicode.is_digit(last_kept) and unicode.is_digit(char) { closed.push(' ') }
+    closed.push_char(char)
+    last_kept = char
+    follows_gap = false
+  }
+
+  closed
 }
 
 fn is_invisible(char: Char) -> Bool {
   unicode.is_default_ignorable(char) or (unicode.category(char) is :control and not char.is_space())
 }
 
-// Unicode's categories of punctuation are Pc, Pd and so on.
-fn parts_words(char: Char) -> Bool {
-  char.is_space() or unicode.category(char).label.starts_with("P")
+// Unicode's categories of punctuation are Pc, Pd and so on. They leave out three marks that people
+// type for an apostrophe.
+fn is_gap(char: Char) -> Bool {
+  char.is_space()
+    or unicode.category(char).label.starts_with("P")
+    or char is '\u{b4}' | '\u{2bc}' | '`'
 }
 
-expect key("Di  O’NEIL\u{200e}") == "di o neil"
-expect key("Ann Ali") != key("Anna Li")
+expect key("Di  O’NEIL\u{200e}") == "dioneil"
+expect key("Grades 1 - 2") == "grades1 2"
+expect key("Ann Ali") == key("Anna Li")

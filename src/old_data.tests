@@ -1,0 +1,76 @@
+// Opens data that has names and projects which would now be refused. The files in old_data/ are the
+// journal that the program wrote at commit 390b794, without its padding. It has two events of
+// Ann's.
+import json
+import server/scenarios
+import ./fair { Fair, TestJudge, organizer, texts_in, with_saved_server, with_token }
+
+with scenarios
+
+const files = embed "old_data/"
+
+fn saved_event(at: Int) -> Fair {
+  ann = organizer("ann")
+  Fair { organizer: ann, path: "/events/{ann.get("/events").text_at("events.{at}.id")}" }
+}
+
+// The first event hasn't been assigned, and has Volcano by Lu Chen twice.
+const categories: List<Text> = ["Women's Health", "Womens Health", "?"]
+
+const invitations: List<(Text, Text)> = [
+  ("Di O'Neil", "f1abb3ace080c2433ea84269d77d5272"),
+  ("Di ONeil", "e3e4cd98fec324c1fbf56e662925291a"),
+]
+
+test "a saved event keeps its pairs, and can be run to the end" {
+  with_saved_server(files, () => {
+    fair = saved_event(0)
+    expect fair.get("/categories").json_at("categories") == `["Women's Health","Womens Health","?"]`
+    expect texts_in(fair.get("/judges"), "judges", "name") == ["Di O'Neil", "Di ONeil"]
+    expect texts_in(fair.get("/progress"), "projects", "title") == ["Volcano", "Volcano"]
+    expect fair.invite("Di O Neil", []).text_at("error") == "name_taken"
+
+    for at, name in categories { expect fair.enter("P{at}", name).text_at("category") == name }
+
+    judges = invitations.map(((name, invitation)) => {
+      joined = with_token(name, invitation).post("/me/token", "")
+      TestJudge { id: joined.text_at("id"), client: with_token(name, joined.text_at("token")) }
+    })
+
+    expect fair.assign(1).status() == 200
+    for judge in judges {
+      expect judge.assignments().size is 2 | 3
+      for id in judge.assignments() { expect judge.score(id, 80).status() == 201 }
+      expect fair.drop_out(judge).status() == 200
+    }
+
+    standings = fair.get("/standings")
+    expect standings.json_at("is_complete") == "true" and standings.int_at("standings.size") == 5
+  })
+}
+
+test "a saved category is picked by its exact name, and not by a spelling that fits two" {
+  with_saved_server(files, () => {
+    fair = saved_event(0)
+    project = fair.add_project("A")
+    judge = fair.add_judge("Cy")
+    for at, name in categories {
+      expect fair.set_category(project, name).text_at("category") == name
+      for reply in [fair.invite("J{at}", [name]), fair.set_categories(judge, [name])] {
+        expect reply.json_at("categories") == json.encode([name])
+      }
+    }
+
+    expect fair.set_categories(judge, categories.reversed()).json_at("categories")
+      == json.encode(categories)
+
+    unclear: Text = each("WOMENS HEALTH", "Women’s Health")
+    for refused in [fair.enter("B", unclear), fair.set_category(project, unclear)] {
+      expect refused.status() == 400 and refused.text_at("field") == "category"
+    }
+
+    for refused in [fair.invite("Ed", [unclear]), fair.set_categories(judge, ["?", unclear])] {
+      expect refused.status() == 400 and refused.text_at("field") == "categories"
+    }
+  })
+}

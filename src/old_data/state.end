@@ -1,0 +1,2 @@
+
+118854402 5713 27 2 1960
