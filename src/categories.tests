@@ -36,6 +36,20 @@ test "a category's spaces and punctuation make no difference, unless they part t
   })
 }
 
+test "C# isn't C" {
+  with_server(() => {
+    fair = Fair("ann")
+    expect fair.post("/categories", named("C")).status() == 201
+    (project, judge) = (fair.enter("A", "C#"), fair.invite("Cy", ["C#"]))
+    expect project.status() == 400 and project.text_at("field") == "category"
+    expect judge.status() == 400 and judge.text_at("field") == "categories"
+
+    for name in ["C#", "C++"] { expect fair.post("/categories", named(name)).status() == 201 }
+    expect fair.enter("A", "c#").text_at("category") == "C#"
+    expect fair.enter("B", "c").text_at("category") == "C"
+  })
+}
+
 test "a category is refused just if it has another's name" (seed: u64) {
   with_server(() => {
     fair = Fair("ann")
