@@ -64,6 +64,30 @@ test "a category is refused just if it has another's name" (seed: u64) {
   })
 }
 
+test "a project or a judge is put in just the category that was named" (seed: u64) {
+  with_server(() => {
+    fair = Fair("ann")
+    var typist = Typist(seed), added = Map<Text, Text>()  // by their plain spellings
+    for _ in 0..12 {
+      name = typist.draw()
+      typed = typist.typed(name)
+      if fair.post("/categories", named(typed)).status() == 201 { added[name.plain] = typed }
+    }
+
+    for at in 0..12 {
+      name = typist.draw()
+      project = fair.enter("P{at}", typist.typed(name))
+      judge = fair.invite("J{at}", [typist.typed(name)])
+      if added.get(name.plain) is some(category) {
+        expect project.text_at("category") == category
+        expect judge.int_at("categories.size") == 1 and judge.text_at("categories.0") == category
+      } else {
+        expect project.status() == 400 and judge.status() == 400
+      }
+    }
+  })
+}
+
 test "an event can have 50 categories" {
   with_server(() => {
     fair = science_fair()

@@ -27,3 +27,7 @@ test "any space or punctuation is left out, but keeps two digits apart" {
     expect key("1{gap}2") == key("1 2") and key("1{gap}2") != key("12")
   }
 }
+
+test "of all spaces and punctuation, just a # counts when it's straight after a letter" {
+  expect all_gaps().filter(gap => key("C{gap}") != key("C")) == "#﹟＃".char_list()
+}

@@ -15,16 +15,36 @@ const spellings: List<List<Text>> = [
   ["oneil", "O'Neil", "O’Neil", "O´Neil", "OʼNeil", "O`Neil"],
   ["smithjones", "Smith-Jones", "Smith–Jones", "Smith - Jones"],
   ["李"],
-  ["🔴"],
+  ["c", "C", "C #", "Cʼ#"],
+  ["c#", "C#", "Ｃ＃", "C﹟", "C##"],
+  ["c++", "C++", "C++#"],
+  ["josé#", "Jose\u{301}#"],
+  ["सी"],
+  ["सी#"],  // Its letter ends in a mark.
+  ["🔴", "🔴#"],
   ["🔵"],
-  ["1", "１"],
+  ["1", "１", "1#"],
   ["2", "２"],
   ["12", "１２"],
   ["٣"],
 ]
 
 const spaces: List<Text> = [" ", "  ", "\t", "\u{a0}", "\u{3000}"]
-const punctuation: List<Text> = [", ", "-", ".", "/", "・", "?", "'", "\u{b4}", "\u{2bc}", "`"]
+
+const punctuation: List<Text> = [
+  ", ",
+  "-",
+  ".",
+  " #",
+  "/",
+  "・",
+  "?",
+  "'",
+  "\u{b4}",
+  "\u{2bc}",
+  "`",
+]
+
 const invisible: List<Text> = ["\u{ad}", "\u{200b}", "\u{200e}", "\u{feff}", "\u{1}"]
 
 // Two drawn names are the same one just if their `plain` spellings are equal.
@@ -57,16 +77,16 @@ fn Typist.pick(edit self, choices: [Text]) -> Text {
 
 fn Typist.gap(edit self) -> Text { @pick(spaces + punctuation) }
 
-// A gap may go anywhere but inside a number, and is only needed between two of them.
+// A gap may go anywhere but inside a number or a word with a #. It's only needed between numbers.
 pub fn Typist.typed(edit self, name: Drawn) -> Text {
   var text = ""
   for at, word in name.words {
     if parts_numbers(name.words, at) or @rng.below(2) == 0 { text.add(@gap()) }
-    spelling = @pick(spellings[word])
-    for char in spelling.char_list() {
+    is_whole = is_number(word) or spellings[word][0].ends_with("#")
+    for char in @pick(spellings[word]).char_list() {
       text.push_char(char)
       if @rng.below(8) == 0 { text.add(@pick(invisible)) }
-      if @rng.below(8) == 0 and not is_number(word) { text.add(@gap()) }
+      if @rng.below(8) == 0 and not is_whole { text.add(@gap()) }
     }
   }
 
