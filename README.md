@@ -90,9 +90,9 @@ token stops working, and their scores stand.
 
 - **Names** are the same if they match with their spaces and punctuation left out, except that those
   keep two digits apart, as in Grades 1-2 and Grades 12. The marks U+00B4, U+02BC and U+0060, which
-  people type for an apostrophe, count as punctuation. Case, invisible characters and the dot on an
-  i make no difference, but accents do. **So Ann Ali and Anna Li are one name,** and one of them
-  needs an initial.
+  people type for an apostrophe, count as punctuation. So does a #, unless it's straight after a
+  letter, as in C#. Case, invisible characters and the dot on an i make no difference, but accents
+  do. **So Ann Ali and Anna Li are one name,** and one of them needs an initial.
 - **Events saved by an earlier version** keep all that they hold, even what would now be refused.
   There, a category's exact name picks it, and any other spelling gets 400 if it fits two.
 - **Scores** are whole numbers from 0 to 100. An average is the mean of the scores received, to two

@@ -2,32 +2,34 @@
 import unicode
 
 // Two names have the same key if they match with their spaces and punctuation left out, except that
-// those keep two digits apart. Case and invisible characters make no difference, but accents do.
+// those keep two digits apart, and a # straight after a letter is part of the name. Case and
+// invisible characters make no difference, but accents do.
 pub fn key(name: Str) -> Text {
   // Gaps are found before NFKC as well as after, since it turns some, such as ´, into accents.
   var visible = ""
   for char in unicode.nfc(name).chars {
-    if not is_invisible(char) {
-      visible.push_char(if is_gap(char) { ' ' } else { char })
-    }
+    if is_invisible(char) { continue }
+    visible.push_char(if is_gap(char) and char is not '#' | '﹟' | '＃' { ' ' } else { char })
   }
 
   // Turkish pairs I with ı and İ with i, so all four have to count as one letter.
   unicode.name_key(close_gaps(unicode.nfkc(visible))).replace("ı", "i").replace("i\u{307}", "i")
 }
 
-// Leaves out spaces and punctuation, but for one space between two digits.
+// Leaves out spaces and punctuation, but for one space between two digits, and a # after a letter.
 fn close_gaps(text: Str) -> Text {
-  var closed = "", last_kept: Char = ' ', follows_gap = false
+  var closed = "", base: Char = ' '  // the last character that was kept, apart from accents
+  var follows_gap = false
   for char in text.chars {
-    if is_gap(char) {
+    is_sharp = char == '#' and unicode.is_letter(base) and not follows_gap
+    if is_gap(char) and not is_sharp {
       follows_gap = true
       continue
     }
 
-    if follows_gap and unicode.is_digit(last_kept) and unicode.is_digit(char) { closed.push(' ') }
+    if follows_gap and unicode.is_digit(base) and unicode.is_digit(char) { closed.push(' ') }
     closed.push_char(char)
-    last_kept = char
+    if not unicode.category(char).label.starts_with("M") { base = char }
     follows_gap = false
   }
 
