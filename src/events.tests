@@ -36,3 +36,21 @@ test "a name has 1 to 200 characters" {
     expect ann.post("/events", named("é".repeat(201))).status() == 400
   })
 }
+
+test "a blank isn't a name" {
+  with_server(() => {
+    fair = Fair("ann")
+    for (refused, field) in [
+      (fair.post("/categories", named("?")), "name"),
+      (fair.post("/judges", named("?")), "name"),
+      (fair.post("/projects", `{"title":"\u200b","entrants":"Lu"}`), "title"),
+      (fair.post("/projects", `{"title":"A","entrants":"\u200b"}`), "entrants"),
+      (fair.organizer.post("/events", named("\u{200b}")), "name"),
+    ] {
+      expect refused.status() == 400 and refused.text_at("field") == field
+    }
+
+    expect fair.enter("?", none).status() == 201
+    expect fair.post("/categories", named("🚀")).status() == 201
+  })
+}

@@ -49,7 +49,7 @@ test "a saved event keeps its pairs, and can be run to the end" {
   })
 }
 
-test "a saved category is picked by its exact name, and not by a spelling that fits two" {
+test "a saved category is picked by its exact name, and not by a blank or a spelling that fits two" {
   with_saved_server(files, () => {
     fair = saved_event(0)
     project = fair.add_project("A")
@@ -64,7 +64,7 @@ test "a saved category is picked by its exact name, and not by a spelling that f
     expect fair.set_categories(judge, categories.reversed()).json_at("categories")
       == json.encode(categories)
 
-    unclear: Text = each("WOMENS HEALTH", "Women’s Health")
+    unclear: Text = each("WOMENS HEALTH", "Women’s Health", "", "--")
     for refused in [fair.enter("B", unclear), fair.set_category(project, unclear)] {
       expect refused.status() == 400 and refused.text_at("field") == "category"
     }
