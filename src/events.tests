@@ -1,5 +1,6 @@
 import server/scenarios { anonymous, kill, start }
 import ./fair { Fair, named, organizer, with_server, with_token }
+import ./typist { Typist }
 
 with scenarios
 
@@ -52,5 +53,31 @@ test "a blank isn't a name" {
 
     expect fair.enter("?", none).status() == 201
     expect fair.post("/categories", named("🚀")).status() == 201
+  })
+}
+
+test "every name needs something to see, and a judge's or a category's something to compare" (
+  seed: u64,
+) {
+  with_server(() => {
+    fair = Fair("ann")
+    var typist = Typist(seed)
+    name = typist.draw()
+    for (text, is_seen, is_compared) in [
+      (typist.blank(), false, false),
+      (typist.just_punctuation(), true, false),
+      (typist.blank() + typist.typed(name), true, true),
+    ] {
+      for (reply, field, is_accepted) in [
+        (fair.organizer.post("/events", named(text)), "name", is_seen),
+        (fair.enter_by(text, "Lu"), "title", is_seen),
+        (fair.enter_by("A", text), "entrants", is_seen),
+        (fair.post("/judges", named(text)), "name", is_compared),
+        (fair.post("/categories", named(text)), "name", is_compared),
+      ] {
+        expect reply.status() == if is_accepted { 201 } else { 400 }
+        if not is_accepted { expect reply.text_at("field") == field }
+      }
+    }
   })
 }

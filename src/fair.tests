@@ -51,7 +51,11 @@ pub fn science_fair() -> Fair {
 }
 
 pub fn Fair.enter(self, title: Str, category: Text?) -> Reply {
-  var body = json.object().put("title", title).put("entrants", "The makers of {title}")
+  @enter_by(title, "The makers of {title}", category)
+}
+
+pub fn Fair.enter_by(self, title: Str, entrants: Str, category: Text? = none) -> Reply {
+  var body = json.object().put("title", title).put("entrants", entrants)
   if category is some(name) { body = body.put("category", name) }
   @post("/projects", body.finish())
 }

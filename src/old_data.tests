@@ -4,6 +4,7 @@
 import json
 import server/scenarios
 import ./fair { Fair, TestJudge, organizer, texts_in, with_saved_server, with_token }
+import ./typist { Typist }
 
 with scenarios
 
@@ -72,5 +73,39 @@ test "a saved category is picked by its exact name, and not by a blank or a spel
     for refused in [fair.invite("Ed", [unclear]), fair.set_categories(judge, ["?", unclear])] {
       expect refused.status() == 400 and refused.text_at("field") == "categories"
     }
+  })
+}
+
+test "no blank picks a saved category, unless it's that one's exact name" (seed: u64) {
+  with_saved_server(files, () => {
+    fair = saved_event(0)
+    var typist = Typist(seed)
+    for at, text in [typist.blank(), typist.just_punctuation()] {
+      for reply in [fair.enter("P{at}", text), fair.invite("J{at}", [text])] {
+        expect reply.status() == if text == "?" { 201 } else { 400 }
+      }
+    }
+  })
+}
+
+// The second event's name is a zero-width space, and so are the title and the entrants of its first
+// project, which the judge "?" has scored. Cy declared a conflict with that and with A by Lu Chen,
+// which was then withdrawn and entered again.
+test "a saved event keeps its blank names and its scores" {
+  with_saved_server(files, () => {
+    fair = saved_event(1)
+    expect fair.get("").text_at("name") == "\u{200b}"
+    expect fair.get("/categories").json_at("categories") == `["C#","?"]`
+    expect texts_in(fair.get("/judges"), "judges", "name") == ["?", "Cy"]
+    expect fair.assign(1).status() == 200
+
+    judge_id = fair.get("/judges").text_at("judges.0.id")
+    expect fair.post("/judges/{judge_id}/categories", `{"categories":["c#"]}`).status() == 200
+
+    standings = fair.get("/standings")
+    expect texts_in(standings, "standings", "title") == ["\u{200b}", "A"]
+    expect texts_in(standings, "standings", "category") == ["?", "C#"]
+    shown = fair.get("/projects/{standings.text_at("standings.0.project_id")}")
+    expect shown.text_at("entrants") == "\u{200b}" and shown.int_at("panel.0.score") == 87
   })
 }

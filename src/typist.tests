@@ -92,3 +92,13 @@ pub fn Typist.typed(edit self, name: Drawn) -> Text {
 
   text
 }
+
+// Returns up to three spaces and invisible characters.
+pub fn Typist.blank(edit self) -> Text {
+  List.filled_by(@rng.below(4), _ => @pick(spaces + invisible)).join("")
+}
+
+// Returns some punctuation among blanks, which can be seen but leaves nothing to compare.
+pub fn Typist.just_punctuation(edit self) -> Text {
+  List.filled_by(1 + @rng.below(3), _ => @blank() + @pick(punctuation)).join("") + @blank()
+}
