@@ -93,8 +93,12 @@ token stops working, and their scores stand.
   people type for an apostrophe, count as punctuation. So does a #, unless it's straight after a
   letter, as in C#. Case, invisible characters and the dot on an i make no difference, but accents
   do. **So Ann Ali and Anna Li are one name,** and one of them needs an initial.
+- **Blanks** get 400, with their `field`. A judge's or a category's name needs something that's left
+  to compare. An event's name, a title and entrants just need more than spaces and invisible
+  characters, so a title may be "?".
 - **Events saved by an earlier version** keep all that they hold, even what would now be refused.
-  There, a category's exact name picks it, and any other spelling gets 400 if it fits two.
+  There, a category's exact name picks it, and any other spelling gets 400 if it fits two, or has
+  nothing left to compare.
 - **Scores** are whole numbers from 0 to 100. An average is the mean of the scores received, to two
   places, and is null if there are none.
 - **Ties** share a rank, as in 1, 2, 2, 4. A project that's still waiting is ranked by the scores it
@@ -196,7 +200,7 @@ The tests try every possible assignment for small events, and every chain of mov
   or a set-aside score.
 - That a judge can't be added twice under one name, which is also checked on every change. Two
   different names for one person, such as Cy and Cyrus, aren't noticed.
-- Which names count as the same, and that data saved by an earlier version still opens.
+- Which names count as the same or as blank, and that data saved by an earlier version still opens.
 - Adding and listing categories, finding them by name, and giving them to judges.
 - That the checks on panels, withdrawn projects, unscored seats and names never refuse a change
   that's valid.

@@ -5,7 +5,7 @@ import server/http { Created, Reply, Request, Response, Staff }
 import server/verbs { Verbs }
 import ./access
 import ./names
-import ./state { database, Event, Name }
+import ./state { ComparableName, database, Event, Name }
 
 const max_categories = 50  // in each event
 
@@ -14,7 +14,7 @@ pub fn add_routes(edit router: http.Router<Text>) {
   router.read("GET /events/:event_id/categories", list)
 }
 
-data Category is Json { name: Name }
+data Category is Json { name: ComparableName }
 data CategoryList is Json { categories: List<Name> }
 
 fn add(caller: Staff<Text>, request: Request, event_id: Str, new: Category) -> Response {
@@ -64,10 +64,10 @@ pub fn all_named(event: Event, typed: [Text]) -> List<Name> {
 fn keys_of(event: Event) -> List<Text> { event.categories.map(name => names.key(name)) }
 
 // Returns the position of the category that's meant. Categories that were saved by an earlier
-// version may share a key, and then only its exact name picks one.
+// version may share a key or have an empty one, and then only its exact name picks one.
 fn find_named(event: Event, keys: [Text], typed: Str) -> Int? {
   if event.categories.find_where(name => name == typed) is some(at) { return at }
   key = names.key(typed)
-  if keys.count(each => each == key) > 1 { return none }
+  if key.is_empty() or keys.count(each => each == key) > 1 { return none }
   keys.find(key)
 }

@@ -5,7 +5,7 @@ import server/http { Created, Reply, Request, Response, Staff }
 import server/verbs { Verbs }
 import ./access
 import ./panels
-import ./state { database, Event, Name, needs_only_filling, PanelSize, State }
+import ./state { database, Event, needs_only_filling, PanelSize, State, VisibleName }
 
 const max_events = 1_000  // for each organizer
 
@@ -16,7 +16,7 @@ pub fn add_routes(edit router: http.Router<Text>) {
   router.write("POST /events/:event_id/assignment", assign)
 }
 
-data NewEvent is Json { name: Name }
+data NewEvent is Json { name: VisibleName }
 data NewAssignment is Json { panel_size: PanelSize }
 data EventList is Json { events: List<EventView> }
 

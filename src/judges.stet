@@ -11,7 +11,7 @@ import server/verbs { Verbs }
 import ./access
 import ./categories
 import ./panels
-import ./state { database, Judge, JudgeStatus, Name, State }
+import ./state { ComparableName, database, Judge, JudgeStatus, Name, State }
 
 const max_judges = 300  // in each event
 
@@ -32,7 +32,7 @@ pub fn add_routes(edit router: http.Router<Text>) {
   router.read("GET /me", show_me)
 }
 
-data NewJudge is Json { name: Name, categories: List<Text> = [] }
+data NewJudge is Json { name: ComparableName, categories: List<Text> = [] }
 data NewCategories is Json { categories: List<Text> }
 data JudgeView is Json { id: Text, name: Text, status: JudgeStatus, categories: List<Name> }
 data JudgeList is Json { judges: List<JudgeView> }

@@ -36,6 +36,10 @@ fn close_gaps(text: Str) -> Text {
   closed
 }
 
+pub fn is_blank(name: Str) -> Bool {
+  name.chars.all(char => char.is_space() or is_invisible(char))
+}
+
 fn is_invisible(char: Char) -> Bool {
   unicode.is_default_ignorable(char) or (unicode.category(char) is :control and not char.is_space())
 }

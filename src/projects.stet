@@ -9,7 +9,7 @@ import ./categories
 import ./panels
 import ./state {
   database, Name, needs_only_filling, only_withdraws, PairingKey, panels_stay_full, Project, State,
-  withdrawal_is_valid,
+  VisibleName, withdrawal_is_valid,
 }
 
 const max_projects = 1_000  // in each event
@@ -21,7 +21,7 @@ pub fn add_routes(edit router: http.Router<Text>) {
   router.write("POST /events/:event_id/projects/:project_id/withdrawal", withdraw)
 }
 
-data NewProject is Json { title: Name, entrants: Name, category: Text? = none }
+data NewProject is Json { title: VisibleName, entrants: VisibleName, category: Text? = none }
 
 data SeatView { judge_id: Text, judge: Text, score: Int? }
 SeatView is Json { writes_null = true }
