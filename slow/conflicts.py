@@ -61,9 +61,9 @@ def add_event():
     return "/events/" + call(ORGANIZER, "POST", "/events", {"name": "Fair"})["id"]
 
 
-def add_projects(event, count):
-    project = {"title": "P", "entrants": "E"}
-    return [call(ORGANIZER, "POST", f"{event}/projects", project)["id"] for _ in range(count)]
+def add_projects(event, count, prefix="P"):
+    projects = [{"title": f"{prefix}{n}", "entrants": "E"} for n in range(count)]
+    return [call(ORGANIZER, "POST", f"{event}/projects", project)["id"] for project in projects]
 
 
 def add_judges(event, numbers):
@@ -151,7 +151,7 @@ def try_chain():
     has_conflict = lambda project, judge: judge - project // 3 not in (0, 1)
     declare_conflicts(projects, early, has_conflict)
     call(ORGANIZER, "POST", f"{event}/assignment", {"panel_size": 1})
-    fourth = add_projects(event, 1)
+    fourth = add_projects(event, 1, "Late")
     _, late = add_judges(event, [JUDGES - 1])
     declare_conflicts(projects, late, has_conflict)
     declare_conflicts(fourth, early | late, lambda _, judge: judge != 0)

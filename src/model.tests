@@ -98,7 +98,7 @@ fn Model.expect_outcome(self, reply: Reply, is_about: fn(Int) -> Bool) -> Bool {
 fn Model.perform(edit self, action: Action) {
   match action {
     :add_project(choice) => {
-      reply = @fair.enter("P", @one_category(choice))
+      reply = @fair.enter("P{@projects.size}", @one_category(choice))
       is_short = @is_assigned and @judges.size - @dropouts.size < @panel_size
       expect reply.status() == if is_short { 409 } else { 201 }
       if is_short { return }

@@ -69,16 +69,21 @@ fn refused(api: web.Client, path: Url, body: Str) -> web.Response {
   reply
 }
 
+fn long_project(number: Int) -> Text {
+  json.encode(NewProject { title: long_name(number), entrants: long_name(1) })
+}
+
 // Returns the id of a new event that has as many projects as it may.
 fn add_full_event(ann: web.Client) -> Text {
   event = ann.post_json<Saved>("/events", named(0)).id
-  project = json.encode(NewProject { title: long_name(0), entrants: long_name(1) })
   _ = tasks.map_index(
     max_projects,
     max_tasks: 8,
-    _ => ann.post_json<Saved>("/events/{event}/projects", project),
+    at => ann.post_json<Saved>("/events/{event}/projects", long_project(at)),
   )
-  _ = refused(ann, "/events/{event}/projects", project)
+
+  failure = refused(ann, "/events/{event}/projects", long_project(0)).parse_json<Failure>()
+  ensure(failure.error == "too_many_projects", "the limit comes before any other refusal")
   event
 }
 
@@ -141,7 +146,7 @@ fn seat_experts(ann: web.Client) {
 
   _ = refused(ann, "/events/{event}/categories", named(max_categories))
   _ = tasks.map_index(max_projects, max_tasks: 8, at => {
-    project = NewProject { title: "P", entrants: "E", category: names[at % max_categories] }
+    project = NewProject { title: "P{at}", entrants: "E", category: names[at % max_categories] }
     ann.post_json<Saved>("/events/{event}/projects", json.encode(project))
   })
 
