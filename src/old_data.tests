@@ -30,6 +30,9 @@ test "a saved event keeps its pairs, and can be run to the end" {
     expect texts_in(fair.get("/judges"), "judges", "name") == ["Di O'Neil", "Di ONeil"]
     expect texts_in(fair.get("/progress"), "projects", "title") == ["Volcano", "Volcano"]
     expect fair.invite("Di O Neil", []).text_at("error") == "name_taken"
+    third = fair.enter_by("Volcano", "Lu Chen")
+    expect third.status() == 409 and third.text_at("error") == "already_entered"
+    expect texts_in(fair.get("/progress"), "projects", "id").has(third.text_at("project_id"))
 
     for at, name in categories { expect fair.enter("P{at}", name).text_at("category") == name }
 

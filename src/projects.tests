@@ -16,6 +16,64 @@ test "a project is only found in its own event" {
   })
 }
 
+// Returns the id of the project that an entry was refused for repeating.
+fn repeated(refused: scenarios.Reply) -> Text {
+  expect refused.status() == 409 and refused.text_at("error") == "already_entered"
+  refused.text_at("project_id")
+}
+
+test "a project can't be entered twice in one event, whatever its category" {
+  with_server(() => {
+    fair = science_fair()
+    id = fair.enter_by("Volcano", "Lu Chen").text_at("id")
+    expect repeated(fair.enter_by("Volcano", "Lu Chen")) == id
+    expect repeated(fair.enter_by(" VOLCANO!", "luchen", "Physics")) == id
+    expect fair.enter_by("Volcano", "Lu Chen", "Art").status() == 400
+    expect fair.get("/projects/{id}").json_at("category") == "null"
+
+    for (title, entrants) in [
+      ("Volcano", "Bo Li"),
+      ("Volcano 2", "Lu Chen"),
+      ("Volcano Lu", "Chen"),
+    ] {
+      expect fair.enter_by(title, entrants).status() == 201
+    }
+
+    expect fair.get("/progress").int_at("projects.size") == 4
+    expect Fair("ann").enter_by("Volcano", "Lu Chen").status() == 201
+  })
+}
+
+test "an entry that's retried under its idempotency key gets the first reply" {
+  with_server(() => {
+    fair = Fair("ann")
+    keyed = Fair { ..fair, organizer: fair.organizer.with_header("idempotency-key", "k") }
+    (first, again) = (keyed.enter("A", none), keyed.enter("A", none))
+    expect first.status() == 201 and again.status() == 201
+    expect again.text_at("id") == first.text_at("id")
+  })
+}
+
+test "when a project is entered twice at once, only one is kept" {
+  with_server(() => {
+    fair = Fair("ann")
+    replies = simulate(only: [], () => tasks.map_index(2, _ => fair.enter("B", none)))
+      .sorted_by(reply => reply.status())
+    expect replies[0].status() == 201 and repeated(replies[1]) == replies[0].text_at("id")
+    expect fair.get("/progress").int_at("projects.size") == 1
+  })
+}
+
+test "a repeated entry is refused as one, even if it would also be short of judges" {
+  with_server(() => {
+    Assigned { fair, projects, judges } = Assigned(1, 1, 1)
+    expect judges[0].score(projects[0], 80).status() == 201
+    expect fair.drop_out(judges[0]).status() == 200
+    expect fair.enter("Late", none).text_at("error") == "not_enough_judges"
+    expect repeated(fair.enter("P0", none)) == projects[0]
+  })
+}
+
 test "a withdrawn project is left out of the standings, the progress and a judge's lists" {
   with_server(() => {
     Assigned { fair, projects, judges } = Assigned(3, 1, 1)
