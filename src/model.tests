@@ -13,6 +13,7 @@ type Points = Int where 0 <= it <= 100
 
 type Action =
   | add_project(Choice)
+  | enter_again(project: Pick, choice: Choice)
   | add_judge(Choice)
   | set_category(project: Pick, choice: Choice)
   | set_categories(judge: Pick, choice: Choice)
@@ -32,6 +33,7 @@ type Model {
   panel_size: PanelSize,
   categories: List<Text>,
   projects: List<Text> = [],
+  titles: List<Text> = [],
   category_of: List<Text?> = [],
   judges: List<TestJudge> = [],
   known_by: List<List<Text>> = [],
@@ -97,14 +99,9 @@ fn Model.expect_outcome(self, reply: Reply, is_about: fn(Int) -> Bool) -> Bool {
 
 fn Model.perform(edit self, action: Action) {
   match action {
-    :add_project(choice) => {
-      reply = @fair.enter("P{@projects.size}", @one_category(choice))
-      is_short = @is_assigned and @judges.size - @dropouts.size < @panel_size
-      expect reply.status() == if is_short { 409 } else { 201 }
-      if is_short { return }
-      @projects.push(reply.text_at("id"))
-      @category_of.push(@one_category(choice))
-    }
+    :add_project(choice) => @enter("P{@projects.size}", @one_category(choice))
+    :enter_again(project, choice) =>
+      @enter(@titles[project % @projects.size], @one_category(choice))
     :add_judge(choice) => {
       @judges.push(@fair.add_judge("J{@judges.size}", @some_categories(choice)))
       @known_by.push(@some_categories(choice))
@@ -127,6 +124,22 @@ fn Model.perform(edit self, action: Action) {
       start([])
     }
   }
+}
+
+// A project's entrants go by its title.
+fn Model.enter(edit self, title: Text, category: Text?) {
+  reply = @fair.enter(title, category)
+  if @competing().first_where(project => @titles[project] == title) is some(earlier) {
+    expect reply.status() == 409 and reply.text_at("project_id") == @projects[earlier]
+    return
+  }
+
+  is_short = @is_assigned and @judges.size - @dropouts.size < @panel_size
+  expect reply.status() == if is_short { 409 } else { 201 }
+  if is_short { return }
+  @projects.push(reply.text_at("id"))
+  @titles.push(title)
+  @category_of.push(category)
 }
 
 fn Model.set_category(edit self, project: Int, category: Text?) {

@@ -1,6 +1,7 @@
 import tasks
 import server/scenarios { kill, start }
 import ./fair { Assigned, Fair, organizer, science_fair, texts_in, with_server }
+import ./typist { Typist }
 
 with scenarios
 
@@ -41,6 +42,23 @@ test "a project can't be entered twice in one event, whatever its category" {
 
     expect fair.get("/progress").int_at("projects.size") == 4
     expect Fair("ann").enter_by("Volcano", "Lu Chen").status() == 201
+  })
+}
+
+test "a project is refused just if it has another's title and entrants" (seed: u64) {
+  with_server(() => {
+    fair = Fair("ann")
+    var typist = Typist(seed), ids = Map<(Text, Text), Text>()
+    drawn = List.filled_by(3, _ => typist.draw())
+    for at in 0..18 {
+      (title, entrants) = (drawn[at % 3], drawn[at / 3 % 3])
+      reply = fair.enter_by(typist.typed(title), typist.typed(entrants))
+      if ids.get((title.plain, entrants.plain)) is some(id) {
+        expect repeated(reply) == id
+      } else {
+        ids[(title.plain, entrants.plain)] = reply.text_at("id")
+      }
+    }
   })
 }
 

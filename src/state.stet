@@ -67,6 +67,15 @@ pub JudgeIndexes is store.Indexes<Text, Judge> {
 // A `category` is spelled as it is in the event. A project is competing until it's withdrawn.
 pub data Project { title: Name, entrants: Name, category: Name? = none, is_withdrawn: Bool = false }
 
+pub data ProjectIndexes { entry: store.Index<(Text, Text, Text)> }
+
+pub ProjectIndexes is store.Indexes<(Text, Text), Project> {
+  // It isn't unique, since a withdrawn project may be entered again, and saved events hold pairs.
+  fn add_keys(edit self, key: (Text, Text), project: Project) {
+    @entry.add((key.0, names.key(project.title), names.key(project.entrants)))
+  }
+}
+
 pub type Reason = Text where it.char_count() <= 200, "can have 200 characters"
 pub type Score = Int where 0 <= it <= 100
 
@@ -109,7 +118,8 @@ pub SeatIndexes is store.Indexes<PairingKey, Pairing> {
 pub type State {
   pub events: store.Table<Text, Event, store.InMemory, EventIndexes> = store.Table(),
   pub judges: store.Table<Text, Judge, store.InMemory, JudgeIndexes> = store.Table(),
-  pub projects: store.Table<(Text, Text), Project> = store.Table(),  // by event and id
+  // by event and id
+  pub projects: store.Table<(Text, Text), Project, store.InMemory, ProjectIndexes> = store.Table(),
   pub pairings: store.Table<PairingKey, Pairing, store.InMemory, SeatIndexes> = store.Table(),
 }
 
@@ -159,6 +169,24 @@ pub fn State.competing_projects(self, event_id: Str) -> List<(Text, Project)> {
 
   projects.retain(((_, project)) => not project.is_withdrawn)
   projects
+}
+
+// Returns an event's projects that have this one's title and entrants, however they're typed, even
+// those that are withdrawn.
+pub fn State.projects_like(self, event_id: Str, entry: Project) -> List<(Text, Project)> {
+  claim every (id, project) in result {
+    @projects.row((event_id, id)) == project and is_same_entry(project, entry)
+  }
+
+  claim every id: Text {
+    if @projects.row((event_id, id)) is some(project) and is_same_entry(project, entry) {
+      any (listed, _) in result { listed == id }
+    }
+  }
+
+  key: (Text, Text, Text) = (event_id, names.key(entry.title), names.key(entry.entrants))
+  rows = @projects.all_with_key(it => it.entry, key).to_list()
+  rows.map((((_, id), project)) => (id, project))
 }
 
 pub fn State.is_withdrawn(self, event_id: Str, project_id: Str) -> Bool {
@@ -292,6 +320,10 @@ fn visit(edit ids: Set<Text>, id: Str) -> Bool {
 
 fn is_seat(pairing: Pairing?) -> Bool { pairing is some(:assigned | :scored(_)) }
 
+fn is_unchanged_entry(before: Project?, after: Project) -> Bool {
+  before?.title == after.title and before?.entrants == after.entrants
+}
+
 pub State is saved_state.Stored {
   // A token may have been replaced, or its judge dropped, since its request signed in.
   fn check_caller(self, user: saved_state.AppUser, _now: Moment) {
@@ -345,6 +377,16 @@ pub State is saved_state.Stored {
     kept_withdrawals_stay =
       tx.keeps_rule("a withdrawn project is never changed or removed", withdrawals_stay)
     proved require kept_withdrawals_stay
+
+    competes_once = projects.all_changes(before.projects, ((event_id, id), old_project, new) => {
+      entry = new else return true
+      is_unchanged_entry(old_project, entry)
+        or after.projects_like(event_id, entry)
+          .all(((other_id, other)) => { other_id == id or other.is_withdrawn })
+    })
+
+    kept_competes_once = tx.keeps_rule("a new project isn't one that's competing", competes_once)
+    proved require kept_competes_once
 
     size_stays = events.all_changes(before.events, (_, old_event, new_event) => {
       earlier = old_event else return true

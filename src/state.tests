@@ -127,6 +127,20 @@ test "a withdrawal can neither keep a score that counts nor remove it" {
   }
 }
 
+test "a project can't compete twice, by being entered again or by being renamed" {
+  var before = sample()
+  before.projects.put(("new", "p"), Project { title: "Volcano", entrants: "Lu" })
+  before.projects.put(("new", "q"), Project { title: "Volcano", entrants: "Mo" })
+  before.projects.put(("new", "w"), Project { title: "Left", entrants: "Lu", is_withdrawn: true })
+  id: Text = each("q", "r")
+  twin = Project { title: "VOLCANO!", entrants: "L.U." }
+  expect broken_from(before, "ann", state => state.projects.put(("new", id), twin))
+    .contains("that's competing")
+
+  again = Project { title: "Left", entrants: "Lu" }
+  expect broken_from(before, "ann", state => state.projects.put(("new", id), again)) == ""
+}
+
 test "an event's panel size is set once" {
   expect broken("ann", state => state.set_panel_size("new", 3)) == ""
   expect broken("ann", state => state.set_panel_size("e", none)).contains("its panel size")

@@ -25,6 +25,10 @@ pub spec fn State.is_competing(self, event_id: Str, project_id: Str) -> Bool {
   @projects.row((event_id, project_id)) is some(project) and not project.is_withdrawn
 }
 
+pub spec fn is_same_entry(a: Project, b: Project) -> Bool {
+  names.key(a.title) == names.key(b.title) and names.key(a.entrants) == names.key(b.entrants)
+}
+
 // Whether this is one of the event's judges, and they haven't dropped out.
 pub spec fn State.remains(self, event_id: Str, judge_id: Str) -> Bool {
   @judges.row(judge_id) is some(judge)
