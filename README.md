@@ -67,6 +67,11 @@ A category is shown as it was added, and one that the event doesn't have gets 40
 Changing the category of a project that has had a score gets 409 `category_locked`, even if that
 score has been set aside.
 
+Entering a project whose title and entrants are both a competing project's gets 409
+`already_entered`, with that one's `project_id`, and changes nothing. Each is compared as names are,
+and the category makes no difference. A 400 or `too_many_projects` comes before this refusal, and
+`not_enough_judges` after it.
+
 A project is competing until it's withdrawn. It's then left out of assignments, the standings, the
 progress and the judges' lists, but its organizer can still look it up, and it still counts toward
 the event's limit. A score or a conflict for it gets 404, and setting its category gets 409

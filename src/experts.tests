@@ -106,7 +106,7 @@ test "a category with too few experts gets one on each panel, and a late one tak
       ("Chemistry", 40, 10),
       ("Physics", 20, 14),
     ] {
-      for at in 0..projects { _ = fair.add_project("P{at}", category) }
+      for at in 0..projects { _ = fair.add_project("{category} {at}", category) }
       for at in 0..judges { _ = fair.invite("{category} {at}", [category]) }
     }
 

@@ -8,8 +8,8 @@ import ./access
 import ./categories
 import ./panels
 import ./state {
-  database, Name, needs_only_filling, only_withdraws, PairingKey, panels_stay_full, Project, State,
-  VisibleName, withdrawal_is_valid,
+  database, is_same_entry, Name, needs_only_filling, only_withdraws, PairingKey, panels_stay_full,
+  Project, State, VisibleName, withdrawal_is_valid,
 }
 
 const max_projects = 1_000  // in each event
@@ -73,11 +73,38 @@ fn add(caller: Staff<Text>, request: Request, event_id: Str, new: NewProject) ->
   })
 }
 
+data AlreadyEntered is Json { error: Text, message: Text, project_id: Text }
+
+fn already_entered(project_id: Str, message: Str) -> Response {
+  claim result.status == 409
+  claim any http.json(_, body) returned sent {
+    identical(sent, result)
+      and any value: AlreadyEntered { json.spells(body, value) and value.project_id == project_id }
+  }
+
+  http.json(409, json.encode(AlreadyEntered { error: "already_entered", message, project_id }))
+}
+
+// Whether the project with this id is a reason to refuse a new `entry`.
+spec fn bars_entry(state: State, event_id: Str, id: Str, entry: Project) -> Bool {
+  state.projects.row((event_id, id)) is some(earlier)
+    and is_same_entry(earlier, entry)
+    and not earlier.is_withdrawn
+}
+
 fn enter(edit state: State, event_id: Str, id: Str, project: Project) -> Response {
   proved require not project.is_withdrawn
+  spec is_repeat = any other: Text { bars_entry(old state, event_id, other, project) }
 
-  // It's refused just if this project is short, and otherwise it gets a whole panel.
-  claim if (old state).is_valid() {
+  // A repeat changes nothing, and its refusal names the project that it repeats.
+  claim if is_repeat {
+    identical(state, old state) and any already_entered(earlier_id, _) returned refusal {
+      identical(refusal, result) and bars_entry(state, event_id, earlier_id, project)
+    }
+  }
+
+  // Any other is refused just if it's short, and otherwise it gets a whole panel.
+  claim if (old state).is_valid() and not is_repeat {
     size = state.panel_size(event_id)
     if panels.is_short(state, event_id, id, size) {
       any panels.refusal(short) returned refusal {
@@ -86,6 +113,12 @@ fn enter(edit state: State, event_id: Str, id: Str, project: Project) -> Respons
       }
     } else {
       result.status == 201 and state.panel(event_id, id).size == size
+    }
+  }
+
+  for (earlier_id, earlier) in state.projects_like(event_id, project) {
+    if not earlier.is_withdrawn {
+      return already_entered(earlier_id, "This project has already been entered.")
     }
   }
 
