@@ -92,6 +92,27 @@ test "a repeated entry is refused as one, even if it would also be short of judg
   })
 }
 
+test "a withdrawn project can be entered again, unless it has a conflict" {
+  with_server(() => {
+    fair = Fair("ann")
+    (a, cy, di) = (fair.add_project("A"), fair.add_judge("Cy"), fair.add_judge("Di"))
+    expect cy.declare_conflict(a).status() == 204 and fair.assign(1).status() == 200
+    expect di.assignments() == [a] and fair.withdraw(a).status() == 200
+
+    refused = fair.enter("A", none)
+    expect repeated(refused) == a and refused.text_at("message").contains("conflict")
+    kill()
+    start([])
+    expect repeated(fair.enter("A", none)) == a and cy.assignments().is_empty()
+
+    b = fair.add_project("B")
+    expect fair.withdraw(b).status() == 200
+    again = fair.enter("B", none)
+    expect again.status() == 201 and again.text_at("id") != b
+    expect repeated(fair.enter("B", none)) == again.text_at("id")
+  })
+}
+
 test "a withdrawn project is left out of the standings, the progress and a judge's lists" {
   with_server(() => {
     Assigned { fair, projects, judges } = Assigned(3, 1, 1)
