@@ -129,7 +129,8 @@ fn Model.perform(edit self, action: Action) {
 // A project's entrants go by its title.
 fn Model.enter(edit self, title: Text, category: Text?) {
   reply = @fair.enter(title, category)
-  if @competing().first_where(project => @titles[project] == title) is some(earlier) {
+  barring = @competing() + @conflicts.keys().map(((project, _)) => project)
+  if barring.first_where(project => @titles[project] == title) is some(earlier) {
     expect reply.status() == 409 and reply.text_at("project_id") == @projects[earlier]
     return
   }
@@ -478,4 +479,19 @@ test "the server agrees with the model as projects are withdrawn, among other la
   actions += [:withdraw(0), :conflict(1, 0), :conflict(1, 1), :withdraw(1), :withdraw(3), :crash]
   actions += [:add_project(1), :add_judge(3), :drop_out(0), :conflict(3, 1), :assign]
   play(each(1..=3), each(false, true), actions)
+}
+
+test "the server agrees with the model as projects are withdrawn and entered again" {
+  set_time_limit(120s)
+  var actions: List<Action> = [:add_judge(0), :conflict(0, 0), :assign, :enter_again(0, 1)]
+  for project in 0..3 { actions += [:withdraw(project), :enter_again(project, 2)] }
+
+  // The second entries are projects 3 and 4. Only the first of those gets conflicts.
+  for judge in 0..3 { actions += [:score(3, judge, 60), :conflict(3, judge)] }
+  actions += [:withdraw(3), :withdraw(4), :drop_out(0), :crash]
+  for project in 0..3 {
+    actions += [:enter_again(project, 0), :enter_again(project, 0)]
+  }
+
+  play(1, each(false, true), actions)
 }

@@ -112,3 +112,15 @@ test "a saved event keeps its blank names and its scores" {
     expect shown.text_at("entrants") == "\u{200b}" and shown.int_at("panel.0.score") == 87
   })
 }
+
+test "a saved project that was entered again despite a conflict isn't entered a third time" {
+  with_saved_server(files, () => {
+    fair = saved_event(1)
+    second = fair.get("/progress").text_at("projects.1.id")
+    expect fair.enter_by("A", "Lu Chen").text_at("project_id") == second
+
+    expect fair.withdraw(second).status() == 200
+    first = fair.enter_by("A", "Lu Chen").text_at("project_id")
+    expect fair.get("/projects/{first}").text_at("conflicts.0.judge") == "Cy"
+  })
+}

@@ -211,6 +211,18 @@ pub fn State.has_had_score(self, event_id: Str, project_id: Str) -> Bool {
   rows.any(((_, pairing)) => pairing.submitted_score() is not none)
 }
 
+// Whether any judge has declared a conflict with a project, even one who has since dropped out.
+pub fn State.has_conflict(self, event_id: Str, project_id: Str) -> Bool {
+  claim result == any judge_id: Text {
+    @pairings.row((event_id, project_id, judge_id)) is some(:conflict(_))
+  }
+
+  rows = @pairings.all().under((event_id, project_id)).to_list()
+  prove every (key, pairing) in rows { @pairings.row((event_id, project_id, key.2)) == pairing }
+
+  rows.any(((_, pairing)) => pairing is :conflict(_))
+}
+
 // Returns the seats on a project's panel.
 pub fn State.panel_of(self, event_id: Str, project_id: Str) -> List<(PairingKey, Pairing)> {
   claim is_permutation(result, @panel(event_id, project_id))
@@ -387,6 +399,18 @@ pub State is saved_state.Stored {
 
     kept_competes_once = tx.keeps_rule("a new project isn't one that's competing", competes_once)
     proved require kept_competes_once
+
+    // A conflict is kept under its project's id, so it wouldn't bar its judge from the new one.
+    no_way_around = projects.all_changes(before.projects, ((event_id, id), old_project, new) => {
+      entry = new else return true
+      is_unchanged_entry(old_project, entry)
+        or after.projects_like(event_id, entry).all(((other_id, _)) => {
+          other_id == id or not before.has_conflict(event_id, other_id)
+        })
+    })
+
+    kept_no_way_around = tx.keeps_rule("a new project isn't one that has a conflict", no_way_around)
+    proved require kept_no_way_around
 
     size_stays = events.all_changes(before.events, (_, old_event, new_event) => {
       earlier = old_event else return true

@@ -141,6 +141,18 @@ test "a project can't compete twice, by being entered again or by being renamed"
   expect broken_from(before, "ann", state => state.projects.put(("new", id), again)) == ""
 }
 
+test "a withdrawn project can't be entered again once it has a conflict, even a dropout's" {
+  var before = sample()
+  before.projects.put(("new", "w"), Project { title: "Left", entrants: "Lu", is_withdrawn: true })
+  before.pairings.put(("new", "w", each("ed", "hal")), conflict(each(none, some(70))))
+  again = Project { title: "LEFT", entrants: "Lu" }
+  expect broken_from(before, "ann", state => state.projects.put(("new", "r"), again))
+    .contains("that has a conflict")
+
+  another = Project { ..again, title: "Right" }
+  expect broken_from(before, "ann", state => state.projects.put(("new", "r"), another)) == ""
+}
+
 test "an event's panel size is set once" {
   expect broken("ann", state => state.set_panel_size("new", 3)) == ""
   expect broken("ann", state => state.set_panel_size("e", none)).contains("its panel size")
