@@ -32,7 +32,8 @@
     waiting, or causes an assignment to be refused.
 17. Withdrawing a project changes no other project's panel.
 18. A withdrawal can't be undone.
-19. Entering the same title and entrants again never makes a project compete twice.
+19. Entering the same title and entrants again never makes a project compete twice, or gets around a
+    conflict that was declared with it.
 
 ## Other rules
 - A judge may list the title and entrants of every project in their own event that isn't withdrawn,

@@ -69,8 +69,9 @@ score has been set aside.
 
 Entering a project whose title and entrants are both a competing project's gets 409
 `already_entered`, with that one's `project_id`, and changes nothing. Each is compared as names are,
-and the category makes no difference. A 400 or `too_many_projects` comes before this refusal, and
-`not_enough_judges` after it.
+and the category makes no difference. A withdrawn project gets the same refusal if any judge has
+declared a conflict with it, and can otherwise be entered again. A 400 or `too_many_projects` comes
+before this refusal, and `not_enough_judges` after it.
 
 A project is competing until it's withdrawn. It's then left out of assignments, the standings, the
 progress and the judges' lists, but its organizer can still look it up, and it still counts toward

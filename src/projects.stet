@@ -89,7 +89,9 @@ fn already_entered(project_id: Str, message: Str) -> Response {
 spec fn bars_entry(state: State, event_id: Str, id: Str, entry: Project) -> Bool {
   state.projects.row((event_id, id)) is some(earlier)
     and is_same_entry(earlier, entry)
-    and not earlier.is_withdrawn
+    and (not earlier.is_withdrawn or any judge_id: Text {
+      state.pairings.row((event_id, id, judge_id)) is some(:conflict(_))
+    })
 }
 
 fn enter(edit state: State, event_id: Str, id: Str, project: Project) -> Response {
@@ -116,10 +118,16 @@ fn enter(edit state: State, event_id: Str, id: Str, project: Project) -> Respons
     }
   }
 
-  for (earlier_id, earlier) in state.projects_like(event_id, project) {
-    if not earlier.is_withdrawn {
-      return already_entered(earlier_id, "This project has already been entered.")
-    }
+  // A saved event may hold both kinds, and then the one that's competing is named.
+  earlier = state.projects_like(event_id, project)
+  if earlier.first_where(((_, each)) => not each.is_withdrawn) is some((earlier_id, _)) {
+    return already_entered(earlier_id, "This project has already been entered.")
+  }
+
+  with_conflict = earlier.first_where(((each, _)) => state.has_conflict(event_id, each))
+  if with_conflict is some((earlier_id, _)) {
+    message = "This project was withdrawn, and entering it again would lose a declared conflict."
+    return already_entered(earlier_id, message)
   }
 
   state.projects.insert((event_id, id), project)
