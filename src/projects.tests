@@ -62,6 +62,21 @@ test "a project is refused just if it has another's title and entrants" (seed: u
   })
 }
 
+// No character grows more as it's normalized than U+FDFA, which becomes 18.
+test "the longest titles and entrants can be entered, and are compared to their ends" {
+  with_server(() => {
+    fair = Fair("ann")
+    (a, b) = ("\u{fdfa}".repeat(199) + "a", "\u{fdfa}".repeat(199) + "b")
+    for (title, entrants) in [(a, a), (a, b), (b, a)] {
+      entered = fair.enter_by(title, entrants)
+      expect entered.status() == 201
+      expect repeated(fair.enter_by(title, entrants)) == entered.text_at("id")
+    }
+
+    for name in [a, b] { expect fair.invite(name, []).status() == 201 }
+  })
+}
+
 test "an entry that's retried under its idempotency key gets the first reply" {
   with_server(() => {
     fair = Fair("ann")
