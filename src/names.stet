@@ -1,4 +1,5 @@
 // Decides whether two names that people have typed are the same one.
+import sha256
 import unicode
 
 // Two names have the same key if they match with their spaces and punctuation left out, except that
@@ -15,6 +16,11 @@ pub fn key(name: Str) -> Text {
   // Turkish pairs I with ı and İ with i, so all four have to count as one letter.
   unicode.name_key(close_gaps(unicode.nfkc(visible))).replace("ı", "i").replace("i\u{307}", "i")
 }
+
+// Stands for a name's key where that may be too long, as it can take 6,000 bytes.
+pub type Digest = [u8; 32]
+
+pub fn digest(name: Str) -> Digest { sha256.sha256(key(name)) }
 
 // Leaves out spaces and punctuation, but for one space between two digits, and a # after a letter.
 fn close_gaps(text: Str) -> Text {

@@ -67,12 +67,15 @@ pub JudgeIndexes is store.Indexes<Text, Judge> {
 // A `category` is spelled as it is in the event. A project is competing until it's withdrawn.
 pub data Project { title: Name, entrants: Name, category: Name? = none, is_withdrawn: Bool = false }
 
-pub data ProjectIndexes { entry: store.Index<(Text, Text, Text)> }
+// The event's id, the title and the entrants. Two whole keys might not fit in an index.
+pub type EntryKey = (Text, names.Digest, names.Digest)
+
+pub data ProjectIndexes { entry: store.Index<EntryKey> }
 
 pub ProjectIndexes is store.Indexes<(Text, Text), Project> {
   // It isn't unique, since a withdrawn project may be entered again, and saved events hold pairs.
   fn add_keys(edit self, key: (Text, Text), project: Project) {
-    @entry.add((key.0, names.key(project.title), names.key(project.entrants)))
+    @entry.add((key.0, names.digest(project.title), names.digest(project.entrants)))
   }
 }
 
@@ -184,8 +187,14 @@ pub fn State.projects_like(self, event_id: Str, entry: Project) -> List<(Text, P
     }
   }
 
-  key: (Text, Text, Text) = (event_id, names.key(entry.title), names.key(entry.entrants))
+  key: EntryKey = (event_id, names.digest(entry.title), names.digest(entry.entrants))
   rows = @projects.all_with_key(it => it.entry, key).to_list()
+  prove every id: Text {
+    if @projects.row((event_id, id)) is some(project) and is_same_entry(project, entry) {
+      rows.any(row => row.0 == (event_id, id))
+    }
+  }
+
   rows.map((((_, id), project)) => (id, project))
 }
 

@@ -26,7 +26,8 @@ pub spec fn State.is_competing(self, event_id: Str, project_id: Str) -> Bool {
 }
 
 pub spec fn is_same_entry(a: Project, b: Project) -> Bool {
-  names.key(a.title) == names.key(b.title) and names.key(a.entrants) == names.key(b.entrants)
+  names.digest(a.title) == names.digest(b.title)
+    and names.digest(a.entrants) == names.digest(b.entrants)
 }
 
 // Whether this is one of the event's judges, and they haven't dropped out.
