@@ -1,10 +1,9 @@
 # Notes
 
 ## Open questions about the spec
-- Should an organizer be able to withdraw a project that has a score that counts? The ticket on
-  withdrawals makes no exception for one. But that would let an organizer take submitted scores out
-  of the results, which rule 5 forbids, so it gets 409 `score_locked`. The cost is that a project
-  that leaves halfway through its judging, or a no-show that was given a made-up score, stays in.
+- Should two titles that are just punctuation, such as "?" and "!", count as different? Titles are
+  compared as names are, which leaves nothing of either. So by the same entrants, the second gets 409
+  `already_entered`. Entrants that are just punctuation match each other in the same way.
 
 ## Rules that must always hold
 1. Nobody judges a project that they've declared a conflict with.
@@ -34,6 +33,8 @@
 18. A withdrawal can't be undone.
 19. Entering the same title and entrants again never makes a project compete twice, or gets around a
     conflict that was declared with it.
+20. A project or a judge is only ever put in a category that its organizer named.
+21. Whatever was saved before still opens, with every judge, project, category and score.
 
 ## Other rules
 - A judge may list the title and entrants of every project in their own event that isn't withdrawn,
@@ -54,6 +55,11 @@
 - An assignment fixes the panel size even if the event has no projects or judges yet. Projects are
   then refused until it has enough judges.
 - A judge can't be added under the name of another in their event, even a dropout.
+- A # counts as straight after a letter even if an accent or an invisible character comes between.
+  The second # in C## doesn't, so that's the same name as C#.
+- A conflict keeps a withdrawn project from being entered again even if its judge has dropped out.
+- If a saved event has a project both competing and withdrawn, `already_entered` names the one that's
+  competing. The copies in such an event stay separate projects, each with its own conflicts.
 - A judge can be given seats before they've used their invitation.
 - A project's category and a judge's categories can be replaced, and a project can be withdrawn.
   Nothing else can be edited or deleted: not an event, a category, a project, a judge's name, a

@@ -36,7 +36,7 @@ This runs a fair with one project and one judge:
 | `GET /events`, `GET /events/:id` | | Lists your events, or shows one |
 | `POST /events/:id/categories` | `name` | Adds a category |
 | `GET /events/:id/categories` | | Lists the `categories`, in the order added |
-| `POST /events/:id/projects` | `title`, `entrants`, any `category` | Enters a project |
+| `POST /events/:id/projects` | `title`, `entrants`, any `category` | Enters a project, unless it has already been entered |
 | `POST /events/:id/projects/:id/category` | `category`, which may be null | Replaces its category, unless it has had a score or is withdrawn |
 | `POST /events/:id/projects/:id/withdrawal` | | Withdraws it for good and releases its judges, unless it has a score that counts |
 | `GET /events/:id/projects/:id` | | Shows its category, panel, scores and conflicts, and whether it `is_withdrawn` |
@@ -135,6 +135,7 @@ A score *counts* unless its judge's conflict has set it aside. The proofs share 
   judge, even the organizer.
 - They treat a person who's added twice as two judges, so that person could score a project twice,
   or judge one that they have a conflict with.
+- They take the comparison of titles and entrants as given. Which spellings match is only tested.
 - They trust the library that stores the data, including that a refused change saves nothing, and
   assume that only this program has written that data.
 - A request that's said to be accepted could still panic (500) or run out of computing time (422).
@@ -145,6 +146,8 @@ A score *counts* unless its judge's conflict has set it aside. The proofs share 
   remaining judge is on it or has a conflict with it. A withdrawn project has no judges. No unscored
   seat is held by a dropout, or by another event's judge.
 - A withdrawn project stays withdrawn, and keeps its category.
+- A new project never has both the title and the entrants of another in its event that's competing,
+  or that a judge has declared a conflict with.
 - A declared conflict is never changed or removed, so its judge never gets a seat on that panel.
 - A submitted score is never changed or removed. It can only be set aside by its judge's conflict,
   and a set-aside score is always the one that they submitted.
@@ -164,9 +167,11 @@ category names and limits, passes on the right values, and sends the reply.
   project has too few judges who may sit on it, so that no panel would do. Otherwise each competing
   project gets a whole panel.
 - A dropout is refused just when one of their unscored projects would be short. A late project,
-  within the event's limit, is refused just when it would be short itself.
+  within the event's limit and not a repeat, is refused just when it would be short itself.
 - Each of those three refusals gives the ids of just the projects that caused it, and says how short
   each is. The titles beside them are only tested.
+- A project is refused as a repeat just when it matches one that's competing or has a conflict. That
+  changes nothing, and the refusal gives the id of such a project.
 - A joined judge's score for a seat that's waiting is accepted, and stored as it was given. Their
   conflict is accepted just when it's with one of the event's competing projects, and takes no other
   judge off a panel.
@@ -207,7 +212,8 @@ The tests try every possible assignment for small events, and every chain of mov
 - That a judge can't be added twice under one name, which is also checked on every change. Two
   different names for one person, such as Cy and Cyrus, aren't noticed.
 - Which names count as the same or as blank, and that data saved by an earlier version still opens.
-- Adding and listing categories, finding them by name, and giving them to judges.
+- Adding and listing categories, giving them to judges, and that a name finds just the one that's
+  meant.
 - That the checks on panels, withdrawn projects, unscored seats and names never refuse a change
   that's valid.
 - That `GET /me/projects` lists just the competing projects.
