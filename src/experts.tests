@@ -1,17 +1,11 @@
 // Tests of how categories decide who is seated.
 import server/scenarios
-import ./fair { Fair, science_fair, with_server }
+import ./fair { Fair, column, science_fair, with_server }
 
 with scenarios
 
-// Returns one count for each of the progress report's projects or judges.
-fn counts(fair: Fair, list: Str, field: Str) -> List<Int> {
-  progress = fair.get("/progress")
-  List.filled_by(progress.int_at("{list}.size"), at => progress.int_at("{list}.{at}.{field}"))
-}
-
-fn experts(fair: Fair) -> List<Int> { counts(fair, "projects", "experts") }
-fn workloads(fair: Fair) -> List<Int> { counts(fair, "judges", "waiting") }
+fn experts(fair: Fair) -> List<Int> { column<Int>(fair.get("/progress"), "projects", "experts") }
+fn workloads(fair: Fair) -> List<Int> { column<Int>(fair.get("/progress"), "judges", "waiting") }
 fn without_expert(fair: Fair) -> Int { fair.get("/progress").int_at("without_expert") }
 
 test "two experts are spread over all four projects" {

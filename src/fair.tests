@@ -1,5 +1,5 @@
 // Helpers for the tests that run the real server on a simulated network, disk and clock.
-import json
+import json { Json }
 import server/access_test
 import server/scenarios { Reply, TestClient, as_user }
 import ./main
@@ -26,6 +26,13 @@ pub fn with_token(name: Str, token: Str) -> TestClient {
 pub fn organizer(name: Str) -> TestClient { with_token(name, token_of(name)) }
 
 pub fn named(name: Str) -> Text { json.object().put("name", name).finish() }
+
+// Returns one field of each item in a list.
+pub fn column<T: Json + Owned>(reply: Reply, list: Str, field: Str) -> List<T> {
+  List.filled_by(reply.int_at("{list}.size"), at => {
+    json.decode<T>(reply.json_at("{list}.{at}.{field}"))
+  })
+}
 
 // An event, as its organizer reaches it.
 pub data Fair { organizer: TestClient, path: Text }
@@ -80,12 +87,7 @@ pub fn Fair.assign(self, panel_size: Int) -> Reply {
 
 // Returns the names of a project's judges, as in "Cy Di".
 pub fn Fair.panel(self, project_id: Str) -> Text {
-  texts_in(@get("/projects/{project_id}"), "panel", "judge").join(" ")
-}
-
-// Returns one field of each item in a list.
-pub fn texts_in(reply: Reply, list: Str, field: Str) -> List<Text> {
-  List.filled_by(reply.int_at("{list}.size"), at => reply.text_at("{list}.{at}.{field}"))
+  column<Text>(@get("/projects/{project_id}"), "panel", "judge").join(" ")
 }
 
 pub data TestJudge { id: Text, client: TestClient }
@@ -115,7 +117,7 @@ pub fn TestJudge.declare_conflict(self, project_id: Str) -> Reply {
 
 // Returns the ids of the judge's projects.
 pub fn TestJudge.assignments(self) -> List<Text> {
-  texts_in(@client.get("/me/assignments"), "assignments", "project_id")
+  column<Text>(@client.get("/me/assignments"), "assignments", "project_id")
 }
 
 pub fn TestJudge.score(self, project_id: Str, score: Int) -> Reply {

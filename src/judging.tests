@@ -1,6 +1,6 @@
 import tasks
 import server/scenarios
-import ./fair { Assigned, Fair, texts_in, with_server }
+import ./fair { Assigned, Fair, column, with_server }
 
 with scenarios
 
@@ -42,8 +42,8 @@ test "a judge's lists have each project's own title and entrants" {
     judge = Assigned(2, 1, 1).judges[0]
     for list in ["projects", "assignments"] {
       reply = judge.client.get("/me/{list}")
-      expect texts_in(reply, list, "title") == ["P0", "P1"]
-      expect texts_in(reply, list, "entrants") == ["The makers of P0", "The makers of P1"]
+      expect column<Text>(reply, list, "title") == ["P0", "P1"]
+      expect column<Text>(reply, list, "entrants") == ["The makers of P0", "The makers of P1"]
     }
   })
 }

@@ -2,7 +2,7 @@
 // plain lists. The model doesn't choose panels. It reads the server's, and judges them.
 import json { Json }
 import server/scenarios { Reply, kill, start }
-import ./fair { Fair, TestJudge, science_fair, texts_in, with_server }
+import ./fair { Fair, TestJudge, column, science_fair, with_server }
 
 with scenarios
 
@@ -200,7 +200,7 @@ fn Model.withdraw(edit self, project: Int) {
 fn Model.check_panels(edit self, may_move: Bool) {
   var seats = Set<(Int, Int)>()
   for project, id in @projects {
-    panel = texts_in(@fair.get("/projects/{id}"), "panel", "judge_id")
+    panel = column<Text>(@fair.get("/projects/{id}"), "panel", "judge_id")
     expect panel.size == if @is_assigned { min(@panel_size, @eligible(project)) } else { 0 }
     for at, judge in @judges {
       if panel.has(judge.id) { seats.add((project, at)) }
@@ -399,7 +399,7 @@ fn Model.check_assignments(self) {
     }
 
     expect json.decode<Assignments>(reply.body).assignments == own
-    expect texts_in(judge.client.get("/me/projects"), "projects", "id")
+    expect column<Text>(judge.client.get("/me/projects"), "projects", "id")
       == @competing().map(project => @projects[project])
   }
 }

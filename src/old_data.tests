@@ -3,7 +3,7 @@
 // Ann's.
 import json
 import server/scenarios
-import ./fair { Fair, TestJudge, organizer, texts_in, with_saved_server, with_token }
+import ./fair { Fair, TestJudge, column, organizer, with_saved_server, with_token }
 import ./typist { Typist }
 
 with scenarios
@@ -27,12 +27,12 @@ test "a saved event keeps its pairs, and can be run to the end" {
   with_saved_server(files, () => {
     fair = saved_event(0)
     expect fair.get("/categories").json_at("categories") == `["Women's Health","Womens Health","?"]`
-    expect texts_in(fair.get("/judges"), "judges", "name") == ["Di O'Neil", "Di ONeil"]
-    expect texts_in(fair.get("/progress"), "projects", "title") == ["Volcano", "Volcano"]
+    expect column<Text>(fair.get("/judges"), "judges", "name") == ["Di O'Neil", "Di ONeil"]
+    expect column<Text>(fair.get("/progress"), "projects", "title") == ["Volcano", "Volcano"]
     expect fair.invite("Di O Neil", []).text_at("error") == "name_taken"
     third = fair.enter_by("Volcano", "Lu Chen")
     expect third.status() == 409 and third.text_at("error") == "already_entered"
-    expect texts_in(fair.get("/progress"), "projects", "id").has(third.text_at("project_id"))
+    expect column<Text>(fair.get("/progress"), "projects", "id").has(third.text_at("project_id"))
 
     for at, name in categories { expect fair.enter("P{at}", name).text_at("category") == name }
 
@@ -99,15 +99,15 @@ test "a saved event keeps its blank names and its scores" {
     fair = saved_event(1)
     expect fair.get("").text_at("name") == "\u{200b}"
     expect fair.get("/categories").json_at("categories") == `["C#","?"]`
-    expect texts_in(fair.get("/judges"), "judges", "name") == ["?", "Cy"]
+    expect column<Text>(fair.get("/judges"), "judges", "name") == ["?", "Cy"]
     expect fair.assign(1).status() == 200
 
     judge_id = fair.get("/judges").text_at("judges.0.id")
     expect fair.post("/judges/{judge_id}/categories", `{"categories":["c#"]}`).status() == 200
 
     standings = fair.get("/standings")
-    expect texts_in(standings, "standings", "title") == ["\u{200b}", "A"]
-    expect texts_in(standings, "standings", "category") == ["?", "C#"]
+    expect column<Text>(standings, "standings", "title") == ["\u{200b}", "A"]
+    expect column<Text>(standings, "standings", "category") == ["?", "C#"]
     shown = fair.get("/projects/{standings.text_at("standings.0.project_id")}")
     expect shown.text_at("entrants") == "\u{200b}" and shown.int_at("panel.0.score") == 87
   })

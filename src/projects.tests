@@ -1,6 +1,6 @@
 import tasks
 import server/scenarios { kill, start }
-import ./fair { Assigned, Fair, organizer, science_fair, texts_in, with_server }
+import ./fair { Assigned, Fair, column, organizer, science_fair, with_server }
 import ./typist { Typist }
 
 with scenarios
@@ -143,15 +143,15 @@ test "a withdrawn project is left out of the standings, the progress and a judge
 
     standings = fair.get("/standings")
     expect standings.json_at("is_complete") == "true"
-    expect texts_in(standings, "standings", "project_id") == judged
+    expect column<Text>(standings, "standings", "project_id") == judged
     expect standings.int_at("standings.0.rank") == 1 and standings.int_at("standings.1.rank") == 2
 
     progress = fair.get("/progress")
-    expect texts_in(progress, "projects", "id") == judged
+    expect column<Text>(progress, "projects", "id") == judged
     expect ["scored", "waiting", "empty"].map(count => progress.int_at(count)) == [2, 0, 0]
     expect progress.int_at("judges.0.waiting") == 0
 
-    expect texts_in(cy.client.get("/me/projects"), "projects", "id") == judged
+    expect column<Text>(cy.client.get("/me/projects"), "projects", "id") == judged
     expect cy.assignments() == judged
   })
 }
@@ -183,7 +183,7 @@ test "a withdrawn project doesn't hold up an assignment, and is never given judg
 
     _ = fair.add_judge("Ed")
     expect fair.assign(2).status() == 200 and fair.panel(b) == ""
-    expect texts_in(fair.get("/projects/{b}"), "conflicts", "judge") == ["Cy", "Di"]
+    expect column<Text>(fair.get("/projects/{b}"), "conflicts", "judge") == ["Cy", "Di"]
   })
 }
 

@@ -1,5 +1,5 @@
-import server/scenarios { Reply }
-import ./fair { Assigned, Fair, science_fair, texts_in, with_server }
+import server/scenarios
+import ./fair { Assigned, Fair, column, science_fair, with_server }
 
 with scenarios
 
@@ -78,11 +78,6 @@ test "progress counts the seats that are scored, waiting and empty" {
   })
 }
 
-// Returns one field of each item in a list, as JSON.
-fn column(reply: Reply, list: Str, field: Str) -> Text {
-  List.filled_by(reply.int_at("{list}.size"), at => reply.json_at("{list}.{at}.{field}")).join(" ")
-}
-
 test "each project is also ranked among those of its category" {
   with_server(() => {
     fair = science_fair()
@@ -93,13 +88,13 @@ test "each project is also ranked among those of its category" {
     for at, id in physics + [e, g] { _ = cy.score(id, [90, 80, 80, 70, 85, 95][at]) }
 
     reply = fair.get("/standings")
-    expect texts_in(reply, "standings", "title").join(" ") == "G A E B C D F"
-    expect column(reply, "standings", "rank") == "1 2 3 4 4 6 null"
-    expect column(reply, "standings", "category_rank") == "null 1 1 2 2 4 null"
-    expect column(reply, "standings", "category")
-      == `null "Physics" "Biology" "Physics" "Physics" "Physics" "Biology"`
-    expect column(cy.client.get("/me/assignments"), "assignments", "category")
-      == `"Physics" "Physics" "Physics" "Physics" "Biology" "Biology" null`
+    expect column<Text>(reply, "standings", "title") == ["G", "A", "E", "B", "C", "D", "F"]
+    expect column<Int?>(reply, "standings", "rank") == [1, 2, 3, 4, 4, 6, none]
+    expect column<Int?>(reply, "standings", "category_rank") == [none, 1, 1, 2, 2, 4, none]
+    expect column<Text?>(reply, "standings", "category")
+      == [none, "Physics", "Biology", "Physics", "Physics", "Physics", "Biology"]
+    expect column<Text?>(cy.client.get("/me/assignments"), "assignments", "category")
+      == ["Physics", "Physics", "Physics", "Physics", "Biology", "Biology", none]
   })
 }
 
@@ -117,8 +112,9 @@ test "progress counts each panel's experts, including a dropout whose score coun
 
     progress = fair.get("/progress")
     expect progress.int_at("without_expert") == 1
-    expect column(progress, "projects", "experts") == "2 0 0"
-    expect column(progress, "projects", "category") == `"Physics" "Biology" null`
-    expect column(progress, "judges", "categories") == `["Physics","Chemistry"] ["Physics"]`
+    expect column<Int>(progress, "projects", "experts") == [2, 0, 0]
+    expect column<Text?>(progress, "projects", "category") == ["Physics", "Biology", none]
+    expect column<List<Text>>(progress, "judges", "categories")
+      == [["Physics", "Chemistry"], ["Physics"]]
   })
 }
