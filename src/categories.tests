@@ -1,6 +1,6 @@
 import tasks
 import server/scenarios
-import ./fair { Fair, named, organizer, science_fair, with_server, with_token }
+import ./fair { Fair, bad_field, error_of, named, organizer, science_fair, with_server, with_token }
 import ./typist { Typist }
 
 with scenarios
@@ -8,8 +8,7 @@ with scenarios
 test "categories are listed in the order added, and each can be added once" {
   with_server(() => {
     fair = science_fair()
-    again = fair.post("/categories", named(" physics"))
-    expect again.status() == 409 and again.text_at("error") == "name_taken"
+    expect error_of(fair.post("/categories", named(" physics"))) == (409, "name_taken")
     expect fair.post("/categories", named(" ")).status() == 400
     expect fair.post("/categories", named("Art")).text_at("name") == "Art"
     expect fair.get("/categories").json_at("categories")
@@ -26,8 +25,7 @@ test "a category's spaces and punctuation make no difference, unless they part t
     }
 
     for name in ["Womens Health", "grades 1 - 2"] {
-      refused = fair.post("/categories", named(name))
-      expect refused.status() == 409 and refused.text_at("error") == "name_taken"
+      expect error_of(fair.post("/categories", named(name))) == (409, "name_taken")
     }
 
     expect fair.enter("A", "womens health").text_at("category") == "Women's Health"
@@ -40,9 +38,8 @@ test "C# isn't C" {
   with_server(() => {
     fair = Fair("ann")
     expect fair.post("/categories", named("C")).status() == 201
-    (project, judge) = (fair.enter("A", "C#"), fair.invite("Cy", ["C#"]))
-    expect project.status() == 400 and project.text_at("field") == "category"
-    expect judge.status() == 400 and judge.text_at("field") == "categories"
+    expect bad_field(fair.enter("A", "C#")) == "category"
+    expect bad_field(fair.invite("Cy", ["C#"])) == "categories"
 
     for name in ["C#", "C++"] { expect fair.post("/categories", named(name)).status() == 201 }
     expect fair.enter("A", "c#").text_at("category") == "C#"
@@ -95,8 +92,7 @@ test "an event can have 50 categories" {
       expect fair.post("/categories", named("C{at}")).status() == 201
     }
 
-    refused = fair.post("/categories", named("One more"))
-    expect refused.status() == 409 and refused.text_at("error") == "too_many_categories"
+    expect error_of(fair.post("/categories", named("One more"))) == (409, "too_many_categories")
     expect fair.get("/categories").int_at("categories.size") == 50
   })
 }
@@ -148,7 +144,7 @@ test "a project's category is spelled as it was added, and has to be one of the 
       fair.enter("D", ""),
       Fair("ann").enter("D", "Physics"),
     ] {
-      expect refused.status() == 400 and refused.text_at("field") == "category"
+      expect bad_field(refused) == "category"
     }
 
     expect fair.get("/progress").int_at("projects.size") == 3
@@ -174,8 +170,7 @@ test "a judge's categories are shown once each, in the event's order, beside the
 test "a judge isn't added if one of their categories isn't the event's" {
   with_server(() => {
     fair = science_fair()
-    refused = fair.invite("Cy", ["Physics", each("Phisics", "")])
-    expect refused.status() == 400 and refused.text_at("field") == "categories"
+    expect bad_field(fair.invite("Cy", ["Physics", each("Phisics", "")])) == "categories"
     expect fair.get("/judges").int_at("judges.size") == 0
   })
 }
@@ -200,7 +195,7 @@ test "a project's category can be replaced, or taken away by a null" {
     replaced = fair.set_category(id, "biology")
     expect replaced.status() == 200 and replaced.text_at("category") == "Biology"
     for refused in [fair.set_category(id, "Art"), fair.post("/projects/{id}/category", `{}`)] {
-      expect refused.status() == 400 and refused.text_at("field") == "category"
+      expect bad_field(refused) == "category"
     }
 
     expect fair.get("/projects/{id}").body == replaced.body
@@ -215,8 +210,7 @@ test "a judge's categories can be replaced, until they drop out" {
     replaced = fair.set_categories(cy, ["chemistry", "Biology"])
     expect replaced.status() == 200 and replaced.json_at("categories") == `["Biology","Chemistry"]`
     for body in [`{"categories":["Art"]}`, `{"categories":null}`, `{}`] {
-      refused = fair.post("/judges/{cy.id}/categories", body)
-      expect refused.status() == 400 and refused.text_at("field") == "categories"
+      expect bad_field(fair.post("/judges/{cy.id}/categories", body)) == "categories"
     }
 
     expect fair.get("/judges").json_at("judges.0") == replaced.body
@@ -224,8 +218,7 @@ test "a judge's categories can be replaced, until they drop out" {
     expect cy.client.get("/me").status() == 200
 
     _ = fair.drop_out(cy)
-    late = fair.set_categories(cy, ["Physics"])
-    expect late.status() == 409 and late.text_at("error") == "dropped_out"
+    expect error_of(fair.set_categories(cy, ["Physics"])) == (409, "dropped_out")
   })
 }
 
@@ -250,7 +243,7 @@ test "a project's category is locked by a score, even one that's been set aside"
         fair.set_category(a, "Biology"),
         fair.set_category(a, none),
       ] {
-        expect refused.status() == 409 and refused.text_at("error") == "category_locked"
+        expect error_of(refused) == (409, "category_locked")
       }
     }
 

@@ -1,5 +1,5 @@
 import server/scenarios { anonymous, kill, start }
-import ./fair { Fair, named, organizer, with_server, with_token }
+import ./fair { Fair, bad_field, named, organizer, with_server, with_token }
 import ./typist { Typist }
 
 with scenarios
@@ -48,7 +48,7 @@ test "a blank isn't a name" {
       (fair.post("/projects", `{"title":"A","entrants":"\u200b"}`), "entrants"),
       (fair.organizer.post("/events", named("\u{200b}")), "name"),
     ] {
-      expect refused.status() == 400 and refused.text_at("field") == field
+      expect bad_field(refused) == field
     }
 
     expect fair.enter("?", none).status() == 201
@@ -75,8 +75,7 @@ test "every name needs something to see, and a judge's or a category's something
         (fair.post("/judges", named(text)), "name", is_compared),
         (fair.post("/categories", named(text)), "name", is_compared),
       ] {
-        expect reply.status() == if is_accepted { 201 } else { 400 }
-        if not is_accepted { expect reply.text_at("field") == field }
+        expect if is_accepted { reply.status() == 201 } else { bad_field(reply) == field }
       }
     }
   })

@@ -1,6 +1,6 @@
 // Tests of how categories decide who is seated.
 import server/scenarios
-import ./fair { Fair, column, science_fair, with_server }
+import ./fair { Fair, column, error_of, science_fair, with_server }
 
 with scenarios
 
@@ -71,7 +71,7 @@ test "an empty seat goes to an expert, unless another judge has less work" {
     expect fair.drop_out(cy).status() == 200
     expect fair.panel(a) == "Ed"
     expect fair.panel(fair.add_project("B", "Physics")) == "Di" and without_expert(fair) == 1
-    expect fair.set_categories(cy, ["Physics"]).text_at("error") == "dropped_out"
+    expect error_of(fair.set_categories(cy, ["Physics"])) == (409, "dropped_out")
   })
 }
 

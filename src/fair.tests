@@ -34,6 +34,14 @@ pub fn column<T: Json + Owned>(reply: Reply, list: Str, field: Str) -> List<T> {
   })
 }
 
+// Returns a refusal's status and its code.
+pub fn error_of(reply: Reply) -> (Int, Text) { (reply.status(), reply.text_at("error")) }
+
+// Returns the field that a request is refused for, or none unless it got 400.
+pub fn bad_field(reply: Reply) -> Text? {
+  if reply.status() == 400 { reply.text_at("field") } else { none }
+}
+
 // An event, as its organizer reaches it.
 pub data Fair { organizer: TestClient, path: Text }
 

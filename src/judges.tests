@@ -1,6 +1,6 @@
 import tasks
 import server/scenarios
-import ./fair { Assigned, Fair, named, with_server, with_token }
+import ./fair { Assigned, Fair, error_of, named, with_server, with_token }
 import ./typist { Typist }
 
 with scenarios
@@ -9,7 +9,7 @@ test "an invitation is only good for getting a token, and only once" {
   with_server(() => {
     fair = Fair("ann")
     invited = with_token("cy", fair.post("/judges", named("Cy")).text_at("invitation"))
-    expect invited.get("/me").text_at("error") == "not_joined"
+    expect error_of(invited.get("/me")) == (403, "not_joined")
     expect fair.get("/judges").text_at("judges.0.status") == "invited"
 
     cy = with_token("cy", invited.post("/me/token", "").text_at("token"))
@@ -33,7 +33,7 @@ test "a new invitation ends the old token" {
     cy = fair.add_judge("Cy")
     invitation = fair.post("/judges/{cy.id}/invitation", "").text_at("invitation")
     expect cy.client.get("/me").status() == 401
-    expect with_token("cy", invitation).get("/me").text_at("error") == "not_joined"
+    expect error_of(with_token("cy", invitation).get("/me")) == (403, "not_joined")
     expect with_token("cy", invitation).post("/me/token", "").text_at("id") == cy.id
   })
 }
@@ -43,7 +43,7 @@ test "a token or an invitation is never sent twice, even under an idempotency ke
     fair = Fair("ann")
     ann = fair.organizer.with_header("idempotency-key", "add")
     invitation = ann.post("{fair.path}/judges", named("Cy")).text_at("invitation")
-    expect ann.post("{fair.path}/judges", named("Cy")).text_at("error") == "already_done"
+    expect error_of(ann.post("{fair.path}/judges", named("Cy"))) == (409, "already_done")
 
     invited = with_token("cy", invitation).with_header("idempotency-key", "swap")
     expect invited.post("/me/token", "").status() == 201
@@ -56,7 +56,7 @@ test "a judge can be invited again once none of their scores counts" {
     Assigned { fair, projects, judges } = Assigned(1, 1, 1)
     path = "/judges/{judges[0].id}/invitation"
     _ = judges[0].score(projects[0], 80)
-    expect fair.post(path, "").text_at("error") == "has_scored"
+    expect error_of(fair.post(path, "")) == (409, "has_scored")
 
     _ = judges[0].declare_conflict(projects[0])
     expect fair.post(path, "").status() == 201
@@ -68,7 +68,7 @@ test "a judge can't be added to an event twice" {
   with_server(() => {
     fair = Fair("ann")
     _ = fair.add_judge("Cy Young")
-    expect fair.post("/judges", named("cy young")).text_at("error") == "name_taken"
+    expect error_of(fair.post("/judges", named("cy young"))) == (409, "name_taken")
     expect Fair("ann").post("/judges", named("Cy Young")).status() == 201
   })
 }
@@ -97,12 +97,10 @@ test "a judge can't get around their conflict by how their apostrophe is typed" 
     fair = Fair("ann")
     expect fair.add_judge("Di O'Neil").declare_conflict(fair.add_project("A")).status() == 204
     for apostrophe in ["", " ", "\u{b4}", "\u{2bc}", "`"] {
-      refused = fair.invite("Di O{apostrophe}Neil", [])
-      expect refused.status() == 409 and refused.text_at("error") == "name_taken"
+      expect error_of(fair.invite("Di O{apostrophe}Neil", [])) == (409, "name_taken")
     }
 
-    refused = fair.assign(1)
-    expect refused.status() == 409 and refused.text_at("error") == "not_enough_judges"
+    expect error_of(fair.assign(1)) == (409, "not_enough_judges")
     for name in ["José", "Jose"] { expect fair.invite(name, []).status() == 201 }
   })
 }
@@ -141,7 +139,7 @@ test "a dropout's scores stand, their other seats are filled, and their token en
     expect projects.map(id => fair.panel(id)) == ["J0", "J1", "Spare", "J1"]
     expect fair.get("/projects/{projects[0]}").int_at("panel.0.score") == 80
     expect judges[0].client.get("/me").status() == 401
-    expect fair.post("/judges/{judges[0].id}/invitation", "").text_at("error") == "dropped_out"
+    expect error_of(fair.post("/judges/{judges[0].id}/invitation", "")) == (409, "dropped_out")
     expect fair.assign(1).status() == 200 and fair.panel(projects[0]) == "J0"
   })
 }

@@ -1,6 +1,6 @@
 import tasks
 import server/scenarios
-import ./fair { Assigned, Fair, column, with_server }
+import ./fair { Assigned, Fair, column, error_of, with_server }
 
 with scenarios
 
@@ -65,8 +65,8 @@ test "a submitted score is locked, and its judge can't be moved or taken over" {
   with_server(() => {
     Assigned { fair, projects, judges } = Assigned(2, 1, 1)
     for id in projects { expect judges[0].score(id, 70).status() == 201 }
-    expect judges[0].score(projects[0], 90).text_at("error") == "score_locked"
-    expect fair.post("/judges/{judges[0].id}/invitation", "").text_at("error") == "has_scored"
+    expect error_of(judges[0].score(projects[0], 90)) == (409, "score_locked")
+    expect error_of(fair.post("/judges/{judges[0].id}/invitation", "")) == (409, "has_scored")
 
     _ = fair.add_judge("Late")
     expect fair.assign(1).status() == 200

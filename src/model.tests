@@ -2,7 +2,7 @@
 // plain lists. The model doesn't choose panels. It reads the server's, and judges them.
 import json { Json }
 import server/scenarios { Reply, kill, start }
-import ./fair { Fair, TestJudge, column, science_fair, with_server }
+import ./fair { Fair, TestJudge, column, error_of, science_fair, with_server }
 
 with scenarios
 
@@ -113,7 +113,7 @@ fn Model.perform(edit self, action: Action) {
     :resize(size) => if not @is_assigned {
       @panel_size = size
     } else if size != @panel_size {
-      expect @fair.assign(size).text_at("error") == "panel_size_fixed"
+      expect error_of(@fair.assign(size)) == (409, "panel_size_fixed")
     }
     :conflict(project, judge) => @declare_conflict(project % @projects.size, judge % @judges.size)
     :score(project, judge, points) => @score(project % @projects.size, judge % @judges.size, points)

@@ -3,7 +3,9 @@
 // Ann's.
 import json
 import server/scenarios
-import ./fair { Fair, TestJudge, column, organizer, with_saved_server, with_token }
+import ./fair {
+  Fair, TestJudge, bad_field, column, error_of, organizer, with_saved_server, with_token,
+}
 import ./typist { Typist }
 
 with scenarios
@@ -29,9 +31,9 @@ test "a saved event keeps its pairs, and can be run to the end" {
     expect fair.get("/categories").json_at("categories") == `["Women's Health","Womens Health","?"]`
     expect column<Text>(fair.get("/judges"), "judges", "name") == ["Di O'Neil", "Di ONeil"]
     expect column<Text>(fair.get("/progress"), "projects", "title") == ["Volcano", "Volcano"]
-    expect fair.invite("Di O Neil", []).text_at("error") == "name_taken"
+    expect error_of(fair.invite("Di O Neil", [])) == (409, "name_taken")
     third = fair.enter_by("Volcano", "Lu Chen")
-    expect third.status() == 409 and third.text_at("error") == "already_entered"
+    expect error_of(third) == (409, "already_entered")
     expect column<Text>(fair.get("/progress"), "projects", "id").has(third.text_at("project_id"))
 
     for at, name in categories { expect fair.enter("P{at}", name).text_at("category") == name }
@@ -70,11 +72,11 @@ test "a saved category is picked by its exact name, and not by a blank or a spel
 
     unclear: Text = each("WOMENS HEALTH", "Women’s Health", "", "--")
     for refused in [fair.enter("B", unclear), fair.set_category(project, unclear)] {
-      expect refused.status() == 400 and refused.text_at("field") == "category"
+      expect bad_field(refused) == "category"
     }
 
     for refused in [fair.invite("Ed", [unclear]), fair.set_categories(judge, ["?", unclear])] {
-      expect refused.status() == 400 and refused.text_at("field") == "categories"
+      expect bad_field(refused) == "categories"
     }
   })
 }

@@ -1,6 +1,6 @@
 import tasks
 import server/scenarios
-import ./fair { Assigned, Fair, TestJudge, with_server }
+import ./fair { Assigned, Fair, TestJudge, error_of, with_server }
 
 with scenarios
 
@@ -27,7 +27,7 @@ test "a refusal names each project that falls short, and saves nothing" {
     for judge in [cy, di] { _ = judge.declare_conflict(projects[2]) }
 
     refused = fair.assign(2)
-    expect refused.status() == 409 and refused.text_at("error") == "not_enough_judges"
+    expect error_of(refused) == (409, "not_enough_judges")
     expect refused.int_at("short_projects.size") == 2
     expect refused.text_at("short_projects.0.project_id") == projects[0]
     expect refused.int_at("short_projects.0.eligible_judges") == 1
@@ -50,7 +50,7 @@ test "a late judge gets a share when the event is assigned again, at the same si
 
     di = fair.add_judge("Di")
     expect di.assignments().is_empty()
-    expect fair.assign(2).text_at("error") == "panel_size_fixed"
+    expect error_of(fair.assign(2)) == (409, "panel_size_fixed")
     expect fair.assign(1).status() == 200
     expect cy.assignments().size == 1 and di.assignments().size == 1
   })

@@ -1,6 +1,6 @@
 import tasks
 import server/scenarios { kill, start }
-import ./fair { Assigned, Fair, column, organizer, science_fair, with_server }
+import ./fair { Assigned, Fair, column, error_of, organizer, science_fair, with_server }
 import ./typist { Typist }
 
 with scenarios
@@ -19,7 +19,7 @@ test "a project is only found in its own event" {
 
 // Returns the id of the project that an entry was refused for repeating.
 fn repeated(refused: scenarios.Reply) -> Text {
-  expect refused.status() == 409 and refused.text_at("error") == "already_entered"
+  expect error_of(refused) == (409, "already_entered")
   refused.text_at("project_id")
 }
 
@@ -102,7 +102,7 @@ test "a repeated entry is refused as one, even if it would also be short of judg
     Assigned { fair, projects, judges } = Assigned(1, 1, 1)
     expect judges[0].score(projects[0], 80).status() == 201
     expect fair.drop_out(judges[0]).status() == 200
-    expect fair.enter("Late", none).text_at("error") == "not_enough_judges"
+    expect error_of(fair.enter("Late", none)) == (409, "not_enough_judges")
     expect repeated(fair.enter("P0", none)) == projects[0]
   })
 }
@@ -175,8 +175,7 @@ test "a withdrawn project doesn't hold up an assignment, and is never given judg
       expect fair.add_judge(name).declare_conflict(b).status() == 204
     }
 
-    refused = fair.assign(2)
-    expect refused.status() == 409 and refused.text_at("error") == "not_enough_judges"
+    expect error_of(fair.assign(2)) == (409, "not_enough_judges")
 
     expect fair.withdraw(b).status() == 200
     expect fair.assign(2).status() == 200 and fair.panel(a) == "Cy Di"
@@ -220,8 +219,7 @@ test "a withdrawn project doesn't hold up a dropout" {
     (a, cy) = (fair.add_project("A"), fair.add_judge("Cy"))
     expect fair.add_judge("Di").declare_conflict(a).status() == 204
     expect fair.assign(1).status() == 200
-    refused = fair.drop_out(cy)
-    expect refused.status() == 409 and refused.text_at("error") == "not_enough_judges"
+    expect error_of(fair.drop_out(cy)) == (409, "not_enough_judges")
 
     expect fair.withdraw(a).status() == 200 and fair.drop_out(cy).status() == 200
     standings = fair.get("/standings")
@@ -236,8 +234,7 @@ test "a project can't be withdrawn while it has a score that counts, even a drop
     if each(false, true) { expect fair.drop_out(judges[1]).status() == 200 }
     before = fair.get("/projects/{projects[0]}").body
 
-    refused = fair.withdraw(projects[0])
-    expect refused.status() == 409 and refused.text_at("error") == "score_locked"
+    expect error_of(fair.withdraw(projects[0])) == (409, "score_locked")
     expect fair.get("/projects/{projects[0]}").body == before
     expect fair.get("/standings").int_at("standings.0.scores_received") == 1
   })
@@ -266,8 +263,7 @@ test "a project stays withdrawn after a restart, and takes no score, conflict or
     again = fair.withdraw(c)
     expect again.status() == 200 and again.body == withdrawn
     expect cy.score(c, 70).status() == 404 and cy.declare_conflict(c).status() == 404
-    refused = fair.set_category(c, none)
-    expect refused.status() == 409 and refused.text_at("error") == "withdrawn"
+    expect error_of(fair.set_category(c, none)) == (409, "withdrawn")
     expect fair.get("/projects/{c}").body == withdrawn
   })
 }
@@ -281,7 +277,7 @@ test "a withdrawal comes after an unknown category, but before a lock or an earl
 
     expect fair.set_category(a, "Art").status() == 400
     for name in ["Physics", "Biology"] {
-      expect fair.set_category(a, name).text_at("error") == "withdrawn"
+      expect error_of(fair.set_category(a, name)) == (409, "withdrawn")
     }
 
     expect cy.declare_conflict(a).status() == 404
