@@ -8,9 +8,9 @@ with scenarios
 test "categories are listed in the order added, and each can be added once" {
   with_server(() => {
     fair = science_fair()
-    expect error_of(fair.post("/categories", named(" physics"))) == (409, "name_taken")
-    expect fair.post("/categories", named(" ")).status() == 400
-    expect fair.post("/categories", named("Art")).text_at("name") == "Art"
+    expect error_of(fair.add_category(" physics")) == (409, "name_taken")
+    expect fair.add_category(" ").status() == 400
+    expect fair.add_category("Art").text_at("name") == "Art"
     expect fair.get("/categories").json_at("categories")
       == `["Physics","Biology","Chemistry","Art"]`
     expect Fair("ann").get("/categories").json_at("categories") == "[]"
@@ -21,11 +21,11 @@ test "a category's spaces and punctuation make no difference, unless they part t
   with_server(() => {
     fair = Fair("ann")
     for name in ["Women's Health", "Grades 1-2", "Grades 12"] {
-      expect fair.post("/categories", named(name)).status() == 201
+      expect fair.add_category(name).status() == 201
     }
 
     for name in ["Womens Health", "grades 1 - 2"] {
-      expect error_of(fair.post("/categories", named(name))) == (409, "name_taken")
+      expect error_of(fair.add_category(name)) == (409, "name_taken")
     }
 
     expect fair.enter("A", "womens health").text_at("category") == "Women's Health"
@@ -37,11 +37,11 @@ test "a category's spaces and punctuation make no difference, unless they part t
 test "C# isn't C" {
   with_server(() => {
     fair = Fair("ann")
-    expect fair.post("/categories", named("C")).status() == 201
+    expect fair.add_category("C").status() == 201
     expect bad_field(fair.enter("A", "C#")) == "category"
     expect bad_field(fair.invite("Cy", ["C#"])) == "categories"
 
-    for name in ["C#", "C++"] { expect fair.post("/categories", named(name)).status() == 201 }
+    for name in ["C#", "C++"] { expect fair.add_category(name).status() == 201 }
     expect fair.enter("A", "c#").text_at("category") == "C#"
     expect fair.enter("B", "c").text_at("category") == "C"
   })
@@ -54,7 +54,7 @@ test "a category is refused just if it has another's name" (seed: u64) {
     for _ in 0..8 {
       name = typist.draw()
       for _ in 0..2 {
-        reply = fair.post("/categories", named(typist.typed(name)))
+        reply = fair.add_category(typist.typed(name))
         expect reply.status() == if added.add(name.plain) { 201 } else { 409 }
       }
     }
@@ -68,7 +68,7 @@ test "a project or a judge is put in just the category that was named" (seed: u6
     for _ in 0..12 {
       name = typist.draw()
       typed = typist.typed(name)
-      if fair.post("/categories", named(typed)).status() == 201 { added[name.plain] = typed }
+      if fair.add_category(typed).status() == 201 { added[name.plain] = typed }
     }
 
     for at in 0..12 {
@@ -88,11 +88,9 @@ test "a project or a judge is put in just the category that was named" (seed: u6
 test "an event can have 50 categories" {
   with_server(() => {
     fair = science_fair()
-    for at in 0..47 {
-      expect fair.post("/categories", named("C{at}")).status() == 201
-    }
+    for at in 0..47 { expect fair.add_category("C{at}").status() == 201 }
 
-    expect error_of(fair.post("/categories", named("One more"))) == (409, "too_many_categories")
+    expect error_of(fair.add_category("One more")) == (409, "too_many_categories")
     expect fair.get("/categories").int_at("categories.size") == 50
   })
 }
@@ -100,10 +98,8 @@ test "an event can have 50 categories" {
 test "when a category is added twice at once, only one is kept" {
   with_server(() => {
     fair = Fair("ann")
-    statuses = simulate(
-      only: [],
-      () => tasks.map(["Art", "ART"], name => fair.post("/categories", named(name)).status()),
-    )
+    statuses =
+      simulate(only: [], () => tasks.map(["Art", "ART"], name => fair.add_category(name).status()))
     expect statuses.sorted() == [201, 409]
     expect fair.get("/categories").int_at("categories.size") == 1
   })
@@ -136,7 +132,7 @@ test "a project's category is spelled as it was added, and has to be one of the 
     entered = fair.enter("A", "PHYSICS")
     expect entered.text_at("category") == "Physics"
     expect fair.get("/projects/{entered.text_at("id")}").text_at("category") == "Physics"
-    expect fair.enter("B", none).json_at("category") == "null"
+    expect fair.enter("B").json_at("category") == "null"
     expect fair.post("/projects", `{"title":"C","entrants":"Lu","category":null}`).status() == 201
 
     for refused in [
@@ -163,7 +159,7 @@ test "a judge's categories are shown once each, in the event's order, beside the
     }
 
     expect fair.get("/judges").json_at("judges.0.categories") == `["Physics","Biology"]`
-    expect fair.invite("Di", []).json_at("categories") == "[]"
+    expect fair.invite("Di").json_at("categories") == "[]"
   })
 }
 

@@ -42,8 +42,8 @@ test "a blank isn't a name" {
   with_server(() => {
     fair = Fair("ann")
     for (refused, field) in [
-      (fair.post("/categories", named("?")), "name"),
-      (fair.post("/judges", named("?")), "name"),
+      (fair.add_category("?"), "name"),
+      (fair.invite("?"), "name"),
       (fair.post("/projects", `{"title":"\u200b","entrants":"Lu"}`), "title"),
       (fair.post("/projects", `{"title":"A","entrants":"\u200b"}`), "entrants"),
       (fair.organizer.post("/events", named("\u{200b}")), "name"),
@@ -51,8 +51,8 @@ test "a blank isn't a name" {
       expect bad_field(refused) == field
     }
 
-    expect fair.enter("?", none).status() == 201
-    expect fair.post("/categories", named("🚀")).status() == 201
+    expect fair.enter("?").status() == 201
+    expect fair.add_category("🚀").status() == 201
   })
 }
 
@@ -72,8 +72,8 @@ test "every name needs something to see, and a judge's or a category's something
         (fair.organizer.post("/events", named(text)), "name", is_seen),
         (fair.enter_by(text, "Lu"), "title", is_seen),
         (fair.enter_by("A", text), "entrants", is_seen),
-        (fair.post("/judges", named(text)), "name", is_compared),
-        (fair.post("/categories", named(text)), "name", is_compared),
+        (fair.invite(text), "name", is_compared),
+        (fair.add_category(text), "name", is_compared),
       ] {
         expect if is_accepted { reply.status() == 201 } else { bad_field(reply) == field }
       }

@@ -51,21 +51,25 @@ pub fn Fair.new(organizer_name: Str) -> Fair {
   Fair { organizer: client, path: "/events/{id}" }
 }
 
+pub fn Fair.with_idempotency_key(self, key: Str) -> Fair {
+  Fair { ..self, organizer: @organizer.with_header("idempotency-key", key) }
+}
+
 pub fn Fair.get(self, path: Str) -> Reply { @organizer.get("{@path}{path}") }
 
 pub fn Fair.post(self, path: Str, body: Str) -> Reply { @organizer.post("{@path}{path}", body) }
 
+pub fn Fair.add_category(self, name: Str) -> Reply { @post("/categories", named(name)) }
+
 // Returns a new event of Ann's that has three categories.
 pub fn science_fair() -> Fair {
   fair = Fair("ann")
-  for name in ["Physics", "Biology", "Chemistry"] {
-    expect fair.post("/categories", named(name)).status() == 201
-  }
+  for name in ["Physics", "Biology", "Chemistry"] { expect fair.add_category(name).status() == 201 }
 
   fair
 }
 
-pub fn Fair.enter(self, title: Str, category: Text?) -> Reply {
+pub fn Fair.enter(self, title: Str, category: Text? = none) -> Reply {
   @enter_by(title, "The makers of {title}", category)
 }
 
@@ -100,7 +104,7 @@ pub fn Fair.panel(self, project_id: Str) -> Text {
 
 pub data TestJudge { id: Text, client: TestClient }
 
-pub fn Fair.invite(self, name: Str, categories: List<Text>) -> Reply {
+pub fn Fair.invite(self, name: Str, categories: List<Text> = []) -> Reply {
   var body = json.object().put("name", name)
   if not categories.is_empty() { body = body.put("categories", categories) }
   @post("/judges", body.finish())
@@ -111,6 +115,10 @@ pub fn Fair.add_judge(self, name: Str, categories: List<Text> = []) -> TestJudge
   invitation = @invite(name, categories).text_at("invitation")
   joined = with_token(name, invitation).post("/me/token", "")
   TestJudge { id: joined.text_at("id"), client: with_token(name, joined.text_at("token")) }
+}
+
+pub fn Fair.invite_again(self, judge: TestJudge) -> Reply {
+  @post("/judges/{judge.id}/invitation", "")
 }
 
 pub fn Fair.set_categories(self, judge: TestJudge, categories: List<Text>) -> Reply {

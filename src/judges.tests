@@ -1,6 +1,6 @@
 import tasks
 import server/scenarios
-import ./fair { Assigned, Fair, error_of, named, with_server, with_token }
+import ./fair { Assigned, Fair, error_of, with_server, with_token }
 import ./typist { Typist }
 
 with scenarios
@@ -8,7 +8,7 @@ with scenarios
 test "an invitation is only good for getting a token, and only once" {
   with_server(() => {
     fair = Fair("ann")
-    invited = with_token("cy", fair.post("/judges", named("Cy")).text_at("invitation"))
+    invited = with_token("cy", fair.invite("Cy").text_at("invitation"))
     expect error_of(invited.get("/me")) == (403, "not_joined")
     expect fair.get("/judges").text_at("judges.0.status") == "invited"
 
@@ -21,7 +21,7 @@ test "an invitation is only good for getting a token, and only once" {
 
 test "when two people use one invitation at once, only one gets a token" {
   with_server(() => {
-    invited = with_token("cy", Fair("ann").post("/judges", named("Cy")).text_at("invitation"))
+    invited = with_token("cy", Fair("ann").invite("Cy").text_at("invitation"))
     replies = simulate(only: [], () => tasks.map_index(2, _ => invited.post("/me/token", "")))
     expect replies.map(reply => reply.status()).sorted() == [201, 401]
   })
@@ -31,7 +31,7 @@ test "a new invitation ends the old token" {
   with_server(() => {
     fair = Fair("ann")
     cy = fair.add_judge("Cy")
-    invitation = fair.post("/judges/{cy.id}/invitation", "").text_at("invitation")
+    invitation = fair.invite_again(cy).text_at("invitation")
     expect cy.client.get("/me").status() == 401
     expect error_of(with_token("cy", invitation).get("/me")) == (403, "not_joined")
     expect with_token("cy", invitation).post("/me/token", "").text_at("id") == cy.id
@@ -40,10 +40,9 @@ test "a new invitation ends the old token" {
 
 test "a token or an invitation is never sent twice, even under an idempotency key" {
   with_server(() => {
-    fair = Fair("ann")
-    ann = fair.organizer.with_header("idempotency-key", "add")
-    invitation = ann.post("{fair.path}/judges", named("Cy")).text_at("invitation")
-    expect error_of(ann.post("{fair.path}/judges", named("Cy"))) == (409, "already_done")
+    keyed = Fair("ann").with_idempotency_key("add")
+    invitation = keyed.invite("Cy").text_at("invitation")
+    expect error_of(keyed.invite("Cy")) == (409, "already_done")
 
     invited = with_token("cy", invitation).with_header("idempotency-key", "swap")
     expect invited.post("/me/token", "").status() == 201
@@ -54,12 +53,11 @@ test "a token or an invitation is never sent twice, even under an idempotency ke
 test "a judge can be invited again once none of their scores counts" {
   with_server(() => {
     Assigned { fair, projects, judges } = Assigned(1, 1, 1)
-    path = "/judges/{judges[0].id}/invitation"
     _ = judges[0].score(projects[0], 80)
-    expect error_of(fair.post(path, "")) == (409, "has_scored")
+    expect error_of(fair.invite_again(judges[0])) == (409, "has_scored")
 
     _ = judges[0].declare_conflict(projects[0])
-    expect fair.post(path, "").status() == 201
+    expect fair.invite_again(judges[0]).status() == 201
     expect fair.get("/projects/{projects[0]}").int_at("conflicts.0.set_aside_score") == 80
   })
 }
@@ -68,8 +66,8 @@ test "a judge can't be added to an event twice" {
   with_server(() => {
     fair = Fair("ann")
     _ = fair.add_judge("Cy Young")
-    expect error_of(fair.post("/judges", named("cy young"))) == (409, "name_taken")
-    expect Fair("ann").post("/judges", named("Cy Young")).status() == 201
+    expect error_of(fair.invite("cy young")) == (409, "name_taken")
+    expect Fair("ann").invite("Cy Young").status() == 201
   })
 }
 
@@ -88,7 +86,7 @@ test "a judge can't be added again under a name that's only typed differently" {
   with_server(() => {
     fair = Fair("ann")
     _ = fair.add_judge(name)
-    expect fair.post("/judges", named(again)).status() == 409
+    expect fair.invite(again).status() == 409
   })
 }
 
@@ -97,11 +95,11 @@ test "a judge can't get around their conflict by how their apostrophe is typed" 
     fair = Fair("ann")
     expect fair.add_judge("Di O'Neil").declare_conflict(fair.add_project("A")).status() == 204
     for apostrophe in ["", " ", "\u{b4}", "\u{2bc}", "`"] {
-      expect error_of(fair.invite("Di O{apostrophe}Neil", [])) == (409, "name_taken")
+      expect error_of(fair.invite("Di O{apostrophe}Neil")) == (409, "name_taken")
     }
 
     expect error_of(fair.assign(1)) == (409, "not_enough_judges")
-    for name in ["José", "Jose"] { expect fair.invite(name, []).status() == 201 }
+    for name in ["José", "Jose"] { expect fair.invite(name).status() == 201 }
   })
 }
 
@@ -112,7 +110,7 @@ test "a judge is refused just if they have another's name" (seed: u64) {
     for _ in 0..8 {
       name = typist.draw()
       for _ in 0..2 {
-        reply = fair.post("/judges", named(typist.typed(name)))
+        reply = fair.invite(typist.typed(name))
         expect reply.status() == if added.add(name.plain) { 201 } else { 409 }
       }
     }
@@ -139,7 +137,7 @@ test "a dropout's scores stand, their other seats are filled, and their token en
     expect projects.map(id => fair.panel(id)) == ["J0", "J1", "Spare", "J1"]
     expect fair.get("/projects/{projects[0]}").int_at("panel.0.score") == 80
     expect judges[0].client.get("/me").status() == 401
-    expect error_of(fair.post("/judges/{judges[0].id}/invitation", "")) == (409, "dropped_out")
+    expect error_of(fair.invite_again(judges[0])) == (409, "dropped_out")
     expect fair.assign(1).status() == 200 and fair.panel(projects[0]) == "J0"
   })
 }
@@ -181,7 +179,7 @@ test "a late project is refused if too few judges remain" {
     Assigned { fair, projects, judges } = Assigned(1, 2, 2)
     _ = judges[0].score(projects[0], 80)
     expect fair.drop_out(judges[0]).status() == 200
-    refused = fair.post("/projects", `{"title":"Late","entrants":"Lu"}`)
+    refused = fair.enter("Late")
     expect refused.status() == 409 and refused.text_at("short_projects.0.title") == "Late"
     expect judges[1].assignments() == projects
   })

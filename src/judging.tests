@@ -66,7 +66,7 @@ test "a submitted score is locked, and its judge can't be moved or taken over" {
     Assigned { fair, projects, judges } = Assigned(2, 1, 1)
     for id in projects { expect judges[0].score(id, 70).status() == 201 }
     expect error_of(judges[0].score(projects[0], 90)) == (409, "score_locked")
-    expect error_of(fair.post("/judges/{judges[0].id}/invitation", "")) == (409, "has_scored")
+    expect error_of(fair.invite_again(judges[0])) == (409, "has_scored")
 
     _ = fair.add_judge("Late")
     expect fair.assign(1).status() == 200

@@ -4,14 +4,14 @@ import server/access_test { Customer }
 import server/request_search
 import server/scenarios { anonymous }
 import server/two_worlds
-import ./fair { Assigned, Fair, named, organizer, with_server }
+import ./fair { Assigned, Fair, organizer, with_server }
 
 with scenarios
 
 fn set_up_customer(name: Str) -> Customer {
   fair = Fair(name)
   category = "{name}-category"
-  expect fair.post("/categories", named(category)).status() == 201
+  expect fair.add_category(category).status() == 201
   (judge, leaver) = (fair.add_judge("{name}-judge", [category]), fair.add_judge("{name}-leaver"))
   _ = fair.add_judge("{name}-spare")
   projects = List.filled_by(6, at => {
@@ -44,7 +44,7 @@ test "no sequence of requests breaks a rule, panics or gets a 500" (seed: reques
 // show two_worlds what to send to those routes, where a locked category would tell of a score.
 fn with_an_expert(project_count: Size, judge_count: Size) -> Assigned {
   event = Assigned(project_count, judge_count, 2)
-  expect event.fair.post("/categories", named("Physics")).status() == 201
+  expect event.fair.add_category("Physics").status() == 201
   expect event.fair.set_category(event.projects[0], "Physics").status() == 200
   expect event.fair.set_categories(event.judges[0], ["Physics"]).status() == 200
   event

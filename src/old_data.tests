@@ -31,7 +31,7 @@ test "a saved event keeps its pairs, and can be run to the end" {
     expect fair.get("/categories").json_at("categories") == `["Women's Health","Womens Health","?"]`
     expect column<Text>(fair.get("/judges"), "judges", "name") == ["Di O'Neil", "Di ONeil"]
     expect column<Text>(fair.get("/progress"), "projects", "title") == ["Volcano", "Volcano"]
-    expect error_of(fair.invite("Di O Neil", [])) == (409, "name_taken")
+    expect error_of(fair.invite("Di O Neil")) == (409, "name_taken")
     third = fair.enter_by("Volcano", "Lu Chen")
     expect error_of(third) == (409, "already_entered")
     expect column<Text>(fair.get("/progress"), "projects", "id").has(third.text_at("project_id"))

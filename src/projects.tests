@@ -73,15 +73,14 @@ test "the longest titles and entrants can be entered, and are compared to their 
       expect repeated(fair.enter_by(title, entrants)) == entered.text_at("id")
     }
 
-    for name in [a, b] { expect fair.invite(name, []).status() == 201 }
+    for name in [a, b] { expect fair.invite(name).status() == 201 }
   })
 }
 
 test "an entry that's retried under its idempotency key gets the first reply" {
   with_server(() => {
-    fair = Fair("ann")
-    keyed = Fair { ..fair, organizer: fair.organizer.with_header("idempotency-key", "k") }
-    (first, again) = (keyed.enter("A", none), keyed.enter("A", none))
+    keyed = Fair("ann").with_idempotency_key("k")
+    (first, again) = (keyed.enter("A"), keyed.enter("A"))
     expect first.status() == 201 and again.status() == 201
     expect again.text_at("id") == first.text_at("id")
   })
@@ -90,7 +89,7 @@ test "an entry that's retried under its idempotency key gets the first reply" {
 test "when a project is entered twice at once, only one is kept" {
   with_server(() => {
     fair = Fair("ann")
-    replies = simulate(only: [], () => tasks.map_index(2, _ => fair.enter("B", none)))
+    replies = simulate(only: [], () => tasks.map_index(2, _ => fair.enter("B")))
       .sorted_by(reply => reply.status())
     expect replies[0].status() == 201 and repeated(replies[1]) == replies[0].text_at("id")
     expect fair.get("/progress").int_at("projects.size") == 1
@@ -102,8 +101,8 @@ test "a repeated entry is refused as one, even if it would also be short of judg
     Assigned { fair, projects, judges } = Assigned(1, 1, 1)
     expect judges[0].score(projects[0], 80).status() == 201
     expect fair.drop_out(judges[0]).status() == 200
-    expect error_of(fair.enter("Late", none)) == (409, "not_enough_judges")
-    expect repeated(fair.enter("P0", none)) == projects[0]
+    expect error_of(fair.enter("Late")) == (409, "not_enough_judges")
+    expect repeated(fair.enter("P0")) == projects[0]
   })
 }
 
@@ -114,17 +113,17 @@ test "a withdrawn project can be entered again, unless it has a conflict" {
     expect cy.declare_conflict(a).status() == 204 and fair.assign(1).status() == 200
     expect di.assignments() == [a] and fair.withdraw(a).status() == 200
 
-    refused = fair.enter("A", none)
+    refused = fair.enter("A")
     expect repeated(refused) == a and refused.text_at("message").contains("conflict")
     kill()
     start([])
-    expect repeated(fair.enter("A", none)) == a and cy.assignments().is_empty()
+    expect repeated(fair.enter("A")) == a and cy.assignments().is_empty()
 
     b = fair.add_project("B")
     expect fair.withdraw(b).status() == 200
-    again = fair.enter("B", none)
+    again = fair.enter("B")
     expect again.status() == 201 and again.text_at("id") != b
-    expect repeated(fair.enter("B", none)) == again.text_at("id")
+    expect repeated(fair.enter("B")) == again.text_at("id")
   })
 }
 
