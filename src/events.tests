@@ -1,5 +1,5 @@
 import server/scenarios { anonymous, kill, start }
-import ./fair { Fair, bad_field, named, organizer, with_server, with_token }
+import ./fair { Fair, bad_field, error_of, named, organizer, with_server, with_token }
 import ./typist { Typist }
 
 with scenarios
@@ -26,6 +26,17 @@ test "only its organizer can see an event" {
     expect organizer("bo").get("/events").int_at("events.size") == 0
     expect anonymous().get(fair.path).status() == 401
     expect with_token("eve", "a-token-that-was-never-issued").get(fair.path).status() == 401
+  })
+}
+
+test "each organizer can have 1,000 events" {
+  set_time_limit(120s)
+  with_server(() => {
+    ann = organizer("ann")
+    for at in 0..1_000 { expect ann.post("/events", named("E{at}")).status() == 201 }
+    expect error_of(ann.post("/events", named("One more"))) == (409, "too_many_events")
+    expect ann.get("/events").int_at("events.size") == 1_000
+    expect organizer("bo").post("/events", named("Bo's first")).status() == 201
   })
 }
 

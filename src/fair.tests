@@ -127,8 +127,8 @@ pub fn Fair.set_categories(self, judge: TestJudge, categories: List<Text>) -> Re
 
 pub fn Fair.drop_out(self, judge: TestJudge) -> Reply { @post("/judges/{judge.id}/dropout", "") }
 
-pub fn TestJudge.declare_conflict(self, project_id: Str) -> Reply {
-  @client.post("/me/projects/{project_id}/conflict", `{"reason":"I coached them"}`)
+pub fn TestJudge.declare_conflict(self, project_id: Str, reason: Str = "I coached them") -> Reply {
+  @client.post("/me/projects/{project_id}/conflict", json.object().put("reason", reason).finish())
 }
 
 // Returns the ids of the judge's projects.

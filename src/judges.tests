@@ -1,6 +1,6 @@
 import tasks
 import server/scenarios
-import ./fair { Assigned, Fair, error_of, with_server, with_token }
+import ./fair { Assigned, Fair, bad_field, column, error_of, with_server, with_token }
 import ./typist { Typist }
 
 with scenarios
@@ -117,6 +117,23 @@ test "a judge is refused just if they have another's name" (seed: u64) {
   })
 }
 
+test "an event can have 300 judges, counting dropouts, but an unknown category is refused first" {
+  set_time_limit(120s)
+  with_server(() => {
+    fair = Fair("ann")
+    dropout = fair.add_judge("J0")
+    for at in 1..300 { expect fair.invite("J{at}").status() == 201 }
+    expect fair.drop_out(dropout).status() == 200
+
+    for name in ["Late", "J1"] {
+      expect error_of(fair.invite(name)) == (409, "too_many_judges")
+    }
+
+    expect bad_field(fair.invite("Late", ["Art"])) == "categories"
+    expect bad_field(fair.set_categories(dropout, ["Art"])) == "categories"
+  })
+}
+
 test "judges and organizers can't use each other's routes" {
   with_server(() => {
     fair = Fair("ann")
@@ -154,6 +171,25 @@ test "a dropout is refused until someone can take their seats" {
     _ = fair.add_judge("Spare")
     expect fair.drop_out(judges[0]).status() == 200
     expect projects.map(id => fair.panel(id)) == ["J0 J1", "J1 Spare"]
+  })
+}
+
+test "a token that's stolen after a score is stopped by adding a judge, and dropping its owner" {
+  with_server(() => {
+    fair = Fair("ann")
+    (a, b, cy) = (fair.add_project("A"), fair.add_project("B"), fair.add_judge("Cy"))
+    expect fair.assign(1).status() == 200 and cy.score(a, 90).status() == 201
+    thief = with_token("thief", cy.client.post("/me/token", "").text_at("token"))
+    expect cy.client.get("/me").status() == 401
+    expect error_of(fair.invite_again(cy)) == (409, "has_scored")
+    expect error_of(fair.drop_out(cy)) == (409, "not_enough_judges")
+    expect thief.get("/me").status() == 200
+
+    di = fair.add_judge("Di")
+    expect fair.drop_out(cy).status() == 200 and thief.get("/me").status() == 401
+    expect fair.panel(a) == "Cy" and fair.get("/projects/{a}").int_at("panel.0.score") == 90
+    expect di.assignments() == [b]
+    expect column<Int>(fair.get("/progress"), "projects", "waiting") == [0, 1]
   })
 }
 

@@ -1,6 +1,6 @@
 import tasks
 import server/scenarios
-import ./fair { Assigned, Fair, column, error_of, with_server }
+import ./fair { Assigned, Fair, bad_field, column, error_of, with_server }
 
 with scenarios
 
@@ -10,13 +10,29 @@ test "a conflict is shown to its judge and the organizer, and is only recorded o
     volcano = fair.add_project("Volcano")
     (cy, di) = (fair.add_judge("Cy"), fair.add_judge("Di"))
     expect cy.declare_conflict(volcano).status() == 204
-    expect cy.client.post("/me/projects/{volcano}/conflict", `{"reason":"Other"}`).status() == 204
+    expect cy.declare_conflict(volcano, "Other").status() == 204
 
     shown = fair.get("/projects/{volcano}")
     expect shown.int_at("conflicts.size") == 1 and shown.text_at("conflicts.0.judge") == "Cy"
     expect shown.text_at("conflicts.0.reason") == "I coached them"
     expect cy.client.get("/me/projects").json_at("projects.0.has_conflict") == "true"
     expect di.client.get("/me/projects").json_at("projects.0.has_conflict") == "false"
+  })
+}
+
+test "a conflict's reason may be left out, and can have 200 characters" {
+  with_server(() => {
+    fair = Fair("ann")
+    (a, cy, di) = (fair.add_project("A"), fair.add_judge("Cy"), fair.add_judge("Di"))
+    expect bad_field(cy.declare_conflict(a, "é".repeat(201))) == "reason"
+    expect fair.get("/projects/{a}").json_at("conflicts") == "[]"
+
+    longest = "é".repeat(200)
+    expect cy.declare_conflict(a, longest).status() == 204
+    expect di.client.post("/me/projects/{a}/conflict", `{}`).status() == 204
+    shown = fair.get("/projects/{a}")
+    expect column<Text>(shown, "conflicts", "judge") == ["Cy", "Di"]
+    expect column<Text>(shown, "conflicts", "reason") == [longest, ""]
   })
 }
 

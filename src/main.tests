@@ -36,6 +36,10 @@ test "each route keeps one organizer's events from another's" {
   access_test.run(with_server, set_up_customer)
 }
 
+test "the health check needs no token" {
+  with_server(() => { expect anonymous().get("/healthz").status() == 200 })
+}
+
 test "no sequence of requests breaks a rule, panics or gets a 500" (seed: request_search.Seed) {
   request_search.run(with_server, seed, set_up_customer)
 }

@@ -1,6 +1,6 @@
 import tasks
 import server/scenarios
-import ./fair { Assigned, Fair, TestJudge, error_of, with_server }
+import ./fair { Assigned, Fair, TestJudge, column, error_of, with_server }
 
 with scenarios
 
@@ -173,6 +173,24 @@ test "a late project gets its panel at once" {
   with_server(() => {
     fair = Assigned(1, 4, 2).fair
     expect fair.panel(fair.add_project("Late")) == "J2 J3"
+  })
+}
+
+test "assigning an empty event fixes its panel size, so a project has to wait for enough judges" {
+  with_server(() => {
+    fair = Fair("ann")
+    expect fair.assign(2).status() == 200
+    expect error_of(fair.assign(1)) == (409, "panel_size_fixed")
+
+    _ = fair.add_judge("Cy")
+    refused = fair.enter("A")
+    expect error_of(refused) == (409, "not_enough_judges")
+    expect column<Int>(refused, "short_projects", "eligible_judges") == [1]
+    expect column<Int>(refused, "short_projects", "missing_judges") == [1]
+
+    _ = fair.add_judge("Di")
+    entered = fair.enter("A")
+    expect entered.status() == 201 and column<Text>(entered, "panel", "judge") == ["Cy", "Di"]
   })
 }
 

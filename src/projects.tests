@@ -45,6 +45,18 @@ test "a project can't be entered twice in one event, whatever its category" {
   })
 }
 
+test "titles of just punctuation match each other, and so do such entrants" {
+  with_server(() => {
+    fair = Fair("ann")
+    by_lu = fair.enter_by("?", "Lu Chen").text_at("id")
+    expect repeated(fair.enter_by("!", "Lu Chen")) == by_lu
+    expect fair.enter_by("!", "Bo Li").status() == 201
+
+    volcano = fair.enter_by("Volcano", "?").text_at("id")
+    expect repeated(fair.enter_by("Volcano", "!")) == volcano
+  })
+}
+
 test "a project is refused just if it has another's title and entrants" (seed: u64) {
   with_server(() => {
     fair = Fair("ann")

@@ -37,6 +37,17 @@ test "the standings use only the scores received, and mark the projects that are
   })
 }
 
+test "an average that's halfway between two hundredths is rounded up" {
+  with_server(() => {
+    Assigned { fair, projects, judges } = Assigned(1, 8, 8)
+    for at, judge in judges {
+      expect judge.score(projects[0], if at == 0 { 81 } else { 80 }).status() == 201
+    }
+
+    expect standings_of(fair) == ["P0 1 80.13 true"]
+  })
+}
+
 test "a score that's set aside stops counting, and the project waits for the new judge" {
   with_server(() => {
     Assigned { fair, projects, judges } = Assigned(1, 3, 2)
