@@ -5,7 +5,8 @@ import server/http { Created, Reply, Request, Response, Staff }
 import server/verbs { Verbs }
 import ./access
 import ./names
-import ./state { ComparableName, database, Event, Name }
+import ./new_names { ComparableName }
+import ./state { database, Event, Name }
 
 const max_categories = 50  // in each event
 

@@ -4,8 +4,9 @@ import json { Json }
 import server/http { Created, Reply, Request, Response, Staff }
 import server/verbs { Verbs }
 import ./access
+import ./new_names { VisibleName }
 import ./panels
-import ./state { database, Event, needs_only_filling, PanelSize, State, VisibleName }
+import ./state { database, Event, needs_only_filling, PanelSize, State }
 
 const max_events = 1_000  // for each organizer
 

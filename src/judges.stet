@@ -10,8 +10,9 @@ import server/http { Created, Reply, Request, Response, SignedIn, Staff }
 import server/verbs { Verbs }
 import ./access
 import ./categories
+import ./new_names { ComparableName }
 import ./panels
-import ./state { ComparableName, database, Judge, JudgeStatus, Name, State }
+import ./state { database, Judge, JudgeStatus, Name, State }
 
 const max_judges = 300  // in each event
 

@@ -6,10 +6,11 @@ import server/http { Created, Reply, Request, Response, Staff }
 import server/verbs { Verbs }
 import ./access
 import ./categories
+import ./new_names { VisibleName }
 import ./panels
 import ./state {
   database, is_same_entry, Name, needs_only_filling, only_withdraws, PairingKey, panels_stay_full,
-  Project, State, VisibleName, withdrawal_is_valid,
+  Project, State, withdrawal_is_valid,
 }
 
 const max_projects = 1_000  // in each event

@@ -10,13 +10,6 @@ import ./names
 pub type Name = Text
   where not unicode.trim(it).is_empty() and it.char_count() <= 200, "must have 1 to 200 characters"
 
-// Requests use these two. Saved names may not fit them, so rows keep to `Name`.
-pub type VisibleName = Name
-  where not names.is_blank(it), "must have more than spaces and invisible characters"
-
-pub type ComparableName = Name
-  where not names.key(it).is_empty(), "must have more than spaces and punctuation"
-
 pub type PanelSize = Int where 1 <= it <= 10
 
 // An event has no `panel_size` until its panels have been assigned. Its `categories` are in the
