@@ -79,16 +79,25 @@ pub fn State.pairings_of(self, event_id: Str, project_id: Str) -> List<(Text, Pa
   rows.to_list().map((((_, _, judge_id), pairing)) => (judge_id, pairing))
 }
 
+// Whether any of a project's pairings passes a test.
+fn State.any_pairing(self, event_id: Str, project_id: Str, passes: fn(Pairing) -> Bool) -> Bool {
+  claim result == any judge_id: Text {
+    @pairings.row((event_id, project_id, judge_id)) is some(pairing) and passes(pairing)
+  }
+
+  rows = @pairings.all().under((event_id, project_id)).to_list()
+  prove every (key, pairing) in rows { @pairings.row((event_id, project_id, key.2)) == pairing }
+
+  rows.any(((_, pairing)) => passes(pairing))
+}
+
 // Whether a project has been given a score, even one that's since been set aside.
 pub fn State.has_had_score(self, event_id: Str, project_id: Str) -> Bool {
   claim result == any judge_id: Text {
     @pairings.row((event_id, project_id, judge_id))?.submitted_score() is not none
   }
 
-  rows = @pairings.all().under((event_id, project_id)).to_list()
-  prove every (key, pairing) in rows { @pairings.row((event_id, project_id, key.2)) == pairing }
-
-  rows.any(((_, pairing)) => pairing.submitted_score() is not none)
+  @any_pairing(event_id, project_id, pairing => pairing.submitted_score() is not none)
 }
 
 // Whether any judge has declared a conflict with a project, even one who has since dropped out.
@@ -97,10 +106,7 @@ pub fn State.has_conflict(self, event_id: Str, project_id: Str) -> Bool {
     @pairings.row((event_id, project_id, judge_id)) is some(:conflict(_))
   }
 
-  rows = @pairings.all().under((event_id, project_id)).to_list()
-  prove every (key, pairing) in rows { @pairings.row((event_id, project_id, key.2)) == pairing }
-
-  rows.any(((_, pairing)) => pairing is :conflict(_))
+  @any_pairing(event_id, project_id, pairing => pairing is :conflict(_))
 }
 
 // Returns the seats on a project's panel.

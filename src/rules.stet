@@ -136,7 +136,7 @@ fn protect_scores(before: State, after: State, edit tx: Tx) {
 
 // A declared conflict goes on barring its judge from the project.
 fn protect_conflicts(before: State, after: State, edit tx: Tx) {
-  State { projects, pairings, .. } = after
+  State { pairings, .. } = after
 
   conflicts_stay = pairings.all_old_rows(before.pairings, pairing => pairing is not :conflict(_))
   kept_conflicts_stay =
@@ -144,14 +144,8 @@ fn protect_conflicts(before: State, after: State, edit tx: Tx) {
   proved require kept_conflicts_stay
 
   // A conflict is kept under its project's id, so it wouldn't bar its judge from the new one.
-  no_way_around = projects.all_changes(before.projects, ((event_id, id), old_project, new) => {
-    entry = new else return true
-    is_unchanged_entry(old_project, entry)
-      or after.projects_like(event_id, entry).all(((other_id, _)) => {
-        other_id == id or not before.has_conflict(event_id, other_id)
-      })
-  })
-
+  no_way_around =
+    repeats_none(before, after, (event_id, id, _) => before.has_conflict(event_id, id))
   kept_no_way_around = tx.keeps_rule("a new project isn't one that has a conflict", no_way_around)
   proved require kept_no_way_around
 }
@@ -165,19 +159,20 @@ fn protect_projects(before: State, after: State, edit tx: Tx) {
     tx.keeps_rule("a withdrawn project is never changed or removed", withdrawals_stay)
   proved require kept_withdrawals_stay
 
-  competes_once = projects.all_changes(before.projects, ((event_id, id), old_project, new) => {
-    entry = new else return true
-    is_unchanged_entry(old_project, entry)
-      or after.projects_like(event_id, entry)
-        .all(((other_id, other)) => { other_id == id or other.is_withdrawn })
-  })
-
+  competes_once = repeats_none(before, after, (_, _, project) => not project.is_withdrawn)
   kept_competes_once = tx.keeps_rule("a new project isn't one that's competing", competes_once)
   proved require kept_competes_once
 }
 
-fn is_unchanged_entry(before: Project?, after: Project) -> Bool {
-  before?.title == after.title and before?.entrants == after.entrants
+// Whether no project that's new or renamed has the title and entrants of another that `bars` it.
+// That's given the event's id, and the other project's id and row.
+inline fn repeats_none(before: State, after: State, bars: fn(Str, Str, Project) -> Bool) -> Bool {
+  after.projects.all_changes(before.projects, ((event_id, id), old_project, new_project) => {
+    entry = new_project else return true
+    (old_project?.title == entry.title and old_project?.entrants == entry.entrants)
+      or after.projects_like(event_id, entry)
+        .all(((other_id, other)) => { other_id == id or not bars(event_id, other_id, other) })
+  })
 }
 
 // Each competing project has a whole panel, of judges who can still score it.
