@@ -189,7 +189,7 @@ fn protect_panels(before: State, after: State, edit tx: Tx) {
   proved require kept_size_stays
 
   reseated = reseated_events(before, after)
-  panels_are_full = reseated.all(id => after.has_fullest_panels(id))
+  panels_are_full = reseated.all(id => after.seat_counts_are_right(id))
   tx.guard_rule("every panel has the event's size, unless no judge is left for it", panels_are_full)
 
   only_competing = reseated.all(id => after.seats_only_competing_projects(id))
@@ -234,8 +234,8 @@ fn visit(edit ids: Set<Text>, id: Str) -> Bool {
 fn is_seat(pairing: Pairing?) -> Bool { pairing is some(:assigned | :scored(_)) }
 
 // Whether each of an event's projects has a whole panel, or else it's withdrawn or no judge is left
-// who could join it.
-fn State.has_fullest_panels(self, event_id: Str) -> Bool {
+// who could join it. This is the guard that runs. Proofs use the spec `State.has_fullest_panel`.
+fn State.seat_counts_are_right(self, event_id: Str) -> Bool {
   size: Int = @event(event_id).panel_size else 0
   remaining = @judges_of(event_id).filter(((_, judge)) => judge.status is not :dropped_out)
   @projects.all().under(event_id).keys().all(((_, project_id)) => {

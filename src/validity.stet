@@ -122,6 +122,7 @@ pub spec fn State.has_sound_pairings(self) -> Bool {
 }
 
 // A panel has the event's size, unless each remaining judge is on it or has a conflict with it.
+// This is only for proofs. The guard that runs is `State.seat_counts_are_right`.
 pub spec fn State.has_fullest_panel(self, event_id: Str, project_id: Str) -> Bool {
   seats = @panel(event_id, project_id).size
   if seats >= @panel_size(event_id) { return seats == @panel_size(event_id) }
