@@ -4,6 +4,7 @@ import json { Json }
 import server/http { Created, Reply, Request, Response, Staff }
 import server/verbs { Verbs }
 import ./access
+import ./aims
 import ./new_names { VisibleName }
 import ./panels
 import ./state { database, Event, needs_only_filling, PanelSize, State }
@@ -86,10 +87,8 @@ fn assign_panels(edit state: State, organizer: Str, event_id: Str, size: PanelSi
     }
   }
 
-  claim if succeeds and (old state).is_valid() { panels.has_most_even_work(state, event_id) }
-  claim if succeeds and (old state).is_valid() {
-    panels.has_best_panels(old state, state, event_id)
-  }
+  claim if succeeds and (old state).is_valid() { aims.has_most_even_work(state, event_id) }
+  claim if succeeds and (old state).is_valid() { aims.has_best_panels(old state, state, event_id) }
 
   var event = access.own_event(state, organizer, event_id)
   if event.panel_size is some(fixed) and fixed != size {

@@ -103,7 +103,8 @@ spec fn are_experts_of(
 ) -> Bool {
   experts.size == project_ids.size and every at, project_id in project_ids {
     every column, judge_id in judge_ids {
-      planner.is_expert_in(experts[at], column) == state.is_expert((event_id, project_id, judge_id))
+      planner.is_expert_in(experts[at], column)
+        == aims.is_expert(state, (event_id, project_id, judge_id))
     }
   }
 }

@@ -3,7 +3,8 @@ part grid, lemmas/panels
 
 import json { Json }
 import server/http { Response }
-import ./planner { Cell, Experts, Grid, Merits }
+import ./aims { only_reseats }
+import ./planner { Cell, Experts, Grid }
 import ./state {
   count_eligible, count_panel, lists_each_judge_once, lists_each_project_once, Name,
   needs_only_filling, PairingKey, Project, same_seats_count_alike, State,
@@ -64,60 +65,6 @@ pub spec fn is_filled(state: State, event_id: Str, short: [Shortfall]) -> Bool {
   }
 }
 
-// Whether `other` has panels of the same sizes, and differs only in who has the unscored seats.
-pub spec fn is_alternative(other: State, state: State, event_id: Str) -> Bool {
-  only_reseats(state, other, event_id) and every id: Text {
-    other.panel(event_id, id).size == state.panel(event_id, id).size
-  }
-}
-
-// Whatever limit you pick, no other choice of panels gives the judges fewer seats beyond it.
-pub spec fn has_most_even_work(state: State, event_id: Str) -> Bool {
-  every other: State {
-    every limit: Int {
-      if is_alternative(other, state, event_id) {
-        state.excess(event_id, limit) <= other.excess(event_id, limit)
-      }
-    }
-  }
-}
-
-// How many times a judge who was on one of the event's panels `before` isn't on it `after`.
-pub spec fn moves(before: State, after: State, event_id: Str) -> Int {
-  before.project_ids(event_id).sum(id => moved(before, after, event_id, id))
-}
-
-pub spec fn moved(before: State, after: State, event_id: Str, project_id: Str) -> Int {
-  before.judge_ids(event_id).count(id => {
-    before.is_seated((event_id, project_id, id)) and not after.is_seated((event_id, project_id, id))
-  })
-}
-
-// Whatever limit you pick, `other` gives the judges no more seats beyond it.
-pub spec fn is_as_even(other: State, state: State, event_id: Str) -> Bool {
-  every limit: Int {
-    other.excess(event_id, limit) <= state.excess(event_id, limit)
-  }
-}
-
-pub spec fn merits(before: State, after: State, event_id: Str) -> Merits {
-  Merits {
-    without_expert: after.without_expert(event_id),
-    expert_seats: after.expert_seats(event_id),
-    moves: moves(before, after, event_id),
-  }
-}
-
-// No other choice of panels that's as even would have left fewer projects without an expert, or
-// else given experts more seats, or else moved fewer seats.
-pub spec fn has_best_panels(before: State, after: State, event_id: Str) -> Bool {
-  every other: State {
-    if is_alternative(other, after, event_id) and is_as_even(other, after, event_id) {
-      planner.is_as_good(merits(before, after, event_id), merits(before, other, event_id))
-    }
-  }
-}
-
 // Fills every panel of an event as far as it can, and moves unscored seats to even out the
 // workloads and gain experts, though no more than that takes. Returns the projects that are still
 // short.
@@ -129,7 +76,7 @@ pub fn assign(edit state: State, event_id: Str) -> List<Shortfall> {
   }
 
   claim if (old state).is_valid_but_for(event_id) and state.panel_size(event_id) > 0 {
-    has_most_even_work(state, event_id) and has_best_panels(old state, state, event_id)
+    aims.has_most_even_work(state, event_id) and aims.has_best_panels(old state, state, event_id)
   }
 
   replan(edit state, event_id, unscored: :movable)
@@ -228,21 +175,6 @@ pub fn release_judges(edit state: State, event_id: Str, project_id: Str) {
   }
 }
 
-// Whether all that changed is which of the event's remaining judges have its unscored seats.
-pub spec fn only_reseats(before: State, after: State, event_id: Str) -> Bool {
-  identical(after.events, before.events)
-    and identical(after.judges, before.judges)
-    and identical(after.projects, before.projects)
-    and every key: PairingKey {
-      (was, now) = (before.pairings.row(key), after.pairings.row(key))
-      was == now
-        or (key.0 == event_id
-          and before.is_competing(event_id, key.1)
-          and ((was is some(:assigned) and now is none)
-            or (was is none and now is some(:assigned) and before.remains(event_id, key.2))))
-    }
-}
-
 // Whether nobody has been taken off a panel.
 pub spec fn keeps_seats(before: State, after: State) -> Bool {
   every key: PairingKey {
@@ -259,7 +191,7 @@ fn replan(edit state: State, event_id: Str, unscored: Cell) -> List<Shortfall> {
   claim if unscored is :movable
       and (old state).is_valid_but_for(event_id)
       and state.panel_size(event_id) > 0 {
-    has_most_even_work(state, event_id) and has_best_panels(old state, state, event_id)
+    aims.has_most_even_work(state, event_id) and aims.has_best_panels(old state, state, event_id)
   }
 
   spec before = state
@@ -278,7 +210,7 @@ fn replan(edit state: State, event_id: Str, unscored: Cell) -> List<Shortfall> {
   )
 
   prove if unscored is :movable and before.is_valid_but_for(event_id) {
-    has_best_panels(before, state, event_id)
+    aims.has_best_panels(before, state, event_id)
   } by {
     saved_plan_is_best(before, state, event_id, project_ids, judge_ids, given, experts, plan.grid)
   }

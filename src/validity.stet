@@ -73,41 +73,6 @@ pub spec fn State.judge_ids(self, event_id: Str) -> [Text] {
   @judges.entries().filter(((_, judge)) => judge.event_id == event_id).map(((id, _)) => id)
 }
 
-pub spec fn State.workload(self, event_id: Str, judge_id: Str) -> Int {
-  @project_ids(event_id).count(project_id => @is_seated((event_id, project_id, judge_id)))
-}
-
-// How many seats an event's judges hold beyond `limit` each.
-pub spec fn State.excess(self, event_id: Str, limit: Int) -> Int {
-  @judge_ids(event_id).sum(judge_id => max(@workload(event_id, judge_id) - limit, 0))
-}
-
-// Whether the judge has the project's category.
-pub spec fn State.is_expert(self, key: PairingKey) -> Bool {
-  @projects.row((key.0, key.1))?.category is some(name)
-    and @judges.row(key.2) is some(judge)
-    and judge.categories.has(name)
-}
-
-pub spec fn State.experts_on(self, event_id: Str, project_id: Str) -> Int {
-  @judge_ids(event_id).count(id => {
-    @is_seated((event_id, project_id, id)) and @is_expert((event_id, project_id, id))
-  })
-}
-
-pub spec fn State.has_category(self, event_id: Str, project_id: Str) -> Bool {
-  @projects.row((event_id, project_id))?.category is not none
-}
-
-// How many of an event's projects have a category, but no expert on their panel.
-pub spec fn State.without_expert(self, event_id: Str) -> Int {
-  @project_ids(event_id).count(id => @has_category(event_id, id) and @experts_on(event_id, id) == 0)
-}
-
-pub spec fn State.expert_seats(self, event_id: Str) -> Int {
-  @project_ids(event_id).sum(id => @experts_on(event_id, id))
-}
-
 // Every pairing is of a project and a judge of one event. No seat is on a withdrawn project, and no
 // unscored seat is a dropout's.
 pub spec fn State.has_sound_pairings(self) -> Bool {

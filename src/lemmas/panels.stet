@@ -32,7 +32,7 @@ proof fn saved_plan_is_right(
   }
 
   claim if before.is_valid_but_for(event_id) and unscored is :movable {
-    has_most_even_work(after, event_id)
+    aims.has_most_even_work(after, event_id)
   }
 
   if not before.is_valid_but_for(event_id) { return }
@@ -56,8 +56,8 @@ proof fn saved_plan_is_right(
 
   prove every other: State {
     every limit: Int {
-      if is_alternative(other, after, event_id) {
-        after.excess(event_id, limit) <= other.excess(event_id, limit)
+      if aims.is_alternative(other, after, event_id) {
+        aims.excess(after, event_id, limit) <= aims.excess(other, event_id, limit)
       }
     }
   } by {
@@ -159,19 +159,19 @@ proof fn grid_has_stored_excess(
   limit: Int,
 ) {
   require is_grid_of(grid, state, event_id, project_ids, judge_ids)
-  claim planner.excess(grid, judge_ids.size, limit) == state.excess(event_id, limit)
+  claim planner.excess(grid, judge_ids.size, limit) == aims.excess(state, event_id, limit)
 
   lists_each_project_once(state, event_id, project_ids)
   lists_each_judge_once(state, event_id, judge_ids)
   prove every column, id in judge_ids {
-    planner.load(grid, column) == state.workload(event_id, id)
+    planner.load(grid, column) == aims.workload(state, event_id, id)
   } by {
     prove planner.load(grid, column)
       == project_ids.count(each => state.is_seated((event_id, each, id)))
   }
 
   prove planner.excess(grid, judge_ids.size, limit)
-    == judge_ids.sum(id => max(state.workload(event_id, id) - limit, 0))
+    == judge_ids.sum(id => max(aims.workload(state, event_id, id) - limit, 0))
 }
 
 // The planner's row is the stored one, if it was free to move every unscored seat.
@@ -227,9 +227,9 @@ proof fn even_grid_is_even_work(
     is_row_of(grid[at], state, event_id, id, judge_ids, :movable)
   }
 
-  require is_alternative(other, state, event_id)
+  require aims.is_alternative(other, state, event_id)
   require project_ids.size <= 1 << 48, judge_ids.size <= 1 << 48
-  claim state.excess(event_id, limit) <= other.excess(event_id, limit)
+  claim aims.excess(state, event_id, limit) <= aims.excess(other, event_id, limit)
 
   spec other_grid: Grid = project_ids.map(
     project_id => judge_ids.map(id => cell(other, (event_id, project_id, id), :movable))
@@ -248,7 +248,7 @@ proof fn reseated_grid_is_alternative(
   project_ids: List<Text>,
   judge_ids: List<Text>,
 ) {
-  require state.has_sound_pairings(), is_alternative(other, state, event_id)
+  require state.has_sound_pairings(), aims.is_alternative(other, state, event_id)
   require is_grid_of(grid, state, event_id, project_ids, judge_ids)
   require every at, id in project_ids {
     is_row_of(grid[at], state, event_id, id, judge_ids, :movable)
@@ -296,7 +296,7 @@ proof fn saved_plan_is_best(
       and planner.respects(planned[at], given[at])
   }
 
-  claim has_best_panels(before, after, event_id)
+  claim aims.has_best_panels(before, after, event_id)
 
   prove every at, id in project_ids {
     is_row_of(planned[at], after, event_id, id, judge_ids, :movable)
@@ -305,8 +305,8 @@ proof fn saved_plan_is_best(
   }
 
   prove every other: State {
-    if is_alternative(other, after, event_id) and is_as_even(other, after, event_id) {
-      planner.is_as_good(merits(before, after, event_id), merits(before, other, event_id))
+    if aims.is_alternative(other, after, event_id) and aims.is_as_even(other, after, event_id) {
+      planner.is_as_good(aims.merits(before, after, event_id), aims.merits(before, other, event_id))
     }
   } by {
     even_alternative_is_no_better(
@@ -334,9 +334,12 @@ proof fn even_alternative_is_no_better(
     is_row_of(planned[at], after, event_id, id, judge_ids, :movable)
   }
 
-  require is_alternative(other, after, event_id), is_as_even(other, after, event_id)
+  require aims.is_alternative(other, after, event_id), aims.is_as_even(other, after, event_id)
   require project_ids.size <= 1 << 48, judge_ids.size <= 1 << 48
-  claim planner.is_as_good(merits(before, after, event_id), merits(before, other, event_id))
+  claim planner.is_as_good(
+    aims.merits(before, after, event_id),
+    aims.merits(before, other, event_id),
+  )
 
   spec other_grid: Grid = project_ids.map(
     project_id => judge_ids.map(id => cell(other, (event_id, project_id, id), :movable))
@@ -367,17 +370,17 @@ proof fn grid_has_stored_moves(
 ) {
   require is_grid_of(given, before, event_id, project_ids, judge_ids)
   require is_grid_of(grid, after, event_id, project_ids, judge_ids)
-  claim planner.moves(grid, given) == moves(before, after, event_id)
+  claim planner.moves(grid, given) == aims.moves(before, after, event_id)
 
   lists_each_project_once(before, event_id, project_ids)
   prove every at, id in project_ids {
     planner.moved(planner.row_at(grid, at), planner.row_at(given, at))
-      == moved(before, after, event_id, id)
+      == aims.moved(before, after, event_id, id)
   } by {
     row_has_stored_moves(grid[at], given[at], before, after, event_id, id, judge_ids)
   }
 
-  prove planner.moves(grid, given) == project_ids.sum(id => moved(before, after, event_id, id))
+  prove planner.moves(grid, given) == project_ids.sum(id => aims.moved(before, after, event_id, id))
 }
 
 proof fn row_has_stored_moves(
@@ -392,7 +395,7 @@ proof fn row_has_stored_moves(
   require lists_judges(before, event_id, judge_ids)
   require has_seats_of(given, before, event_id, project_id, judge_ids)
   require has_seats_of(row, after, event_id, project_id, judge_ids)
-  claim planner.moved(row, given) == moved(before, after, event_id, project_id)
+  claim planner.moved(row, given) == aims.moved(before, after, event_id, project_id)
 
   lists_each_judge_once(before, event_id, judge_ids)
   prove planner.moved(row, given) == judge_ids.count(id => {
@@ -412,25 +415,25 @@ proof fn grid_has_stored_experts(
 ) {
   require is_grid_of(grid, state, event_id, project_ids, judge_ids)
   require are_experts_of(experts, state, event_id, project_ids, judge_ids)
-  claim planner.merits(grid, given, experts).expert_seats == state.expert_seats(event_id)
+  claim planner.merits(grid, given, experts).expert_seats == aims.expert_seats(state, event_id)
   claim planner.merits(grid, given, experts).without_expert
-    == state.without_expert(event_id)
-      + project_ids.count(id => not state.has_category(event_id, id))
+    == aims.without_expert(state, event_id)
+      + project_ids.count(id => not aims.has_category(state, event_id, id))
 
   lists_each_project_once(state, event_id, project_ids)
   prove every at, id in project_ids {
-    planner.experts_on(grid, experts, at) == state.experts_on(event_id, id)
-      and (state.has_category(event_id, id) or state.experts_on(event_id, id) == 0)
+    planner.experts_on(grid, experts, at) == aims.experts_on(state, event_id, id)
+      and (aims.has_category(state, event_id, id) or aims.experts_on(state, event_id, id) == 0)
   } by {
     row_has_stored_experts(grid[at], experts[at], state, event_id, id, judge_ids)
   }
 
   prove planner.merits(grid, given, experts).expert_seats
-    == project_ids.sum(id => state.experts_on(event_id, id))
+    == project_ids.sum(id => aims.experts_on(state, event_id, id))
   prove planner.merits(grid, given, experts).without_expert
-    == project_ids.count(id => state.experts_on(event_id, id) == 0)
-  prove state.without_expert(event_id) == project_ids.count(
-    id => state.has_category(event_id, id) and state.experts_on(event_id, id) == 0
+    == project_ids.count(id => aims.experts_on(state, event_id, id) == 0)
+  prove aims.without_expert(state, event_id) == project_ids.count(
+    id => aims.has_category(state, event_id, id) and aims.experts_on(state, event_id, id) == 0
   )
 }
 
@@ -445,14 +448,16 @@ proof fn row_has_stored_experts(
   require lists_judges(state, event_id, judge_ids)
   require has_seats_of(row, state, event_id, project_id, judge_ids)
   require every column, id in judge_ids {
-    planner.is_expert_in(experts, column) == state.is_expert((event_id, project_id, id))
+    planner.is_expert_in(experts, column) == aims.is_expert(state, (event_id, project_id, id))
   }
 
-  claim planner.seated_experts(row, experts) == state.experts_on(event_id, project_id)
-  claim state.has_category(event_id, project_id) or state.experts_on(event_id, project_id) == 0
+  claim planner.seated_experts(row, experts) == aims.experts_on(state, event_id, project_id)
+  claim aims.has_category(state, event_id, project_id)
+    or aims.experts_on(state, event_id, project_id) == 0
 
   lists_each_judge_once(state, event_id, judge_ids)
   prove planner.seated_experts(row, experts) == judge_ids.count(id => {
-    state.is_seated((event_id, project_id, id)) and state.is_expert((event_id, project_id, id))
+    state.is_seated((event_id, project_id, id))
+      and aims.is_expert(state, (event_id, project_id, id))
   })
 }
