@@ -7,6 +7,7 @@ import ./access
 import ./aims
 import ./new_names { VisibleName }
 import ./panels
+import ./shortfalls
 import ./state { database, Event, needs_only_filling, PanelSize, State }
 
 const max_events = 1_000  // for each organizer
@@ -70,13 +71,14 @@ fn assign_panels(edit state: State, organizer: Str, event_id: Str, size: PanelSi
   // It's refused just if some project has too few judges who may sit on its panel.
   claim if succeeds and (old state).is_valid() {
     result.status
-      == if any id: Text { panels.is_short(old state, event_id, id, size) } { 409 } else { 200 }
+      == if any id: Text { shortfalls.is_short(old state, event_id, id, size) } { 409 } else { 200 }
   }
 
   // Then it names all such projects, and no others.
   claim if succeeds and (old state).is_valid() and result.status == 409 {
-    any panels.refusal(short) returned refusal {
-      identical(refusal, result) and panels.names_short(short, old state, event_id, size, _ => true)
+    any shortfalls.refusal(short) returned refusal {
+      identical(refusal, result)
+        and shortfalls.names_short(short, old state, event_id, size, _ => true)
     }
   }
 
@@ -112,9 +114,9 @@ fn assign_panels(edit state: State, organizer: Str, event_id: Str, size: PanelSi
 
   // The first project in the list shows that there's a short one.
   prove if (old state).is_valid() and short.first() is some(first) {
-    panels.is_short(old state, event_id, first.project_id, size)
+    shortfalls.is_short(old state, event_id, first.project_id, size)
   }
 
-  if not short.is_empty() { return panels.refusal(short) }
+  if not short.is_empty() { return shortfalls.refusal(short) }
   http.json_of(200, view(event_id, event))
 }

@@ -12,6 +12,7 @@ import ./access
 import ./categories
 import ./new_names { ComparableName }
 import ./panels
+import ./shortfalls
 import ./state { database, Judge, JudgeStatus, Name, State }
 
 const max_judges = 300  // in each event
@@ -128,16 +129,16 @@ fn drop(edit state: State, organizer: Str, event_id: Str, judge_id: Str) -> Resp
   claim if succeeds and (old state).is_valid() {
     is_refused = any id: Text {
       (old state).pairings.row((event_id, id, judge_id)) is some(:assigned)
-        and panels.is_short(state, event_id, id, state.panel_size(event_id))
+        and shortfalls.is_short(state, event_id, id, state.panel_size(event_id))
     }
 
     result.status == if is_refused { 409 } else { 200 }
   }
 
   claim if succeeds and (old state).is_valid() and result.status == 409 {
-    any panels.refusal(short) returned refusal {
+    any shortfalls.refusal(short) returned refusal {
       identical(refusal, result)
-        and panels.names_short(short, state, event_id, state.panel_size(event_id), id => {
+        and shortfalls.names_short(short, state, event_id, state.panel_size(event_id), id => {
           (old state).pairings.row((event_id, id, judge_id)) is some(:assigned)
         })
     }
@@ -145,7 +146,7 @@ fn drop(edit state: State, organizer: Str, event_id: Str, judge_id: Str) -> Resp
 
   _ = access.own_judge(state, organizer, event_id, judge_id)
   short = panels.replace_dropout(edit state, event_id, judge_id)
-  if not short.is_empty() { return panels.refusal(short) }
+  if not short.is_empty() { return shortfalls.refusal(short) }
   http.json_of(200, view(judge_id, state.judge(judge_id)))
 }
 

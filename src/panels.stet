@@ -1,57 +1,12 @@
 // Gives the planner an event's stored rows, and saves the panels that it chooses.
 part grid, lemmas/panels
 
-import json { Json }
-import server/http { Response }
 import ./aims { only_reseats }
 import ./planner { Cell, Experts, Grid }
+import ./shortfalls { names_short, Shortfall }
 import ./state {
   count_eligible, count_panel, lists_each_judge_once, lists_each_project_once, Name,
   needs_only_filling, PairingKey, Project, same_seats_count_alike, State,
-}
-
-// A project that too few judges may judge.
-pub data Shortfall { project_id: Text, title: Text, eligible_judges: Int, missing_judges: Int }
-
-data Refusal is Json { error: Text, message: Text, short_projects: List<Shortfall> }
-
-// A change that returns this saves nothing.
-pub fn refusal(short_projects: [Shortfall]) -> Response {
-  claim result.status == 409
-  claim any http.json(_, body) returned sent {
-    identical(sent, result) and any value: Refusal {
-      json.spells(body, value) and value.short_projects == short_projects
-    }
-  }
-
-  message = "Too few judges are free of conflicts with these projects."
-  http.json(409, json.encode(Refusal { error: "not_enough_judges", message, short_projects }))
-}
-
-// Whether too few judges may sit on a project's panel for it to have `size` of them.
-pub spec fn is_short(state: State, event_id: Str, project_id: Str, size: Int) -> Bool {
-  state.is_competing(event_id, project_id) and state.eligible(event_id, project_id) < size
-}
-
-// Whether the list names just the short projects that it `is_about`, and says how short each is.
-pub spec fn names_short(
-  short: [Shortfall],
-  state: State,
-  event_id: Str,
-  size: Int,
-  is_about: fn(Text) -> Bool,
-) -> Bool {
-  short.all(each => {
-    is_about(each.project_id)
-      and is_short(state, event_id, each.project_id, size)
-      and each.eligible_judges == state.eligible(event_id, each.project_id)
-      and each.missing_judges == size - each.eligible_judges
-  })
-    and every id: Text {
-      if is_about(id) and is_short(state, event_id, id, size) {
-        short.any(each => each.project_id == id)
-      }
-    }
 }
 
 // Whether each project has a whole panel or else every judge that it may have, and `short` names

@@ -8,6 +8,7 @@ import ./access
 import ./categories
 import ./new_names { VisibleName }
 import ./panels
+import ./shortfalls
 import ./state {
   database, is_same_entry, Name, needs_only_filling, only_withdraws, PairingKey, panels_stay_full,
   Project, State, withdrawal_is_valid,
@@ -109,10 +110,10 @@ fn enter(edit state: State, event_id: Str, id: Str, project: Project) -> Respons
   // Any other is refused just if it's short, and otherwise it gets a whole panel.
   claim if (old state).is_valid() and not is_repeat {
     size = state.panel_size(event_id)
-    if panels.is_short(state, event_id, id, size) {
-      any panels.refusal(short) returned refusal {
+    if shortfalls.is_short(state, event_id, id, size) {
+      any shortfalls.refusal(short) returned refusal {
         identical(refusal, result)
-          and panels.names_short(short, state, event_id, size, each => each == id)
+          and shortfalls.names_short(short, state, event_id, size, each => each == id)
       }
     } else {
       result.status == 201 and state.panel(event_id, id).size == size
@@ -137,10 +138,10 @@ fn enter(edit state: State, event_id: Str, id: Str, project: Project) -> Respons
   short = panels.fill_empty_seats(edit state, event_id).filter(each => each.project_id == id)
 
   prove if (old state).is_valid() {
-    short.is_empty() == not panels.is_short(state, event_id, id, state.panel_size(event_id))
+    short.is_empty() == not shortfalls.is_short(state, event_id, id, state.panel_size(event_id))
   }
 
-  if not short.is_empty() { return panels.refusal(short) }
+  if not short.is_empty() { return shortfalls.refusal(short) }
   Created(view(state, event_id, id, project)).respond()
 }
 
