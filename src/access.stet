@@ -4,7 +4,7 @@ import error
 import server/auth
 import server/config
 import server/http
-import ./state { database, Event, Judge, State }
+import ./state { database, Event, Judge, Project, State }
 
 // Organizers are the server's staff, so a handler that takes a `Staff` is only for them.
 pub const organizer_role = 1
@@ -36,6 +36,11 @@ pub fn own_judge(state: State, organizer: Str, event_id: Str, judge_id: Str) -> 
   judge = error.found(state.judges.get(judge_id))
   if judge.event_id != event_id { fail error.not_found() }
   judge
+}
+
+pub fn own_project(state: State, organizer: Str, event_id: Str, project_id: Str) -> Project {
+  _ = own_event(state, organizer, event_id)
+  error.found(state.projects.get((event_id, project_id)))
 }
 
 // Returns the judge who is calling, even if they only have an invitation. In a change, pass its

@@ -153,8 +153,7 @@ fn assignments_for(state: State, user_id: Str, role: Int) -> AssignmentList {
 
   event_id = access.joined_judge(state, user_id, role).event_id
   assignments = state.seats_of(user_id).map(((project_id, pairing)) => {
-    project = state.projects.get((event_id, project_id)) else panic("no project is ever removed")
-    Project { title, entrants, category, .. } = project
+    Project { title, entrants, category, .. } = state.project(event_id, project_id)
     Assignment { project_id, title, entrants, category, score: pairing.submitted_score() }
   })
 

@@ -43,7 +43,7 @@ data ProjectView {
 
 ProjectView is Json { writes_null = true }
 
-fn view(state: State, event_id: Str, id: Str, project: Project) -> ProjectView {
+fn view(state: State, event_id: Str, id: Str) -> ProjectView {
   var panel = List<SeatView>(), conflicts = List<ConflictView>()
   for (judge_id, pairing) in state.pairings_of(event_id, id) {
     judge = state.judge(judge_id).name
@@ -59,7 +59,7 @@ fn view(state: State, event_id: Str, id: Str, project: Project) -> ProjectView {
     }
   }
 
-  Project { title, entrants, category, is_withdrawn } = project
+  Project { title, entrants, category, is_withdrawn } = state.project(event_id, id)
   ProjectView { id, title, entrants, category, is_withdrawn, panel, conflicts }
 }
 
@@ -142,13 +142,13 @@ fn enter(edit state: State, event_id: Str, id: Str, project: Project) -> Respons
   }
 
   if not short.is_empty() { return shortfalls.refusal(short) }
-  Created(view(state, event_id, id, project)).respond()
+  Created(view(state, event_id, id)).respond()
 }
 
 fn show(caller: Staff<Text>, request: Request, event_id: Str, project_id: Str) -> ProjectView {
   database.read(request, state => {
-    _ = access.own_event(state, caller.id, event_id)
-    view(state, event_id, project_id, error.found(state.projects.get((event_id, project_id))))
+    _ = access.own_project(state, caller.id, event_id, project_id)
+    view(state, event_id, project_id)
   })
 }
 
@@ -163,11 +163,11 @@ fn set_category(
   new: NewCategory,
 ) -> Response {
   database.write(request, caller, (state, tx) => {
-    event = access.own_event(state, tx.user_id, event_id)
-    project = error.found(state.projects.get((event_id, project_id)))
-    category = categories.one_named(event, error.check_field("category", new.category, "is needed"))
+    _ = access.own_project(state, tx.user_id, event_id, project_id)
+    typed = error.check_field("category", new.category, "is needed")
+    category = categories.one_named(state.event(event_id), typed)
     store_category(edit state, event_id, project_id, category)
-    http.json_of(200, view(state, event_id, project_id, Project { ..project, category }))
+    http.json_of(200, view(state, event_id, project_id))
   })
 }
 
@@ -203,10 +203,9 @@ fn store_category(edit state: State, event_id: Str, id: Str, category: Name?) {
 
 fn withdraw(caller: Staff<Text>, request: Request, event_id: Str, project_id: Str) -> Response {
   database.write(request, caller, (state, tx) => {
-    _ = access.own_event(state, tx.user_id, event_id)
-    project = error.found(state.projects.get((event_id, project_id)))
+    _ = access.own_project(state, tx.user_id, event_id, project_id)
     store_withdrawal(edit state, event_id, project_id)
-    http.json_of(200, view(state, event_id, project_id, Project { ..project, is_withdrawn: true }))
+    http.json_of(200, view(state, event_id, project_id))
   })
 }
 

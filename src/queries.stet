@@ -45,6 +45,11 @@ pub fn State.competing_projects(self, event_id: Str) -> List<(Text, Project)> {
   projects
 }
 
+pub fn State.project(self, event_id: Str, id: Str) -> Project {
+  @projects.get((event_id, id))
+    else panic("a stored id names a project, since none is ever removed")
+}
+
 // Returns an event's projects that have this one's title and entrants, however they're typed, even
 // those that are withdrawn.
 pub fn State.projects_like(self, event_id: Str, entry: Project) -> List<(Text, Project)> {
