@@ -184,7 +184,8 @@ fn save_panel(
   for column, judge_id in judge_ids {
     is_seated = planned[column].is_seated()
     if is_seated == given[column].is_seated() { continue }
-    set_seat(edit state, (event_id, project_id, judge_id), is_seated)
+    key: PairingKey = (event_id, project_id, judge_id)
+    if is_seated { state.pairings.insert(key, :assigned) } else { unseat(edit state, key) }
   }
 }
 
@@ -221,10 +222,4 @@ fn save_grid(
 
     save_panel(edit state, event_id, project_id, judge_ids, given[at], planned[at], unscored)
   }
-}
-
-fn set_seat(edit state: State, key: PairingKey, is_seated: Bool) {
-  if is_seated { return state.pairings.insert(key, :assigned) }
-  if state.pairings.get(key) is not some(:assigned) { panic("only an unscored seat is movable") }
-  state.pairings.remove(key)
 }

@@ -15,12 +15,14 @@ import ./privacy
 import ./projects
 import ./reports
 import ./state { database }
+import ./withdrawals
 
 fn add_routes(edit router: http.Router<Text>) {
   events.add_routes(edit router)
   categories.add_routes(edit router)
   judges.add_routes(edit router)
   projects.add_routes(edit router)
+  withdrawals.add_routes(edit router)
   judging.add_routes(edit router)
   reports.add_routes(edit router)
   router.health("/healthz", () => true)

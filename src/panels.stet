@@ -96,38 +96,17 @@ fn vacate(edit state: State, event_id: Str, judge_id: Str) -> Set<Text> {
     invariant every i in 0..at { seats[i].1 is not :assigned or vacated.has(seats[i].0) }
 
     if pairing is not :assigned { continue }
-    set_seat(edit state, (event_id, project_id, judge_id), is_seated: false)
+    unseat(edit state, (event_id, project_id, judge_id))
     vacated.add(project_id)
   }
 
   vacated
 }
 
-// Takes every judge off a panel that has no scores.
-pub fn release_judges(edit state: State, event_id: Str, project_id: Str) {
-  claim identical(state, State { ..old state, pairings: state.pairings })
-  claim every key: PairingKey {
-    was = (old state).pairings.row(key)
-    if key.0 == event_id and key.1 == project_id and (old state).is_seated(key) {
-      was is some(:assigned) and state.pairings.row(key) is none
-    } else {
-      state.pairings.row(key) == was
-    }
-  }
-
-  seats = state.panel_of(event_id, project_id)
-  for at, (seat, _) in seats {
-    invariant every key: PairingKey {
-      was = (old state).pairings.row(key)
-      if seats[..at].any(row => row.0 == key) {
-        was is some(:assigned) and state.pairings.row(key) is none
-      } else {
-        state.pairings.row(key) == was
-      }
-    }
-
-    set_seat(edit state, seat, is_seated: false)
-  }
+// Takes a judge off a panel that they haven't scored.
+pub fn unseat(edit state: State, key: PairingKey) {
+  if state.pairings.get(key) is not some(:assigned) { panic("only an unscored seat is movable") }
+  state.pairings.remove(key)
 }
 
 // Whether nobody has been taken off a panel.

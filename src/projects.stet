@@ -1,5 +1,4 @@
-// The routes with which an organizer enters projects, looks at them, changes their categories and
-// withdraws them.
+// The routes with which an organizer enters projects, looks at them and changes their categories.
 import error
 import json { Json }
 import server/http { Created, Reply, Request, Response, Staff }
@@ -10,8 +9,7 @@ import ./new_names { VisibleName }
 import ./panels
 import ./shortfalls
 import ./state {
-  database, is_same_entry, Name, needs_only_filling, only_withdraws, PairingKey, panels_stay_full,
-  Project, State, withdrawal_is_valid,
+  database, is_same_entry, Name, needs_only_filling, panels_stay_full, Project, State,
 }
 
 const max_projects = 1_000  // in each event
@@ -20,18 +18,17 @@ pub fn add_routes(edit router: http.Router<Text>) {
   router.write("POST /events/:event_id/projects", add)
   router.read("GET /events/:event_id/projects/:project_id", show)
   router.write("POST /events/:event_id/projects/:project_id/category", set_category)
-  router.write("POST /events/:event_id/projects/:project_id/withdrawal", withdraw)
 }
 
 data NewProject is Json { title: VisibleName, entrants: VisibleName, category: Text? = none }
 
-data SeatView { judge_id: Text, judge: Text, score: Int? }
+pub data SeatView { judge_id: Text, judge: Text, score: Int? }
 SeatView is Json { writes_null = true }
 
-data ConflictView { judge_id: Text, judge: Text, reason: Text, set_aside_score: Int? }
+pub data ConflictView { judge_id: Text, judge: Text, reason: Text, set_aside_score: Int? }
 ConflictView is Json { writes_null = true }
 
-data ProjectView {
+pub data ProjectView {
   id: Text,
   title: Text,
   entrants: Text,
@@ -41,9 +38,9 @@ data ProjectView {
   conflicts: List<ConflictView>,
 }
 
-ProjectView is Json { writes_null = true }
+pub ProjectView is Json { writes_null = true }
 
-fn view(state: State, event_id: Str, id: Str) -> ProjectView {
+pub fn view(state: State, event_id: Str, id: Str) -> ProjectView {
   var panel = List<SeatView>(), conflicts = List<ConflictView>()
   for (judge_id, pairing) in state.pairings_of(event_id, id) {
     judge = state.judge(judge_id).name
@@ -198,47 +195,5 @@ fn store_category(edit state: State, event_id: Str, id: Str, category: Name?) {
   prove if (old state).is_valid() { state.is_valid() } by {
     // A category has no bearing on how full a panel has to be.
     panels_stay_full(old state, state)
-  }
-}
-
-fn withdraw(caller: Staff<Text>, request: Request, event_id: Str, project_id: Str) -> Response {
-  database.write(request, caller, (state, tx) => {
-    _ = access.own_project(state, tx.user_id, event_id, project_id)
-    store_withdrawal(edit state, event_id, project_id)
-    http.json_of(200, view(state, event_id, project_id))
-  })
-}
-
-// The judges that it releases aren't given other seats until the organizer assigns again.
-fn store_withdrawal(edit state: State, event_id: Str, id: Str) {
-  proved require state.has_project(event_id, id)
-  claim if (old state).is_valid() { state.is_valid() }
-
-  // It's refused just if the project has a score that counts.
-  claim if (old state).is_valid() {
-    fails == any judge_id: Text {
-      (old state).pairings.row((event_id, id, judge_id)) is some(:scored(_))
-    }
-  }
-
-  claim if succeeds and (old state).is_valid() { only_withdraws(old state, state, event_id, id) }
-  claim if not (old state).is_competing(event_id, id) { succeeds and identical(state, old state) }
-
-  // No other project's panel changes.
-  claim every key: PairingKey {
-    (key.0 == event_id and key.1 == id) or state.pairings.row(key) == (old state).pairings.row(key)
-  }
-
-  if state.is_withdrawn(event_id, id) { return }
-
-  // Otherwise an organizer could take submitted scores out of the results.
-  if state.panel_of(event_id, id).any(((_, pairing)) => pairing is :scored(_)) {
-    fail error.conflict("This project has a score, which is final.", code: "score_locked")
-  }
-
-  panels.release_judges(edit state, event_id, id)
-  _ = state.projects.update((event_id, id), project => project.is_withdrawn = true)
-  prove if (old state).is_valid() { state.is_valid() } by {
-    withdrawal_is_valid(old state, state, event_id, id)
   }
 }

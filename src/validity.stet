@@ -116,27 +116,4 @@ pub spec fn State.is_valid_but_for(self, unfilled_id: Str) -> Bool {
   }
 }
 
-// Whether all that changed is that this project is withdrawn, and has lost its unscored seats.
-pub spec fn only_withdraws(before: State, after: State, event_id: Str, project_id: Str) -> Bool {
-  identical(after.events, before.events)
-    and identical(after.judges, before.judges)
-    and (every key: (Text, Text) {
-      was = before.projects.row(key)
-      if key.0 == event_id and key.1 == project_id {
-        was is some(project)
-          and after.projects.row(key) == Project { ..project, is_withdrawn: true }
-      } else {
-        after.projects.row(key) == was
-      }
-    })
-    and every key: PairingKey {
-      was = before.pairings.row(key)
-      if key.0 == event_id and key.1 == project_id and was is not some(:conflict(_)) {
-        was is not some(:scored(_)) and after.pairings.row(key) is none
-      } else {
-        after.pairings.row(key) == was
-      }
-    }
-}
-
 pub proof fn new_state_is_valid() { claim State {}.is_valid() }

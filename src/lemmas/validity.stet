@@ -16,20 +16,6 @@ pub proof fn panels_stay_full(before: State, after: State) {
   }
 }
 
-// Nor does withdrawing a project and releasing its judges leave any other panel short.
-pub proof fn withdrawal_is_valid(before: State, after: State, event_id: Str, project_id: Str) {
-  require before.is_valid(), only_withdraws(before, after, event_id, project_id)
-  claim after.is_valid()
-
-  prove every other_id: Text {
-    every id: Text {
-      if after.is_competing(other_id, id) { after.has_fullest_panel(other_id, id) }
-    }
-  } by {
-    same_seats_count_alike(before, after, other_id, id)
-  }
-}
-
 // A change to one event leaves only that event's panels to be filled.
 pub proof fn needs_only_filling(before: State, after: State, event_id: Str) {
   require before.is_valid(), after.has_sound_pairings()
