@@ -12,8 +12,7 @@ import ./access
 import ./categories
 import ./new_names { ComparableName }
 import ./panels
-import ./shortfalls
-import ./state { database, Judge, JudgeStatus, Name, State }
+import ./state { database, Judge, JudgeStatus, Name }
 
 const max_judges = 300  // in each event
 
@@ -29,18 +28,17 @@ pub fn add_routes(edit router: http.Router<Text>) {
 
   router.read("GET /events/:event_id/judges", list)
   router.write("POST /events/:event_id/judges/:judge_id/invitation", invite_again)
-  router.write("POST /events/:event_id/judges/:judge_id/dropout", drop_out)
   router.write("POST /me/token", renew_token)
   router.read("GET /me", show_me)
 }
 
 data NewJudge is Json { name: ComparableName, categories: List<Text> = [] }
 data NewCategories is Json { categories: List<Text> }
-data JudgeView is Json { id: Text, name: Text, status: JudgeStatus, categories: List<Name> }
+pub data JudgeView is Json { id: Text, name: Text, status: JudgeStatus, categories: List<Name> }
 data JudgeList is Json { judges: List<JudgeView> }
 data Me is Json { id: Text, name: Text, event: Text }
 
-fn view(id: Str, judge: Judge) -> JudgeView {
+pub fn view(id: Str, judge: Judge) -> JudgeView {
   JudgeView { id, name: judge.name, status: judge.status, categories: judge.categories }
 }
 
@@ -113,41 +111,6 @@ fn invite_again(caller: Staff<Text>, request: Request, event_id: Str, judge_id: 
   })
 
   response.with_token("invitation", invitation)
-}
-
-// The judge's scores stand, and their other seats go to other judges.
-fn drop_out(caller: Staff<Text>, request: Request, event_id: Str, judge_id: Str) -> Response {
-  database.write(request, caller, (state, tx) => drop(edit state, tx.user_id, event_id, judge_id))
-}
-
-fn drop(edit state: State, organizer: Str, event_id: Str, judge_id: Str) -> Response {
-  claim succeeds
-    == ((old state).events.row(event_id)?.organizer == organizer
-      and (old state).judges.row(judge_id)?.event_id == event_id)
-
-  // It's refused just if one of the judge's unscored projects would be short without them.
-  claim if succeeds and (old state).is_valid() {
-    is_refused = any id: Text {
-      (old state).pairings.row((event_id, id, judge_id)) is some(:assigned)
-        and shortfalls.is_short(state, event_id, id, state.panel_size(event_id))
-    }
-
-    result.status == if is_refused { 409 } else { 200 }
-  }
-
-  claim if succeeds and (old state).is_valid() and result.status == 409 {
-    any shortfalls.refusal(short) returned refusal {
-      identical(refusal, result)
-        and shortfalls.names_short(short, state, event_id, state.panel_size(event_id), id => {
-          (old state).pairings.row((event_id, id, judge_id)) is some(:assigned)
-        })
-    }
-  }
-
-  _ = access.own_judge(state, organizer, event_id, judge_id)
-  short = panels.replace_dropout(edit state, event_id, judge_id)
-  if not short.is_empty() { return shortfalls.refusal(short) }
-  http.json_of(200, view(judge_id, state.judge(judge_id)))
 }
 
 // Swaps the caller's invitation or token for a new token.

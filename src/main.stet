@@ -8,6 +8,7 @@ import server/http
 import server/saved_state
 import ./access
 import ./categories
+import ./dropouts
 import ./events
 import ./judges
 import ./judging
@@ -21,6 +22,7 @@ fn add_routes(edit router: http.Router<Text>) {
   events.add_routes(edit router)
   categories.add_routes(edit router)
   judges.add_routes(edit router)
+  dropouts.add_routes(edit router)
   projects.add_routes(edit router)
   withdrawals.add_routes(edit router)
   judging.add_routes(edit router)

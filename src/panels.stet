@@ -5,8 +5,8 @@ import ./aims { only_reseats }
 import ./planner { Cell, Experts, Grid }
 import ./shortfalls { names_short, Shortfall }
 import ./state {
-  count_eligible, count_panel, lists_each_judge_once, lists_each_project_once, Name,
-  needs_only_filling, PairingKey, Project, same_seats_count_alike, State,
+  count_eligible, count_panel, lists_each_judge_once, lists_each_project_once, Name, PairingKey,
+  Project, same_seats_count_alike, State,
 }
 
 // Whether each project has a whole panel or else every judge that it may have, and `short` names
@@ -44,63 +44,6 @@ pub fn fill_empty_seats(edit state: State, event_id: Str) -> List<Shortfall> {
   claim keeps_seats(old state, state)
 
   replan(edit state, event_id, unscored: :fixed)
-}
-
-// Drops a judge, and gives their unscored seats to others. Returns those of their projects that are
-// left short.
-pub fn replace_dropout(edit state: State, event_id: Str, judge_id: Str) -> List<Shortfall> {
-  proved require state.judges.row(judge_id)?.event_id == event_id
-  claim if (old state).is_valid() { state.is_valid() }
-  claim state.judges.row(judge_id)?.status == :dropped_out
-  claim if (old state).is_valid() {
-    names_short(result, state, event_id, state.panel_size(event_id), id => {
-      (old state).pairings.row((event_id, id, judge_id)) is some(:assigned)
-    })
-  }
-
-  spec before = state
-  vacated = vacate(edit state, event_id, judge_id)
-  _ = state.judges.update(judge_id, judge => judge.status = :dropped_out)
-  prove if before.is_valid() { state.is_valid_but_for(event_id) } by {
-    needs_only_filling(before, state, event_id)
-  }
-
-  fill_empty_seats(edit state, event_id).filter(short => vacated.has(short.project_id))
-}
-
-// Takes a judge off the panels that they haven't scored, and returns those projects' ids.
-fn vacate(edit state: State, event_id: Str, judge_id: Str) -> Set<Text> {
-  claim identical(state, State { ..old state, pairings: state.pairings })
-  claim every key: PairingKey {
-    was = (old state).pairings.row(key)
-    state.pairings.row(key)
-      == if key.0 == event_id and key.2 == judge_id and was is some(:assigned) { none } else { was }
-  }
-
-  claim every id: Text {
-    result.has(id) == ((old state).pairings.row((event_id, id, judge_id)) is some(:assigned))
-  }
-
-  var vacated = Set<Text>()
-  seats = state.seats_of(judge_id)
-  for at, (project_id, pairing) in seats {
-    invariant every key: PairingKey {
-      was = (old state).pairings.row(key)
-      if key.0 == event_id and key.2 == judge_id and vacated.has(key.1) {
-        was is some(:assigned) and state.pairings.row(key) is none
-      } else {
-        state.pairings.row(key) == was
-      }
-    }
-
-    invariant every i in 0..at { seats[i].1 is not :assigned or vacated.has(seats[i].0) }
-
-    if pairing is not :assigned { continue }
-    unseat(edit state, (event_id, project_id, judge_id))
-    vacated.add(project_id)
-  }
-
-  vacated
 }
 
 // Takes a judge off a panel that they haven't scored.
