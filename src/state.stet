@@ -1,5 +1,5 @@
 // The stored rows and their indexes. The rules on how they may change are in rules.stet.
-part lemmas/counting, lemmas/validity, queries, rules, validity
+part lemmas/counting, lemmas/validity, queries, rules, terms, validity
 
 import error
 import unicode
