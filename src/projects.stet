@@ -7,10 +7,9 @@ import ./access
 import ./categories
 import ./new_names { VisibleName }
 import ./panels
+import ./repeats
 import ./shortfalls
-import ./state {
-  database, is_same_entry, Name, needs_only_filling, panels_stay_full, Project, State,
-}
+import ./state { database, Name, needs_only_filling, panels_stay_full, Project, State }
 
 const max_projects = 1_000  // in each event
 
@@ -72,35 +71,14 @@ fn add(caller: Staff<Text>, request: Request, event_id: Str, new: NewProject) ->
   })
 }
 
-data AlreadyEntered is Json { error: Text, message: Text, project_id: Text }
-
-fn already_entered(project_id: Str, message: Str) -> Response {
-  claim result.status == 409
-  claim any http.json(_, body) returned sent {
-    identical(sent, result)
-      and any value: AlreadyEntered { json.spells(body, value) and value.project_id == project_id }
-  }
-
-  http.json(409, json.encode(AlreadyEntered { error: "already_entered", message, project_id }))
-}
-
-// Whether the project with this id is a reason to refuse a new `entry`.
-spec fn bars_entry(state: State, event_id: Str, id: Str, entry: Project) -> Bool {
-  state.projects.row((event_id, id)) is some(earlier)
-    and is_same_entry(earlier, entry)
-    and (not earlier.is_withdrawn or any judge_id: Text {
-      state.pairings.row((event_id, id, judge_id)) is some(:conflict(_))
-    })
-}
-
 fn enter(edit state: State, event_id: Str, id: Str, project: Project) -> Response {
   proved require not project.is_withdrawn
-  spec is_repeat = any other: Text { bars_entry(old state, event_id, other, project) }
+  spec is_repeat = any other: Text { repeats.bars_entry(old state, event_id, other, project) }
 
   // A repeat changes nothing, and its refusal names the project that it repeats.
   claim if is_repeat {
-    identical(state, old state) and any already_entered(earlier_id, _) returned refusal {
-      identical(refusal, result) and bars_entry(state, event_id, earlier_id, project)
+    identical(state, old state) and any repeats.already_entered(earlier_id, _) returned refusal {
+      identical(refusal, result) and repeats.bars_entry(state, event_id, earlier_id, project)
     }
   }
 
@@ -117,20 +95,12 @@ fn enter(edit state: State, event_id: Str, id: Str, project: Project) -> Respons
     }
   }
 
-  // A saved event may hold both kinds, and then the one that's competing is named.
-  earlier = state.projects_like(event_id, project)
-  if earlier.first_where(((_, each)) => not each.is_withdrawn) is some((earlier_id, _)) {
-    return already_entered(earlier_id, "This project has already been entered.")
-  }
-
-  with_conflict = earlier.first_where(((each, _)) => state.has_conflict(event_id, each))
-  if with_conflict is some((earlier_id, _)) {
-    message = "This project was withdrawn, and entering it again would lose a declared conflict."
-    return already_entered(earlier_id, message)
-  }
+  if repeats.refusal(state, event_id, project) is some(refusal) { return refusal }
 
   state.projects.insert((event_id, id), project)
-  prove if (old state).is_valid() { state.is_valid_but_for(event_id) }
+  prove if (old state).is_valid() { state.is_valid_but_for(event_id) } by {
+    needs_only_filling(old state, state, event_id)  // The new project has no seats yet.
+  }
 
   short = panels.fill_empty_seats(edit state, event_id).filter(each => each.project_id == id)
 
