@@ -7,12 +7,13 @@ import error
 import json { Json }
 import server/auth
 import server/http { Created, Reply, Request, Response, SignedIn, Staff }
+import server/saved_state { Author, Tx }
 import server/verbs { Verbs }
 import ./access
 import ./categories
 import ./new_names { ComparableName }
 import ./panels
-import ./state { database, Judge, JudgeStatus, Name }
+import ./state { database, Judge, JudgeStatus, Name, State }
 
 const max_judges = 300  // in each event
 
@@ -42,9 +43,31 @@ pub fn view(id: Str, judge: Judge) -> JudgeView {
   JudgeView { id, name: judge.name, status: judge.status, categories: judge.categories }
 }
 
-fn add(caller: Staff<Text>, request: Request, event_id: Str, new: NewJudge) -> Response {
-  invitation = auth.new_token()
+fn refuse_dropout(judge: Judge) {
+  if judge.status is :dropped_out {
+    fail error.conflict("This judge has dropped out.", code: "dropped_out")
+  }
+}
+
+// Makes a new invitation or token. In one change, `save` stores its hash with a judge, and returns
+// their id. The reply shows that judge, with the secret in `field`.
+inline fn issue_token(
+  caller: any Author,
+  request: Request,
+  field: Literal,
+  save: pure fn(edit State, edit Tx, Text) -> Text fails error.Error,
+) -> Response {
+  token = auth.new_token()
   response = database.write(request, caller, (state, tx) => {
+    id = save(edit state, edit tx, codec.hex(token.hash))
+    Created(view(id, state.judge(id))).respond()
+  })
+
+  response.with_token(field, token)
+}
+
+fn add(caller: Staff<Text>, request: Request, event_id: Str, new: NewJudge) -> Response {
+  issue_token(caller, request, "invitation", (state, tx, token_hash) => {
     known = categories.all_named(access.own_event(state, tx.user_id, event_id), new.categories)
     if state.judges.count_by(it => it.event, event_id) >= max_judges {
       fail error.conflict("An event can have {max_judges} judges.", code: "too_many_judges")
@@ -55,14 +78,10 @@ fn add(caller: Staff<Text>, request: Request, event_id: Str, new: NewJudge) -> R
     }
 
     id = tx.new_id()
-    token_hash = codec.hex(invitation.hash)
-    judge = Judge { event_id, name: new.name, token_hash, categories: known }
-    state.judges.insert(id, judge)
+    state.judges.insert(id, Judge { event_id, name: new.name, token_hash, categories: known })
     _ = panels.fill_empty_seats(edit state, event_id)
-    Created(view(id, judge)).respond()
+    id
   })
-
-  response.with_token("invitation", invitation)
 }
 
 fn list(caller: Staff<Text>, request: Request, event_id: Str) -> JudgeList {
@@ -82,10 +101,7 @@ fn set_categories(
   database.write(request, caller, (state, tx) => {
     var judge = access.own_judge(state, tx.user_id, event_id, judge_id)
     judge.categories = categories.all_named(state.event(event_id), new.categories)
-    if judge.status is :dropped_out {
-      fail error.conflict("This judge has dropped out.", code: "dropped_out")
-    }
-
+    refuse_dropout(judge)
     state.judges.put(judge_id, judge)
     http.json_of(200, view(judge_id, judge))
   })
@@ -93,38 +109,25 @@ fn set_categories(
 
 // For a judge who has lost their invitation or their token, which then stops working.
 fn invite_again(caller: Staff<Text>, request: Request, event_id: Str, judge_id: Str) -> Response {
-  invitation = auth.new_token()
-  response = database.write(request, caller, (state, tx) => {
-    var judge = access.own_judge(state, tx.user_id, event_id, judge_id)
-    if judge.status is :dropped_out {
-      fail error.conflict("This judge has dropped out.", code: "dropped_out")
-    }
-
+  issue_token(caller, request, "invitation", (state, tx, token_hash) => {
+    judge = access.own_judge(state, tx.user_id, event_id, judge_id)
+    refuse_dropout(judge)
     if state.scored_count(judge_id) > 0 {
       fail error.conflict("Only this judge can replace their token now.", code: "has_scored")
     }
 
-    judge.status = :invited
-    judge.token_hash = codec.hex(invitation.hash)
-    state.judges.put(judge_id, judge)
-    Created(view(judge_id, judge)).respond()
+    state.judges.put(judge_id, Judge { ..judge, status: :invited, token_hash })
+    judge_id
   })
-
-  response.with_token("invitation", invitation)
 }
 
 // Swaps the caller's invitation or token for a new token.
 fn renew_token(caller: SignedIn<Text>, request: Request) -> Response {
-  token = auth.new_token()
-  response = database.write(request, caller, (state, tx) => {
-    var judge = access.invited_or_joined(state, tx.user_id, tx.role)
-    judge.status = :joined
-    judge.token_hash = codec.hex(token.hash)
-    state.judges.put(tx.user_id, judge)
-    Created(view(tx.user_id, judge)).respond()
+  issue_token(caller, request, "token", (state, tx, token_hash) => {
+    judge = access.invited_or_joined(state, tx.user_id, tx.role)
+    state.judges.put(tx.user_id, Judge { ..judge, status: :joined, token_hash })
+    tx.user_id
   })
-
-  response.with_token("token", token)
 }
 
 fn show_me(caller: SignedIn<Text>, request: Request) -> Me {
