@@ -2,7 +2,7 @@
 part evenness, lemmas/evenness, lemmas/prices, prices, trades
 
 import graph
-import ./routing { Link }
+import ./flows { Link }
 
 // What one judge is to one project.
 pub type Cell =

@@ -39,7 +39,7 @@ fn trade_seats(edit grid: Grid, given: Grid, experts: Experts, tiers: [Int], bas
   Trades { node_count, first_experts, expert_seats, held_seats, .. } = trades
   var of_judges = tiers.map(tier => tier + 1)
   for wanted in [first_experts, expert_seats, held_seats] {
-    digits = routing.use_most(edit trades.links, wanted, node_count)
+    digits = flows.use_most(edit trades.links, wanted, node_count)
     for judge, edit price in of_judges {
       price = base * price + digits[judge] - digits[extra_seats]
     }

@@ -1,4 +1,4 @@
-// Reroutes the units that flow through a network, to meet one aim after another.
+// Changes the flow through a network, to meet one aim after another.
 import graph
 
 // A link carries one unit or none. Once it's settled, changing that would cost an earlier aim.

@@ -13,7 +13,7 @@ fn used_for(aims: [List<Int>], links: [Link]) -> List<Int> {
   aims.map(wanted => wanted.count(at => links[at].is_used))
 }
 
-test "aims are met in order, as well as by the best of all routings" (seed: u64) {
+test "aims are met in order, as well as by the best of all flows" (seed: u64) {
   var rng = random.new(seed)
   given = List.filled_by(9, _ => {
     Link { from: rng.below(node_count), to: rng.below(node_count), is_used: rng.below(2) == 0 }
