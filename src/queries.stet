@@ -127,7 +127,7 @@ pub fn State.panel_of(self, event_id: Str, project_id: Str) -> List<(PairingKey,
   prove every row in rows { @pairings.entries().has(row) }
   prove every row in rows { panel.has(row) }
   prove every row in panel { rows.has(row) }
-  proof same_rows(rows, panel)
+  proof same_items(rows, panel, row => row.0)
   rows
 }
 

@@ -66,9 +66,10 @@ pub proof fn same_seats_count_alike(a: State, b: State, event_id: Str, project_i
   pigeonhole(second, row => row.0.2, first.map(row => row.0.2))
 }
 
-proof fn same_rows(a: [(PairingKey, Pairing)], b: [(PairingKey, Pairing)]) {
-  require a.all_distinct(row => row.0), b.all_distinct(row => row.0)
-  require every row in a { b.has(row) }, every row in b { a.has(row) }
+// Two lists that have the same items, and no key twice, differ only in their order.
+proof fn same_items<T: Exact, K: Exact>(a: [T], b: [T], key: fn(T) -> K) {
+  require a.all_distinct(key), b.all_distinct(key)
+  require every item in a { b.has(item) }, every item in b { a.has(item) }
   claim is_permutation(a, b)
 }
 
@@ -81,7 +82,7 @@ pub proof fn lists_each_project_once(state: State, event_id: Str, ids: [Text]) {
     .filter(((key, project)) => key.0 == event_id and not project.is_withdrawn)
   prove state.projects.entries().all_distinct(row => row.0)
   prove every id in ids { rows.any(row => row.0.1 == id) }
-  same_ids(ids, state.project_ids(event_id))
+  same_items(ids, state.project_ids(event_id), id => id)
 }
 
 pub proof fn lists_each_judge_once(state: State, event_id: Str, ids: [Text]) {
@@ -91,11 +92,5 @@ pub proof fn lists_each_judge_once(state: State, event_id: Str, ids: [Text]) {
 
   spec rows = state.judges.entries().filter(((_, judge)) => judge.event_id == event_id)
   prove every id in ids { rows.any(row => row.0 == id) }
-  same_ids(ids, state.judge_ids(event_id))
-}
-
-proof fn same_ids(a: [Text], b: [Text]) {
-  require a.all_distinct(id => id), b.all_distinct(id => id)
-  require every id in a { b.has(id) }, every id in b { a.has(id) }
-  claim is_permutation(a, b)
+  same_items(ids, state.judge_ids(event_id), id => id)
 }
