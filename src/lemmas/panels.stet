@@ -16,7 +16,6 @@ proof fn saved_plan_is_right(
 
   require unscored is :movable | :fixed, only_reseats(before, after, event_id)
   require is_grid_of(planned, after, event_id, project_ids, judge_ids), given.size == planned.size
-  require project_ids.size <= 1 << 48, judge_ids.size <= 1 << 48
   require planner.is_most_even(planned, judge_ids.size)
   require every at, id in project_ids {
     is_row_of(given[at], before, event_id, id, judge_ids, unscored)
@@ -228,7 +227,6 @@ proof fn even_grid_is_even_work(
   }
 
   require aims.is_alternative(other, state, event_id)
-  require project_ids.size <= 1 << 48, judge_ids.size <= 1 << 48
   claim aims.excess(state, event_id, limit) <= aims.excess(other, event_id, limit)
 
   spec other_grid: Grid = project_ids.map(
@@ -288,7 +286,6 @@ proof fn saved_plan_is_best(
 ) {
   require before.has_sound_pairings(), only_reseats(before, after, event_id)
   require is_grid_of(planned, after, event_id, project_ids, judge_ids), given.size == planned.size
-  require project_ids.size <= 1 << 48, judge_ids.size <= 1 << 48
   require planner.is_best(planned, given, experts, judge_ids.size)
   require are_experts_of(experts, after, event_id, project_ids, judge_ids)
   require every at, id in project_ids {
@@ -335,7 +332,6 @@ proof fn even_alternative_is_no_better(
   }
 
   require aims.is_alternative(other, after, event_id), aims.is_as_even(other, after, event_id)
-  require project_ids.size <= 1 << 48, judge_ids.size <= 1 << 48
   claim planner.is_as_good(
     aims.merits(before, after, event_id),
     aims.merits(before, other, event_id),

@@ -227,10 +227,7 @@ proof fn even_plan_pays_no_more(
   prices: [Int],
   per_seat: Int,
 ) {
-  require other.size == grid.size,
-    grid.size <= 1 << 48,
-    is_as_even(other, grid, prices.size),
-    0 <= per_seat
+  require other.size == grid.size, is_as_even(other, grid, prices.size), 0 <= per_seat
   require every judge, price in prices {
     per_seat * load(grid, judge) <= price <= per_seat * (load(grid, judge) + 1)
   }
@@ -310,7 +307,7 @@ proof fn prices_give_least_penalty(
   per_seat: Int,
   base: Int,
 ) {
-  require given.size == grid.size, experts.size == grid.size, grid.size <= 1 << 48, 0 <= per_seat
+  require given.size == grid.size, experts.size == grid.size, 0 <= per_seat
   require every at, row in grid { is_cheapest_panel(row, given[at], experts[at], prices, base) }
   require every judge, price in prices {
     per_seat * load(grid, judge) <= price <= per_seat * (load(grid, judge) + 1)
