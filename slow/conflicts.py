@@ -82,6 +82,10 @@ def declare_conflicts(projects, tokens, has_conflict):
     with ThreadPoolExecutor(16) as pool:
         list(pool.map(declare, tokens))
 
+    # This thread's connection has been idle all that while, and the server closes one after five
+    # minutes. Once it's closed here too, the next call opens another.
+    local.connection.close()
+
 
 def seats_of(tokens):
     return {
