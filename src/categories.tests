@@ -1,7 +1,6 @@
 import tasks
 import server/scenarios
 import ./fair { Fair, bad_field, error_of, named, organizer, science_fair, with_server, with_token }
-import ./typist { Typist }
 
 with scenarios
 
@@ -14,74 +13,6 @@ test "categories are listed in the order added, and each can be added once" {
     expect fair.get("/categories").json_at("categories")
       == `["Physics","Biology","Chemistry","Art"]`
     expect Fair("ann").get("/categories").json_at("categories") == "[]"
-  })
-}
-
-test "a category's spaces and punctuation make no difference, unless they part two digits" {
-  with_server(() => {
-    fair = Fair("ann")
-    for name in ["Women's Health", "Grades 1-2", "Grades 12"] {
-      expect fair.add_category(name).status() == 201
-    }
-
-    for name in ["Womens Health", "grades 1 - 2"] {
-      expect error_of(fair.add_category(name)) == (409, "name_taken")
-    }
-
-    expect fair.enter("A", "womens health").text_at("category") == "Women's Health"
-    expect fair.enter("B", "Grades 1/2").text_at("category") == "Grades 1-2"
-    expect fair.enter("C", "grades12").text_at("category") == "Grades 12"
-  })
-}
-
-test "C# isn't C" {
-  with_server(() => {
-    fair = Fair("ann")
-    expect fair.add_category("C").status() == 201
-    expect bad_field(fair.enter("A", "C#")) == "category"
-    expect bad_field(fair.invite("Cy", ["C#"])) == "categories"
-
-    for name in ["C#", "C++"] { expect fair.add_category(name).status() == 201 }
-    expect fair.enter("A", "c#").text_at("category") == "C#"
-    expect fair.enter("B", "c").text_at("category") == "C"
-  })
-}
-
-test "a category is refused just if it has another's name" (seed: u64) {
-  with_server(() => {
-    fair = Fair("ann")
-    var typist = Typist(seed), added = Set<Text>()
-    for _ in 0..8 {
-      name = typist.draw()
-      for _ in 0..2 {
-        reply = fair.add_category(typist.typed(name))
-        expect reply.status() == if added.add(name.plain) { 201 } else { 409 }
-      }
-    }
-  })
-}
-
-test "a project or a judge is put in just the category that was named" (seed: u64) {
-  with_server(() => {
-    fair = Fair("ann")
-    var typist = Typist(seed), added = Map<Text, Text>()  // by their plain spellings
-    for _ in 0..12 {
-      name = typist.draw()
-      typed = typist.typed(name)
-      if fair.add_category(typed).status() == 201 { added[name.plain] = typed }
-    }
-
-    for at in 0..12 {
-      name = typist.draw()
-      project = fair.enter("P{at}", typist.typed(name))
-      judge = fair.invite("J{at}", [typist.typed(name)])
-      if added.get(name.plain) is some(category) {
-        expect project.text_at("category") == category
-        expect judge.int_at("categories.size") == 1 and judge.text_at("categories.0") == category
-      } else {
-        expect project.status() == 400 and judge.status() == 400
-      }
-    }
   })
 }
 

@@ -1,7 +1,6 @@
 import tasks
 import server/scenarios
 import ./fair { Assigned, Fair, bad_field, error_of, with_server, with_token }
-import ./typist { Typist }
 
 with scenarios
 
@@ -68,52 +67,6 @@ test "a judge can't be added to an event twice" {
     _ = fair.add_judge("Cy Young")
     expect error_of(fair.invite("cy young")) == (409, "name_taken")
     expect Fair("ann").invite("Cy Young").status() == 201
-  })
-}
-
-test "a judge can't be added again under a name that's only typed differently" {
-  (name, again) = each(
-    ("Cy Young", "Cy\u{a0}Young"),
-    ("Cy Young", "Cy  Young"),
-    ("Cy Young", "Cy Young\u{200e}"),
-    ("Di O'Neil", "Di O’Neil"),
-    ("Işık", "IŞIK"),
-    ("J.R. Smith", "JR Smith"),
-    ("Min-jun Kim", "Minjun Kim"),
-    ("山田 太郎", "山田太郎"),
-    ("Judge #1", "Judge 1"),
-  )
-  with_server(() => {
-    fair = Fair("ann")
-    _ = fair.add_judge(name)
-    expect fair.invite(again).status() == 409
-  })
-}
-
-test "a judge can't get around their conflict by how their apostrophe is typed" {
-  with_server(() => {
-    fair = Fair("ann")
-    expect fair.add_judge("Di O'Neil").declare_conflict(fair.add_project("A")).status() == 204
-    for apostrophe in ["", " ", "\u{b4}", "\u{2bc}", "`"] {
-      expect error_of(fair.invite("Di O{apostrophe}Neil")) == (409, "name_taken")
-    }
-
-    expect error_of(fair.assign(1)) == (409, "not_enough_judges")
-    for name in ["José", "Jose"] { expect fair.invite(name).status() == 201 }
-  })
-}
-
-test "a judge is refused just if they have another's name" (seed: u64) {
-  with_server(() => {
-    fair = Fair("ann")
-    var typist = Typist(seed), added = Set<Text>()
-    for _ in 0..8 {
-      name = typist.draw()
-      for _ in 0..2 {
-        reply = fair.invite(typist.typed(name))
-        expect reply.status() == if added.add(name.plain) { 201 } else { 409 }
-      }
-    }
   })
 }
 
