@@ -27,23 +27,27 @@ type Action =
 
 type Actions = List<Action> where it.size <= 30
 
+data Project {
+  id: Text,
+  title: Text,
+  category: Text?,
+  is_withdrawn: Bool = false,
+  has_had_score: Bool = false,
+}
+
 // Projects and judges are positions in their lists, and a pair is a project and a judge.
 type Model {
   fair: Fair,
   panel_size: PanelSize,
   categories: List<Text>,
-  projects: List<Text> = [],
-  titles: List<Text> = [],
-  category_of: List<Text?> = [],
+  projects: List<Project> = [],
   judges: List<TestJudge> = [],
   known_by: List<List<Text>> = [],
   is_assigned: Bool = false,
   dropouts: Set<Int> = Set(),
-  withdrawn: Set<Int> = Set(),
   conflicts: Set<(Int, Int)> = Set(),
   scores: Map<(Int, Int), Int> = Map(),  // those that count
   seats: Set<(Int, Int)> = Set(),
-  ever_scored: Set<Int> = Set(),
 }
 
 fn Model.one_category(self, choice: Choice) -> Text? { @categories.get(choice % 4) }
@@ -55,11 +59,13 @@ fn Model.some_categories(self, choice: Choice) -> List<Text> {
 }
 
 fn Model.competing(self) -> List<Int> {
-  List.filled_by(@projects.size, project => project).filter(project => not @withdrawn.has(project))
+  List
+    .filled_by(@projects.size, project => project)
+    .filter(project => not @projects[project].is_withdrawn)
 }
 
 fn Model.is_expert(self, project: Int, judge: Int) -> Bool {
-  @category_of[project] is some(name) and @known_by[judge].has(name)
+  @projects[project].category is some(name) and @known_by[judge].has(name)
 }
 
 fn Model.experts(self, project: Int) -> Int {
@@ -67,7 +73,7 @@ fn Model.experts(self, project: Int) -> Int {
 }
 
 fn Model.may_sit(self, project: Int, judge: Int) -> Bool {
-  if @withdrawn.has(project) or @conflicts.has((project, judge)) { return false }
+  if @projects[project].is_withdrawn or @conflicts.has((project, judge)) { return false }
   not @dropouts.has(judge) or @scores.has((project, judge))
 }
 
@@ -85,7 +91,7 @@ fn Model.expect_outcome(self, reply: Reply, is_about: fn(Int) -> Bool) -> Bool {
     eligible_judges = @eligible(project)
     missing_judges = @panel_size - eligible_judges
     if is_about(project) and missing_judges > 0 {
-      short.push(Shortfall { project_id: @projects[project], eligible_judges, missing_judges })
+      short.push(Shortfall { project_id: @projects[project].id, eligible_judges, missing_judges })
     }
   }
 
@@ -101,7 +107,7 @@ fn Model.perform(edit self, action: Action) {
   match action {
     :add_project(choice) => @enter("P{@projects.size}", @one_category(choice))
     :enter_again(project, choice) =>
-      @enter(@titles[project % @projects.size], @one_category(choice))
+      @enter(@projects[project % @projects.size].title, @one_category(choice))
     :add_judge(choice) => {
       @judges.push(@fair.add_judge("J{@judges.size}", @some_categories(choice)))
       @known_by.push(@some_categories(choice))
@@ -130,24 +136,23 @@ fn Model.perform(edit self, action: Action) {
 fn Model.enter(edit self, title: Text, category: Text?) {
   reply = @fair.enter(title, category)
   barring = @competing() + @conflicts.keys().map(((project, _)) => project)
-  if barring.first_where(project => @titles[project] == title) is some(earlier) {
-    expect reply.status() == 409 and reply.text_at("project_id") == @projects[earlier]
+  if barring.first_where(project => @projects[project].title == title) is some(earlier) {
+    expect reply.status() == 409 and reply.text_at("project_id") == @projects[earlier].id
     return
   }
 
   is_short = @is_assigned and @judges.size - @dropouts.size < @panel_size
   expect reply.status() == if is_short { 409 } else { 201 }
   if is_short { return }
-  @projects.push(reply.text_at("id"))
-  @titles.push(title)
-  @category_of.push(category)
+  @projects.push(Project { id: reply.text_at("id"), title, category })
 }
 
 fn Model.set_category(edit self, project: Int, category: Text?) {
-  is_locked = @ever_scored.has(project) and category != @category_of[project]
-  status = @fair.set_category(@projects[project], category).status()
-  expect status == if is_locked or @withdrawn.has(project) { 409 } else { 200 }
-  if status == 200 { @category_of[project] = category }
+  edit entry = @projects[project]
+  is_locked = entry.has_had_score and category != entry.category
+  status = @fair.set_category(entry.id, category).status()
+  expect status == if is_locked or entry.is_withdrawn { 409 } else { 200 }
+  if status == 200 { entry.category = category }
 }
 
 fn Model.set_categories(edit self, judge: Int, categories: List<Text>) {
@@ -157,16 +162,16 @@ fn Model.set_categories(edit self, judge: Int, categories: List<Text>) {
 }
 
 fn Model.declare_conflict(edit self, project: Int, judge: Int) {
-  status = @judges[judge].declare_conflict(@projects[project]).status()
-  expect status
-    == if @dropouts.has(judge) { 401 } else if @withdrawn.has(project) { 404 } else { 204 }
+  Project { id, is_withdrawn, .. } = @projects[project]
+  status = @judges[judge].declare_conflict(id).status()
+  expect status == if @dropouts.has(judge) { 401 } else if is_withdrawn { 404 } else { 204 }
   if status != 204 { return }
   @conflicts.add((project, judge))
   _ = @scores.swap_remove((project, judge))
 }
 
 fn Model.score(edit self, project: Int, judge: Int, points: Int) {
-  status = @judges[judge].score(@projects[project], points).status()
+  status = @judges[judge].score(@projects[project].id, points).status()
   pair = (project, judge)
   expect status == match pair {
     _ if @dropouts.has(judge) => 401
@@ -177,7 +182,7 @@ fn Model.score(edit self, project: Int, judge: Int, points: Int) {
 
   if status != 201 { return }
   @scores[pair] = points
-  @ever_scored.add(project)
+  @projects[project].has_had_score = true
 }
 
 fn Model.drop_out(edit self, judge: Int) {
@@ -191,16 +196,16 @@ fn Model.drop_out(edit self, judge: Int) {
 }
 
 fn Model.withdraw(edit self, project: Int) {
-  status = @fair.withdraw(@projects[project]).status()
+  status = @fair.withdraw(@projects[project].id).status()
   expect status == if @scores_of(project).is_empty() { 200 } else { 409 }
-  if status == 200 { @withdrawn.add(project) }
+  if status == 200 { @projects[project].is_withdrawn = true }
 }
 
 // Reads the server's panels, which may only have lost a judge who could have stayed if `may_move`.
 fn Model.check_panels(edit self, may_move: Bool) {
   var seats = Set<(Int, Int)>()
-  for project, id in @projects {
-    panel = column<Text>(@fair.get("/projects/{id}"), "panel", "judge_id")
+  for project, entry in @projects {
+    panel = column<Text>(@fair.get("/projects/{entry.id}"), "panel", "judge_id")
     expect panel.size == if @is_assigned { min(@panel_size, @eligible(project)) } else { 0 }
     for at, judge in @judges {
       if panel.has(judge.id) { seats.add((project, at)) }
@@ -291,7 +296,7 @@ fn Model.scores_of(self, project: Int) -> List<Int> {
 // Ranks come from the exact means, though averages are shown rounded.
 fn Model.row(self, project: Int) -> Row {
   scores = @scores_of(project)
-  category = @category_of[project]
+  category = @projects[project].category
   better = List.filled_by(@projects.size, other => other).filter(other => {
     @scores_of(other).sum() * scores.size > scores.sum() * @scores_of(other).size
   })
@@ -301,9 +306,9 @@ fn Model.row(self, project: Int) -> Row {
     category_rank: if scores.is_empty() or category is none {
       none
     } else {
-      better.count(other => @category_of[other] == category) + 1
+      better.count(other => @projects[other].category == category) + 1
     },
-    project_id: @projects[project],
+    project_id: @projects[project].id,
     category,
     average: if scores.is_empty() {
       none
@@ -323,57 +328,54 @@ fn Model.check_standings(self) {
   }
 }
 
-data Counts { scored: Int, waiting: Int, empty: Int = 0 }
+data ProjectProgress { category: Text?, scored: Int, waiting: Int, empty: Int, experts: Int }
+data JudgeProgress { categories: List<Text>, scored: Int, waiting: Int }
 
 data Progress is Json {
   scored: Int,
   waiting: Int,
   empty: Int,
-  projects: List<Counts>,
-  judges: List<Counts>,
+  without_expert: Int,
+  projects: List<ProjectProgress>,
+  judges: List<JudgeProgress>,
 }
 
-// Counts some of the seats. `wanted` is how many there should be, if there's such a number.
-fn Model.counts(self, wanted: Int?, includes: fn(Int, Int) -> Bool) -> Counts {
+// Returns how many of some of the seats are scored, and how many are waiting.
+fn Model.count_seats(self, includes: fn(Int, Int) -> Bool) -> (Int, Int) {
   seats = @seats.filter(((project, judge)) => includes(project, judge))
   scored = seats.count(pair => @scores.has(pair))
-  Counts { scored, waiting: seats.size - scored, empty: (wanted else seats.size) - seats.size }
+  (scored, seats.size - scored)
 }
 
 fn Model.check_progress(self) {
   size = if @is_assigned { @panel_size } else { 0 }
-  Counts { scored, waiting, empty } = @counts(size * @competing().size, (_, _) => true)
-  report = @fair.get("/progress").body
-  expect json.decode<Expertise>(report) == @expertise()
-  expect json.decode<Progress>(report) == Progress {
-    scored,
-    waiting,
-    empty,
-    projects: @competing().map(at => @counts(size, (project, _) => project == at)),
-    judges: List.filled_by(@judges.size, at => @counts(none, (_, judge) => judge == at)),
-  }
-}
-
-data ProjectCategory { category: Text?, experts: Int }
-data JudgeCategories { categories: List<Text> }
-
-data Expertise is Json {
-  without_expert: Int,
-  projects: List<ProjectCategory>,
-  judges: List<JudgeCategories>,
-}
-
-fn Model.expertise(self) -> Expertise {
   projects = @competing().map(at => {
-    ProjectCategory { category: @category_of[at], experts: @experts(at) }
+    (scored, waiting) = @count_seats((project, _) => project == at)
+    empty = size - scored - waiting
+    ProjectProgress {
+      category: @projects[at].category,
+      scored,
+      waiting,
+      empty,
+      experts: @experts(at),
+    }
   })
 
-  Expertise {
+  judges = List.filled_by(@judges.size, at => {
+    (scored, waiting) = @count_seats((_, judge) => judge == at)
+    JudgeProgress { categories: @known_by[at], scored, waiting }
+  })
+
+  (scored, waiting) = @count_seats((_, _) => true)
+  expect json.decode<Progress>(@fair.get("/progress").body) == Progress {
+    scored,
+    waiting,
+    empty: size * projects.size - scored - waiting,
     without_expert: projects.count(
-      each => each is ProjectCategory { category: some(_), experts: 0 }
+      each => each is ProjectProgress { category: some(_), experts: 0, .. }
     ),
     projects,
-    judges: @known_by.map(categories => JudgeCategories { categories }),
+    judges,
   }
 }
 
@@ -389,18 +391,18 @@ fn Model.check_assignments(self) {
     if @dropouts.has(at) { continue }
 
     var own = List<Assignment>()
-    for project, project_id in @projects {
+    for project, entry in @projects {
       if not @seats.has((project, at)) { continue }
       own.push(Assignment {
-        project_id,
-        category: @category_of[project],
+        project_id: entry.id,
+        category: entry.category,
         score: @scores.get((project, at)),
       })
     }
 
     expect json.decode<Assignments>(reply.body).assignments == own
     expect column<Text>(judge.client.get("/me/projects"), "projects", "id")
-      == @competing().map(project => @projects[project])
+      == @competing().map(project => @projects[project].id)
   }
 }
 
