@@ -50,13 +50,10 @@
 - A project's category and a judge's categories can be replaced, and a project can be withdrawn.
   Nothing else can be edited or deleted: not an event, a category, a project, a judge's name, a
   conflict or a dropout.
-- A score that's been set aside doesn't stop a withdrawal, and stays on the project's record.
 - Declaring a conflict again, dropping a judge again, or withdrawing a project again, succeeds and
   changes nothing.
-- Setting a withdrawn project's category gets `withdrawn`, even if it's the one that it has, or it's
-  locked too. A conflict with it gets 404, even one that was already declared.
-- A category that the event doesn't have gets 400, even where the request would also get a 409. An
-  event that has 50 categories gets `too_many_categories`, even for a name that's taken.
+- Setting a withdrawn project's category gets `withdrawn`, even if it's the one that it has. A
+  conflict with it gets 404, even one that was already declared.
 - Another organizer's event gets 404. So does a score for a project that isn't assigned to its
   judge, even if it was until their seat was moved.
 - A request for an invitation that repeats an idempotency key gets 409. A repeated swap for a token
