@@ -45,8 +45,8 @@
 - Titles of just punctuation, such as "?" and "!", match each other, and so do such entrants.
 - A # counts as straight after a letter even if an accent or an invisible character comes between.
   The second # in C## doesn't, so that's the same name as C#.
-- If a saved event has a project both competing and withdrawn, `already_entered` names the one that's
-  competing. The copies in such an event stay separate projects, each with its own conflicts.
+- If a saved event has a project both competing and withdrawn, `already_entered` names the one
+  that's competing. The copies in such an event stay separate projects, each with its own conflicts.
 - A project's category and a judge's categories can be replaced, and a project can be withdrawn.
   Nothing else can be edited or deleted: not an event, a category, a project, a judge's name, a
   conflict or a dropout.

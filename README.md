@@ -3,7 +3,8 @@
 This HTTP service divides up the judging of a science fair or a similar contest. An organizer enters
 the projects and invites the judges, who declare any conflicts, such as having coached an entrant.
 The service then gives every project a *panel* of the same number of judges, none of whom has a
-conflict with it, and shares the work as evenly as it can. Each judge's place on a panel is a *seat*.
+conflict with it, and shares the work as evenly as it can. Each judge's place on a panel is a
+*seat*.
 
 A submitted score is locked, and a missing one never counts as zero. If the contest has categories,
 the service seats judges who know them, and ranks the projects within each.
@@ -97,17 +98,18 @@ A write that's retried under an `idempotency-key` header is only done once.
 
 ## How it decides
 
-- **An assignment** has four aims, and never gives up any of an earlier one for a later one. It makes
-  the workloads as even as possible, so the heaviest is as light as it can be, then the next, and so
-  on. Then it leaves the fewest projects that have a category without an expert, gives experts the
-  most seats, and moves the fewest seats.
+- **An assignment** has four aims, and never gives up any of an earlier one for a later one. It
+  makes the workloads as even as possible, so the heaviest is as light as it can be, then the next,
+  and so on. Then it leaves the fewest projects that have a category without an expert, gives
+  experts the most seats, and moves the fewest seats.
 - **An expert** on a project is a judge who has its category. Others may judge it too, so categories
   never cause a refusal or an empty seat.
 - **Late changes** only fill empty seats, by the first three aims, so nobody loses a project that
   they're halfway through.
-- **Assigning again** chooses the unscored seats anew, as you may want after adding a judge, changing
-  categories or withdrawing a project, none of which passes a seat to another judge by itself. A seat
-  may also pass between two judges who were already there, if the first three aims need that.
+- **Assigning again** chooses the unscored seats anew, as you may want after adding a judge,
+  changing categories or withdrawing a project, none of which passes a seat to another judge by
+  itself. A seat may also pass between two judges who were already there, if the first three aims
+  need that.
 - **Scores** are whole numbers from 0 to 100. An average is the mean of the scores received, to two
   places with halves rounded up, and is null if there are none.
 - **A conflict after scoring** sets that score aside. It stays on record unchanged, but no longer
@@ -153,19 +155,20 @@ If several of these apply, you get the first in the table. A 400 comes before th
 
 ## Limits
 
-- A panel can have 10 judges, a text can have 200 characters, and an organizer can have 1,000 events.
-- An event can have 1,000 projects, 300 judges and 50 categories. Withdrawn projects count toward the
-  1,000, and dropouts count toward the 300.
-- **Organizers are trusted to pass invitations on.** An organizer sees each invitation, and can issue
-  a new one until its judge has a score that counts. Nothing stops them from using it themselves, and
-  scoring in that judge's name.
+- A panel can have 10 judges, a text can have 200 characters, and an organizer can have 1,000
+  events.
+- An event can have 1,000 projects, 300 judges and 50 categories. Withdrawn projects count toward
+  the 1,000, and dropouts count toward the 300.
+- **Organizers are trusted to pass invitations on.** An organizer sees each invitation, and can
+  issue a new one until its judge has a score that counts. Nothing stops them from using it
+  themselves, and scoring in that judge's name.
 - **An invitation or a token is never sent twice.** If that reply is lost, invite the judge again. A
   judge who loses their token after scoring is locked out, and has to be replaced as a dropout.
 - **To stop a stolen token after a score, drop its owner.** If too few judges would remain, add one
   first. Whatever the thief has already submitted can't be undone.
-- **The service only knows a judge by their name.** A judge who's added again under another name is a
-  new judge to it. They have to declare their old conflicts again, and a conflict with each project
-  that they'd scored, or they could score it twice.
+- **The service only knows a judge by their name.** A judge who's added again under another name is
+  a new judge to it. They have to declare their old conflicts again, and a conflict with each
+  project that they'd scored, or they could score it twice.
 - **Two people's names may match,** as Ann Ali and Anna Li do. One of them then needs an initial.
 - **An event doesn't close.** A judge can still declare a conflict after the last score is in, which
   sets their score aside. To keep the results from changing, drop every judge at that point. Only a
@@ -195,8 +198,8 @@ change:
 
 **These are proved of the code behind particular routes:**
 - An assignment, a dropout, a new project, a change to its category and a withdrawal are refused in
-  the cases that the table of refusals gives, and are otherwise accepted, if they're valid and within
-  the limits. `not_enough_judges` and `already_entered` give the right projects' ids.
+  the cases that the table of refusals gives, and are otherwise accepted, if they're valid and
+  within the limits. `not_enough_judges` and `already_entered` give the right projects' ids.
 - An assignment that's accepted fills every panel, and a late project gets a whole one. A change of
   category moves no seat, and a withdrawal changes no other project's panel.
 - A score for a waiting seat is always accepted, and stored as it was given. A conflict with a
