@@ -19,7 +19,7 @@ PROJECTS, JUDGES, CATEGORIES, PANEL_SIZE = 1000, 300, 50, 10
 ORGANIZER = "a-token-for-this-test-only"
 PORT = int(sys.argv[2]) if len(sys.argv) > 2 else 8080
 
-# Each says whether a judge has a conflict with a project.
+# Each says whether a judge has a conflict with a project. Here and below, a `judge` is a number.
 PATTERNS = {
     "nested": lambda project, judge: judge >= 11 + project**3 * (JUDGES - 9) // PROJECTS**3,
     "band": lambda project, judge: not 0 <= judge - project**2 * 286 // PROJECTS**2 < 16,
@@ -67,10 +67,14 @@ def add_projects(event, count, prefix="P"):
 
 
 def add_judges(event, numbers):
-    """Returns the judges, and their tokens by number."""
-    judges = [call(ORGANIZER, "POST", f"{event}/judges", {"name": f"J{n}"}) for n in numbers]
-    tokens = [call(judge["invitation"], "POST", "/me/token")["token"] for judge in judges]
-    return judges, dict(zip(numbers, tokens))
+    """Returns each judge's token, under their number."""
+    invitations = [call(ORGANIZER, "POST", f"{event}/judges", {"name": f"J{n}"})["invitation"] for n in numbers]
+    tokens = [call(invitation, "POST", "/me/token")["token"] for invitation in invitations]
+    return dict(zip(numbers, tokens))
+
+
+def id_of(token):
+    return call(token, "GET", "/me")["id"]
 
 
 def declare_conflicts(projects, tokens, has_conflict):
@@ -102,6 +106,18 @@ def assign_again(event, panel_size, tokens):
     return len(before - seats_of(tokens))
 
 
+def time_late_changes(event, projects, panel_size, tokens):
+    """Times a conflict, a dropout and a withdrawal in an assigned event, and then the reports."""
+    judge, project_id = min(seats_of(tokens))
+    timed("late conflict", tokens[judge], "POST", f"/me/projects/{project_id}/conflict")
+    timed("dropout", ORGANIZER, "POST", f"{event}/judges/{id_of(tokens[judge])}/dropout")
+    assert timed("withdrawal", ORGANIZER, "POST", f"{event}/projects/{projects[0]}/withdrawal")["panel"] == []
+    timed("standings", ORGANIZER, "GET", f"{event}/standings")
+    timed("judges", ORGANIZER, "GET", f"{event}/judges")
+    progress = timed("progress", ORGANIZER, "GET", f"{event}/progress")
+    assert progress["waiting"] + progress["empty"] == (len(projects) - 1) * panel_size
+
+
 def try_categories(event, projects, panel_size, tokens):
     """Gives categories with the longest names to an event that's been assigned without any."""
     names = [f"{'🌋' * 198}{n:02}" for n in range(CATEGORIES)]
@@ -112,10 +128,10 @@ def try_categories(event, projects, panel_size, tokens):
         call(ORGANIZER, "POST", f"{event}/projects/{project_id}/category", {"category": name})
 
     def workloads():
-        return sorted(judge["waiting"] for judge in timed("progress", ORGANIZER, "GET", f"{event}/progress")["judges"])
+        return sorted(row["waiting"] for row in timed("progress", ORGANIZER, "GET", f"{event}/progress")["judges"])
 
     even = workloads()
-    ids = {judge: call(token, "GET", "/me")["id"] for judge, token in tokens.items()}
+    ids = {judge: id_of(token) for judge, token in tokens.items()}
     for expertise, knows in EXPERTISE.items():
         print(f" with {expertise} experts", flush=True)
         for judge, judge_id in ids.items():
@@ -125,21 +141,16 @@ def try_categories(event, projects, panel_size, tokens):
         assert workloads() == even
         assert assign_again(event, panel_size, tokens) == 0
 
-    judge, seat = min(seats_of(tokens))
-    timed("late conflict", tokens[judge], "POST", f"/me/projects/{seat}/conflict")
-    timed("dropout", ORGANIZER, "POST", f"{event}/judges/{ids[judge]}/dropout")
-    assert timed("withdrawal", ORGANIZER, "POST", f"{event}/projects/{projects[0]}/withdrawal")["panel"] == []
-    timed("standings", ORGANIZER, "GET", f"{event}/standings")
-    timed("judges", ORGANIZER, "GET", f"{event}/judges")
+    time_late_changes(event, projects, panel_size, tokens)
 
 
 def try_late_judges(has_conflict):
     """Ten judges have all the work, and then the others arrive with their conflicts."""
     event = add_event()
     projects = add_projects(event, PROJECTS)
-    _, early = add_judges(event, range(PANEL_SIZE))
+    early = add_judges(event, range(PANEL_SIZE))
     call(ORGANIZER, "POST", f"{event}/assignment", {"panel_size": PANEL_SIZE})
-    _, late = add_judges(event, range(PANEL_SIZE, JUDGES))
+    late = add_judges(event, range(PANEL_SIZE, JUDGES))
     declare_conflicts(projects, late, has_conflict)
     assert assign_again(event, PANEL_SIZE, early | late) == len(seats_of(late))
     assert assign_again(event, PANEL_SIZE, early | late) == 0
@@ -151,12 +162,12 @@ def try_chain():
     has to be passed on by nearly everyone, which is the longest path that the planner can meet."""
     event = add_event()
     projects = add_projects(event, 3 * (JUDGES - 1))
-    _, early = add_judges(event, range(JUDGES - 1))
+    early = add_judges(event, range(JUDGES - 1))
     has_conflict = lambda project, judge: judge - project // 3 not in (0, 1)
     declare_conflicts(projects, early, has_conflict)
     call(ORGANIZER, "POST", f"{event}/assignment", {"panel_size": 1})
     fourth = add_projects(event, 1, "Late")
-    _, late = add_judges(event, [JUDGES - 1])
+    late = add_judges(event, [JUDGES - 1])
     declare_conflicts(projects, late, has_conflict)
     declare_conflicts(fourth, early | late, lambda _, judge: judge != 0)
 
@@ -168,26 +179,18 @@ def try_chain():
 def try_pattern(has_conflict):
     event = add_event()
     projects = add_projects(event, PROJECTS)
-    judges, tokens = add_judges(event, range(JUDGES))
+    tokens = add_judges(event, range(JUDGES))
     declare_conflicts(projects, tokens, has_conflict)
 
-    assignment = (ORGANIZER, "POST", f"{event}/assignment", {"panel_size": PANEL_SIZE})
-    reply = timed("assignment", *assignment)
+    reply = timed("assignment", ORGANIZER, "POST", f"{event}/assignment", {"panel_size": PANEL_SIZE})
     if "short_projects" in reply:
         assert has_conflict is PATTERNS["too few"] and len(reply["short_projects"]) == PROJECTS
         return
 
-    assert "id" in timed("dropout", ORGANIZER, "POST", f"{event}/judges/{judges[0]['id']}/dropout")
-    assign_again(event, PANEL_SIZE, {judge: tokens[judge] for judge in range(1, JUDGES)})
-    judge, seat = next(
-        (token, seat["project_id"])
-        for token in list(tokens.values())[1:]
-        for seat in call(token, "GET", "/me/assignments")["assignments"]
-    )
-    timed("late conflict", judge, "POST", f"/me/projects/{seat}/conflict")
-    timed("standings", ORGANIZER, "GET", f"{event}/standings")
-    progress = timed("progress", ORGANIZER, "GET", f"{event}/progress")
-    assert progress["waiting"] + progress["empty"] == PROJECTS * PANEL_SIZE
+    dropout_id = id_of(tokens.pop(0))
+    assert "id" in timed("dropout", ORGANIZER, "POST", f"{event}/judges/{dropout_id}/dropout")
+    assign_again(event, PANEL_SIZE, tokens)
+    time_late_changes(event, projects, PANEL_SIZE, tokens)
 
 
 random.seed(1)
